@@ -1,0 +1,77 @@
+// The three things that can be done to a word: an insertion, a swap and a reversal.
+//
+// A Step is an instruction that suits words of many sizes, such as "add E at the end". A Move is
+// what that comes to for one word, such as "put E at index 3". One move can be read as several
+// steps, which is why a call can have more than one simplest recipe.
+import ./word { Letter, Word }
+
+// A place in a word. 1 is the first letter and 2 the second, while -1 is the last and -2 the one
+// before that.
+pub type Place = Int where it != 0
+
+// The places are kept in order, so that there's only one way to write each swap.
+pub data Places { low: Place, high: Place } where low < high
+
+// An insertion's place is where the new letter stands afterward.
+pub type Step = insert(letter: Letter, place: Place) | swap(Places) | reverse
+
+pub type Move = insert(letter: Letter, at: Size) | swap(left: Size, right: Size) | reverse
+
+fn index_of(place: Place, size: Int) -> Size? {
+  if place > size or place < -size { return none }
+  if place > 0 { place - 1 } else { size + place }
+}
+
+// This is none if a word of that size lacks one of the places, or if a swap's two places coincide.
+pub fn Step.move_for(self, size: Size) -> Move? {
+  match self {
+    :insert(letter, place) => :insert(letter, try index_of(place, size + 1))
+    :swap(places) => {
+      one = try index_of(places.low, size)
+      other = try index_of(places.high, size)
+      if one == other { return none }
+      :swap(min(one, other), max(one, other))
+    }
+    :reverse => :reverse
+  }
+}
+
+pub fn Move.suits(self, size: Size) -> Bool {
+  match self {
+    :insert(_, at) => at <= size
+    :swap(left, right) => left < right < size
+    :reverse => true
+  }
+}
+
+pub fn Move.apply(self, letters: [Letter]) -> Word {
+  require @suits(letters.size)
+
+  var changed: Word = letters
+  match self {
+    :insert(letter, at) => changed.insert(at, letter)
+    :swap(left, right) => changed.swap(left, right)
+    :reverse => changed.reverse()
+  }
+
+  changed
+}
+
+pub fn Step.apply(self, letters: [Letter]) -> Word? { (try @move_for(letters.size)).apply(letters) }
+
+// Every step that comes to this move, in a word of this size.
+pub fn Move.readings(self, size: Size) -> List<Step> {
+  require @suits(size)
+  claim every step: Step { result.has(step) == (step.move_for(size) == self) }
+
+  match self {
+    :insert(letter, at) => [:insert(letter, at + 1), :insert(letter, at - size - 1)]
+    :swap(left, right) => [
+      :swap(Places { low: left + 1, high: right + 1 }),
+      :swap(Places { low: right - size, high: left + 1 }),
+      :swap(Places { low: left - size, high: right + 1 }),
+      :swap(Places { low: left - size, high: right - size }),
+    ]
+    :reverse => [:reverse]
+  }
+}

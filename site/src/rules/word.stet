@@ -1,0 +1,48 @@
+// Words, and the pairs of them that the two sides trade.
+
+pub const longest_word = 8
+
+pub type Letter = u8 where 'A' <= it <= 'Z'
+pub type Word = List<Letter>
+
+// A word, and what it's changed into.
+pub data Pair { first: Word, second: Word }
+
+pub type Misspelling = blank | not_letters | too_long
+
+// Reads what someone typed, in either case.
+pub fn read_word(typed: Str) -> Word {
+  claim if succeeds { 1 <= result.size <= longest_word }
+
+  var letters = Word()
+  for byte in typed.trim().upper_ascii().bytes {
+    letters.push(Letter.of(byte) else fail Misspelling.not_letters)
+  }
+
+  if letters.is_empty() { fail Misspelling.blank }
+  if letters.size > longest_word { fail Misspelling.too_long }
+  letters
+}
+
+// For a word that's written in the source, where a misspelling is a bug.
+pub fn word(text: Str) -> Word {
+  read_word(text) catch _ { panic("a built-in word is misspelled") }
+}
+
+// For a pair that's written in the source, as "TAP TAPE".
+pub fn pair(text: Str) -> Pair {
+  (first, some(second)) = text.cut(' ') else panic("a built-in pair has only one word")
+  Pair { first: word(first), second: word(second) }
+}
+
+pub fn spell(letters: [Letter]) -> Text { letters.map(letter => "{Char(letter)}").join("") }
+
+pub fn Pair.text(self) -> Text { "{spell(@first)} → {spell(@second)}" }
+
+expect spell(read_word(" Tap ")) == "TAP"
+expect read_word("stressed").size == longest_word
+expect read_word("  ") fails Misspelling.blank
+expect read_word("two words") fails Misspelling.not_letters
+expect read_word("café") fails Misspelling.not_letters
+expect read_word("trombones") fails Misspelling.too_long
+expect pair("tap tape").text() == "TAP → TAPE"
