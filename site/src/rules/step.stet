@@ -75,3 +75,46 @@ pub fn Move.readings(self, size: Size) -> List<Step> {
     :reverse => [:reverse]
   }
 }
+
+// Every swap that suits a word of this size.
+pub fn swaps(size: Size) -> List<Move> {
+  claim every move: Move {
+    result.has(move) == (move is :swap(_, _) and move.suits(size))
+  }
+
+  var moves = List<Move>()
+  for right in 0..size {
+    invariant every move: Move {
+      moves.has(move) == (move is :swap(_, _) and move.suits(right))
+    }
+
+    for left in 0..right {
+      invariant every move: Move {
+        moves.has(move)
+          == (move is :swap(a, b) and a < b and (b < right or (b == right and a < left)))
+      }
+
+      moves.push(:swap(left, right))
+    }
+  }
+
+  moves
+}
+
+// Every way to put one of the letters into a word of this size.
+pub fn insertions(letters: [Letter], size: Size) -> List<Move> {
+  claim every move: Move {
+    result.has(move) == (move is :insert(letter, at) and letters.has(letter) and at <= size)
+  }
+
+  var moves = List<Move>()
+  for at in 0..=size {
+    invariant every move: Move {
+      moves.has(move) == (move is :insert(letter, place) and letters.has(letter) and place < at)
+    }
+
+    moves.append(letters.map(letter => Move.insert(letter, at)))
+  }
+
+  moves
+}

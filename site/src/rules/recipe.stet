@@ -1,0 +1,153 @@
+// Recipes, and the search for the simplest ones that fit a pair of words.
+import ./step { Move, Step }
+import ./word { Letter, Pair, Word }
+
+pub const longest_recipe = 3
+
+pub type Recipe = List<Step>
+
+// What the steps turn a word into. This is none if one of them can't be taken.
+pub spec fn outcome(steps: [Step], letters: [Letter]) -> Word? {
+  first = steps.first() else return letters
+  outcome(steps[1..], try first.apply(letters))
+}
+
+pub spec fn fits(steps: [Step], pair: Pair) -> Bool { outcome(steps, pair.first) == pair.second }
+
+pub fn follow(steps: [Step], letters: [Letter]) -> Word? {
+  claim result == outcome(steps, letters)
+
+  first = steps.first() else return letters
+  follow(steps[1..], try first.apply(letters))
+}
+
+// The rule that the search has to agree with: a recipe is among the simplest if it's short, it
+// fits, and nothing with fewer steps fits.
+pub spec fn is_simplest(recipe: Recipe, pair: Pair) -> Bool {
+  recipe.size <= longest_recipe
+    and fits(recipe, pair)
+    and every shorter in 0..recipe.size { not has_recipe_of(shorter, pair) }
+}
+
+spec fn has_recipe_of(length: Int, pair: Pair) -> Bool {
+  any recipe: Recipe { recipe.size == length and fits(recipe, pair) }
+}
+
+pub fn simplest_recipes(pair: Pair) -> List<Recipe> {
+  claim every recipe: Recipe { result.has(recipe) == is_simplest(recipe, pair) }
+
+  for length in 0..=longest_recipe {
+    invariant every shorter in 0..length { not has_recipe_of(shorter, pair) }
+
+    found = recipes_between(pair.first, pair.second, length)
+    if not found.is_empty() {
+      prove found.has(found[0]) and has_recipe_of(length, pair)
+      return found
+    }
+  }
+
+  []
+}
+
+// Every recipe of exactly this length that turns one word into the other.
+fn recipes_between(from: [Letter], to: [Letter], length: Size) -> List<Recipe> {
+  claim every recipe: Recipe {
+    result.has(recipe) == (recipe.size == length and outcome(recipe, from) == to)
+  }
+
+  if length == 0 {
+    return if from == to { [[]] } else { [] }
+  }
+
+  var found = List<Recipe>()
+  moves = moves_toward(from, to)
+  for tried, move in moves {
+    invariant every recipe: Recipe {
+      found.has(recipe)
+        == (recipe.size == length
+          and outcome(recipe, from) == to
+          and opens_with(recipe, moves[..tried], from.size))
+    }
+
+    endings = recipes_between(move.apply(from), to, length - 1)
+    if not endings.is_empty() {
+      found.append(with_openings(move.readings(from.size), endings))
+    }
+  }
+
+  prove every recipe: Recipe {
+    if recipe.size == length and outcome(recipe, from) == to {
+      opens_with(recipe, moves, from.size)
+    }
+  } by {
+    opens_well(recipe, from, to)
+  }
+
+  found
+}
+
+spec fn opens_with(recipe: Recipe, moves: [Move], size: Size) -> Bool {
+  recipe.size > 0 and recipe[0].move_for(size) is some(move) and moves.has(move)
+}
+
+// Each of the opening steps, followed by each of the endings.
+fn with_openings(openings: [Step], endings: [Recipe]) -> List<Recipe> {
+  claim every recipe: Recipe {
+    result.has(recipe) == (recipe.size > 0 and openings.has(recipe[0]) and endings.has(recipe[1..]))
+  }
+
+  openings.flat_map(opening => endings.map(ending => [opening] + ending))
+}
+
+// The moves that are worth trying. No step takes a letter away, so there's no use in adding one
+// that the word already has enough of.
+fn moves_toward(from: [Letter], to: [Letter]) -> List<Move> {
+  claim every move: Move { result.has(move) == is_worth_trying(move, from, to) }
+
+  [Move.reverse] + step.swaps(from.size) + step.insertions(missing_letters(from, to), from.size)
+}
+
+// The letters that `to` has more of than `from` does, with no repeats.
+pub fn missing_letters(from: [Letter], to: [Letter]) -> List<Letter> {
+  claim every letter: Letter {
+    result.has(letter) == (copies_of(letter, from) < copies_of(letter, to))
+  }
+
+  var missing = List<Letter>()
+  for letter in to {
+    if not missing.has(letter) and copies_of(letter, from) < copies_of(letter, to) {
+      missing.push(letter)
+    }
+  }
+
+  missing
+}
+
+spec fn is_worth_trying(move: Move, from: [Letter], to: [Letter]) -> Bool {
+  move.suits(from.size) and match move {
+    :insert(letter, _) => copies_of(letter, from) < copies_of(letter, to)
+    else => true
+  }
+}
+
+fn copies_of(letter: Letter, letters: [Letter]) -> Size { letters.count(other => other == letter) }
+
+// A recipe that fits never opens with a move that the search leaves out.
+proof fn opens_well(recipe: Recipe, from: [Letter], to: [Letter]) {
+  require recipe.size > 0, outcome(recipe, from) == to
+  claim recipe[0].move_for(from.size) is some(move) and is_worth_trying(move, from, to)
+
+  if recipe[0].move_for(from.size) is some(move) and move is :insert(letter, _) {
+    no_letter_is_lost(recipe[1..], move.apply(from), to, letter)
+  }
+}
+
+pub proof fn no_letter_is_lost(steps: [Step], from: [Letter], to: [Letter], letter: Letter) {
+  require outcome(steps, from) == to
+  claim copies_of(letter, from) <= copies_of(letter, to)
+
+  if steps.size > 0 and steps[0].apply(from) is some(next) {
+    prove copies_of(letter, from) <= copies_of(letter, next)
+    no_letter_is_lost(steps[1..], next, to, letter)
+  }
+}
