@@ -36,6 +36,20 @@ pub fn Step.move_for(self, size: Size) -> Move? {
   }
 }
 
+// How far someone has to count along a word to follow this step.
+pub fn Step.counting(self) -> Int {
+  match self {
+    :insert(_, place) => distance_to(place)
+    :swap(places) => distance_to(places.low) + distance_to(places.high)
+    :reverse => 0
+  }
+}
+
+// People count from the front unless the end is a good deal nearer.
+fn distance_to(place: Place) -> Int {
+  if place > 0 { 2 * place } else { -3 * place }
+}
+
 pub fn Move.suits(self, size: Size) -> Bool {
   match self {
     :insert(_, at) => at <= size

@@ -1,0 +1,104 @@
+// A call is the pair that opens an exchange. This says what counts as an answer to it.
+import ./recipe { Recipe, fits, follow, is_simplest, outcome }
+import ./songbook { Songbook }
+import ./word { Letter, Pair, Word }
+
+pub type Call { pub readonly pair: Pair, pub readonly recipes: List<Recipe> }
+  claim every recipe: Recipe { @recipes.has(recipe) == is_simplest(recipe, @pair) }
+
+pub fn Call.new(pair: Pair) -> Call {
+  claim result.pair == pair
+
+  // The first recipe that fits is the one that's shown, so the plainest to say go first.
+  recipes = recipe.simplest_recipes(pair).sorted_by(steps => steps.sum(step => step.counting()))
+  Call { pair, recipes }
+}
+
+// The brief's rule. An answer counts if it's another pair, both of its words are listed, and any of
+// the call's simplest recipes turns its first word exactly into its second.
+pub spec fn counts(answer: Pair, call: Pair, book: Songbook) -> Bool {
+  answer != call
+    and book.words.has(answer.first)
+    and book.words.has(answer.second)
+    and any recipe: Recipe { is_simplest(recipe, call) and fits(recipe, answer) }
+}
+
+// A call that was understood, and the recipe that the two pairs share.
+pub type Exchange {
+  pub readonly call: Pair,
+  pub readonly answer: Pair,
+  pub readonly recipe: Recipe,
+}
+  claim @answer != @call and is_simplest(@recipe, @call) and fits(@recipe, @answer)
+
+pub type Miss = echo | unlisted(Word) | different_change
+
+pub fn Call.judge(self, answer: Pair, book: Songbook) -> Exchange {
+  claim succeeds == counts(answer, @pair, book)
+  claim if succeeds { result.call == @pair and result.answer == answer }
+
+  if answer == @pair { fail Miss.echo }
+  if not book.words.has(answer.first) { fail Miss.unlisted(answer.first) }
+  if not book.words.has(answer.second) { fail Miss.unlisted(answer.second) }
+  recipe = @recipe_for(answer) else fail Miss.different_change
+  Exchange { call: @pair, answer, recipe }
+}
+
+fn Call.recipe_for(self, answer: Pair) -> Recipe? {
+  claim if result is some(found) { @recipes.has(found) and fits(found, answer) }
+  claim if result is none {
+    every recipe in @recipes { not fits(recipe, answer) }
+  }
+
+  for recipe in @recipes {
+    if follow(recipe, answer.first) == answer.second { return recipe }
+  }
+
+  none
+}
+
+// The different things that the simplest recipes make of a word, whether or not they're words.
+pub fn Call.outcomes(self, letters: [Letter]) -> Set<Word> {
+  claim every made: Word {
+    result.has(made) == any recipe in @recipes { outcome(recipe, letters) == made }
+  }
+
+  Set.of(@recipes.filter_map(recipe => follow(recipe, letters)))
+}
+
+// Every answer that counts.
+pub fn Call.answers(self, book: Songbook) -> List<Pair> {
+  claim every answer: Pair { result.has(answer) == counts(answer, @pair, book) }
+
+  var found = List<Pair>()
+  for first in book.words {
+    invariant every answer: Pair {
+      found.has(answer) == (counts(answer, @pair, book) and not _rest.has(answer.first))
+    }
+
+    found.append(@answers_from(first, book))
+  }
+
+  found
+}
+
+fn Call.answers_from(self, first: Word, book: Songbook) -> List<Pair> {
+  proved require book.words.has(first)
+  claim every answer: Pair {
+    result.has(answer) == (answer.first == first and counts(answer, @pair, book))
+  }
+
+  var found = List<Pair>()
+  seconds = @outcomes(first)
+  for second in seconds {
+    invariant every answer: Pair {
+      found.has(answer)
+        == (answer.first == first and counts(answer, @pair, book) and not _rest.has(answer.second))
+    }
+
+    answer = Pair { first, second }
+    if book.words.has(second) and answer != @pair { found.push(answer) }
+  }
+
+  found
+}

@@ -1,0 +1,49 @@
+import ./word { pair, word }
+
+fn counts_for(call: Str, answer: Str) -> Bool {
+  _ = Call(pair(call)).judge(pair(answer), songbook.built_in()) catch _ { return false }
+  true
+}
+
+test "an answer may follow any of the simplest recipes" {
+  expect counts_for("TAP TAPE", "PIN PINE")
+  expect counts_for("TAP TAPE", "PLAN PLANE")
+  expect counts_for("TAP TAPE", "STEP STEEP")
+  expect counts_for("TOP POT", "STOP POTS")
+  expect counts_for("TOP POT", "DEAL LEAD")
+}
+
+test "an answer has to match exactly" {
+  expect not counts_for("TAP TAPE", "PAL PEAL")
+  expect not counts_for("TAP TAPE", "PIN PINK")
+  expect not counts_for("TAP TAPE", "PINE PIN")
+  expect not counts_for("TAP TAPE", "PIN PINES")
+}
+
+test "a longer recipe that also fits the call doesn't count" {
+  // The same two swaps turn STOP into POTS and EMITS into TIMES, but a reversal takes one step.
+  expect not counts_for("STOP POTS", "EMITS TIMES")
+  expect counts_for("STOP POTS", "LEVER REVEL")
+}
+
+test "an echo doesn't count, and nor does a word that isn't listed" {
+  call = Call(pair("TAP TAPE"))
+  book = Songbook("tap tape pin zigs")
+  expect call.judge(pair("TAP TAPE"), book) fails Miss.echo
+  expect call.judge(pair("PIN PINE"), book) fails Miss.unlisted(['P', 'I', 'N', 'E'])
+  expect call.judge(pair("ZIG ZIGS"), book) fails Miss.unlisted(['Z', 'I', 'G'])
+}
+
+test "the answers to a call are all the listed pairs that count" {
+  book = Songbook("tap tape pin pine step steep pal peal cub")
+  expect Call(pair("TAP TAPE")).answers(book) == [pair("PIN PINE"), pair("STEP STEEP")]
+  expect Call(pair("TAP TAPS")).answers(book).is_empty()
+  expect Call(pair("TAPE TAP")).answers(book).is_empty()
+}
+
+test "an exchange has the plainest recipe that fits both pairs" {
+  book = songbook.built_in()
+  expect Call(pair("TAP TAPE")).judge(pair("PIN PINE"), book).recipe == [:insert('E', -1)]
+  expect Call(pair("TAP TAPE")).judge(pair("STEP STEEP"), book).recipe == [:insert('E', 4)]
+  expect Call(pair("TOP POT")).judge(pair("NET TEN"), book).recipe == [:reverse]
+}
