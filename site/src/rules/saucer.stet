@@ -1,0 +1,50 @@
+// How the saucer replies when the band leads.
+import random
+import ./call { Call, Exchange, counts }
+import ./recipe { Recipe, is_simplest }
+import ./songbook { Songbook }
+import ./word { Pair, Word }
+
+pub type Reply =
+  | imitation(Exchange)
+  | no_recipe         // No short recipe fits the call.
+  | no_words(Recipe)  // This recipe fits, but no other listed pair follows it or any of its equals.
+
+// `heard` has the words that have come up already, and the seed chooses among equally good replies.
+pub fn reply_to(lead: Pair, book: Songbook, heard: [Word], seed: Int) -> Reply {
+  claim if result is :imitation(exchange) {
+    exchange.call == lead and counts(exchange.answer, lead, book)
+  }
+
+  claim if result is not :imitation(_) {
+    every answer: Pair { not counts(answer, lead, book) }
+  }
+
+  claim if result is :no_words(recipe) { is_simplest(recipe, lead) }
+  claim (result is :no_recipe) == every recipe: Recipe { not is_simplest(recipe, lead) }
+
+  call = Call(lead)
+  recipe = call.recipes.first() else return :no_recipe
+  answers = call.answers(book)
+  if answers.is_empty() { return :no_words(recipe) }
+  chosen = answers[favorite(answers, lead, heard, seed)]
+  :imitation(call.judge(chosen, book) catch _ { never })
+}
+
+// The position of the answer that's most fun to hear.
+fn favorite(answers: [Pair], lead: Pair, heard: [Word], seed: Int) -> Size {
+  var order = List.filled_by(answers.size, at => at)
+  random.new(seed).shuffle(edit order)
+  order.min_by(at => dullness(answers[at], lead, heard)) else panic("there are no answers")
+}
+
+// The faults that a reply can have, with the worst first.
+fn dullness(answer: Pair, lead: Pair, heard: [Word]) -> (Bool, Bool, Bool, Bool) {
+  words = [answer.first, answer.second]
+  (
+    answer.first == answer.second,
+    words.any(used => used == lead.first or used == lead.second),
+    words.any(used => heard.has(used)),
+    answer.first.size != lead.first.size,
+  )
+}

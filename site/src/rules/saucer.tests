@@ -1,0 +1,29 @@
+import ./word { pair, word }
+
+fn answer_to(lead: Str, listed: Str, heard: [Word] = [], seed: Int = 0) -> Text? {
+  :imitation(exchange) = reply_to(pair(lead), Songbook(listed), heard, seed) else return none
+  exchange.answer.text()
+}
+
+test "the saucer replies with listed words, even to a lead that isn't listed" {
+  expect answer_to("ZORP ZORPE", "plan plane pal peal") == "PLAN → PLANE"
+}
+
+test "the saucer says which of the two things it lacks" {
+  book = Songbook("tap tape cat cot")
+  expect reply_to(pair("CAT COT"), book, [], 0) is :no_recipe
+  expect reply_to(pair("TAP TAPE"), book, [], 0) is :no_words([:insert('E', -1)])
+}
+
+test "the saucer prefers a real change, then new words, then words of the lead's size" (seed: u8) {
+  expect answer_to("STAR RATS", "noon star rats", seed: seed) == "RATS → STAR"
+  expect answer_to("STAR RATS", "noon star rats top pot", seed: seed)
+    is some("TOP → POT" | "POT → TOP")
+  expect answer_to("TAP TAPE", "pin pine plan plane", seed: seed) == "PIN → PINE"
+  expect answer_to("TAP TAPE", "pin pine plan plane", heard: [word("PIN")], seed: seed)
+    == "PLAN → PLANE"
+}
+
+test "a dull reply is still given when there's no other" {
+  expect answer_to("STAR RATS", "noon") == "NOON → NOON"
+}
