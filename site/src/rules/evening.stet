@@ -1,0 +1,86 @@
+// An evening's conversation: the calls that the saucer has yet to make, and the exchanges that will
+// go into the fanfare.
+import ./call { Call, Exchange, counts }
+import ./songbook { Songbook }
+import ./word { Pair, Word }
+
+// Each exchange lights one of the saucer's lamps, so this is also the longest that a fanfare gets.
+pub const lamp_count = 12
+
+pub type Side = saucer | band
+
+pub data Turn { leader: Side, exchange: Exchange }
+
+pub type Evening { pub readonly calls: List<Pair>, pub readonly turns: List<Turn> }
+  claim @calls.size + @turns.size <= lamp_count
+
+pub type Refusal = out_of_turn | lamps_full | unchanged | repeated
+
+pub fn Evening.new(calls: [Pair]) -> Evening {
+  require calls.size <= lamp_count
+  claim result.calls == calls and result.turns.is_empty()
+
+  Evening { calls, turns: [] }
+}
+
+// The saucer leads until it runs out of calls.
+pub fn Evening.leader(self) -> Side {
+  if @calls.is_empty() { :band } else { :saucer }
+}
+
+pub fn Evening.is_full(self) -> Bool { @turns.size == lamp_count }
+
+// The band answers the call that's waiting. If that fails, the call goes on waiting.
+pub fn Evening.answer(edit self, answer: Pair, book: Songbook) -> Exchange {
+  spec before = old self
+  claim succeeds == (before.calls.size > 0 and counts(answer, before.calls[0], book))
+  claim if fails { identical(self, before) }
+  claim if succeeds {
+    result.call == before.calls[0]
+      and result.answer == answer
+      and @calls == before.calls[1..]
+      and @turns == before.turns + [Turn { leader: :saucer, exchange: result }]
+  }
+
+  waiting = @calls.first() else fail Refusal.out_of_turn
+  exchange = Call(waiting).judge(answer, book)
+  _ = @calls.remove(0)
+  @turns.push(Turn { leader: :saucer, exchange })
+  exchange
+}
+
+// The band lets some calls go by, and they add nothing to the fanfare.
+pub fn Evening.pass(edit self, count: Size) {
+  require count <= @calls.size
+  claim @calls == (old @calls)[count..] and @turns == old @turns
+
+  @calls.remove_range(0, count)
+}
+
+// Why the band can't lead with this pair now, if it can't.
+pub fn Evening.objection_to(self, lead: Pair) -> Refusal? {
+  if not @calls.is_empty() { return :out_of_turn }
+  if @is_full() { return :lamps_full }
+  if lead.first == lead.second { return :unchanged }
+  if @turns.any(turn => turn.exchange.call == lead) { return :repeated }
+  none
+}
+
+// Adds a lead of the band's that the saucer has imitated.
+pub fn Evening.add_lead(edit self, exchange: Exchange) {
+  claim succeeds == (old @objection_to(exchange.call) is none)
+  claim if fails { identical(self, old self) }
+  claim if succeeds {
+    @calls == old @calls and @turns == old @turns + [Turn { leader: :band, exchange }]
+  }
+
+  if @objection_to(exchange.call) is some(refusal) { fail refusal }
+  @turns.push(Turn { leader: :band, exchange })
+}
+
+pub fn Evening.words_heard(self) -> List<Word> {
+  @turns.flat_map(turn => {
+    (call, answer) = (turn.exchange.call, turn.exchange.answer)
+    [call.first, call.second, answer.first, answer.second]
+  })
+}

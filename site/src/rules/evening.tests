@@ -1,0 +1,43 @@
+import ./call { Miss }
+import ./word { pair, spell }
+
+fn book() -> Songbook { Songbook("tap tape pin pine pal peal star rats top pot") }
+
+fn reversal(lead: Str) -> Exchange {
+  Call(pair(lead)).judge(pair("STAR RATS"), book()) catch _ { panic("that isn't a reversal") }
+}
+
+test "a miss leaves the call waiting, and an answer moves on to the next" {
+  var evening = Evening([pair("TAP TAPE"), pair("STAR RATS")])
+  expect evening.answer(pair("PAL PEAL"), book()) fails Miss.different_change
+  expect evening.calls.size == 2 and evening.turns.is_empty()
+  _ = evening.answer(pair("PIN PINE"), book())
+  expect evening.calls == [pair("STAR RATS")]
+  expect evening.words_heard().map(heard => spell(heard)) == ["TAP", "TAPE", "PIN", "PINE"]
+}
+
+test "the band leads only once the saucer's calls are answered or passed" {
+  var evening = Evening([pair("TAP TAPE")])
+  expect evening.leader() == :saucer
+  expect evening.add_lead(reversal("LIVE EVIL")) fails Refusal.out_of_turn
+  evening.pass(1)
+  expect evening.leader() == :band and evening.turns.is_empty()
+  expect evening.answer(pair("PIN PINE"), book()) fails Refusal.out_of_turn
+  evening.add_lead(reversal("LIVE EVIL"))
+  expect evening.turns.map(turn => turn.leader) == [:band]
+}
+
+test "a lead has to change its word, and can't light a second lamp" {
+  var evening = Evening([])
+  expect evening.objection_to(pair("TAP TAP")) == :unchanged
+  evening.add_lead(reversal("LIVE EVIL"))
+  expect evening.objection_to(pair("LIVE EVIL")) == :repeated
+  expect evening.objection_to(pair("EVIL LIVE")) is none
+}
+
+test "there's room for twelve exchanges" {
+  var evening = Evening([])
+  for letter in "ABCDEFGHIJKL".chars { evening.add_lead(reversal("{letter}XYZ ZYX{letter}")) }
+  expect evening.is_full()
+  expect evening.add_lead(reversal("LIVE EVIL")) fails Refusal.lamps_full
+}
