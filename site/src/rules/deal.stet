@@ -1,0 +1,106 @@
+// Chooses the saucer's calls for an evening, and the word cards that the band gets for each.
+import random { Rng }
+import ./call { Call }
+import ./songbook { Songbook }
+import ./word { Letter, Pair, Word }
+
+const answers_dealt = 2
+const near_misses_dealt = 4
+
+const opening_call = "TAP TAPE"
+const opening_answer = "PIN PINE"
+
+// An evening has one call from each row. They add a letter at the front, add one inside, reverse,
+// swap, and then take two steps.
+const rounds: List<List<Text>> = [
+  [opening_call],
+  ["TOP STOP", "RAIN TRAIN", "RING BRING", "LAY PLAY", "LOCK CLOCK"],
+  ["BAD BAND", "CAP CLAP", "TIP TRIP", "SAND STAND", "PAN PAIN"],
+  ["STAR RATS", "LIVE EVIL", "WOLF FLOW", "PART TRAP", "DRAW WARD"],
+  ["SALT SLAT", "FORM FROM", "BOLT BLOT", "DEAL LEAD", "DAIRY DIARY"],
+  ["CAR SCARE", "PAN SNAP", "TAG STAGE", "RAIN TRAINS", "POT STOP"],
+]
+
+pub const call_count = rounds.size
+
+pub fn calls(seed: Int) -> List<Pair> {
+  var rng = random.new(seed)
+  rounds.map(choices => word.pair(choices[rng.below(choices.size)]))
+}
+
+// The cards hide some answers among pairs that look as if they might be. `solution` is the one that
+// a hint points to.
+pub data Hand { cards: List<Word>, solution: Pair }
+
+pub fn hand_for(call: Call, book: Songbook, seed: Int) -> Hand {
+  var rng = random.new(seed)
+  var answers = shortlist(call.answers(book), call.pair, edit rng)
+  if call.pair == word.pair(opening_call) { answers.insert(0, word.pair(opening_answer)) }
+  solution = answers.first() else panic("a built-in call has no answer")
+
+  var cards = List<Word>()
+  add_pairs(edit cards, answers, answers_dealt)
+  misses = shortlist(near_misses(call, book), call.pair, edit rng)
+  add_pairs(edit cards, most_tempting(misses), near_misses_dealt)
+  rng.shuffle(edit cards)
+  Hand { cards, solution }
+}
+
+// Adds both words of up to `count` pairs, skipping any pair that would repeat a card.
+fn add_pairs(edit cards: List<Word>, pairs: [Pair], count: Size) {
+  wanted = cards.size + 2 * count
+  for pair in pairs {
+    if cards.size == wanted { return }
+    if not cards.has(pair.first) and not cards.has(pair.second) {
+      cards.extend([pair.first, pair.second])
+    }
+  }
+}
+
+// Shuffles the pairs that make good cards. Those of the call's own size go first, since there it
+// doesn't matter which end of the word someone counts from.
+fn shortlist(pairs: [Pair], call: Pair, edit rng: Rng) -> List<Pair> {
+  var kept = pairs.filter(pair => makes_good_cards(pair, call))
+  rng.shuffle(edit kept)
+  kept.sorted_by(pair => (pair.first.size - call.first.size).abs())
+}
+
+fn makes_good_cards(pair: Pair, call: Pair) -> Bool {
+  are_plurals = pair.first.last() == 'S' and pair.second.last() == 'S'
+  repeats_call = [pair.first, pair.second].any(used => used == call.first or used == call.second)
+  pair.first != pair.second and not are_plurals and not repeats_call
+}
+
+// Listed pairs that gain just the letters that the call does, but that don't count.
+fn near_misses(call: Call, book: Songbook) -> List<Pair> {
+  var by_letters = Map<Word, List<Word>>()
+  for listed in book.words { by_letters.get_or_insert(listed.sorted(), []).push(listed) }
+
+  gained = letters_gained(call.pair)
+  var misses = List<Pair>()
+  for first in book.words {
+    seconds = by_letters.get((first + gained).sorted()) else continue
+    outcomes = call.outcomes(first)
+    for second in seconds {
+      if not outcomes.has(second) { misses.push(Pair { first, second }) }
+    }
+  }
+
+  misses
+}
+
+// A miss is more tempting if it takes few steps. Only the first few are weighed, to save time.
+fn most_tempting(misses: [Pair]) -> List<Pair> {
+  misses[..min(misses.size, 30)].sorted_by(
+    miss => Call(miss).recipes.first()?.size else Int.max_value()
+  )
+}
+
+fn letters_gained(pair: Pair) -> List<Letter> {
+  var gained = copy pair.second
+  for letter in pair.first {
+    if gained.find(letter) is some(at) { _ = gained.remove(at) }
+  }
+
+  gained
+}
