@@ -1,0 +1,97 @@
+// Puts recipes, and the reasons that a pair didn't work, into plain English.
+import ./call { Call, Miss }
+import ./evening { Refusal }
+import ./recipe { longest_recipe }
+import ./step { Place, Step }
+import ./word { Misspelling, Pair, longest_word, spell }
+
+pub fn step_text(step: Step) -> Text {
+  match step {
+    :insert(letter, 1) => "add {Char(letter)} at the front"
+    :insert(letter, -1) => "add {Char(letter)} at the end"
+    :insert(letter, place) => "add {Char(letter)} as the {place_text(place)} letter"
+    // A place that's counted from the front is said before one that's counted from the end.
+    :swap(places) if places.low < 0 < places.high => swap_text(places.high, places.low)
+    :swap(places) => swap_text(places.low, places.high)
+    :reverse => "reverse the word"
+  }
+}
+
+fn swap_text(one: Place, other: Place) -> Text {
+  "swap the {place_text(one)} and {place_text(other)} letters"
+}
+
+fn place_text(place: Place) -> Text {
+  match place {
+    1 => "first"
+    -1 => "last"
+    else => if place > 0 { ordinal(place) } else { "{ordinal(-place)}-last" }
+  }
+}
+
+// No word is long enough to have a 21st letter.
+table ordinal(number: Int) -> Text {
+  2    => "2nd"
+  3    => "3rd"
+  else => "{number}th"
+}
+
+pub fn recipe_text(steps: [Step]) -> Text { steps.map(step_text).join(", then ") }
+
+pub fn misspelling_text(misspelling: Misspelling) -> Text {
+  match misspelling {
+    :blank => "The band needs two words: one to start from, and what it turns into."
+    :not_letters => "The band can only play the letters A to Z."
+    :too_long => "The band runs out of breath after {longest_word} letters."
+  }
+}
+
+pub fn refusal_text(refusal: Refusal) -> Text {
+  match refusal {
+    :out_of_turn => "It's the other side's turn."
+    :lamps_full => "Every lamp is lit. It's time for the fanfare."
+    :unchanged => "Those are the same word. Give the saucer a change to copy."
+    :repeated => "That call is already in the fanfare. Try a new one."
+  }
+}
+
+pub fn miss_text(miss: Miss, call: Call, answer: Pair) -> Text {
+  match miss {
+    :echo => "That's only an echo. Make the same change to a different word."
+    :unlisted(stranger) => "{spell(stranger)} isn't in the band's songbook. Try another word."
+    :different_change => different_change_text(call, answer)
+  }
+}
+
+fn different_change_text(call: Call, answer: Pair) -> Text {
+  if call.outcomes(answer.second).has(answer.first) {
+    return "So close! That's the right change, but backward. Try the words the other way round."
+  }
+
+  var expected = List<Text>()
+  for outcome in call.outcomes(answer.first) { expected.push(spell(outcome)) }
+  (first, second) = (spell(answer.first), spell(answer.second))
+  match expected {
+    [] => "Not quite. {first} is too short for the saucer's change."
+    [one, other] =>
+      "Not quite. The saucer's change turns {first} into {one} or {other}, not {second}."
+    [one] => "Not quite. The saucer's change turns {first} into {one}, not {second}."
+    [one, ..] =>
+      "Not quite. The saucer's change could turn {first} into {one}, but not into {second}."
+  }
+}
+
+pub fn no_recipe_text(lead: Pair) -> Text {
+  reason = if recipe.missing_letters(lead.second, lead.first).first() is some(lost) {
+    "it loses the letter {Char(lost)}, and no insertion, swap or reversal takes a letter away"
+  } else {
+    "it would take more than {longest_recipe} steps"
+  }
+
+  "The saucer has no reply. It has no recipe for {lead.text()}, since {reason}."
+}
+
+pub fn no_words_text(lead: Pair, steps: [Step]) -> Text {
+  "The saucer has no reply. It sees the recipe for {lead.text()} ({recipe_text(steps)}), "
+    + "but no other pair in the songbook changes that way."
+}
