@@ -24,6 +24,13 @@ pub fn read_word(typed: Str) -> Word {
   letters
 }
 
+// The letters of something half typed, as far as they fit in a word.
+pub fn letters_in(typed: Str) -> Word {
+  var letters = typed.upper_ascii().bytes.filter_map(byte => Letter.of(byte))
+  letters.truncate(longest_word)
+  letters
+}
+
 // For a word that's written in the source, where a misspelling is a bug.
 pub fn word(text: Str) -> Word {
   read_word(text) catch _ { panic("a built-in word is misspelled") }
@@ -45,4 +52,5 @@ expect read_word("  ") fails Misspelling.blank
 expect read_word("two words") fails Misspelling.not_letters
 expect read_word("café") fails Misspelling.not_letters
 expect read_word("trombones") fails Misspelling.too_long
+expect spell(letters_in("é, 76 trombones")) == "TROMBONE"
 expect pair("tap tape").text() == "TAP → TAPE"

@@ -1,0 +1,82 @@
+// Where the evening has got to, and everything that the player can do to move it on.
+import ./draft
+import ./rules/call { Call, Exchange, Miss }
+import ./rules/deal
+import ./rules/evening { Evening, Refusal, Turn }
+import ./rules/songbook
+import ./rules/word { Misspelling, Pair, Word }
+import ./rules/wording
+
+pub type Phase =
+  | welcome
+  | composing
+  | understood(Turn)
+  | passed(Exchange)  // The band gave up on a call, and is shown an answer.
+
+// Why the last pair didn't light a lamp.
+pub data Remark { text: Text, puzzles_saucer: Bool = false }
+
+pub var book = songbook.built_in()
+var seed = Random.below(1_000_000_000)
+pub var evening = Evening(deal.calls(@seed))
+pub var phase = Phase.welcome
+pub var remark: Remark? = none
+pub var shows_hint = false
+
+pub live call = @evening.calls.first().map(waiting => Call(waiting))
+pub live hand = @call.map(waiting => deal.hand_for(waiting, @book, @seed + @evening.calls.size))
+
+// One answer that can be made from the cards, and its recipe.
+pub live solution = solve()
+
+fn solve() -> Exchange? {
+  (try @call).judge((try @hand).solution, @book) catch _ { panic("a hand's solution has to count") }
+}
+
+pub fn next_turn() {
+  @phase = :composing
+  @remark = none
+  @shows_hint = false
+  draft.set("", "")
+}
+
+pub fn edit_draft(first: Str, second: Str) {
+  draft.set(first, second)
+  @remark = none
+}
+
+pub fn pick(card: Word) {
+  draft.pick(card)
+  @remark = none
+}
+
+pub fn show_hint() { @shows_hint = true }
+
+pub fn pass() {
+  shown = copy (@solution else return)
+  @evening.pass(1)
+  @phase = :passed(shown)
+}
+
+pub fn submit() {
+  pair = draft.finished() catch misspelling {
+    @remark = Remark { text: wording.misspelling_text(misspelling) }
+    return
+  }
+
+  answer(pair)
+}
+
+fn answer(pair: Pair) {
+  waiting = copy (@call else return)
+  exchange = @evening.answer(pair, @book) catch error {
+    @remark = match error {
+      Miss(miss) => Remark { text: wording.miss_text(miss, waiting, pair), puzzles_saucer: true }
+      Refusal(refusal) => Remark { text: wording.refusal_text(refusal) }
+    }
+
+    return
+  }
+
+  @phase = :understood(Turn { leader: :saucer, exchange })
+}

@@ -1,0 +1,22 @@
+// Steps that the page tests share.
+import test_tabs { BrowserTab, css, open_tab, wait }
+
+pub fn start() -> BrowserTab {
+  tab = open_tab("/")
+  tab.click("Strike up the band")
+  tab
+}
+
+pub fn type_pair(tab: BrowserTab, first: Str, second: Str) {
+  tab.type("First word", first)
+  tab.type("Second word", second)
+}
+
+pub fn answer(tab: BrowserTab, first: Str, second: Str) {
+  type_pair(tab, first, second)
+  tab.click("Play my answer")
+}
+
+pub fn heading(tab: BrowserTab) -> Text { tab.texts(css("h2")).join("") }
+pub fn remark(tab: BrowserTab) -> Text { tab.texts(css("p.remark")).join("") }
+pub fn lamps_lit(tab: BrowserTab) -> Int { tab.count(css(".lamp.lit")) }

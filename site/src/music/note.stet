@@ -1,0 +1,1 @@
+pub type Instrument = tuba | trombone | horn | trumpet | snare | cymbal

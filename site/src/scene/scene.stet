@@ -1,0 +1,25 @@
+// The village green at night, with the saucer above and the band below.
+import ../game
+import ./bandstand { Bandstand }
+import ./craft { Craft }
+import ./landscape { Landscape }
+
+pub view Scene() {
+  <svg
+    viewBox="0 0 800 640"
+    preserveAspectRatio="xMidYMax meet"
+    role="img"
+    aria-label="A flying saucer hovers over a brass band"
+  >
+    <defs>
+      <linearGradient id="beam" x2="0" y2="1">
+        <stop offset="0" stop-color="#7df2d5" stop-opacity="0.5"/>
+        <stop offset="1" stop-color="#7df2d5" stop-opacity="0.04"/>
+      </linearGradient>
+    </defs>
+    <Landscape/>
+    <path fill="url(#beam)" d="M 346 182 H 454 L 720 600 H 80 Z"/>
+    <Bandstand playing={[]}/>
+    <Craft mood={:waiting} lamps_lit={game.evening.turns.size}/>
+  </svg>
+}

@@ -1,0 +1,67 @@
+import test_tabs { BrowserTab, css, wait }
+import ../helpers { answer, heading, lamps_lit, remark, start, type_pair }
+
+with test_tabs
+
+fn fields(tab: BrowserTab) -> (Text, Text) { (tab.value("First word"), tab.value("Second word")) }
+
+test "picking PIN and PINE answers the first call" {
+  tab = start()
+  expect heading(tab) == "The saucer plays TAP → TAPE" and tab.is_visible("Call 1 of 6")
+  tab.click("PIN")
+  tab.click("PINE")
+  tab.click("Play my answer")
+  expect heading(tab) == "The saucer understands!" and lamps_lit(tab) == 1
+  tab.click("Next call")
+  expect tab.is_visible("Call 2 of 6") and fields(tab) == ("", "")
+}
+
+test "a typed answer may use another reading of the call, in either case" {
+  tab = start()
+  answer(tab, " step", "Steep ")
+  expect tab.is_visible("STEP → STEEP changes just as TAP → TAPE does.")
+}
+
+test "each kind of mistake is explained, and lights no lamp" {
+  (first, second, expected) = each(
+    ("pal", "peal", "Not quite. The saucer's change turns PAL into PALE, not PEAL."),
+    ("tap", "tape", "That's only an echo. Make the same change to a different word."),
+    ("dog", "doge", "DOGE isn't in the band's songbook. Try another word."),
+    ("pin", "", "The band needs two words: one to start from, and what it turns into."),
+    ("p1n", "pine", "The band can only play the letters A to Z."),
+    ("trombone", "trombonee", "The band runs out of breath after 8 letters."),
+  )
+  tab = start()
+  answer(tab, first, second)
+  expect remark(tab) == expected
+  expect lamps_lit(tab) == 0 and tab.is_visible("Call 1 of 6") and fields(tab) == (first, second)
+}
+
+test "a backward answer can be switched round" {
+  tab = start()
+  answer(tab, "pine", "pin")
+  expect remark(tab).starts_with("So close!")
+  tab.click("Switch the words")
+  expect fields(tab) == ("pin", "pine") and remark(tab) == ""
+}
+
+test "a card can be put back, and a third card begins a new pair" {
+  tab = start()
+  tab.click("PINE")
+  tab.click("PIN")
+  tab.click("PINE")
+  expect fields(tab) == ("", "PIN") and tab.texts(css(".cards [aria-pressed=true]")) == ["PIN"]
+  type_pair(tab, "one", "two")
+  tab.click("PINE")
+  expect fields(tab) == ("PINE", "")
+}
+
+test "a hint gives the recipe, and lasts for one call" {
+  tab = start()
+  tab.click("Hint")
+  expect tab.texts(css(".hint")) == ["Hint: add E at the end. Try starting from PIN."]
+  tab.click("Pass")
+  expect heading(tab) == "One answer was PIN → PINE" and lamps_lit(tab) == 0
+  tab.click("Next call")
+  expect tab.is_visible("Call 2 of 6") and tab.count(css(".hint")) == 0
+}

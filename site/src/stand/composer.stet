@@ -1,0 +1,52 @@
+// The form in which the player makes a pair.
+import icons { Icon }
+import ../draft
+import ../game
+
+// `children` is whatever offers words to choose from.
+pub view Composer(submit_label: Str, children: view()) {
+  <form on.submit={game.submit()}>
+    children()
+    <div class="pair">
+      <WordField
+        id="first"
+        label="First word"
+        text={draft.first}
+        on.edit={game.edit_draft(value, draft.second)}
+      />
+      <button
+        type="button"
+        class="ghost icon"
+        aria-label="Switch the words"
+        title="Switch the words"
+        on.click={game.edit_draft(draft.second, draft.first)}
+      >
+        <Icon name={icons.arrow_right_left}/>
+      </button>
+      <WordField
+        id="second"
+        label="Second word"
+        text={draft.second}
+        on.edit={game.edit_draft(draft.first, value)}
+      />
+    </div>
+    <button class="primary"><Icon name={icons.music}/>{submit_label}</button>
+    <div role="status">
+      if game.remark is some(remark) { <p class="remark">{remark.text}</p> }
+    </div>
+  </form>
+}
+
+view WordField(id: HtmlName, label: Str, text: Str, on.edit: Text) {
+  <label>
+    {label}
+    <input
+      id={id}
+      autocomplete="off"
+      autocapitalize="characters"
+      spellcheck="false"
+      value={text}
+      on.input={on.edit(value)}
+    />
+  </label>
+}

@@ -1,0 +1,25 @@
+// The music stand once a turn is over.
+import ../game
+import ../rules/call { Exchange }
+import ../rules/evening { Turn }
+
+pub view Understood(turn: Turn) {
+  <hgroup>
+    <p class="eyebrow">"Lamp {game.evening.turns.size} is lit"</p>
+    <h2>"The saucer understands!"</h2>
+    <p>"{turn.exchange.answer.text()} changes just as {turn.exchange.call.text()} does."</p>
+  </hgroup>
+  <Onward/>
+}
+
+pub view Passed(solution: Exchange) {
+  <hgroup>
+    <p class="eyebrow">"No lamp this time"</p>
+    <h2>"One answer was {solution.answer.text()}"</h2>
+  </hgroup>
+  <Onward/>
+}
+
+view Onward() {
+  <button class="primary" autofocus on.click={game.next_turn()}>"Next call"</button>
+}

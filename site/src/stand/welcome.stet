@@ -1,0 +1,24 @@
+import icons { Icon }
+import ../game
+
+pub view Welcome() {
+  <hgroup>
+    <p class="eyebrow">"Band practice, half past nine"</p>
+    <h2>"Something is hovering over the green."</h2>
+  </hgroup>
+  <p>
+    "It flashes "
+    <b>"TAP"</b>
+    ", then "
+    <b>"TAPE"</b>
+    ", and waits for the band to show that it understands."
+  </p>
+  <ol>
+    <li><b>"Answer."</b> " Make the same change to another word, as in PIN → PINE."</li>
+    <li><b>"Lead."</b> " Play any pair that you like, and see whether the saucer can copy you."</li>
+    <li><b>"Take a bow."</b> " Every exchange that works goes into a closing fanfare."</li>
+  </ol>
+  <button class="primary" autofocus on.click={game.next_turn()}>
+    <Icon name={icons.music}/>"Strike up the band"
+  </button>
+}
