@@ -2,7 +2,7 @@
 import ./draft
 import ./rules/call { Call, Exchange, Miss }
 import ./rules/deal
-import ./rules/evening { Evening, Refusal, Turn }
+import ./rules/evening { Evening, Refusal, Side, Turn }
 import ./rules/songbook
 import ./rules/word { Misspelling, Pair, Word }
 import ./rules/wording
@@ -31,6 +31,15 @@ pub live solution = solve()
 
 fn solve() -> Exchange? {
   (try @call).judge((try @hand).solution, @book) catch _ { panic("a hand's solution has to count") }
+}
+
+// The pair that a side has on show.
+pub fn pair_of(side: Side) -> Pair {
+  match @phase {
+    :understood(turn) => turn.pair_of(side)
+    :passed(shown) => Turn { leader: :saucer, exchange: shown }.pair_of(side)
+    else => if side == :band { draft.sketch } else { @evening.calls.first() else word.blank_pair }
+  }
 }
 
 pub fn next_turn() {

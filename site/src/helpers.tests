@@ -20,3 +20,8 @@ pub fn answer(tab: BrowserTab, first: Str, second: Str) {
 pub fn heading(tab: BrowserTab) -> Text { tab.texts(css("h2")).join("") }
 pub fn remark(tab: BrowserTab) -> Text { tab.texts(css("p.remark")).join("") }
 pub fn lamps_lit(tab: BrowserTab) -> Int { tab.count(css(".lamp.lit")) }
+
+// The words on a side's tiles, as "TAP TAPE".
+pub fn tiles(tab: BrowserTab, side: Str) -> Text {
+  tab.texts(css(".tiles.{side} .word")).map(shown => shown.replace(" ", "")).join(" ")
+}

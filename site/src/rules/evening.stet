@@ -9,7 +9,15 @@ pub const lamp_count = 12
 
 pub type Side = saucer | band
 
+pub fn Side.other(self) -> Side {
+  if self == :saucer { :band } else { :saucer }
+}
+
 pub data Turn { leader: Side, exchange: Exchange }
+
+pub fn Turn.pair_of(self, side: Side) -> Pair {
+  if side == @leader { @exchange.call } else { @exchange.answer }
+}
 
 pub type Evening { pub readonly calls: List<Pair>, pub readonly turns: List<Turn> }
   claim @calls.size + @turns.size <= lamp_count

@@ -21,6 +21,22 @@ pub fn follow(steps: [Step], letters: [Letter]) -> Word? {
   follow(steps[1..], try first.apply(letters))
 }
 
+// One step of a recipe, as it was taken in one word.
+pub data Stage { before: Word, move: Move, after: Word }
+
+// Shows the working, for steps that can all be taken.
+pub fn stages(steps: [Step], letters: [Letter]) -> List<Stage> {
+  var taken = List<Stage>(), before: Word = letters
+  for next in steps {
+    move = next.move_for(before.size) else panic("this recipe doesn't suit the word")
+    after = move.apply(before)
+    taken.push(Stage { before, move, after })
+    before = after
+  }
+
+  taken
+}
+
 // The rule that the search has to agree with: a recipe is among the simplest if it's short, it
 // fits, and nothing with fewer steps fits.
 pub spec fn is_simplest(recipe: Recipe, pair: Pair) -> Bool {

@@ -71,6 +71,15 @@ pub fn Move.apply(self, letters: [Letter]) -> Word {
   changed
 }
 
+// Whether the letter that's at this index after the move was put there by it.
+pub fn Move.touches(self, index: Int) -> Bool {
+  match self {
+    :insert(_, at) => index == at
+    :swap(left, right) => index == left or index == right
+    :reverse => true
+  }
+}
+
 pub fn Step.apply(self, letters: [Letter]) -> Word? { (try @move_for(letters.size)).apply(letters) }
 
 // Every step that comes to this move, in a word of this size.

@@ -8,6 +8,8 @@ pub type Word = List<Letter>
 // A word, and what it's changed into.
 pub data Pair { first: Word, second: Word }
 
+pub const blank_pair = Pair { first: [], second: [] }
+
 pub type Misspelling = blank | not_letters | too_long
 
 // Reads what someone typed, in either case.

@@ -1,8 +1,14 @@
 // The village green at night, with the saucer above and the band below.
 import ../game
 import ./bandstand { Bandstand }
-import ./craft { Craft }
+import ./craft { Craft, Mood }
 import ./landscape { Landscape }
+import ./tiles { TileRow }
+
+live mood: Mood = match game.phase {
+  :understood(_) => :delighted
+  else => if game.remark?.puzzles_saucer == true { :puzzled } else { :waiting }
+}
 
 pub view Scene() {
   <svg
@@ -20,6 +26,8 @@ pub view Scene() {
     <Landscape/>
     <path fill="url(#beam)" d="M 346 182 H 454 L 720 600 H 80 Z"/>
     <Bandstand playing={[]}/>
-    <Craft mood={:waiting} lamps_lit={game.evening.turns.size}/>
+    <Craft mood={@mood} lamps_lit={game.evening.turns.size}/>
+    <TileRow side={:saucer} pair={game.pair_of(:saucer)} y={266}/>
+    <TileRow side={:band} pair={game.pair_of(:band)} y={362}/>
   </svg>
 }

@@ -1,5 +1,5 @@
 import test_tabs { BrowserTab, css, wait }
-import ../helpers { answer, heading, lamps_lit, remark, start, type_pair }
+import ../helpers { answer, heading, lamps_lit, remark, start, tiles, type_pair }
 
 with test_tabs
 
@@ -64,4 +64,27 @@ test "a hint gives the recipe, and lasts for one call" {
   expect heading(tab) == "One answer was PIN → PINE" and lamps_lit(tab) == 0
   tab.click("Next call")
   expect tab.is_visible("Call 2 of 6") and tab.count(css(".hint")) == 0
+}
+
+test "the tiles show the call, and follow what's typed" {
+  tab = start()
+  expect (tiles(tab, "saucer"), tiles(tab, "band")) == ("TAP TAPE", "? ?")
+  tab.type("First word", "pa l")
+  expect tiles(tab, "band") == "PAL ?"
+  answer(tab, "pal", "peal")
+  expect tab.count(css(".craft.puzzled")) == 1
+  answer(tab, "pal", "pale")
+  expect (tiles(tab, "saucer"), tiles(tab, "band")) == ("TAP TAPE", "PAL PALE")
+  expect tab.count(css(".craft.delighted")) == 1
+}
+
+test "the recipe that's revealed is the one that the answer followed" {
+  tab = start()
+  answer(tab, "step", "steep")
+  expect tab.texts(css(".recipe ol .step")) == ["add E as the 4th letter"]
+  expect tab.texts(css(".working.saucer")) == ["TAP → TAPE"]
+  expect tab.texts(css(".working.band")) == ["STEP → STEEP"]
+  expect tab.texts(css(".working mark")) == ["E", "E"]
+  tab.click("1 other recipe for TAP → TAPE, just as simple")
+  expect tab.texts(css("details li")) == ["add E at the end"]
 }

@@ -2,6 +2,7 @@
 import ../game
 import ../rules/call { Exchange }
 import ../rules/evening { Turn }
+import ./recipe_card { RecipeCard }
 
 pub view Understood(turn: Turn) {
   <hgroup>
@@ -9,6 +10,7 @@ pub view Understood(turn: Turn) {
     <h2>"The saucer understands!"</h2>
     <p>"{turn.exchange.answer.text()} changes just as {turn.exchange.call.text()} does."</p>
   </hgroup>
+  <RecipeCard exchange={turn.exchange} leader={turn.leader}/>
   <Onward/>
 }
 
@@ -17,6 +19,7 @@ pub view Passed(solution: Exchange) {
     <p class="eyebrow">"No lamp this time"</p>
     <h2>"One answer was {solution.answer.text()}"</h2>
   </hgroup>
+  <RecipeCard exchange={solution} leader={:saucer}/>
   <Onward/>
 }
 

@@ -1,0 +1,22 @@
+.recipe {
+  display: grid;
+  gap: 0.6rem;
+  padding: 0.9rem 1rem;
+  border: 1px solid #d9c79c;
+  border-radius: var(--radius);
+  background: #fffdf7;
+}
+
+h3, p, ol, li { margin: 0 }
+ol { display: grid; gap: 0.6rem; padding-left: 1.4rem }
+ol > li::marker, ol .step { font-weight: 700 }
+.step::first-letter { text-transform: uppercase }
+
+.working { font: 700 1.05rem / 1.6 var(--font-letters); letter-spacing: 0.06em }
+.saucer { color: var(--sea); --highlight: var(--glow) }
+.band { color: #8a5a0a; --highlight: var(--brass) }
+mark { padding: 0 0.12em; border-radius: 4px; background: var(--highlight); color: var(--ink) }
+
+details { padding: 0; border: 0; color: var(--faded-ink); font-size: 0.875rem }
+summary { font-weight: 400 }
+ul { margin: 0.3rem 0 0; padding-left: 1.4rem }
