@@ -18,7 +18,7 @@ view Page() {
 view Sheet() {
   match game.phase {
     :welcome => <Welcome/>
-    :composing => {
+    :composing | :listening => {
       if game.call is some(call) and game.hand is some(hand) {
         <Answering call={call} hand={hand}/>
       }

@@ -1,5 +1,8 @@
 // Where the evening has got to, and everything that the player can do to move it on.
 import ./draft
+import ./music/note { Half }
+import ./music/phrases
+import ./playback
 import ./rules/call { Call, Exchange, Miss }
 import ./rules/deal
 import ./rules/evening { Evening, Refusal, Side, Turn }
@@ -10,6 +13,7 @@ import ./rules/wording
 pub type Phase =
   | welcome
   | composing
+  | listening  // The band is playing the player's pair, and the saucer has yet to react.
   | understood(Turn)
   | passed(Exchange)  // The band gave up on a call, and is shown an answer.
 
@@ -22,6 +26,8 @@ pub var evening = Evening(deal.calls(@seed))
 pub var phase = Phase.welcome
 pub var remark: Remark? = none
 pub var shows_hint = false
+
+pub live is_listening = @phase is :listening
 
 pub live call = @evening.calls.first().map(waiting => Call(waiting))
 pub live hand = @call.map(waiting => deal.hand_for(waiting, @book, @seed + @evening.calls.size))
@@ -47,16 +53,33 @@ pub fn next_turn() {
   @remark = none
   @shows_hint = false
   draft.set("", "")
+  play_call()
 }
 
-pub fn edit_draft(first: Str, second: Str) {
+pub fn play_call() {
+  waiting = @evening.calls.first() else return playback.stop()
+  playback.play(phrases.pair(waiting, :saucer))
+}
+
+// A letter that's added to the end of a word is played as it's typed.
+pub fn type_word(half: Half, text: Str) {
+  before = copy draft.letters(half)
+  draft.set_word(half, text)
+  @remark = none
+  after = draft.letters(half)
+  if after.size == before.size + 1 and after[..before.size] == before {
+    playback.play(phrases.letter(after[before.size], half, before.size))
+  }
+}
+
+pub fn fill_draft(first: Str, second: Str) {
   draft.set(first, second)
   @remark = none
 }
 
 pub fn pick(card: Word) {
-  draft.pick(card)
   @remark = none
+  if draft.pick(card) is some(half) { playback.play(phrases.word(card, half)) }
 }
 
 pub fn show_hint() { @shows_hint = true }
@@ -65,27 +88,40 @@ pub fn pass() {
   shown = copy (@solution else return)
   @evening.pass(1)
   @phase = :passed(shown)
+  playback.play(phrases.pair(shown.answer, :band))
 }
 
-pub fn submit() {
+pub action submit() {
+  skip if running
+
   pair = draft.finished() catch misspelling {
     @remark = Remark { text: wording.misspelling_text(misspelling) }
     return
   }
 
+  @remark = none
+  @phase = :listening
+  tune = phrases.pair(pair, :band)
+  playback.play(tune)
+  await sleep(tune.duration())
   answer(pair)
 }
 
 fn answer(pair: Pair) {
   waiting = copy (@call else return)
   exchange = @evening.answer(pair, @book) catch error {
-    @remark = match error {
-      Miss(miss) => Remark { text: wording.miss_text(miss, waiting, pair), puzzles_saucer: true }
-      Refusal(refusal) => Remark { text: wording.refusal_text(refusal) }
-    }
-
-    return
+    return puzzle_over(match error {
+      Miss(miss) => wording.miss_text(miss, waiting, pair)
+      Refusal(refusal) => wording.refusal_text(refusal)
+    })
   }
 
   @phase = :understood(Turn { leader: :saucer, exchange })
+  playback.play(phrases.cheer())
+}
+
+fn puzzle_over(reason: Str) {
+  @phase = :composing
+  @remark = Remark { text: reason, puzzles_saucer: true }
+  playback.play(phrases.shrug())
 }

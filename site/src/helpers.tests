@@ -15,6 +15,7 @@ pub fn type_pair(tab: BrowserTab, first: Str, second: Str) {
 pub fn answer(tab: BrowserTab, first: Str, second: Str) {
   type_pair(tab, first, second)
   tab.click("Play my answer")
+  wait(3s)
 }
 
 pub fn heading(tab: BrowserTab) -> Text { tab.texts(css("h2")).join("") }

@@ -1,11 +1,13 @@
 // The village green at night, with the saucer above and the band below.
 import ../game
+import ../playback
 import ./bandstand { Bandstand }
 import ./craft { Craft, Mood }
 import ./landscape { Landscape }
 import ./tiles { TileRow }
 
 live mood: Mood = match game.phase {
+  :listening => :listening
   :understood(_) => :delighted
   else => if game.remark?.puzzles_saucer == true { :puzzled } else { :waiting }
 }
@@ -25,7 +27,7 @@ pub view Scene() {
     </defs>
     <Landscape/>
     <path fill="url(#beam)" d="M 346 182 H 454 L 720 600 H 80 Z"/>
-    <Bandstand playing={[]}/>
+    <Bandstand playing={playback.instruments}/>
     <Craft mood={@mood} lamps_lit={game.evening.turns.size}/>
     <TileRow side={:saucer} pair={game.pair_of(:saucer)} y={266}/>
     <TileRow side={:band} pair={game.pair_of(:band)} y={362}/>

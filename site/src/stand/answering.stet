@@ -20,6 +20,7 @@ pub view Answering(call: Call, hand: Hand) {
         <button
           type="button"
           class="plain"
+          disabled={game.is_listening}
           aria-pressed={draft.holds(card)}
           on.click={game.pick(card)}
         >
@@ -34,12 +35,15 @@ pub view Answering(call: Call, hand: Hand) {
     </p>
   }
   <div class="row aids">
+    <button class="ghost small" disabled={game.is_listening} on.click={game.play_call()}>
+      <Icon name={icons.repeat}/>"Hear the call"
+    </button>
     if not game.shows_hint {
       <button class="ghost small" on.click={game.show_hint()}>
         <Icon name={icons.lightbulb}/>"Hint"
       </button>
     }
-    <button class="ghost small" on.click={game.pass()}>
+    <button class="ghost small" disabled={game.is_listening} on.click={game.pass()}>
       <Icon name={icons.skip_forward}/>"Pass"
     </button>
   </div>

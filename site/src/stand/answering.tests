@@ -11,6 +11,7 @@ test "picking PIN and PINE answers the first call" {
   tab.click("PIN")
   tab.click("PINE")
   tab.click("Play my answer")
+  wait(3s)
   expect heading(tab) == "The saucer understands!" and lamps_lit(tab) == 1
   tab.click("Next call")
   expect tab.is_visible("Call 2 of 6") and fields(tab) == ("", "")

@@ -1,4 +1,5 @@
 form { display: flex; flex-direction: column; gap: 0.85rem }
+form > button { align-self: stretch }
 .pair { display: grid; grid-template-columns: 1fr auto 1fr; gap: 0.35rem; align-items: end }
 .pair button { margin-bottom: 0.35rem }
 label { min-width: 0; gap: 0.2rem; font-size: 0.8rem; color: var(--faded-ink) }

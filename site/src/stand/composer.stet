@@ -12,14 +12,15 @@ pub view Composer(submit_label: Str, children: view()) {
         id="first"
         label="First word"
         text={draft.first}
-        on.edit={game.edit_draft(value, draft.second)}
+        on.edit={game.type_word(:first, value)}
       />
       <button
         type="button"
         class="ghost icon"
         aria-label="Switch the words"
         title="Switch the words"
-        on.click={game.edit_draft(draft.second, draft.first)}
+        disabled={game.is_listening}
+        on.click={game.fill_draft(draft.second, draft.first)}
       >
         <Icon name={icons.arrow_right_left}/>
       </button>
@@ -27,10 +28,12 @@ pub view Composer(submit_label: Str, children: view()) {
         id="second"
         label="Second word"
         text={draft.second}
-        on.edit={game.edit_draft(draft.first, value)}
+        on.edit={game.type_word(:second, value)}
       />
     </div>
-    <button class="primary"><Icon name={icons.music}/>{submit_label}</button>
+    <button class="primary" aria-busy={game.is_listening}>
+      <Icon name={icons.music}/>{submit_label}
+    </button>
     <div role="status">
       if game.remark is some(remark) { <p class="remark">{remark.text}</p> }
     </div>
@@ -45,6 +48,7 @@ view WordField(id: HtmlName, label: Str, text: Str, on.edit: Text) {
       autocomplete="off"
       autocapitalize="characters"
       spellcheck="false"
+      readonly={game.is_listening}
       value={text}
       on.input={on.edit(value)}
     />

@@ -1,0 +1,58 @@
+import test_tabs { BrowserTab, css, wait }
+import ./helpers { heading, lamps_lit, start, type_pair }
+
+with test_tabs
+
+// The letters that light up on a side's tiles during the next while, with no repeats in a row.
+fn flashes(tab: BrowserTab, side: Str, time: Duration) -> Text {
+  var seen = "", last = ""
+  for _ in 0..time.ms() / 50 {
+    lit = tab.texts(css(".tiles.{side} .lit")).join("")
+    if lit != last { seen.add(lit) }
+    last = lit
+    wait(50ms)
+  }
+
+  seen
+}
+
+test "the saucer flashes TAP and then TAPE, while the low brass plays" {
+  tab = start()
+  expect tab.count(css(".playing")) == 2 and tab.count(css(".playing.for-saucer")) == 2
+  expect flashes(tab, "saucer", 3s) == "TAPTAPE"
+  expect tab.count(css(".playing")) == 0 and tab.count(css(".tile.lit")) == 0
+  tab.click("Hear the call")
+  expect flashes(tab, "saucer", 3s) == "TAPTAPE"
+}
+
+test "the band plays a card that's picked, and a letter that's typed" {
+  tab = start()
+  tab.click("PIN")
+  expect tab.count(css(".playing")) == 2 and tab.count(css(".playing.for-saucer")) == 0
+  expect flashes(tab, "band", 2s) == "PIN"
+  tab.type("Second word", "s")
+  expect flashes(tab, "band", 1s) == "S"
+  tab.type("Second word", "")
+  expect flashes(tab, "band", 1s) == ""
+}
+
+test "the saucer reacts once it has heard the whole answer" {
+  tab = start()
+  type_pair(tab, "pin", "pine")
+  tab.press_in("Second word", "enter")
+  expect flashes(tab, "band", 2s) == "PINPINE" and lamps_lit(tab) == 0
+  wait(500ms)
+  expect heading(tab) == "The saucer understands!" and lamps_lit(tab) == 1
+}
+
+test "nothing can change an answer, or give it twice, while it's being played" {
+  tab = start()
+  type_pair(tab, "pin", "pine")
+  tab.press_in("Second word", "enter")
+  wait(1s)
+  tab.press_in("Second word", "enter")
+  expect tab.is_disabled("Pass") and tab.is_disabled("PIN") and tab.is_disabled("Switch the words")
+  expect tab.attribute("First word", "readonly") is not none
+  wait(10s)
+  expect heading(tab) == "The saucer understands!" and lamps_lit(tab) == 1
+}
