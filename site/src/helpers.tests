@@ -1,5 +1,21 @@
 // Steps that the page tests share.
 import test_tabs { BrowserTab, css, open_tab, wait }
+import ./music/note { Piece }
+import ./sound/speaker { Speaker }
+
+// Keeps the piece that's playing, in place of making a sound.
+pub data FakeSpeaker { playing: Piece? = none, is_muted: Bool = false }
+
+pub FakeSpeaker is Speaker {
+  fn play(edit self, piece: Piece) -> Speaker.play {
+    @playing = piece
+    :begun
+  }
+
+  fn hush(edit self) { @playing = none }
+
+  fn set_muted(edit self, is_muted: Bool) { @is_muted = is_muted }
+}
 
 pub fn start() -> BrowserTab {
   tab = open_tab("/")

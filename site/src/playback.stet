@@ -1,7 +1,9 @@
 // Plays one piece at a time, and says which notes are sounding so that the scene can follow.
 import ./music/note { Note, Piece, Spot }
+import ./sound/speaker { Speaker }
 
 pub var sounding: List<Note> = []
+pub var is_muted = false
 
 pub live instruments = @sounding.map(note => note.instrument)
 
@@ -10,6 +12,8 @@ pub fn is_sounding(spot: Spot) -> Bool { @sounding.any(note => note.spot == spot
 pub action play(piece: Piece) {
   restart if running
 
+  @sounding = []
+  _ = await Speaker.play(piece)
   began = Clock.monotonic()
   for tick in 0..piece.ticks() {
     @sounding = piece.sounding_at(tick)
@@ -23,5 +27,11 @@ pub action play(piece: Piece) {
 
 pub fn stop() {
   play.stop()
+  Speaker.hush()
   @sounding = []
+}
+
+pub fn toggle_mute() {
+  @is_muted = not @is_muted
+  Speaker.set_muted(@is_muted)
 }

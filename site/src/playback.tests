@@ -1,7 +1,8 @@
 import test_tabs { BrowserTab, css, wait }
-import ./helpers { heading, lamps_lit, start, type_pair }
+import ./sound/speaker { Speaker }
+import ./helpers { FakeSpeaker, heading, lamps_lit, start, type_pair }
 
-with test_tabs
+with test_tabs, Speaker = FakeSpeaker {}
 
 // The letters that light up on a side's tiles during the next while, with no repeats in a row.
 fn flashes(tab: BrowserTab, side: Str, time: Duration) -> Text {
@@ -55,4 +56,21 @@ test "nothing can change an answer, or give it twice, while it's being played" {
   expect tab.attribute("First word", "readonly") is not none
   wait(10s)
   expect heading(tab) == "The saucer understands!" and lamps_lit(tab) == 1
+}
+
+test "the loudspeaker gets the notes of the letters that flash" {
+  tab = start()
+  expect Speaker.playing?.notes.filter(note => note.instrument == :trombone).map(note => note.pitch)
+    == [51, 56, 60, 51, 56, 60, 63]
+  tab.click("PIN")
+  expect Speaker.playing?.notes.map(note => note.pitch) == [72, 70, 65]
+}
+
+test "muting the band leaves its lights on" {
+  tab = start()
+  tab.click("Mute")
+  expect Speaker.is_muted and tab.attribute("Mute", "aria-pressed") == "true"
+  expect flashes(tab, "saucer", 3s) == "TAPTAPE"
+  tab.click("Mute")
+  expect not Speaker.is_muted
 }

@@ -5,7 +5,7 @@ import ./recipe { longest_recipe }
 import ./step { Place, Step }
 import ./word { Misspelling, Pair, longest_word, spell }
 
-pub fn step_text(step: Step) -> Text {
+fn step_text(step: Step) -> Text {
   match step {
     :insert(letter, 1) => "add {Char(letter)} at the front"
     :insert(letter, -1) => "add {Char(letter)} at the end"
@@ -37,6 +37,13 @@ table ordinal(number: Int) -> Text {
 }
 
 pub fn recipe_text(steps: [Step]) -> Text { steps.map(step_text).join(", then ") }
+
+// The same, to stand by itself.
+pub fn instruction(steps: [Step]) -> Text {
+  text = recipe_text(steps)
+  initial = text.first_bytes(1)
+  initial.upper_ascii() + text[initial.size..]
+}
 
 pub fn misspelling_text(misspelling: Misspelling) -> Text {
   match misspelling {

@@ -1,7 +1,8 @@
 import test_tabs { BrowserTab, css, wait }
-import ../helpers { answer, heading, lamps_lit, remark, start, tiles, type_pair }
+import ../sound/speaker { Speaker }
+import ../helpers { FakeSpeaker, answer, heading, lamps_lit, remark, start, tiles, type_pair }
 
-with test_tabs
+with test_tabs, Speaker = FakeSpeaker {}
 
 fn fields(tab: BrowserTab) -> (Text, Text) { (tab.value("First word"), tab.value("Second word")) }
 
@@ -82,10 +83,10 @@ test "the tiles show the call, and follow what's typed" {
 test "the recipe that's revealed is the one that the answer followed" {
   tab = start()
   answer(tab, "step", "steep")
-  expect tab.texts(css(".recipe ol .step")) == ["add E as the 4th letter"]
+  expect tab.texts(css(".recipe ol .step")) == ["Add E as the 4th letter"]
   expect tab.texts(css(".working.saucer")) == ["TAP → TAPE"]
   expect tab.texts(css(".working.band")) == ["STEP → STEEP"]
   expect tab.texts(css(".working mark")) == ["E", "E"]
   tab.click("1 other recipe for TAP → TAPE, just as simple")
-  expect tab.texts(css("details li")) == ["add E at the end"]
+  expect tab.texts(css("details li")) == ["Add E at the end"]
 }

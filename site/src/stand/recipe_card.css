@@ -10,7 +10,6 @@
 h3, p, ol, li { margin: 0 }
 ol { display: grid; gap: 0.6rem; padding-left: 1.4rem }
 ol > li::marker, ol .step { font-weight: 700 }
-.step::first-letter { text-transform: uppercase }
 
 .working { font: 700 1.05rem / 1.6 var(--font-letters); letter-spacing: 0.06em }
 .saucer { color: var(--sea); --highlight: var(--glow) }

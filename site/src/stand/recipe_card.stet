@@ -16,7 +16,7 @@ pub view RecipeCard(exchange: Exchange, leader: Side) {
     <ol>
       for i, step in exchange.recipe key i {
         <li>
-          <p class="step">{wording.step_text(step)}</p>
+          <p class="step">{wording.instruction([step])}</p>
           <Working stage={@call_stages[i]} side={leader}/>
           <Working stage={@answer_stages[i]} side={leader.other()}/>
         </li>
@@ -48,7 +48,7 @@ view Alternatives(exchange: Exchange) {
         "{@others.size.with_noun("other recipe", "other recipes")} for {exchange.call.text()}, just as simple"
       </summary>
       <ul>
-        for i in 0..@shown { <li class="step">{wording.recipe_text(@others[i])}</li> }
+        for i in 0..@shown { <li class="step">{wording.instruction(@others[i])}</li> }
         if @others.size > @shown { <li>"…and {@others.size - @shown} more"</li> }
       </ul>
     </details>

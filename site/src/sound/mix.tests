@@ -1,0 +1,48 @@
+import math { tau }
+import ../music/phrases
+import ../rules/word { pair }
+
+// How strong a frequency is during the tenth of a second from `seconds`.
+fn level(samples: [F32], seconds: F64, frequency: F64) -> F64 {
+  var along = 0.0, across = 0.0
+  for at, sample in samples[samples_in(seconds)..samples_in(seconds + 0.1)] {
+    angle = tau * frequency * F64(at) / F64(sample_rate)
+    along += F64(sample) * angle.cos()
+    across += F64(sample) * angle.sin()
+  }
+
+  along.hypot(across)
+}
+
+fn peak(samples: [F32]) -> F64 { samples.map(sample => F64(sample).abs()).max() else 0.0 }
+
+test "each of TAP's notes is heard in tune, at its own time" {
+  (seconds, frequency) = each((0.08, 311.1), (0.35, 415.3), (0.62, 523.3))
+  heard = record(phrases.word(pair("TAP TAPE").first, :first)).right
+  semitone = 2.0.pow(1.0 / 12.0)
+  expect level(heard, seconds, frequency) > 3.0 * level(heard, seconds, frequency * semitone)
+  expect level(heard, seconds, frequency) > 3.0 * level(heard, seconds, frequency / semitone)
+}
+
+test "a trumpet's overtones are stronger than its fundamental" {
+  heard = record(phrases.word(pair("A A").first, :first)).right
+  expect level(heard, 0.1, 3.0 * 415.3) > level(heard, 0.1, 415.3)
+}
+
+test "the saucer is heard from the left, and the band from the right" {
+  saucer = record(phrases.pair(pair("TAP TAPE"), :saucer))
+  band = record(phrases.pair(pair("TAP TAPE"), :band))
+  expect peak(saucer.left) > peak(saucer.right) and peak(band.right) > peak(band.left)
+}
+
+test "a phrase is loud enough to hear, doesn't clip, and ends in silence" {
+  piece = each(
+    phrases.cheer(),
+    phrases.shrug(),
+    phrases.pair(pair("DULL LULLED"), :saucer),
+    phrases.letter('E', :first, 0),
+  )
+  heard = record(piece).left
+  expect 0.15 < peak(heard) < 0.95
+  expect peak(heard[..4]) < 0.01 and peak(heard[heard.size - 200..]) < 0.005
+}
