@@ -4,6 +4,7 @@ import ./scene/scene { Scene }
 import ./playback
 import ./sound/speaker { Speaker, WebAudio }
 import ./stand/answering { Answering }
+import ./stand/leading { Leading }
 import ./stand/outcome { Passed, Understood }
 import ./stand/welcome { Welcome }
 
@@ -37,6 +38,8 @@ view Sheet() {
     :composing | :listening => {
       if game.call is some(call) and game.hand is some(hand) {
         <Answering call={call} hand={hand}/>
+      } else {
+        <Leading/>
       }
     }
     :understood(turn) => <Understood turn={turn}/>

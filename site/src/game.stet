@@ -1,4 +1,5 @@
 // Where the evening has got to, and everything that the player can do to move it on.
+import worker
 import ./draft
 import ./music/note { Half }
 import ./music/phrases
@@ -6,8 +7,9 @@ import ./playback
 import ./rules/call { Call, Exchange, Miss }
 import ./rules/deal
 import ./rules/evening { Evening, Refusal, Side, Turn }
+import ./rules/saucer { Reply }
 import ./rules/songbook
-import ./rules/word { Misspelling, Pair, Word }
+import ./rules/word { Misspelling, Pair, Word, spell }
 import ./rules/wording
 
 pub type Phase =
@@ -91,6 +93,11 @@ pub fn pass() {
   playback.play(phrases.pair(shown.answer, :band))
 }
 
+pub fn skip_to_leading() {
+  @evening.pass(@evening.calls.size)
+  next_turn()
+}
+
 pub action submit() {
   skip if running
 
@@ -99,15 +106,25 @@ pub action submit() {
     return
   }
 
+  if @evening.leader() == :band { await lead(pair) } else { await answer(pair) }
+}
+
+pub fn lead_with(pair: Pair) {
+  fill_draft(spell(pair.first), spell(pair.second))
+  submit()
+}
+
+// The band plays the player's pair, and this returns how long that will take.
+fn start_playing(pair: Pair) -> Duration {
   @remark = none
   @phase = :listening
   tune = phrases.pair(pair, :band)
   playback.play(tune)
-  await sleep(tune.duration())
-  answer(pair)
+  tune.duration()
 }
 
 fn answer(pair: Pair) {
+  await sleep(start_playing(pair))
   waiting = copy (@call else return)
   exchange = @evening.answer(pair, @book) catch error {
     return puzzle_over(match error {
@@ -118,6 +135,36 @@ fn answer(pair: Pair) {
 
   @phase = :understood(Turn { leader: :saucer, exchange })
   playback.play(phrases.cheer())
+}
+
+fn lead(pair: Pair) {
+  if @evening.objection_to(pair) is some(refusal) {
+    @remark = Remark { text: wording.refusal_text(refusal) }
+    return
+  }
+
+  // The saucer thinks while the band plays.
+  ends = Clock.monotonic() + start_playing(pair)
+  reply = await think_about(pair)
+  await sleep(ends - Clock.monotonic())
+  match reply {
+    :imitation(exchange) => imitate(exchange)
+    :no_recipe => puzzle_over(wording.no_recipe_text(pair))
+    :no_words(recipe) => puzzle_over(wording.no_words_text(pair, recipe))
+  }
+}
+
+// A long lead can have a thousand recipes to try on every listed word, so a worker does that.
+fn think_about(pair: Pair) -> Reply {
+  (heard, choice) = (@evening.words_heard(), Random.below(1_000_000_000))
+  await worker.run(() => saucer.reply_to(pair, songbook.built_in(), heard, choice))
+    else saucer.reply_to(pair, @book, heard, choice)
+}
+
+fn imitate(exchange: Exchange) {
+  @evening.add_lead(exchange) catch refusal { return puzzle_over(wording.refusal_text(refusal)) }
+  @phase = :understood(Turn { leader: :band, exchange })
+  playback.play(phrases.pair(exchange.answer, :saucer).then(phrases.cheer()))
 }
 
 fn puzzle_over(reason: Str) {

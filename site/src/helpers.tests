@@ -42,3 +42,18 @@ pub fn lamps_lit(tab: BrowserTab) -> Int { tab.count(css(".lamp.lit")) }
 pub fn tiles(tab: BrowserTab, side: Str) -> Text {
   tab.texts(css(".tiles.{side} .word")).map(shown => shown.replace(" ", "")).join(" ")
 }
+
+// Answers the first call, and skips the rest.
+pub fn start_leading() -> BrowserTab {
+  tab = start()
+  answer(tab, "pin", "pine")
+  tab.click("Next call")
+  tab.click("Skip to leading")
+  tab
+}
+
+pub fn lead(tab: BrowserTab, first: Str, second: Str) {
+  type_pair(tab, first, second)
+  tab.click("Play it to the saucer")
+  wait(3s)
+}

@@ -46,5 +46,10 @@ pub view Answering(call: Call, hand: Hand) {
     <button class="ghost small" disabled={game.is_listening} on.click={game.pass()}>
       <Icon name={icons.skip_forward}/>"Pass"
     </button>
+    if game.evening.calls.size < call_count {
+      <button class="ghost small" disabled={game.is_listening} on.click={game.skip_to_leading()}>
+        <Icon name={icons.fast_forward}/>"Skip to leading"
+      </button>
+    }
   </div>
 }

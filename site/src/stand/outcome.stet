@@ -7,7 +7,11 @@ import ./recipe_card { RecipeCard }
 pub view Understood(turn: Turn) {
   <hgroup>
     <p class="eyebrow">"Lamp {game.evening.turns.size} is lit"</p>
-    <h2>"The saucer understands!"</h2>
+    if turn.leader == :saucer {
+      <h2>"The saucer understands!"</h2>
+    } else {
+      <h2>"The saucer replies {turn.exchange.answer.text()}"</h2>
+    }
     <p>"{turn.exchange.answer.text()} changes just as {turn.exchange.call.text()} does."</p>
   </hgroup>
   <RecipeCard exchange={turn.exchange} leader={turn.leader}/>
@@ -24,5 +28,15 @@ pub view Passed(solution: Exchange) {
 }
 
 view Onward() {
-  <button class="primary" autofocus on.click={game.next_turn()}>"Next call"</button>
+  live has_led = game.evening.turns.any(turn => turn.leader == :band)
+
+  <button class="primary" autofocus on.click={game.next_turn()}>
+    if game.evening.leader() == :saucer {
+      "Next call"
+    } else if @has_led {
+      "Lead again"
+    } else {
+      "Take the lead"
+    }
+  </button>
 }

@@ -1,0 +1,9 @@
+.ideas { display: flex; flex-wrap: wrap; gap: 0.4rem; align-items: center }
+.ideas p { color: var(--faded-ink); font-size: 0.875rem }
+
+.ideas button {
+  border-color: #d9c79c;
+  border-radius: 1rem;
+  background: #fffdf7;
+  font: 700 0.8rem var(--font-letters);
+}

@@ -1,0 +1,32 @@
+// The music stand while the band has the lead.
+import ../game
+import ../rules/recipe { longest_recipe }
+import ../rules/word { pair }
+import ./composer { Composer }
+
+// Leads that show what the saucer can do, and one that it can't.
+const ideas = [
+  "ZORP ZORPY", "STRESSED DESSERTS", "LISTEN SILENT", "EARTH HEART", "TUBA TUBAS", "CAT DOG",
+].map(text => pair(text))
+
+pub view Leading() {
+  <hgroup>
+    <p class="eyebrow">"Your lead"</p>
+    <h2 tabindex="-1" autofocus>"Play the saucer any pair"</h2>
+    <p>
+      "Made-up words are welcome. It will look for a recipe of up to {longest_recipe} insertions, "
+      "swaps or reversals, and try it on words of its own."
+    </p>
+  </hgroup>
+  <Composer submit_label="Play it to the saucer"/>
+  <div class="ideas" role="group" aria-label="Ideas">
+    <p>"Or try"</p>
+    for idea in ideas key idea.text() {
+      if game.evening.objection_to(idea) is none {
+        <button class="small" disabled={game.is_listening} on.click={game.lead_with(idea)}>
+          {idea.text()}
+        </button>
+      }
+    }
+  </div>
+}
