@@ -1,12 +1,17 @@
 main {
   display: grid;
-  grid-template-columns: minmax(0, 1fr) clamp(24rem, 34vw, 30rem);
+  grid-template:
+    "stage stand" minmax(0, 1fr)
+    "score stand" auto
+    / minmax(0, 1fr) clamp(24rem, 34vw, 30rem);
   height: 100dvh;
 }
 
-.stage { min-height: 0 }
+.stage { grid-area: stage }
+.score { grid-area: score }
 
 .stand {
+  grid-area: stand;
   display: flex;
   flex-direction: column;
   gap: 1rem;

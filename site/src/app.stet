@@ -1,9 +1,12 @@
 import icons { Icon }
+import widgets/dialog
 import ./game
 import ./scene/scene { Scene }
 import ./playback
+import ./score { Score }
 import ./sound/speaker { Speaker, WebAudio }
 import ./stand/answering { Answering }
+import ./stand/finale { Finale, ask_to_start_over }
 import ./stand/leading { Leading }
 import ./stand/outcome { Passed, Understood }
 import ./stand/welcome { Welcome }
@@ -13,9 +16,20 @@ with Speaker = WebAudio {}
 view Page() {
   <main>
     <div class="stage"><Scene/></div>
+    <div class="score"><Score/></div>
     <section class="stand light">
       <header>
         <h1>"Trading Words With a Saucer"</h1>
+        if game.phase is not :welcome {
+          <button
+            class="ghost icon"
+            aria-label="Start over"
+            title="Start over"
+            on.click={await ask_to_start_over()}
+          >
+            <Icon name={icons.rotate_ccw}/>
+          </button>
+        }
         <button
           class="ghost icon"
           aria-label="Mute"
@@ -27,6 +41,7 @@ view Page() {
         </button>
       </header>
       <Sheet/>
+      <dialog.ConfirmDialog/>
     </section>
   </main>
 }
@@ -44,5 +59,6 @@ view Sheet() {
     }
     :understood(turn) => <Understood turn={turn}/>
     :passed(solution) => <Passed solution={solution}/>
+    :finale => <Finale/>
   }
 }

@@ -1,6 +1,7 @@
 // Where the evening has got to, and everything that the player can do to move it on.
 import worker
 import ./draft
+import ./music/fanfare { fanfare, turn_at }
 import ./music/note { Half }
 import ./music/phrases
 import ./playback
@@ -18,6 +19,7 @@ pub type Phase =
   | listening  // The band is playing the player's pair, and the saucer has yet to react.
   | understood(Turn)
   | passed(Exchange)  // The band gave up on a call, and is shown an answer.
+  | finale
 
 // Why the last pair didn't light a lamp.
 pub data Remark { text: Text, puzzles_saucer: Bool = false }
@@ -41,11 +43,20 @@ fn solve() -> Exchange? {
   (try @call).judge((try @hand).solution, @book) catch _ { panic("a hand's solution has to count") }
 }
 
+// The exchange that the fanfare has reached, while it's playing. The opening counts as part of the
+// first exchange, and the coda as part of the last.
+pub live fanfare_turn = if @phase is :finale {
+  playback.position.map(tick => turn_at(tick).clamp(0, @evening.turns.size - 1))
+} else {
+  none
+}
+
 // The pair that a side has on show.
 pub fn pair_of(side: Side) -> Pair {
   match @phase {
     :understood(turn) => turn.pair_of(side)
     :passed(shown) => Turn { leader: :saucer, exchange: shown }.pair_of(side)
+    :finale => @evening.turns[@fanfare_turn else @evening.turns.size - 1].pair_of(side)
     else => if side == :band { draft.sketch } else { @evening.calls.first() else word.blank_pair }
   }
 }
@@ -95,6 +106,20 @@ pub fn pass() {
 
 pub fn skip_to_leading() {
   @evening.pass(@evening.calls.size)
+  next_turn()
+}
+
+pub fn play_fanfare() {
+  if @evening.turns.is_empty() { return }
+  @phase = :finale
+  @remark = none
+  playback.play(fanfare(@evening.turns))
+}
+
+pub fn start_over() {
+  submit.stop()
+  @seed = Random.below(1_000_000_000)
+  @evening = Evening(deal.calls(@seed))
   next_turn()
 }
 

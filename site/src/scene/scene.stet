@@ -3,12 +3,13 @@ import ../game
 import ../playback
 import ./bandstand { Bandstand }
 import ./craft { Craft, Mood }
+import ./fireworks { Fireworks }
 import ./landscape { Landscape }
 import ./tiles { TileRow }
 
 live mood: Mood = match game.phase {
   :listening => :listening
-  :understood(_) => :delighted
+  :understood(_) | :finale => :delighted
   else => if game.remark?.puzzles_saucer == true { :puzzled } else { :waiting }
 }
 
@@ -26,6 +27,7 @@ pub view Scene() {
       </linearGradient>
     </defs>
     <Landscape/>
+    if game.fanfare_turn is not none { <Fireworks/> }
     <path fill="url(#beam)" d="M 346 182 H 454 L 720 600 H 80 Z"/>
     <Bandstand playing={playback.instruments}/>
     <Craft mood={@mood} lamps_lit={game.evening.turns.size}/>

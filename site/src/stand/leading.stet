@@ -3,6 +3,7 @@ import ../game
 import ../rules/recipe { longest_recipe }
 import ../rules/word { pair }
 import ./composer { Composer }
+import ./finale { FanfareButton }
 
 // Leads that show what the saucer can do, and one that it can't.
 const ideas = [
@@ -29,4 +30,5 @@ pub view Leading() {
       }
     }
   </div>
+  <FanfareButton/>
 }

@@ -2,6 +2,7 @@
 import ../game
 import ../rules/call { Exchange }
 import ../rules/evening { Turn }
+import ./finale { FanfareButton }
 import ./recipe_card { RecipeCard }
 
 pub view Understood(turn: Turn) {
@@ -30,13 +31,19 @@ pub view Passed(solution: Exchange) {
 view Onward() {
   live has_led = game.evening.turns.any(turn => turn.leader == :band)
 
-  <button class="primary" autofocus on.click={game.next_turn()}>
-    if game.evening.leader() == :saucer {
-      "Next call"
-    } else if @has_led {
-      "Lead again"
-    } else {
-      "Take the lead"
-    }
-  </button>
+  if game.evening.is_full() {
+    <p>"That's every lamp lit!"</p>
+    <FanfareButton is_main/>
+  } else if game.evening.leader() == :saucer {
+    <Continue label="Next call"/>
+  } else if @has_led {
+    <Continue label="Lead again"/>
+    <FanfareButton/>
+  } else {
+    <Continue label="Take the lead"/>
+  }
+}
+
+view Continue(label: Str) {
+  <button class="primary" autofocus on.click={game.next_turn()}>{label}</button>
 }

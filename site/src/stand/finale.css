@@ -1,0 +1,9 @@
+.row { --gap: 0.5rem }
+.row button { flex: 1 }
+ol { margin: 0; padding-left: 1.8rem }
+li { margin: 0; padding: 0.3rem 0.5rem; border-radius: 6px; line-height: 1.3; transition: background 0.3s }
+li[aria-current="true"] { background: #fbe3a4 }
+b { display: inline-block; margin-right: 0.6rem; font: 700 0.9rem var(--font-letters) }
+.saucer { color: var(--sea) }
+.band { color: #8a5a0a }
+small { display: block; color: var(--faded-ink) }

@@ -1,0 +1,71 @@
+// The music stand during and after the closing fanfare.
+import icons { Icon }
+import widgets/dialog
+import ../game
+import ../playback
+import ../rules/wording
+
+pub view Finale() {
+  live turns = game.evening.turns
+  live leads = @turns.count(turn => turn.leader == :band)
+
+  <hgroup>
+    <p class="eyebrow">"The closing fanfare"</p>
+    <h2>"Fanfare for Band and Saucer, in {@turns.size.with_noun("Exchange", "Exchanges")}"</h2>
+    <p>
+      "You answered {(@turns.size - @leads).with_noun("call", "calls")}, and the saucer copied {@leads} of yours."
+    </p>
+  </hgroup>
+  <button
+    class="primary"
+    autofocus
+    on.click={if playback.play.running { playback.stop() } else { game.play_fanfare() }}
+  >
+    if playback.play.running {
+      <Icon name={icons.square}/>"Stop"
+    } else {
+      <Icon name={icons.play}/>"Play it again"
+    }
+  </button>
+  <div class="row">
+    if not game.evening.is_full() {
+      <button on.click={game.next_turn()}>"Keep talking"</button>
+    }
+    <button on.click={await ask_to_start_over()}>"New evening"</button>
+  </div>
+  <ol aria-label="Program">
+    for i, turn in @turns key i {
+      <li aria-current={game.fanfare_turn == i}>
+        <b class={turn.leader.name}>{turn.exchange.call.text()}</b>
+        " "
+        <b class={turn.leader.other().name}>{turn.exchange.answer.text()}</b>
+        " "
+        <small>{wording.instruction(turn.exchange.recipe)}</small>
+      </li>
+    }
+  </ol>
+}
+
+pub fn ask_to_start_over() {
+  is_sure = game.evening.turns.is_empty()
+    or await dialog.confirm(
+      "Start a new evening?",
+      detail: "This evening's fanfare will be lost.",
+      accept: "Start afresh",
+      is_destructive: true,
+    )
+  if is_sure { game.start_over() }
+}
+
+pub view FanfareButton(is_main: Bool = false) {
+  if not game.evening.turns.is_empty() {
+    <button
+      class.primary={is_main}
+      autofocus={is_main}
+      disabled={game.is_listening}
+      on.click={game.play_fanfare()}
+    >
+      <Icon name={icons.party_popper}/>"Play the fanfare"
+    </button>
+  }
+}

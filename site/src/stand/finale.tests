@@ -1,0 +1,122 @@
+import test_tabs { BrowserTab, css, wait }
+import ../helpers {
+  FakeSpeaker, answer, heading, lamps_lit, lead, start, start_leading, tiles, type_pair,
+}
+import ../sound/speaker { Speaker }
+
+with test_tabs, Speaker = FakeSpeaker {}
+
+// The band answers one call, and then has one lead fail and one work.
+fn finale_of_two() -> BrowserTab {
+  tab = start_leading()
+  lead(tab, "cat", "dog")
+  lead(tab, "qqq", "qqqty")
+  tab.click("Play the fanfare")
+  tab
+}
+
+test "the fanfare has the exchanges that worked, and no others" {
+  tab = start()
+  expect tab.count(css("#score svg")) == 0
+  answer(tab, "pal", "peal")
+  answer(tab, "pin", "pine")
+  tab.click("Next call")
+  tab.click("Pass")
+  tab.click("Next call")
+  tab.click("Skip to leading")
+  lead(tab, "cat", "dog")
+  lead(tab, "zorp", "zorpy")
+  reply = tiles(tab, "saucer")
+  tab.click("Play the fanfare")
+  expect tab.texts(css("#score text")).join(" ") == "TAP TAPE PIN PINE ZORP ZORPY {reply}"
+  expect tab.texts(css("#score text.band")) == ["PIN", "PINE", "ZORP", "ZORPY"]
+  expect tab.texts(css("ol b"))
+    == ["TAP → TAPE", "PIN → PINE", "ZORP → ZORPY", reply.replace(" ", " → ")]
+  expect tab.texts(css("ol small")) == ["Add E at the end", "Add Y at the end"]
+  expect heading(tab) == "Fanfare for Band and Saucer, in 2 Exchanges"
+  expect Speaker.playing?.notes.count(note => note.spot is not none) == 7 + 7 + 9 + 9
+}
+
+test "the tally tells answers from leads" {
+  tab = finale_of_two()
+  tab.click("Keep talking")
+  lead(tab, "zorp", "zorpy")
+  tab.click("Play the fanfare")
+  expect tab.is_visible("You answered 1 call, and the saucer copied 2 of yours.")
+}
+
+test "the score writes TAP as three rising notes in its first bar" {
+  tab = start()
+  answer(tab, "pin", "pine")
+  expect tab.count(css(".note.saucer")) == 7 and tab.count(css(".note.band")) == 7
+  places = [1, 2, 3, 4].map(n => tab.attribute(css(".note:nth-of-type({n})"), "transform") else "")
+  expect places.join(" ") == "translate(7 49) translate(23 40) translate(39 31) translate(77 49)"
+}
+
+test "the scene and the program follow the fanfare, which can be stopped and played again" {
+  tab = finale_of_two()
+  wait(3s)
+  expect tiles(tab, "band") == "PIN PINE"
+    and tab.texts(css("[aria-current=true] b.band")) == ["PIN → PINE"]
+  wait(3s)
+  expect tiles(tab, "band") == "QQQ QQQTY"
+    and tab.texts(css(".current text.band")) == ["QQQ", "QQQTY"]
+  expect tab.count(css(".burst")) > 0
+  tab.click("Stop")
+  expect Speaker.playing is none and tab.count(css(".playing, .burst, .current")) == 0
+  tab.click("Play it again")
+  wait(11s)
+  expect tab.is_visible("Stop")
+  wait(2s)
+  expect tab.is_visible("Play it again")
+}
+
+test "going back to the conversation stops the fanfare, and keeps its exchanges" {
+  tab = finale_of_two()
+  tab.click("Keep talking")
+  expect Speaker.playing is none
+    and heading(tab) == "Play the saucer any pair"
+    and lamps_lit(tab) == 2
+}
+
+test "there's no fanfare until something has been understood" {
+  tab = start()
+  tab.click("Pass")
+  tab.click("Next call")
+  tab.click("Skip to leading")
+  expect not tab.is_visible("Play the fanfare")
+  lead(tab, "zorp", "zorpy")
+  expect tab.is_visible("Play the fanfare")
+}
+
+test "once every lamp is lit, only the fanfare is left" {
+  tab = start_leading()
+  for letter in "ABCDEFGHIJK".chars {
+    lead(tab, "{letter}ZZ", "{letter}ZZE")
+    if lamps_lit(tab) < 12 { tab.click("Lead again") }
+  }
+
+  expect lamps_lit(tab) == 12 and not tab.is_visible("Lead again")
+  tab.click("Play the fanfare")
+  expect tab.count(css("ol li")) == 12 and not tab.is_visible("Keep talking")
+}
+
+test "a new evening asks first, and then begins again from TAP" {
+  tab = finale_of_two()
+  tab.click("New evening")
+  tab.click("Cancel")
+  expect lamps_lit(tab) == 2
+  tab.click("New evening")
+  tab.click("Start afresh")
+  expect heading(tab) == "The saucer plays TAP → TAPE" and lamps_lit(tab) == 0
+}
+
+test "starting over while an answer is being played forgets that answer" {
+  tab = start()
+  type_pair(tab, "pin", "pine")
+  tab.click("Play my answer")
+  wait(1s)
+  tab.click("Start over")
+  wait(5s)
+  expect tab.is_visible("Call 1 of 6") and lamps_lit(tab) == 0 and tab.is_enabled("PIN")
+}
