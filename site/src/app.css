@@ -14,8 +14,8 @@ main {
   grid-area: stand;
   display: flex;
   flex-direction: column;
-  gap: 1rem;
-  padding: 1.25rem 1.75rem;
+  gap: 0.85rem;
+  padding: 1rem 1.75rem;
   overflow-y: auto;
   background: var(--paper);
   color: var(--ink);
@@ -25,7 +25,21 @@ header {
   display: flex;
   align-items: center;
   padding-bottom: 0.6rem;
-  border-bottom: 3px double #cdb987;
+  border-bottom: 3px double var(--rule);
 }
 
 h1 { flex: 1; color: var(--tunic); font-size: 1.3rem; letter-spacing: 0 }
+
+/* On a phone the scene stays at the top, and the stand scrolls under it. */
+@media (max-width: 52rem) and (min-height: 30rem) {
+  main {
+    grid-template: "stage" auto "stand" 1fr "score" auto / minmax(0, 1fr);
+    height: auto;
+    min-height: 100dvh;
+  }
+
+  .stage { position: sticky; top: 0; z-index: 1; height: var(--phone-stage) }
+  .stand { padding: 0.5rem 1rem 1rem; overflow: visible }
+  header { padding-bottom: 0.25rem }
+  h1 { font-size: 1.1rem }
+}

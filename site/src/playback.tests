@@ -22,7 +22,7 @@ test "the saucer flashes TAP and then TAPE, while the low brass plays" {
   expect tab.count(css(".playing")) == 2 and tab.count(css(".playing.for-saucer")) == 2
   expect flashes(tab, "saucer", 3s) == "TAPTAPE"
   expect tab.count(css(".playing")) == 0 and tab.count(css(".tile.lit")) == 0
-  tab.click("Hear the call")
+  tab.click("Replay")
   expect flashes(tab, "saucer", 3s) == "TAPTAPE"
 }
 

@@ -22,17 +22,19 @@ fn swap_text(one: Place, other: Place) -> Text {
 }
 
 fn place_text(place: Place) -> Text {
-  match place {
-    1 => "first"
-    -1 => "last"
-    else => if place > 0 { ordinal(place) } else { "{ordinal(-place)}-last" }
-  }
+  if place == -1 { return "last" }
+  if place > 0 { ordinal(place) } else { "{ordinal(-place)}-last" }
 }
 
-// No word is long enough to have a 21st letter.
 table ordinal(number: Int) -> Text {
-  2    => "2nd"
-  3    => "3rd"
+  1    => "first"
+  2    => "second"
+  3    => "third"
+  4    => "fourth"
+  5    => "fifth"
+  6    => "sixth"
+  7    => "seventh"
+  8    => "eighth"
   else => "{number}th"
 }
 
@@ -95,7 +97,7 @@ pub fn no_recipe_text(lead: Pair) -> Text {
     "it would take more than {longest_recipe} steps"
   }
 
-  "The saucer has no reply. It has no recipe for {lead.text()}, since {reason}."
+  "The saucer has no reply. {lead.text()} has no recipe, since {reason}."
 }
 
 pub fn no_words_text(lead: Pair, steps: [Step]) -> Text {

@@ -9,16 +9,16 @@ fn feedback(call: Str, answer: Str) -> Text {
 }
 
 test "each kind of step has its own words" {
-  expect recipes_for("TAP TAPE") == ["add E at the end", "add E as the 4th letter"]
-  expect recipes_for("TOP STOP") == ["add S at the front", "add S as the 4th-last letter"]
+  expect recipes_for("TAP TAPE") == ["add E at the end", "add E as the fourth letter"]
+  expect recipes_for("TOP STOP") == ["add S at the front", "add S as the fourth-last letter"]
   expect recipes_for("STAR RATS") == ["reverse the word"]
   expect recipes_for("DEAL LEAD") == [
     "swap the first and last letters",
-    "swap the first and 4th letters",
-    "swap the 4th-last and last letters",
-    "swap the 4th and 4th-last letters",
+    "swap the first and fourth letters",
+    "swap the fourth-last and last letters",
+    "swap the fourth and fourth-last letters",
   ]
-  expect recipes_for("SALT SLAT")[0] == "swap the 2nd and 3rd letters"
+  expect recipes_for("SALT SLAT")[0] == "swap the second and third letters"
   expect recipes_for("PAN SNAP")[0] == "reverse the word, then add S at the front"
 }
 

@@ -3,10 +3,10 @@
 .cards button {
   justify-content: center;
   min-height: 2.75rem;
-  border: 1px solid #d9c79c;
+  border: 1px solid var(--rule);
   border-radius: 8px;
-  background: #fffdf7;
-  box-shadow: 0 2px 0 #d9c79c;
+  background: var(--card-paper);
+  box-shadow: 0 2px 0 var(--rule);
   font: 700 1.05rem var(--font-letters);
   letter-spacing: 0.06em;
   text-align: center;
@@ -30,4 +30,9 @@
   background: #dff3e6;
 }
 
-.aids { --gap: 0.25rem; justify-content: center }
+.aids { --gap: 0; justify-content: center }
+
+@media (max-width: 52rem) {
+  .cards { grid-template-columns: repeat(4, 1fr); gap: 0.4rem }
+  .cards button { padding-inline: 0; font-size: 0.9rem; letter-spacing: 0 }
+}

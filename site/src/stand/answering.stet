@@ -36,7 +36,7 @@ pub view Answering(call: Call, hand: Hand) {
   }
   <div class="row aids">
     <button class="ghost small" disabled={game.is_listening} on.click={game.play_call()}>
-      <Icon name={icons.repeat}/>"Hear the call"
+      <Icon name={icons.repeat}/>"Replay"
     </button>
     if not game.shows_hint {
       <button class="ghost small" on.click={game.show_hint()}>

@@ -83,10 +83,10 @@ test "the tiles show the call, and follow what's typed" {
 test "the recipe that's revealed is the one that the answer followed" {
   tab = start()
   answer(tab, "step", "steep")
-  expect tab.texts(css(".recipe ol .step")) == ["Add E as the 4th letter"]
+  expect tab.texts(css(".recipe ol .step")) == ["Add E as the fourth letter"]
   expect tab.texts(css(".working.saucer")) == ["TAP → TAPE"]
   expect tab.texts(css(".working.band")) == ["STEP → STEEP"]
   expect tab.texts(css(".working mark")) == ["E", "E"]
-  tab.click("1 other recipe for TAP → TAPE, just as simple")
+  tab.click("1 other recipe for this call, just as simple")
   expect tab.texts(css("details li")) == ["Add E at the end"]
 }

@@ -8,7 +8,7 @@ input {
   width: 100%;
   height: 3rem;
   padding-inline: 0.25rem;
-  background: #fffdf7;
+  background: var(--card-paper);
   color: var(--ink);
   font: 700 1.2rem var(--font-letters);
   letter-spacing: 0.06em;
@@ -23,4 +23,5 @@ input {
   border-left: 4px solid var(--tunic);
   border-radius: 4px;
   background: #f7e0cf;
+  scroll-margin: 1rem;
 }

@@ -35,7 +35,7 @@ pub view Composer(submit_label: Str, children: view()) {
       <Icon name={icons.music}/>{submit_label}
     </button>
     <div role="status">
-      if game.remark is some(remark) { <p class="remark">{remark.text}</p> }
+      if game.remark is some(remark) { <p id="remark" class="remark" on.mount={Window.scroll_into_view("remark")}>{remark.text}</p> }
     </div>
   </form>
 }

@@ -2,8 +2,8 @@
 .ideas p { color: var(--faded-ink); font-size: 0.875rem }
 
 .ideas button {
-  border-color: #d9c79c;
+  border: 1px solid var(--rule);
   border-radius: 1rem;
-  background: #fffdf7;
+  background: var(--card-paper);
   font: 700 0.8rem var(--font-letters);
 }

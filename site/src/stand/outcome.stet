@@ -10,10 +10,10 @@ pub view Understood(turn: Turn) {
     <p class="eyebrow">"Lamp {game.evening.turns.size} is lit"</p>
     if turn.leader == :saucer {
       <h2>"The saucer understands!"</h2>
+      <p>"{turn.exchange.answer.text()} changes just as {turn.exchange.call.text()} does."</p>
     } else {
       <h2>"The saucer replies {turn.exchange.answer.text()}"</h2>
     }
-    <p>"{turn.exchange.answer.text()} changes just as {turn.exchange.call.text()} does."</p>
   </hgroup>
   <RecipeCard exchange={turn.exchange} leader={turn.leader}/>
   <Onward/>

@@ -2,9 +2,9 @@
   display: grid;
   gap: 0.6rem;
   padding: 0.9rem 1rem;
-  border: 1px solid #d9c79c;
+  border: 1px solid var(--rule);
   border-radius: var(--radius);
-  background: #fffdf7;
+  background: var(--card-paper);
 }
 
 h3, p, ol, li { margin: 0 }
@@ -13,7 +13,7 @@ ol > li::marker, ol .step { font-weight: 700 }
 
 .working { font: 700 1.05rem / 1.6 var(--font-letters); letter-spacing: 0.06em }
 .saucer { color: var(--sea); --highlight: var(--glow) }
-.band { color: #8a5a0a; --highlight: var(--brass) }
+.band { color: var(--amber); --highlight: var(--brass) }
 mark { padding: 0 0.12em; border-radius: 4px; background: var(--highlight); color: var(--ink) }
 
 details { padding: 0; border: 0; color: var(--faded-ink); font-size: 0.875rem }

@@ -45,7 +45,7 @@ view Alternatives(exchange: Exchange) {
   if not @others.is_empty() {
     <details>
       <summary>
-        "{@others.size.with_noun("other recipe", "other recipes")} for {exchange.call.text()}, just as simple"
+        "{@others.size.with_noun("other recipe", "other recipes")} for this call, just as simple"
       </summary>
       <ul>
         for i in 0..@shown { <li class="step">{wording.instruction(@others[i])}</li> }

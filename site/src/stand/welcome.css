@@ -13,3 +13,5 @@ li::before {
   background: var(--brass);
   font: 700 1rem var(--font-letters);
 }
+
+.aside { color: var(--faded-ink); font-size: 0.875rem; text-align: center }

@@ -21,4 +21,5 @@ pub view Welcome() {
   <button class="primary" autofocus on.click={game.next_turn()}>
     <Icon name={icons.music}/>"Strike up the band"
   </button>
+  <p class="aside">"Turn your sound on. Every letter is a note."</p>
 }
