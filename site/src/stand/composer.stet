@@ -31,11 +31,13 @@ pub view Composer(submit_label: Str, children: view()) {
         on.edit={game.type_word(:second, value)}
       />
     </div>
-    <button class="primary" aria-busy={game.is_listening}>
+    <button class="primary" aria-busy={if game.is_listening { true } else { none }}>
       <Icon name={icons.music}/>{submit_label}
     </button>
     <div role="status">
-      if game.remark is some(remark) { <p id="remark" class="remark" on.mount={Window.scroll_into_view("remark")}>{remark.text}</p> }
+      if game.remark is some(remark) {
+        <p id="remark" class="remark" on.mount={Window.scroll_into_view("remark")}>{remark.text}</p>
+      }
     </div>
   </form>
 }

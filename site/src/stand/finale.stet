@@ -1,7 +1,11 @@
 // The music stand during and after the closing fanfare.
+import browser
 import icons { Icon }
 import widgets/dialog
+import ../sound/speaker
+import ../sound/wav { wav_bytes }
 import ../game
+import ../music/fanfare { fanfare }
 import ../playback
 import ../rules/wording
 
@@ -21,7 +25,9 @@ pub view Finale() {
     autofocus
     on.click={if playback.play.running { playback.stop() } else { game.play_fanfare() }}
   >
-    if playback.play.running {
+    if playback.play.running and playback.position is none {
+      "The band takes a breath…"
+    } else if playback.play.running {
       <Icon name={icons.square}/>"Stop"
     } else {
       <Icon name={icons.play}/>"Play it again"
@@ -31,6 +37,7 @@ pub view Finale() {
     if not game.evening.is_full() {
       <button on.click={game.next_turn()}>"Keep talking"</button>
     }
+    <button on.click={await save_recording()}><Icon name={icons.download}/>"Save as WAV"</button>
     <button on.click={await ask_to_start_over()}>"New evening"</button>
   </div>
   <ol aria-label="Program">
@@ -44,6 +51,11 @@ pub view Finale() {
       </li>
     }
   </ol>
+}
+
+fn save_recording() {
+  recording = await speaker.record(fanfare(game.evening.turns))
+  Files.download(File([Uint8Array(wav_bytes(recording))], "saucer-fanfare.wav", type: "audio/wav"))
 }
 
 pub fn ask_to_start_over() {

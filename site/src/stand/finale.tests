@@ -120,3 +120,14 @@ test "starting over while an answer is being played forgets that answer" {
   wait(5s)
   expect tab.is_visible("Call 1 of 6") and lamps_lit(tab) == 0 and tab.is_enabled("PIN")
 }
+
+test "the fanfare can be saved as a sound file of the right length" {
+  tab = finale_of_two()
+  tab.click("Save as WAV")
+  wait(1s)
+  [file] = tab.downloads() else panic("there should be one download")
+  expect file.name == "saucer-fanfare.wav" and file.body.starts_with("RIFF")
+
+  // Thirteen bars of 0.92 seconds, and 0.9 for the echo.
+  expect (file.body.size - 44) / 4 / 441 == 1286
+}
