@@ -1,5 +1,5 @@
 import test_tabs { css, open_tab, wait }
-import ./helpers { FakeSpeaker, answer, lead, start }
+import ./helpers { FakeSpeaker, answer, heading, lamps_lit, lead, start, start_leading }
 
 test "the saucer arrives with twelve dark lamps" with test_tabs {
   tab = open_tab("/")
@@ -20,4 +20,52 @@ test "the page fits a phone, from the first call to the fanfare"
   tab.click("Play the fanfare")
   wait(1s)
   expect not tab.overflows_horizontally(css("html"))
+}
+
+test "a reload keeps the call, its cards and the lamps" with test_tabs, Speaker = FakeSpeaker {} {
+  tab = start()
+  answer(tab, "pin", "pine")
+  tab.click("Next call")
+  tab.click("Pass")
+  tab.click("Next call")
+  (call, cards) = (heading(tab), tab.texts(css(".cards button")))
+  tab.reload()
+  tab.click("Carry on where you left off")
+  expect tab.is_visible("Call 3 of 6") and lamps_lit(tab) == 1
+  expect heading(tab) == call and tab.texts(css(".cards button")) == cards
+}
+
+test "a reload keeps the band's leads, and another tab has its own evening"
+    with test_tabs, Speaker = FakeSpeaker {} {
+  tab = start_leading()
+  lead(tab, "zorp", "zorpy")
+  score = tab.texts(css("#score text"))
+  tab.reload()
+  expect tab.texts(css("#score text")) == score and lamps_lit(tab) == 2
+  expect lamps_lit(open_tab("/")) == 0
+}
+
+test "a damaged save gives a fresh evening" with test_tabs, Speaker = FakeSpeaker {} {
+  tab = start_leading()
+  saved = tab.stored(:session, "evening") else panic("nothing was saved")
+  tab.store(:session, "evening", each("\{oops", saved.replace("PINE", "PINK")), is_heard: false)
+  tab.reload()
+  expect tab.is_visible("Strike up the band") and lamps_lit(tab) == 0
+}
+
+test "no run of clicks and keys breaks the page" with test_tabs, Speaker = FakeSpeaker {} {
+  set_time_limit(2m)
+  tab = if each(false, true) { start_leading() } else { start() }
+  tab.run_random_steps(80)
+}
+
+test "the browser's own audio plays, mutes and stops without an error" with test_tabs {
+  set_time_limit(2m)
+  tab = start_leading()
+  tab.click("Mute")
+  tab.click("Play the fanfare")
+  wait(2s)
+  expect tab.count(css(".playing")) > 0
+  tab.click("Stop")
+  expect tab.is_visible("Play it again") and tab.browser_messages().is_empty()
 }

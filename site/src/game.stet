@@ -1,4 +1,5 @@
 // Where the evening has got to, and everything that the player can do to move it on.
+import storage
 import worker
 import ./draft
 import ./music/fanfare { fanfare, turn_at }
@@ -7,6 +8,7 @@ import ./music/phrases
 import ./playback
 import ./rules/call { Call, Exchange, Miss }
 import ./rules/deal
+import ./rules/diary { Diary, diary_of }
 import ./rules/evening { Evening, Refusal, Side, Turn }
 import ./rules/saucer { Reply }
 import ./rules/songbook
@@ -24,17 +26,31 @@ pub type Phase =
 // Why the last pair didn't light a lamp.
 pub data Remark { text: Text, puzzles_saucer: Bool = false }
 
-pub var book = songbook.built_in()
-var seed = Random.below(1_000_000_000)
-pub var evening = Evening(deal.calls(@seed))
+var book = songbook.built_in()
+
+// Each tab has its own evening, which outlasts a reload.
+live saved = storage.slot<Diary?>("evening", none, area: :session)
+
+var seed = @saved.value?.seed else new_seed()
+pub var evening = @saved.value?.replay(@book) else Evening(deal.calls(@seed))
 pub var phase = Phase.welcome
 pub var remark: Remark? = none
 pub var shows_hint = false
 
+task save {
+  restart on @evening, @seed
+
+  @saved.set(diary_of(@evening, @seed))
+}
+
+fn new_seed() -> u32 { u32(Random.below(1_000_000_000)) }
+
 pub live is_listening = @phase is :listening
 
 pub live call = @evening.calls.first().map(waiting => Call(waiting))
-pub live hand = @call.map(waiting => deal.hand_for(waiting, @book, @seed + @evening.calls.size))
+
+pub live hand =
+  @call.map(waiting => deal.hand_for(waiting, @book, Int(@seed) + @evening.calls.size))
 
 // One answer that can be made from the cards, and its recipe.
 pub live solution = solve()
@@ -62,6 +78,7 @@ pub fn pair_of(side: Side) -> Pair {
 }
 
 pub fn next_turn() {
+  if @evening.is_full() { return play_fanfare() }
   @phase = :composing
   @remark = none
   @shows_hint = false
@@ -118,7 +135,7 @@ pub fn play_fanfare() {
 
 pub fn start_over() {
   submit.stop()
-  @seed = Random.below(1_000_000_000)
+  @seed = new_seed()
   @evening = Evening(deal.calls(@seed))
   next_turn()
 }
@@ -181,7 +198,7 @@ fn lead(pair: Pair) {
 
 // A long lead can have a thousand recipes to try on every listed word, so a worker does that.
 fn think_about(pair: Pair) -> Reply {
-  (heard, choice) = (@evening.words_heard(), Random.below(1_000_000_000))
+  (heard, choice) = (@evening.words_heard(), new_seed())
   await worker.run(() => saucer.reply_to(pair, songbook.built_in(), heard, choice))
     else saucer.reply_to(pair, @book, heard, choice)
 }

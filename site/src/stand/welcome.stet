@@ -1,7 +1,10 @@
 import icons { Icon }
+import ../rules/deal
 import ../game
 
 pub view Welcome() {
+  live is_fresh = game.evening.calls.size == deal.call_count
+
   <hgroup>
     <p class="eyebrow">"Band practice, half past nine"</p>
     <h2>"Something is hovering over the green."</h2>
@@ -19,7 +22,8 @@ pub view Welcome() {
     <li><b>"Take a bow."</b> " Every exchange that works goes into a closing fanfare."</li>
   </ol>
   <button class="primary" autofocus on.click={game.next_turn()}>
-    <Icon name={icons.music}/>"Strike up the band"
+    <Icon name={icons.music}/>
+    if @is_fresh { "Strike up the band" } else { "Carry on where you left off" }
   </button>
   <p class="aside">"Turn your sound on. Every letter is a note."</p>
 }

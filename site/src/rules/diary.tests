@@ -1,0 +1,39 @@
+import ./word { pair }
+
+fn entry(call: Str, answer: Str, band_led: Bool = false) -> Entry {
+  Entry { call: spelling_of(pair(call)), answer: spelling_of(pair(answer)), band_led }
+}
+
+test "an evening of answers, passes and a lead comes back as it was at each point" {
+  answered = each(0b000000, 0b000001, 0b101010, 0b111111)
+  book = songbook.built_in()
+  var played = Evening(deal.calls(7))
+  for round in 0..deal.call_count {
+    if (answered >> round) & 1 == 1 {
+      _ = played.answer(Call(played.calls[0]).answers(book)[0], book)
+    } else {
+      played.pass(1)
+    }
+
+    expect diary_of(played, 7).replay(book) == played
+  }
+
+  played.add_lead(Call(pair("ZORP ZORPE")).judge(pair("PLAN PLANE"), book))
+  expect diary_of(played, 7).replay(book) == played
+}
+
+test "a diary that play couldn't have written is refused" {
+  good = entry("TAP TAPE", "PIN PINE")
+  entries: List<Entry> = each(
+    [entry("TAP TAPE", "PAL PEAL")],
+    [entry("TAP TAPE", "ZORP ZORPE")],
+    [entry("CAN CANE", "PIN PINE")],
+    [entry("CAT DOG", "PIN PINE", band_led: true)],
+    [good, good],
+    [Entry { ..good, answer: Spelling { first: "", second: "7" } }],
+  )
+  book = songbook.built_in()
+  expect Diary { seed: 1, calls_left: 0, entries }.replay(book) is none
+  expect Diary { seed: 1, calls_left: 6, entries: [good] }.replay(book) is none
+  expect Diary { seed: 1, calls_left: 5, entries: [good] }.replay(book) is not none
+}
