@@ -28,6 +28,7 @@ pub fn reply_to(lead: Pair, book: Songbook, heard: [Word], seed: Int) -> Reply {
   answers = call.answers(book)
   if answers.is_empty() { return :no_words(recipe) }
   chosen = answers[favorite(answers, lead, heard, seed)]
+  prove answers.has(chosen) and counts(chosen, lead, book)  // So the judge can't refuse it.
   :imitation(call.judge(chosen, book) catch _ { never })
 }
 

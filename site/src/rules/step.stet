@@ -60,6 +60,12 @@ pub fn Move.suits(self, size: Size) -> Bool {
 
 pub fn Move.apply(self, letters: [Letter]) -> Word {
   require @suits(letters.size)
+  claim match self {
+    :insert(letter, at) => result == letters[..at] + [letter] + letters[at..]
+    :swap(left, right) =>
+      result == letters.with_item_at(left, letters[right]).with_item_at(right, letters[left])
+    :reverse => result == letters.reversed()
+  }
 
   var changed: Word = letters
   match self {
