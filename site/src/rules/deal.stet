@@ -79,7 +79,7 @@ fn near_misses(call: Call, book: Songbook) -> List<Pair> {
   gained = letters_gained(call.pair)
   var misses = List<Pair>()
   for first in book.words {
-    seconds = by_letters.get((first + gained).sorted()) else continue
+    seconds = by_letters.get((first + copy gained).sorted()) else continue
     outcomes = call.outcomes(first)
     for second in seconds {
       if not outcomes.has(second) { misses.push(Pair { first, second }) }

@@ -73,7 +73,8 @@ pub fn miss_text(miss: Miss, call: Call, answer: Pair) -> Text {
 }
 
 fn different_change_text(call: Call, answer: Pair) -> Text {
-  if call.outcomes(answer.second).has(answer.first) {
+  switched = Pair { first: answer.second, second: answer.first }
+  if switched != call.pair and call.outcomes(switched.first).has(switched.second) {
     return "So close! That's the right change, but backward. Try the words the other way round."
   }
 

@@ -31,6 +31,9 @@ test "a miss is told what the saucer's change would have made" {
   expect feedback("TOP POT", "STONE TONES")
     == "Not quite. The saucer's change could turn STONE into ENOTS, but not into TONES."
   expect feedback("TAP TAPE", "PINE PIN").starts_with("So close!")
+
+  // Switching these would only make an echo.
+  expect feedback("TAP TAPE", "TAPE TAP").starts_with("Not quite.")
 }
 
 test "the saucer says why it has no recipe" {

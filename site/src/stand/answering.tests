@@ -90,3 +90,21 @@ test "the recipe that's revealed is the one that the answer followed" {
   tab.click("1 other recipe for this call, just as simple")
   expect tab.texts(css("details li")) == ["Add E at the end"]
 }
+
+test "all six calls can be answered from the cards, starting from each hint's word" {
+  set_time_limit(2m)
+  tab = start()
+  for round in 1..=6 {
+    tab.click("Hint")
+    hint = tab.texts(css(".hint")).join("")
+    first = hint.cut_last(' ').1?.strip_suffix(".") else panic("the hint names no word")
+    cards = tab.texts(css(".cards button"))
+    expect cards.size == 12 and cards.has(first)
+    for second in cards {
+      if lamps_lit(tab) < round and second != first { answer(tab, first, second) }
+    }
+
+    expect lamps_lit(tab) == round
+    tab.click(if round < 6 { "Next call" } else { "Take the lead" })
+  }
+}
