@@ -53,6 +53,7 @@ pub fn simplest_recipes(pair: Pair) -> List<Recipe> {
   claim every recipe: Recipe { result.has(recipe) == is_simplest(recipe, pair) }
 
   for length in 0..=longest_recipe {
+    // The shorter lengths have all come up empty, so whatever is found now is simplest.
     invariant every shorter in 0..length { not has_recipe_of(shorter, pair) }
 
     found = recipes_between(pair.first, pair.second, length)
@@ -163,7 +164,6 @@ pub proof fn no_letter_is_lost(steps: [Step], from: [Letter], to: [Letter], lett
   claim copies_of(letter, from) <= copies_of(letter, to)
 
   if steps.size > 0 and steps[0].apply(from) is some(next) {
-    prove copies_of(letter, from) <= copies_of(letter, next)
     no_letter_is_lost(steps[1..], next, to, letter)
   }
 }

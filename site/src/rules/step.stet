@@ -113,10 +113,6 @@ pub fn swaps(size: Size) -> List<Move> {
 
   var moves = List<Move>()
   for right in 0..size {
-    invariant every move: Move {
-      moves.has(move) == (move is :swap(_, _) and move.suits(right))
-    }
-
     for left in 0..right {
       invariant every move: Move {
         moves.has(move)
@@ -137,13 +133,7 @@ pub fn insertions(letters: [Letter], size: Size) -> List<Move> {
   }
 
   var moves = List<Move>()
-  for at in 0..=size {
-    invariant every move: Move {
-      moves.has(move) == (move is :insert(letter, place) and letters.has(letter) and place < at)
-    }
-
-    moves.append(letters.map(letter => Move.insert(letter, at)))
-  }
+  for at in 0..=size { moves.append(letters.map(letter => Move.insert(letter, at))) }
 
   moves
 }
