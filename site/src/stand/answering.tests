@@ -64,6 +64,7 @@ test "a hint gives the recipe, and lasts for one call" {
   expect tab.texts(css(".hint")) == ["Hint: add E at the end. Try starting from PIN."]
   tab.click("Pass")
   expect heading(tab) == "One answer was PIN → PINE" and lamps_lit(tab) == 0
+  expect (tiles(tab, "saucer"), tiles(tab, "band")) == ("TAP TAPE", "PIN PINE")
   tab.click("Next call")
   expect tab.is_visible("Call 2 of 6") and tab.count(css(".hint")) == 0
 }

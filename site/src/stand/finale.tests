@@ -90,6 +90,7 @@ test "there's no fanfare until something has been understood" {
 }
 
 test "once every lamp is lit, only the fanfare is left" {
+  set_time_limit(2m)
   tab = start_leading()
   for letter in "ABCDEFGHIJK".chars {
     lead(tab, "{letter}ZZ", "{letter}ZZE")
@@ -99,6 +100,9 @@ test "once every lamp is lit, only the fanfare is left" {
   expect lamps_lit(tab) == 12 and not tab.is_visible("Lead again")
   tab.click("Play the fanfare")
   expect tab.count(css("ol li")) == 12 and not tab.is_visible("Keep talking")
+  tab.reload()
+  tab.click("Carry on where you left off")
+  expect heading(tab) == "Fanfare for Band and Saucer, in 12 Exchanges"
 }
 
 test "a new evening asks first, and then begins again from TAP" {

@@ -73,3 +73,31 @@ test "every idea but the last gets a reply, and is then taken off the list" {
 
   expect tab.texts(css(".ideas button")) == ["CAT → DOG"] and lamps_lit(tab) == 6
 }
+
+test "a swap marks both letters, and the recipes that aren't listed are counted" {
+  tab = start_leading()
+  lead(tab, "xyz", "zyx")
+  tab.click("4 other recipes for this call, just as simple")
+  expect tab.count(css("details li")) == 4
+  tab.click("Lead again")
+
+  // There are two swaps, in either order, and each has four readings.
+  lead(tab, "vwxyz", "wvxzy")
+  expect tab.texts(css(".working.band mark")).sorted() == ["V", "W", "Y", "Z"]
+  tab.click("31 other recipes for this call, just as simple")
+  expect tab.count(css("details li")) == 5 and tab.is_visible("…and 27 more")
+}
+
+test "the saucer doesn't repeat itself while it has other replies" {
+  tab = start_leading()
+  var replies = Set<Text>()
+
+  // The songbook has FOR, HAS, PAR and SIX to add TY to.
+  for letter in "ABCD".chars {
+    lead(tab, "{letter}QQ", "{letter}QQTY")
+    replies.add(tiles(tab, "saucer"))
+    tab.click("Lead again")
+  }
+
+  expect replies.size == 4
+}
