@@ -15,8 +15,8 @@ pub view Leading() {
     <p class="eyebrow">"Your lead"</p>
     <h2 tabindex="-1" autofocus>"Play the saucer any pair"</h2>
     <p>
-      "Made-up words are welcome. It can insert a letter, swap two letters' places or reverse the "
-      "word, in up to {longest_recipe} steps."
+      "Made-up words are welcome. The saucer can insert a letter, swap two letters' places or "
+      "reverse the word, in up to {longest_recipe} steps."
     </p>
   </hgroup>
   <Composer submit_label="Play it to the saucer"/>
