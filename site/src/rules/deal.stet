@@ -1,6 +1,7 @@
 // Chooses the saucer's calls for an evening, and the word cards that the band gets for each.
 import random { Rng }
 import ./call { Call }
+import ./evening { are_different }
 import ./songbook { Songbook }
 import ./word { Letter, Pair, Word }
 
@@ -23,9 +24,13 @@ const rounds: List<List<Text>> = [
 
 pub const call_count = rounds.size
 
+const calls_by_round: List<List<Pair>> = rounds.map(choices => choices.map(text => word.pair(text)))
+
 pub fn calls(seed: Int) -> List<Pair> {
+  claim result.size == call_count and are_different(result)
+
   var rng = random.new(seed)
-  rounds.map(choices => word.pair(choices[rng.below(choices.size)]))
+  calls_by_round.map(choices => copy choices[rng.below(choices.size)])
 }
 
 // The cards hide some answers among pairs that look as if they might be. `solution` is the one that

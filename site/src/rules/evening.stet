@@ -21,11 +21,26 @@ pub fn Turn.pair_of(self, side: Side) -> Pair {
 
 pub type Evening { pub readonly calls: List<Pair>, pub readonly turns: List<Turn> }
   claim @calls.size + @turns.size <= lamp_count
+  // A call lights only one lamp: it's in just one turn, and then it isn't waiting any more.
+  claim are_different(@turns.map(turn => turn.exchange.call) + @calls)
+  // A lead changes its word, and comes only once the saucer has no calls left.
+  claim every turn in @turns {
+    if turn.leader == :band {
+      turn.exchange.call.first != turn.exchange.call.second and @calls.is_empty()
+    }
+  }
+
+pub spec fn are_different(calls: [Pair]) -> Bool {
+  every later in 0..calls.size {
+    every earlier in 0..later { calls[earlier] != calls[later] }
+  }
+}
 
 pub type Refusal = out_of_turn | lamps_full | unchanged | repeated
 
 pub fn Evening.new(calls: [Pair]) -> Evening {
   require calls.size <= lamp_count
+  proved require are_different(calls)
   claim result.calls == calls and result.turns.is_empty()
 
   Evening { calls, turns: [] }
@@ -65,8 +80,25 @@ pub fn Evening.pass(edit self, count: Size) {
   @calls.remove_range(0, count)
 }
 
+// The rule for a lead. It's the band's turn, a lamp is dark, and the pair is a change that's new.
+pub spec fn Evening.welcomes(self, lead: Pair) -> Bool {
+  @calls.size == 0
+    and @turns.size < lamp_count
+    and lead.first != lead.second
+    and every turn in @turns { turn.exchange.call != lead }
+}
+
 // Why the band can't lead with this pair now, if it can't.
 pub fn Evening.objection_to(self, lead: Pair) -> Refusal? {
+  claim (result is none) == @welcomes(lead)
+  claim match result {
+    some(:out_of_turn) => @calls.size > 0
+    some(:lamps_full) => @turns.size == lamp_count
+    some(:unchanged) => lead.first == lead.second
+    some(:repeated) => any turn in @turns { turn.exchange.call == lead }
+    none => true
+  }
+
   if not @calls.is_empty() { return :out_of_turn }
   if @is_full() { return :lamps_full }
   if lead.first == lead.second { return :unchanged }
@@ -76,7 +108,7 @@ pub fn Evening.objection_to(self, lead: Pair) -> Refusal? {
 
 // Adds a lead of the band's that the saucer has imitated.
 pub fn Evening.add_lead(edit self, exchange: Exchange) {
-  claim succeeds == (old @objection_to(exchange.call) is none)
+  claim succeeds == (old self).welcomes(exchange.call)
   claim if fails { identical(self, old self) }
   claim if succeeds {
     @calls == old @calls and @turns == old @turns + [Turn { leader: :band, exchange }]

@@ -41,3 +41,11 @@ test "there's room for twelve exchanges" {
   expect evening.is_full()
   expect evening.add_lead(reversal("LIVE EVIL")) fails Refusal.lamps_full
 }
+
+test "a call that was answered can't be led, but one that was passed can" {
+  var evening = Evening([pair("TAP TAPE"), pair("LIVE EVIL")])
+  _ = evening.answer(pair("PIN PINE"), book())
+  evening.pass(1)
+  expect evening.objection_to(pair("TAP TAPE")) == :repeated
+  expect evening.objection_to(pair("LIVE EVIL")) is none
+}
