@@ -24,10 +24,28 @@ pub fn follow(steps: [Step], letters: [Letter]) -> Word? {
 // One step of a recipe, as it was taken in one word.
 pub data Stage { before: Word, move: Move, after: Word }
 
+spec fn shows(stage: Stage, taken: Step) -> Bool {
+  taken.move_for(stage.before.size) == stage.move and taken.apply(stage.before) == stage.after
+}
+
 // Shows the working, for steps that can all be taken.
 pub fn stages(steps: [Step], letters: [Letter]) -> List<Stage> {
+  // There's a stage for each step, and it takes that step.
+  claim result.size == steps.size and every at, stage in result { shows(stage, steps[at]) }
+
+  // It starts from the word, each stage goes on from the last, and it ends where the recipe does.
+  claim every at, stage in result {
+    stage.before == if at == 0 { letters } else { result[at - 1].after }
+  }
+
+  claim if result.last() is some(stage) { outcome(steps, letters) == stage.after }
+
   var taken = List<Stage>(), before: Word = letters
-  for next in steps {
+  for done, next in steps {
+    invariant taken.size == done
+      and before == if done == 0 { letters } else { taken[done - 1].after }
+    invariant outcome(steps, letters) == outcome(steps[done..], before)
+
     move = next.move_for(before.size) else panic("this recipe doesn't suit the word")
     after = move.apply(before)
     taken.push(Stage { before, move, after })

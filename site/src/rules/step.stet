@@ -88,6 +88,43 @@ pub fn Move.touches(self, index: Int) -> Bool {
 
 pub fn Step.apply(self, letters: [Letter]) -> Word? { (try @move_for(letters.size)).apply(letters) }
 
+// The letter that someone reaches by counting along a word, or along its reverse.
+spec fn letter_in(place: Place, letters: [Letter]) -> Letter? {
+  if place > 0 { letters.get(place - 1) } else { letters.reversed().get(-place - 1) }
+}
+
+// The rules are all stated in terms of Step.apply, so these three say what each step does.
+pub proof fn an_insertion_lands_in_its_place(letter: Letter, place: Place, before: Word) {
+  spec after = Step.insert(letter, place).apply(before)
+  claim (after is none) == (place > before.size + 1 or -place > before.size + 1)
+  claim if after is some(changed) { letter_in(place, changed) == letter }
+  claim if after is some(changed) {
+    changed.without(if place > 0 { place - 1 } else { changed.size + place }) == before
+  }
+}
+
+pub proof fn a_swap_trades_its_places(places: Places, before: Word) {
+  spec after = Step.swap(places).apply(before)
+  spec (one, other) = (letter_in(places.low, before), letter_in(places.high, before))
+  spec are_one_place = places.low < 0 < places.high and places.high - places.low == before.size + 1
+  claim (after is none) == (one is none or other is none or are_one_place)
+  claim if after is some(changed) {
+    letter_in(places.low, changed) == other and letter_in(places.high, changed) == one
+  }
+
+  claim if after is some(changed) {
+    changed.size == before.size and every at in 0..before.size {
+      [at + 1, at - before.size].has(places.low)
+        or [at + 1, at - before.size].has(places.high)
+        or changed[at] == before[at]
+    }
+  }
+}
+
+pub proof fn a_reversal_reverses(before: Word) {
+  claim Step.reverse.apply(before) == before.reversed()
+}
+
 // Every step that comes to this move, in a word of this size.
 pub fn Move.readings(self, size: Size) -> List<Step> {
   require @suits(size)
