@@ -1,4 +1,7 @@
-import ./word { pair }
+import random
+import ../reader { obey }
+import ./step { Places }
+import ./word { Letter, pair, word }
 
 fn recipes_for(call: Str) -> List<Text> {
   Call(pair(call)).recipes.map(steps => recipe_text(steps))
@@ -20,6 +23,38 @@ test "each kind of step has its own words" {
   ]
   expect recipes_for("SALT SLAT")[0] == "swap the second and third letters"
   expect recipes_for("PAN SNAP")[0] == "reverse the word, then add S at the front"
+}
+
+// Every step that a recipe for words of up to eight letters can have.
+fn every_step() -> List<Step> {
+  places = List.filled_by(longest_word, at => at + 1).flat_map(count => [count, -count])
+  var steps: List<Step> = [:reverse]
+  for high in places {
+    for letter in u8('A')..='Z' { steps.push(:insert(letter, high)) }
+    for low in places {
+      if low < high { steps.push(:swap(Places { low, high })) }
+    }
+  }
+
+  steps
+}
+
+fn followed(steps: [Step], text: Str) -> Text? {
+  recipe.follow(steps, word(text)).map(made => spell(made))
+}
+
+test "following any step's English, in a word of any size, does what the step does" {
+  start = "STUVWXYZ".first_bytes(each(1..=longest_word))
+  for step in every_step() {
+    expect obey(instruction([step]), start) == followed([step], start)
+  }
+}
+
+test "following a recipe's English takes all of its steps, in order" (seed: u32) {
+  var rng = random.new(seed)
+  steps = rng.sample(every_step(), rng.between(2, longest_recipe))
+  expect obey(recipe_text(steps), "STUVWXYZ") == followed(steps, "STUVWXYZ")
+  expect obey(instruction(steps), "STUVWXYZ") == followed(steps, "STUVWXYZ")
 }
 
 test "a miss is told what the saucer's change would have made" {

@@ -1,0 +1,47 @@
+// Someone who follows a recipe's English with a pencil. This shares no code with the rules, so that
+// a slip in their words or their counting shows up as a different answer.
+
+const ordinals = ["first", "second", "third", "fourth", "fifth", "sixth", "seventh", "eighth"]
+
+// What the English turns a word into. This is none if it names a place that the word lacks.
+pub fn obey(english: Str, word: Str) -> Text? {
+  var letters: List<u8> = word.bytes
+  for clause in english.split_text(", then ") { letters = try obey_clause(clause, letters) }
+  letters.utf8_lossy()
+}
+
+fn obey_clause(clause: Str, letters: [u8]) -> List<u8>? {
+  match clause.words().list() {
+    ["reverse" | "Reverse", "the", "word"] => letters.reversed()
+    ["add" | "Add", letter, "at", "the", "front"] => concat([letter, letters])
+    ["add" | "Add", letter, "at", "the", "end"] => concat([letters, letter])
+    ["add" | "Add", letter, "as", "the", place, "letter"] => {
+      at = try count_to(place, letters.size + 1)
+      concat([letters[..at], letter, letters[at..]])
+    }
+    ["swap" | "Swap", "the", one, "and", other, "letters"] => {
+      (here, there) = (try count_to(one, letters.size), try count_to(other, letters.size))
+      if here == there { return none }
+      var swapped: List<u8> = letters
+      swapped.swap(here, there)
+      swapped
+    }
+    else => panic("the reader doesn't understand a step")
+  }
+}
+
+// The index of a place such as "third", "last" or "second-last".
+fn count_to(place: Str, size: Int) -> Int? {
+  (ordinal, suffix) = (if place == "last" { "first-last" } else { place }).cut('-')
+  skipped = ordinals.find(ordinal) else panic("the reader doesn't understand a place")
+  if skipped >= size { return none }
+  if suffix == "last" { size - 1 - skipped } else { skipped }
+}
+
+test obey {
+  "Add E as the sixth letter", "BREATH"              => "BREATEH"
+  "add N as the second-last letter", "BAD"           => "BAND"
+  "swap the second and last letters", "STOP"         => "SPOT"
+  "Reverse the word, then add S at the front", "PAN" => "SNAP"
+  "swap the first and fourth letters", "TAP"         => none
+}

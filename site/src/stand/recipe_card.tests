@@ -1,0 +1,68 @@
+import test_tabs { BrowserTab, css }
+import ../helpers { FakeSpeaker, lead, start, start_leading, tiles }
+import ../reader { obey }
+import ../sound/speaker { Speaker }
+
+with test_tabs, Speaker = FakeSpeaker {}
+
+// Follows the card's English from a side's first tile word, and expects to pass through each line
+// of that side's working on the way to its second.
+fn expect_working(tab: BrowserTab, side: Str) {
+  shown = tiles(tab, side)
+  (first, second) = shown.cut(' ')
+  var reached: Text = first, lines = List<Text>()
+  for step in tab.texts(css(".recipe ol .step")) {
+    next = obey(step, reached) else panic("a step can't be taken")
+    lines.push("{reached} → {next}")
+    reached = next
+  }
+
+  expect tab.texts(css(".working.{side}")) == lines and reached == second
+}
+
+test "a lead's card works both pairs through the steps that it names, and so does the program" {
+  (first, second, step_count) = each(
+    ("JJJJJJ", "JJJJJEJ", 1),
+    ("QWZXJKV", "QWZXKJV", 1),
+    ("QZX", "SXZQ", 2),
+    ("LISTEN", "SILENT", 3),
+    ("EARTH", "HEART", 3),
+    ("QZX", "SQZXED", 3),
+  )
+  tab = start_leading()
+  lead(tab, first, second)
+  expect tiles(tab, "band") == "{first} {second}"
+  expect_working(tab, "band")
+  expect_working(tab, "saucer")
+  steps = tab.texts(css(".recipe ol .step"))
+  expect steps.size == step_count
+
+  tab.click("Play the fanfare")
+  expect tab.texts(css("ol small"))[1].lower_ascii() == steps.join(", then ").lower_ascii()
+}
+
+test "a passed call's card works the call and its answer through the hint's recipe" {
+  set_time_limit(2m)
+  tab = start()
+  for round in 1..=6 {
+    tab.click("Hint")
+    hint = tab.texts(css(".hint")).join("")
+    tab.click("Pass")
+    expect_working(tab, "saucer")
+    expect_working(tab, "band")
+    steps = tab.texts(css(".recipe ol .step")).join(", then ")
+    start = tiles(tab, "band").cut(' ').0
+    expect hint.lower_ascii() == "Hint: {steps}. Try starting from {start}.".lower_ascii()
+    if round < 6 { tab.click("Next call") }
+  }
+}
+
+test "each of the other recipes on a card fits the call, and none is listed twice" {
+  tab = start_leading()
+  lead(tab, "vwxyz", "wvxzy")
+  tab.click(css("summary"))
+  others = tab.texts(css("details .step"))
+  expect others.size == 4 and others.all(other => obey(other, "VWXYZ") == "WVXZY")
+  kept = tab.texts(css(".recipe ol .step")).join(", then ")
+  expect Set.of((others + [kept]).map(text => text.lower_ascii())).size == 5
+}
