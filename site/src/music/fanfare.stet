@@ -1,7 +1,7 @@
 // Arranges an evening's exchanges as a march: a drum roll, four bars for each exchange, and a coda.
-import ../rules/evening { Turn }
-import ./melody { pair_notes }
-import ./note { Note, Piece, delayed, octave, ticks_per_bar, tonic }
+import ../rules/evening { Side, Turn }
+import ./melody { pair_notes, spells_pair }
+import ./note { Note, Piece, delayed, has_no_letters, octave, ticks_per_bar, tonic }
 import ./phrases { tutti }
 
 const marching_tick = 115ms
@@ -9,23 +9,88 @@ const opening_ticks = 2 * ticks_per_bar
 pub const bars_per_turn = 4
 const ticks_per_turn = bars_per_turn * ticks_per_bar
 
+// Whether the notes are the leader's call, and then the other side's answer.
+spec fn tells(notes: [Note], turn: Turn, start: Int) -> Bool {
+  (call, answer) = (turn.exchange.call, turn.exchange.answer)
+  follower: Side = if turn.leader == :band { :saucer } else { :band }
+  call_size = call.first.size + call.second.size
+  notes.size >= call_size
+    and spells_pair(notes[..call_size], call, turn.leader, start)
+    and spells_pair(notes[call_size..], answer, follower, start + 2 * ticks_per_bar)
+}
+
+// The notes that stand for letters, and begin in the four bars that belong to this exchange.
+spec fn tune_at(index: Int, notes: [Note]) -> [Note] {
+  notes.filter(
+    note => note.spot is not none and start_of(index) <= note.start < start_of(index + 1)
+  )
+}
+
+spec fn has_letters_only_in(notes: [Note], from: Int, to: Int) -> Bool {
+  every note in notes {
+    note.spot is none or start_of(from) <= note.start < start_of(to)
+  }
+}
+
+spec fn start_of(index: Int) -> Int { (2 + 4 * index) * ticks_per_bar }
+
 pub fn fanfare(turns: [Turn]) -> Piece {
+  // Each exchange is played in its own four bars, in order, and no letter is played anywhere else.
+  claim every index, turn in turns { tells(tune_at(index, result.notes), turn, start_of(index)) }
+  claim has_letters_only_in(result.notes, 0, turns.size)
+
   var notes = opening()
   for index, turn in turns {
-    tune = turn_tune(turn)
-    notes.append(delayed(tune + accompaniment(tune), opening_ticks + index * ticks_per_turn))
+    invariant every done in 0..index { tells(tune_at(done, notes), turns[done], start_of(done)) }
+    invariant has_letters_only_in(notes, 0, index)
+
+    bars = bars_of(turn, index)
+    prove identical(tune_at(index, notes + bars), tune_at(index, bars))
+    prove every done in 0..index { identical(tune_at(done, notes + bars), tune_at(done, notes)) }
+    notes.append(bars)
   }
 
-  notes.append(delayed(coda(), opening_ticks + turns.size * ticks_per_turn))
+  ending = delayed(coda(), opening_ticks + turns.size * ticks_per_turn)
+  prove has_no_letters(ending)
+  prove every done in 0..turns.size {
+    identical(tune_at(done, notes + ending), tune_at(done, notes))
+  }
+
+  notes.append(ending)
   Piece { tick: marching_tick, notes }
+}
+
+// An exchange with its accompaniment, at its place in the march.
+fn bars_of(turn: Turn, index: Size) -> List<Note> {
+  claim tells(tune_at(index, result), turn, start_of(index))
+  claim has_letters_only_in(result, index, index + 1)
+
+  start = opening_ticks + index * ticks_per_turn
+  tune = turn_tune(turn)
+  (melody, backing) = (delayed(tune, start), delayed(accompaniment(tune), start))
+  prove tells(melody, turn, start)
+  prove every note in melody {
+    note.spot is not none and start <= note.start < start + ticks_per_turn
+  }
+
+  prove has_no_letters(backing)
+  prove identical(tune_at(index, melody + backing), melody)
+  melody + backing
 }
 
 // Which exchange is being played at this tick. It's negative in the opening, and past the last
 // exchange in the coda.
-pub fn turn_at(tick: Int) -> Int { (tick - opening_ticks).floor_div(ticks_per_turn) }
+pub fn turn_at(tick: Int) -> Int {
+  claim start_of(result) <= tick < start_of(result + 1)
+
+  (tick - opening_ticks).floor_div(ticks_per_turn)
+}
 
 // The call and then its answer, with a note for each letter.
 pub fn turn_tune(turn: Turn) -> List<Note> {
+  claim tells(result, turn, 0)
+  claim every note in result { note.spot is not none and 0 <= note.start < ticks_per_turn }
+
   pair_notes(turn.exchange.call, turn.leader)
     + delayed(pair_notes(turn.exchange.answer, turn.leader.other()), 2 * ticks_per_bar)
 }
@@ -49,6 +114,8 @@ fn chord_for(bar: Int, held_pitch: Int) -> Chord {
 }
 
 fn accompaniment(tune: [Note]) -> List<Note> {
+  claim has_no_letters(result)
+
   var notes: List<Note> = [Note { instrument: :cymbal, start: 0, length: 1, loudness: 0.4 }]
   for bar in 0..bars_per_turn {
     held = tune.last_where(note => note.start / ticks_per_bar == bar) else continue
@@ -96,11 +163,15 @@ fn drum_roll() -> List<Note> {
 }
 
 fn opening() -> List<Note> {
+  claim has_no_letters(result)
+
   drum_roll() + delayed(tutti(0, 1) + tutti(1, 1) + tutti(2, 5), ticks_per_bar)
 }
 
 // The band climbs to the tonic from two whole tones below, and holds it.
 fn coda() -> List<Note> {
+  claim has_no_letters(result)
+
   crash: List<Note> = [Note { instrument: :cymbal, start: ticks_per_bar, length: 4 }]
   lowered(tutti(0, 3) + tutti(3, 1), 4)
     + lowered(tutti(4, 3) + tutti(7, 1), 2)

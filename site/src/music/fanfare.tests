@@ -1,5 +1,5 @@
 import ../rules/call { Call }
-import ../rules/evening { Side }
+import ../rules/evening { lamp_count }
 import ../rules/songbook { Songbook }
 import ../rules/word { Letter, pair }
 import ./note { Spot }
@@ -27,6 +27,25 @@ test "the fanfare plays every exchange in order, with each side on its own instr
   expect tune.map(note => note.instrument.name.first_bytes(3)).join("")
     == "tro".repeat(7) + "tru".repeat(11) + "tro".repeat(6)
   expect tune.map(note => turn_at(note.start)) == List.filled(14, 0) + List.filled(10, 1)
+}
+
+test "a fanfare of any length has each exchange's own tune in its own four bars" {
+  count = each(1..=lamp_count)
+
+  // No two of these have the same tune, since they differ in size or in their first letter.
+  turns = List.filled_by(count, at => {
+    first = "DROT"[at % 4..at % 4 + 1] + "A".repeat(1 + at / 4)
+    turn(if at < 5 { :saucer } else { :band }, "{first} {first}E", "{first}N {first}NE")
+  })
+
+  piece = fanfare(turns)
+  tune = piece.notes.filter(note => note.spot is not none)
+  expect piece.ticks() == (2 + 4 * count + 3) * ticks_per_bar
+  expect tune.size == turns.sum(played => turn_tune(played).size)
+  for at, played in turns {
+    expect tune.filter(note => turn_at(note.start) == at)
+      == delayed(turn_tune(played), 16 + 32 * at)
+  }
 }
 
 test "each exchange adds four bars, between two of opening and three of coda" {

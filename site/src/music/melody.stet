@@ -1,7 +1,7 @@
 // How words become tunes. Each letter has its own note, and each word fills one bar.
 import ../rules/evening { Side }
 import ../rules/word { Letter, Pair, longest_word }
-import ./note { Half, Note, Spot, delayed, octave, ticks_per_bar, tonic }
+import ./note { Half, Instrument, Note, Spot, delayed, octave, ticks_per_bar, tonic }
 
 // Two octaves of a pentatonic scale, in semitones from the tonic. It has no sour neighbors, so any
 // word makes a tune.
@@ -37,6 +37,32 @@ const rhythms: List<List<Int>> = [
   [1, 1, 1, 1, 1, 1, 1, 1],
 ]
 
+// Whether the note stands for this letter, on its side's instrument.
+pub spec fn sounds(note: Note, letter: Letter, side: Side, half: Half, index: Int) -> Bool {
+  note.spot is some(spot)
+    and (spot.side, spot.half, spot.index) == (side, half, index)
+    and note.instrument == (if side == :band { Instrument.trumpet } else { :trombone })
+    and note.pitch == tonic + scale[degree_of(letter)] - if side == :band { 0 } else { octave }
+    and note.loudness == 1.0
+}
+
+// Whether the notes are the word's letters, one after another, within the bar that begins at
+// `start`.
+pub spec fn spells(notes: [Note], letters: [Letter], side: Side, half: Half, start: Int) -> Bool {
+  notes.size == letters.size and every index, note in notes {
+    sounds(note, letters[index], side, half, index)
+      and start <= note.start < note.start + note.length <= start + ticks_per_bar
+      and (index == 0 or note.start == notes[index - 1].start + notes[index - 1].length)
+  }
+}
+
+// Whether the notes are the pair's first word, and then its second in the next bar.
+pub spec fn spells_pair(notes: [Note], pair: Pair, side: Side, start: Int) -> Bool {
+  notes.size >= pair.first.size
+    and spells(notes[..pair.first.size], pair.first, side, :first, start)
+    and spells(notes[pair.first.size..], pair.second, side, :second, start + ticks_per_bar)
+}
+
 // Trumpets speak for the band, and a trombone speaks for the saucer an octave below.
 pub fn letter_note(letter: Letter, spot: Spot, start: Int, length: Int) -> Note {
   pitch = tonic + scale[degree_of(letter)]
@@ -48,6 +74,7 @@ pub fn letter_note(letter: Letter, spot: Spot, start: Int, length: Int) -> Note 
 
 pub fn word_notes(letters: [Letter], side: Side, half: Half) -> List<Note> {
   require letters.size <= longest_word
+  claim spells(result, letters, side, half, 0)
 
   rhythm = rhythms[letters.size]
   List.filled_by(letters.size, index => {
@@ -56,6 +83,8 @@ pub fn word_notes(letters: [Letter], side: Side, half: Half) -> List<Note> {
 }
 
 pub fn pair_notes(pair: Pair, side: Side) -> List<Note> {
+  claim spells_pair(result, pair, side, 0)
+
   word_notes(pair.first, side, :first)
     + delayed(word_notes(pair.second, side, :second), ticks_per_bar)
 }

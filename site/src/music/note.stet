@@ -24,6 +24,10 @@ pub data Note {
   spot: Spot? = none,
 }
 
+pub spec fn has_no_letters(notes: [Note]) -> Bool {
+  every note in notes { note.spot is none }
+}
+
 pub data Piece { tick: Duration, notes: List<Note> }
 
 pub fn Piece.ticks(self) -> Int { @notes.map(note => note.start + note.length).max() else 0 }

@@ -1,7 +1,7 @@
 // The short pieces that the band plays during the conversation.
 import ../rules/evening { Side, Turn }
 import ../rules/word { Letter, Pair }
-import ./melody { letter_note, pair_notes, word_notes }
+import ./melody { letter_note, pair_notes, spells_pair, word_notes }
 import ./note { Half, Instrument, Note, Piece, Spot, octave, tonic }
 
 const talking_tick = 135ms
@@ -16,17 +16,22 @@ pub fn word(letters: [Letter], half: Half) -> Piece { phrase(word_notes(letters,
 
 // The tuba doubles the saucer's trombone, to make it sound as large as it is.
 pub fn pair(words: Pair, side: Side) -> Piece {
+  claim spells_pair(result.notes.filter(note => note.spot is not none), words, side, 0)
+
   tune = pair_notes(words, side)
+  prove every note in tune { note.spot is not none }
+  prove identical(tune.filter(note => note.spot is not none), tune)
   if side == :band { return phrase(tune) }
-  phrase(
-    tune + tune.map(note => Note {
-      ..note,
-      instrument: :tuba,
-      pitch: note.pitch - octave,
-      loudness: 0.6,
-      spot: none,
-    })
-  )
+  doubling = tune.map(note => Note {
+    ..note,
+    instrument: :tuba,
+    pitch: note.pitch - octave,
+    loudness: 0.6,
+    spot: none,
+  })
+
+  prove identical((tune + doubling).filter(note => note.spot is not none), tune)
+  phrase(tune + doubling)
 }
 
 pub fn exchange(turn: Turn) -> Piece {
