@@ -1,6 +1,8 @@
 // Steps that the page tests share.
 import test_tabs { BrowserTab, css, open_tab, wait }
+import ./music/melody
 import ./music/note { Piece }
+import ./rules/word { word }
 import ./sound/speaker { Speaker }
 
 // Keeps the piece that's playing, in place of making a sound.
@@ -15,6 +17,22 @@ pub FakeSpeaker is Speaker {
   fn hush(edit self) { @playing = none }
 
   fn set_muted(edit self, is_muted: Bool) { @is_muted = is_muted }
+}
+
+// The letters' notes that the loudspeaker was last given, in the order that they sound.
+pub fn tune_playing(playing: Piece?) -> List<Text> {
+  piece = playing else return []
+  piece.notes.filter(note => note.spot is not none).sorted_by(note => note.start)
+    .map(note => "{note.instrument.name} {note.pitch}")
+}
+
+// The notes that a side should play for words such as "TAP TAPE".
+pub fn tune_for(side: Str, words: Str) -> List<Text> {
+  trumpet_pitches = [56, 58, 60, 63, 65, 68, 70, 72, 75, 77, 80]
+  words.words().list().flat_map(text => word(text)).map(letter => {
+    pitch = trumpet_pitches[melody.degree_of(letter)]
+    if side == "band" { "trumpet {pitch}" } else { "trombone {pitch - 12}" }
+  })
 }
 
 pub fn start() -> BrowserTab {

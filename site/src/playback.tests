@@ -1,6 +1,9 @@
 import test_tabs { BrowserTab, css, wait }
+import ./music/phrases
 import ./sound/speaker { Speaker }
-import ./helpers { FakeSpeaker, heading, lamps_lit, start, type_pair }
+import ./helpers {
+  FakeSpeaker, heading, lamps_lit, start, start_leading, tiles, tune_for, tune_playing, type_pair,
+}
 
 with test_tabs, Speaker = FakeSpeaker {}
 
@@ -64,6 +67,47 @@ test "the loudspeaker gets the notes of the letters that flash" {
     == [51, 56, 60, 51, 56, 60, 63]
   tab.click("PIN")
   expect Speaker.playing?.notes.map(note => note.pitch) == [72, 70, 65]
+}
+
+test "the band plays the player's answer, and then cheers or shrugs" {
+  (first, second, reaction) =
+    each(("PIN", "PINE", phrases.cheer()), ("PAL", "PEAL", phrases.shrug()))
+  tab = start()
+  type_pair(tab, first, second)
+  tab.click("Play my answer")
+  expect tune_playing(Speaker.playing) == tune_for("band", "{first} {second}")
+  wait(3s)
+  expect Speaker.playing == reaction
+}
+
+test "the band plays the answer to a call that's passed, and then the next call" {
+  tab = start()
+  tab.click("Pass")
+  expect tune_playing(Speaker.playing) == tune_for("band", "PIN PINE")
+  tab.click("Next call")
+  expect tiles(tab, "saucer") != "TAP TAPE"
+  expect tune_playing(Speaker.playing) == tune_for("saucer", tiles(tab, "saucer"))
+}
+
+test "the band plays the player's lead, and then the saucer's own reply" {
+  tab = start_leading()
+
+  // The reply can't have the lead's tune, since no listed word is five of the same note.
+  type_pair(tab, "qqqqq", "qqqqqy")
+  tab.click("Play it to the saucer")
+  expect tune_playing(Speaker.playing) == tune_for("band", "QQQQQ QQQQQY")
+  wait(3s)
+  reply = tiles(tab, "saucer")
+  expect heading(tab) == "The saucer replies {reply.replace(" ", " → ")}"
+  expect tune_playing(Speaker.playing) == tune_for("saucer", reply)
+}
+
+test "the saucer plays no letters when it has no reply" {
+  tab = start_leading()
+  type_pair(tab, "cat", "dog")
+  tab.click("Play it to the saucer")
+  wait(3s)
+  expect Speaker.playing == phrases.shrug()
 }
 
 test "muting the band leaves its lights on" {

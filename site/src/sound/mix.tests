@@ -46,3 +46,24 @@ test "a phrase is loud enough to hear, doesn't clip, and ends in silence" {
   expect 0.15 < peak(heard) < 0.95
   expect peak(heard[..4]) < 0.01 and peak(heard[heard.size - 200..]) < 0.005
 }
+
+test "a note on any instrument is heard when it's due, however late in the piece" {
+  instrument = each(Instrument.all)
+  start = each(1, 100)
+  notes: List<Note> = [Note { instrument, pitch: 60, start, length: 2 }]
+  heard = record(Piece { tick: 100ms, notes })
+  onset = start * sample_rate / 10
+  for samples in [heard.left, heard.right] {
+    expect peak(samples[..onset - 1]) == 0.0
+      and peak(samples[onset..onset + sample_rate / 20]) > 0.05
+  }
+}
+
+test "notes that sound together are all heard" {
+  pitches = [60, 67, 76]
+  notes = pitches.map(pitch => Note { instrument: :horn, pitch, start: 0, length: 4 })
+  heard = record(Piece { tick: 100ms, notes }).left
+  for frequency in [261.6, 392.0, 659.3] {
+    expect level(heard, 0.1, frequency) > 3.0 * level(heard, 0.1, frequency * 2.0.pow(1.0 / 12.0))
+  }
+}

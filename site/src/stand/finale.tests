@@ -1,7 +1,9 @@
 import test_tabs { BrowserTab, css, wait }
 import ../helpers {
-  FakeSpeaker, answer, heading, lamps_lit, lead, start, start_leading, tiles, type_pair,
+  FakeSpeaker, answer, heading, lamps_lit, lead, start, start_leading, tiles, tune_for,
+  tune_playing, type_pair,
 }
+import ../sound/mix
 import ../sound/speaker { Speaker }
 
 with test_tabs, Speaker = FakeSpeaker {}
@@ -123,6 +125,51 @@ test "starting over while an answer is being played forgets that answer" {
   tab.click("Start over")
   wait(5s)
   expect tab.is_visible("Call 1 of 6") and lamps_lit(tab) == 0 and tab.is_enabled("PIN")
+}
+
+test "starting over while the saucer thinks about a lead forgets that lead" {
+  tab = start_leading()
+  type_pair(tab, "zorp", "zorpy")
+  tab.click("Play it to the saucer")
+  wait(each(0ms, 1s))
+  tab.click("Start over")
+  tab.click("Start afresh")
+  wait(5s)
+  expect heading(tab) == "The saucer plays TAP → TAPE" and lamps_lit(tab) == 0
+  expect tune_playing(Speaker.playing) == tune_for("saucer", "TAP TAPE")
+}
+
+test "the fanfare that's played, and the one that's saved, have every exchange in order" {
+  set_time_limit(2m)
+  tab = start_leading()
+  var tune = tune_for("saucer", "TAP TAPE") + tune_for("band", "PIN PINE")
+  for (first, second) in [("ZORP", "ZORPY"), ("QZX", "XZQ"), ("UU", "SUU")] {
+    lead(tab, first, second)
+    tune += tune_for("band", "{first} {second}") + tune_for("saucer", tiles(tab, "saucer"))
+    tab.click("Lead again")
+  }
+
+  tab.click("Play the fanfare")
+  expect tune_playing(Speaker.playing) == tune
+  played = mix.record(Speaker.playing else panic("nothing is playing"))
+
+  tab.click("Save as WAV")
+  wait(1s)
+  [file] = tab.downloads() else panic("there should be one download")
+  expect file.body.size == 44 + 4 * played.left.size
+  expect stray_samples(file.body, 44, played.left) == 0
+  expect stray_samples(file.body, 46, played.right) == 0
+}
+
+// How many of a WAV channel's samples are more than a rounding away from those that were played.
+fn stray_samples(file: [u8], first_at: Int, played: [F32]) -> Int {
+  var strays = 0
+  for at, sample in played {
+    saved = i16.wrap(file.le16(first_at + 4 * at) else panic("the file is short"))
+    if (F64(saved) - 32767.0 * F64(sample)).abs() > 1.0 { strays += 1 }
+  }
+
+  strays
 }
 
 test "the fanfare can be saved as a sound file of the right length" {
