@@ -22,7 +22,9 @@ pub FakeSpeaker is Speaker {
 // The letters' notes that the loudspeaker was last given, in the order that they sound.
 pub fn tune_playing(playing: Piece?) -> List<Text> {
   piece = playing else return []
-  piece.notes.filter(note => note.spot is not none).sorted_by(note => note.start)
+  piece.notes
+    .filter(note => note.spot is not none)
+    .sorted_by(note => note.start)
     .map(note => "{note.instrument.name} {note.pitch}")
 }
 

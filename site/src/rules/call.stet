@@ -5,13 +5,17 @@ import ./word { Letter, Pair, Word }
 
 pub type Call { pub readonly pair: Pair, pub readonly recipes: List<Recipe> }
   claim every recipe: Recipe { @recipes.has(recipe) == is_simplest(recipe, @pair) }
+  claim ranked_recipes(@pair) returns _ and ranked_recipes(@pair) == @recipes
 
 pub fn Call.new(pair: Pair) -> Call {
   claim result.pair == pair
 
-  // The first recipe that fits is the one that's shown, so the plainest to say go first.
-  recipes = recipe.simplest_recipes(pair).sorted_by(steps => steps.sum(step => step.counting()))
-  Call { pair, recipes }
+  Call { pair, recipes: ranked_recipes(pair) }
+}
+
+// The first recipe that fits is the one that's shown, so the plainest to say go first.
+fn ranked_recipes(pair: Pair) -> List<Recipe> {
+  recipe.simplest_recipes(pair).sorted_by(steps => steps.sum(step => step.counting()))
 }
 
 // The brief's rule. An answer counts if it's another pair, both of its words are listed, and any of
@@ -30,6 +34,8 @@ pub type Exchange {
   pub readonly recipe: Recipe,
 }
   claim @answer != @call and is_simplest(@recipe, @call) and fits(@recipe, @answer)
+  claim ranked_recipes(@call) returns _
+    and ranked_recipes(@call).first_where(other => fits(other, @answer)) == @recipe
 
 pub type Miss = echo | unlisted(Word) | different_change
 
@@ -45,6 +51,7 @@ pub fn Call.judge(self, answer: Pair, book: Songbook) -> Exchange {
 }
 
 fn Call.recipe_for(self, answer: Pair) -> Recipe? {
+  claim result == @recipes.first_where(other => fits(other, answer))
   claim if result is some(found) { @recipes.has(found) and fits(found, answer) }
   claim if result is none {
     every recipe in @recipes { not fits(recipe, answer) }

@@ -4,6 +4,12 @@ fn entry(call: Str, answer: Str, band_led: Bool = false) -> Entry {
   Entry { call: spelling_of(pair(call)), answer: spelling_of(pair(answer)), band_led }
 }
 
+fn expect_to_come_back(played: Evening, seed: u32, book: Songbook) {
+  saved = json.encode(diary_of(played, seed))
+  restored = json.decode<Diary>(saved).replay(book) else panic("the diary was refused")
+  expect restored.calls == played.calls and restored.turns == played.turns
+}
+
 test "an evening of answers, passes and a lead comes back as it was at each point" {
   answered = each(0b000000, 0b000001, 0b101010, 0b111111)
   book = songbook.built_in()
@@ -15,11 +21,11 @@ test "an evening of answers, passes and a lead comes back as it was at each poin
       played.pass(1)
     }
 
-    expect diary_of(played, 7).replay(book) == played
+    expect_to_come_back(played, 7, book)
   }
 
   played.add_lead(Call(pair("ZORP ZORPE")).judge(pair("PLAN PLANE"), book))
-  expect diary_of(played, 7).replay(book) == played
+  expect_to_come_back(played, 7, book)
 }
 
 test "a diary that play couldn't have written is refused" {

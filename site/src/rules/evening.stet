@@ -19,7 +19,11 @@ pub fn Turn.pair_of(self, side: Side) -> Pair {
   if side == @leader { @exchange.call } else { @exchange.answer }
 }
 
-pub type Evening { pub readonly calls: List<Pair>, pub readonly turns: List<Turn> }
+pub type Evening {
+  pub readonly calls: List<Pair>,
+  pub readonly turns: List<Turn>,
+  pub readonly dealt: ProofOnly<List<Pair>>,  // The calls that it began with.
+}
   claim @calls.size + @turns.size <= lamp_count
   // A call lights only one lamp: it's in just one turn, and then it isn't waiting any more.
   claim are_different(@turns.map(turn => turn.exchange.call) + @calls)
@@ -29,6 +33,21 @@ pub type Evening { pub readonly calls: List<Pair>, pub readonly turns: List<Turn
       turn.exchange.call.first != turn.exchange.call.second and @calls.is_empty()
     }
   }
+  // The saucer makes its calls in the order that they were dealt, and those that wait are the last.
+  claim are_different(@dealt)
+  claim @calls.size <= @dealt.size and @calls == @dealt[@dealt.size - @calls.size..]
+  claim every later, turn in @turns {
+    if turn.leader == :saucer {
+      round_of(turn, @dealt) < @dealt.size - @calls.size and every earlier in 0..later {
+        @turns[earlier].leader == :saucer
+          and round_of(@turns[earlier], @dealt) < round_of(turn, @dealt)
+      }
+    }
+  }
+
+pub spec fn round_of(turn: Turn, dealt: [Pair]) -> Int {
+  dealt.find(turn.exchange.call) else dealt.size
+}
 
 pub spec fn are_different(calls: [Pair]) -> Bool {
   every later in 0..calls.size {
@@ -41,9 +60,9 @@ pub type Refusal = out_of_turn | lamps_full | unchanged | repeated
 pub fn Evening.new(calls: [Pair]) -> Evening {
   require calls.size <= lamp_count
   proved require are_different(calls)
-  claim result.calls == calls and result.turns.is_empty()
+  claim result.calls == calls and result.dealt == calls and result.turns.is_empty()
 
-  Evening { calls, turns: [] }
+  Evening { calls, turns: [], dealt: proof_only(calls) }
 }
 
 // The saucer leads until it runs out of calls.

@@ -15,6 +15,13 @@ pub type Misspelling = blank | not_letters | too_long
 // Reads what someone typed, in either case.
 pub fn read_word(typed: Str) -> Word {
   claim if succeeds { 1 <= result.size <= longest_word }
+  claim if succeeds {
+    result.map(letter => u8(letter)) == typed.trim().upper_ascii().bytes
+  }
+
+  claim succeeds
+    == (1 <= typed.trim().size <= longest_word
+      and every byte in typed.trim().upper_ascii().bytes { 'A' <= byte <= 'Z' })
 
   var letters = Word()
   for byte in typed.trim().upper_ascii().bytes {
@@ -44,7 +51,16 @@ pub fn pair(text: Str) -> Pair {
   Pair { first: word(first), second: word(second) }
 }
 
-pub fn spell(letters: [Letter]) -> Text { letters.map(letter => "{Char(letter)}").join("") }
+pub fn spell(letters: [Letter]) -> Text {
+  claim result.bytes == letters.map(letter => u8(letter))
+
+  letters.map(letter => "{Char(letter)}").join("")
+}
+
+pub proof fn a_spelled_word_reads_back(letters: Word) {
+  require 1 <= letters.size <= longest_word
+  claim read_word(spell(letters)) == letters
+}
 
 pub fn Pair.text(self) -> Text { "{spell(@first)} → {spell(@second)}" }
 
