@@ -3,9 +3,9 @@
 import json { Json }
 import ./call { Call }
 import ./deal
-import ./evening { Evening }
+import ./evening { Evening, Turn, round_of }
 import ./songbook { Songbook }
-import ./word { Pair, read_word, spell }
+import ./word { Pair, longest_word, read_word, spell }
 
 pub data Spelling { first: Text, second: Text }
 pub data Entry { call: Spelling, answer: Spelling, band_led: Bool }
@@ -15,7 +15,42 @@ Spelling is Json
 Entry is Json
 pub Diary is Json
 
+// Whether the diary has the evening's words, turn by turn, and the seed of its deal.
+pub spec fn Diary.describes(self, played: Evening) -> Bool {
+  deal.calls(@seed) == played.dealt
+    and @calls_left == played.calls.size
+    and @entries.size == played.turns.size
+    and every at, entry in @entries { entry.describes(played.turns[at]) }
+}
+
+spec fn Entry.describes(self, turn: Turn) -> Bool {
+  @band_led == (turn.leader == :band)
+    and @call.describes(turn.exchange.call)
+    and @answer.describes(turn.exchange.answer)
+}
+
+spec fn Spelling.describes(self, pair: Pair) -> Bool {
+  @first.bytes == pair.first.map(letter => u8(letter))
+    and @second.bytes == pair.second.map(letter => u8(letter))
+}
+
+// Whether a turn could come about on the page, where answers are listed and words can be typed.
+pub spec fn is_playable(turn: Turn, book: Songbook) -> Bool {
+  (call, answer) = (turn.exchange.call, turn.exchange.answer)
+  book.words.has(answer.first)
+    and book.words.has(answer.second)
+    and can_be_typed(call)
+    and can_be_typed(answer)
+}
+
+spec fn can_be_typed(pair: Pair) -> Bool {
+  1 <= pair.first.size <= longest_word and 1 <= pair.second.size <= longest_word
+}
+
 pub fn diary_of(played: Evening, seed: u32) -> Diary {
+  claim result.seed == seed
+  claim if played.dealt == deal.calls(seed) { result.describes(played) }
+
   entries = played.turns.map(turn => Entry {
     call: spelling_of(turn.exchange.call),
     answer: spelling_of(turn.exchange.answer),
@@ -26,17 +61,43 @@ pub fn diary_of(played: Evening, seed: u32) -> Diary {
 }
 
 fn spelling_of(pair: Pair) -> Spelling {
+  claim result.describes(pair)
+
   Spelling { first: spell(pair.first), second: spell(pair.second) }
 }
 
 fn Spelling.pair(self) -> Pair {
+  claim every pair: Pair {
+    if @describes(pair) and can_be_typed(pair) { succeeds and result == pair }
+  }
+
   Pair { first: read_word(@first), second: read_word(@second) }
 }
 
 // Plays the evening through again. This is none if the rules refuse any of it.
 pub fn Diary.replay(self, book: Songbook) -> Evening? {
+  // An evening comes back as it was.
+  claim every saved: Evening {
+    if @describes(saved) and every turn in saved.turns { is_playable(turn, book) } {
+      result is some(restored) and restored.calls == saved.calls and restored.turns == saved.turns
+    }
+  }
+
+  // Whatever is in the diary, no unlisted answer gets in.
+  claim if result is some(restored) {
+    restored.dealt == deal.calls(@seed) and every turn in restored.turns { is_playable(turn, book) }
+  }
+
   var played = Evening(deal.calls(@seed))
-  for entry in @entries {
+  for at, entry in @entries {
+    invariant played.dealt == deal.calls(@seed) and played.turns.size == at
+    invariant every turn in played.turns { is_playable(turn, book) }
+    invariant every saved: Evening {
+      if @describes(saved) and every turn in saved.turns { is_playable(turn, book) } {
+        leads_up_to(played, saved)
+      }
+    }
+
     replay_entry(edit played, entry, book) catch _ { return none }
   }
 
@@ -45,8 +106,38 @@ pub fn Diary.replay(self, book: Songbook) -> Evening? {
   played
 }
 
+// Whether the saved evening could go on from this one.
+spec fn leads_up_to(played: Evening, saved: Evening) -> Bool {
+  played.dealt == saved.dealt
+    and played.turns.size <= saved.turns.size
+    and played.turns == saved.turns[..played.turns.size]
+    and played.calls.size >= saved.calls.size
+    and every at in played.turns.size..saved.turns.size {
+      saved.turns[at].leader == :band
+        or round_of(saved.turns[at], saved.dealt) >= played.dealt.size - played.calls.size
+    }
+}
+
 // Any call that came before this entry, and has none of its own, was passed.
 fn replay_entry(edit played: Evening, entry: Entry, book: Songbook) {
+  spec before = old played
+  spec at = before.turns.size
+  claim played.dealt == before.dealt
+  claim if succeeds {
+    played.turns.size == at + 1
+      and played.turns[..at] == before.turns
+      and is_playable(played.turns[at], book)
+  }
+
+  claim every saved: Evening {
+    if leads_up_to(before, saved)
+        and at < saved.turns.size
+        and entry.describes(saved.turns[at])
+        and is_playable(saved.turns[at], book) {
+      succeeds and leads_up_to(played, saved)
+    }
+  }
+
   (call, answer) = (entry.call.pair(), entry.answer.pair())
   if entry.band_led {
     played.pass(played.calls.size)
@@ -55,4 +146,14 @@ fn replay_entry(edit played: Evening, entry: Entry, book: Songbook) {
     played.pass(played.calls.find(call) else played.calls.size)
     _ = played.answer(answer, book)
   }
+}
+
+// The whole way from an evening to the text in storage, and back.
+pub proof fn a_reload_changes_nothing(played: Evening, seed: u32, book: Songbook) {
+  require played.dealt == deal.calls(seed), every turn in played.turns { is_playable(turn, book) }
+  claim json.try_decode<Diary>(json.encode(diary_of(played, seed))) is some(diary)
+    and diary.seed == seed
+    and diary.replay(book) is some(restored)
+    and restored.calls == played.calls
+    and restored.turns == played.turns
 }

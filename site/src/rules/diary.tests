@@ -1,3 +1,5 @@
+import random
+import ./saucer
 import ./word { pair }
 
 fn entry(call: Str, answer: Str, band_led: Bool = false) -> Entry {
@@ -26,6 +28,37 @@ test "an evening of answers, passes and a lead comes back as it was at each poin
 
   played.add_lead(Call(pair("ZORP ZORPE")).judge(pair("PLAN PLANE"), book))
   expect_to_come_back(played, 7, book)
+}
+
+// These take from one to three steps. Some are calls of the saucer's too, which can be led only if
+// they weren't answered.
+const leads = [
+  "TAP TAPE", "STAR RATS", "TOP STOP", "A AT", "ZORP ZORPY", "QZX SXZQ", "STRESSED DESSERTS",
+  "SALT SLAT", "QZX SQZXED", "XYZ ZYX", "UU SUU", "PAN SNAP", "BAD BAND",
+]
+
+test "an evening comes back at each point on its way to twelve lamps" (
+  seed: u32,
+  answered: [Bool; 6],
+) {
+  set_time_limit(2m)
+  book = songbook.built_in()
+  var played = Evening(deal.calls(seed)), rng = random.new(seed)
+  for is_answered in answered {
+    answer = rng.choice(Call(played.calls[0]).answers(book)) else panic("a call has no answer")
+    if is_answered { _ = played.answer(answer, book) } else { played.pass(1) }
+    expect_to_come_back(played, seed, book)
+  }
+
+  for text in rng.sample(leads, leads.size) {
+    if played.objection_to(pair(text)) is not none { continue }
+    :imitation(exchange) =
+      saucer.reply_to(pair(text), book, [], rng.below(100)) else panic("a lead has no reply")
+    played.add_lead(exchange)
+    expect_to_come_back(played, seed, book)
+  }
+
+  expect played.is_full()
 }
 
 test "a diary that play couldn't have written is refused" {
