@@ -1,0 +1,126 @@
+// Plays whole evenings on the page, beside a plain model of what the player should see and hear.
+import random
+import test_tabs { BrowserTab, css }
+import ./helpers {
+  FakeSpeaker, answer, heading, lamps_lit, lead, remark, start, tiles, tune_for, tune_playing,
+}
+import ./reader { obey }
+import ./sound/speaker { Speaker }
+
+with test_tabs, Speaker = FakeSpeaker {}
+
+type Whim = succeed | blunder | give_up | reload | hear_fanfare
+
+data Lamp { leader: Text, call: Text, follower: Text, answer: Text }
+data Model { calls_left: Int = 6, lamps: List<Lamp> = [] }
+
+// There are few of these, so that they come up twice. The first is also the saucer's first call.
+const leads = ["TAP TAPE", "ZORP ZORPY", "QZX SXZQ", "STRESSED DESSERTS", "UU SUU"]
+
+fn answer_from_hint(tab: BrowserTab, edit model: Model) {
+  call = tiles(tab, "saucer")
+  if tab.is_visible("Hint") { tab.click("Hint") }
+  hint = tab.texts(css(".hint")).join("")
+  (english, some(first)) = hint["Hint: ".size..hint.size - 1].cut_text(". Try starting from ")
+    else panic("the hint names no word")
+  second = obey(english, first) else panic("the hint's recipe doesn't suit its word")
+  cards = tab.texts(css(".cards button"))
+  expect obey(english, call.cut(' ').0) == call.cut(' ').1
+    and cards.has(first)
+    and cards.has(second)
+
+  answer(tab, first, second)
+  model.calls_left -= 1
+  model.lamps.push(Lamp { leader: "saucer", call, follower: "band", answer: "{first} {second}" })
+  tab.click(css("button.primary"))
+}
+
+fn lead_with(tab: BrowserTab, edit model: Model, call: Str) {
+  (first, some(second)) = call.cut(' ') else panic("a lead has two words")
+  lead(tab, first, second)
+  if model.lamps.any(lamp => lamp.call == call) {
+    expect remark(tab) == "That call is already in the fanfare. Try a new one."
+    return
+  }
+
+  reply = tiles(tab, "saucer")
+  expect reply != call and tune_playing(Speaker.playing) == tune_for("saucer", reply)
+  model.lamps.push(Lamp { leader: "band", call, follower: "saucer", answer: reply })
+  tab.click("Lead again")
+}
+
+// A reload changes nothing that the player was looking at.
+fn reload(tab: BrowserTab) {
+  before = (heading(tab), tab.texts(css(".cards button")), tab.texts(css(".ideas button")))
+  tab.reload()
+  tab.click(css("button.primary"))
+  expect (heading(tab), tab.texts(css(".cards button")), tab.texts(css(".ideas button"))) == before
+}
+
+fn hear_fanfare(tab: BrowserTab, model: Model) {
+  expect tab.is_visible("Play the fanfare") == not model.lamps.is_empty()
+  if model.lamps.is_empty() { return }
+  tab.click("Play the fanfare")
+  expect tune_playing(Speaker.playing) == model.lamps.flat_map(
+    lamp => tune_for(lamp.leader, lamp.call) + tune_for(lamp.follower, lamp.answer)
+  )
+  expect tab.texts(css("ol b")).map(shown => shown.replace(" →", ""))
+    == model.lamps.flat_map(lamp => [copy lamp.call, copy lamp.answer])
+  tab.click("Keep talking")
+}
+
+fn expect_to_match(tab: BrowserTab, model: Model) {
+  expect lamps_lit(tab) == model.lamps.size
+  expect tab.texts(css("#score text")).join(" ")
+    == model.lamps.map(lamp => "{lamp.call} {lamp.answer}").join(" ")
+  expect tab.texts(css("#score text.band")).join(" ")
+    == model.lamps
+      .map(lamp => if lamp.leader == "band" { copy lamp.call } else { copy lamp.answer })
+      .join(" ")
+  expect tab.is_visible(
+    if model.calls_left > 0 { "Call {7 - model.calls_left} of 6" } else { "Your lead" }
+  )
+}
+
+test "the lamps, the score and the fanfare keep just what worked, through any reload" {
+  set_time_limit(2m)
+  var rng = random.new(each(0..4)), model = Model {}
+  tab = start()
+  for _ in 0..28 {
+    is_answering = model.calls_left > 0
+    match rng.choice([Whim.succeed, :succeed, :blunder, :give_up, :reload, :hear_fanfare])
+        else :succeed {
+      :succeed if is_answering => answer_from_hint(tab, edit model)
+      :succeed => lead_with(tab, edit model, leads[rng.below(leads.size)])
+      :blunder | :give_up if not is_answering => lead(tab, "cat", "dog")
+      :blunder => answer(tab, "cat", "dog")
+      :give_up => {
+        tab.click("Pass")
+        model.calls_left -= 1
+        tab.click(css("button.primary"))
+      }
+      :reload => reload(tab)
+      :hear_fanfare => if not is_answering { hear_fanfare(tab, model) }
+    }
+
+    expect_to_match(tab, model)
+  }
+}
+
+test "a reload after starting over brings back the new evening, and not the old one" {
+  tab = start()
+  var model = Model {}
+  answer_from_hint(tab, edit model)
+  tab.click("Start over")
+  tab.click("Start afresh")
+  model = Model {}
+  reload(tab)
+  expect_to_match(tab, model)
+
+  // The calls after the first depend on the new evening's seed.
+  for _ in 0..5 {
+    answer_from_hint(tab, edit model)
+    reload(tab)
+    expect_to_match(tab, model)
+  }
+}
