@@ -1,0 +1,130 @@
+"""Serves the built site on the loopback address, and drives Chromium through its DevTools pipe."""
+import contextlib
+import fcntl
+import functools
+import http.server
+import json
+import os
+import shutil
+import subprocess
+import tempfile
+import threading
+import time
+
+PATIENCE_SECONDS = 90
+
+
+def wait_for(what, look):
+    deadline = time.monotonic() + PATIENCE_SECONDS
+    while not (found := look()):
+        assert time.monotonic() < deadline, f"gave up waiting for {what}"
+        time.sleep(0.05)
+    return found
+
+
+class Tab:
+    def __init__(self, commands, replies, address, downloads):
+        self.commands, self.replies = commands, replies
+        self.address, self.downloads = address, downloads
+        self.unread, self.last_id, self.session = b"", 0, {}
+        self.send("Browser.setDownloadBehavior", behavior="allow", downloadPath=downloads)
+        target = self.send("Target.createTarget", url="about:blank")
+        self.session = self.send("Target.attachToTarget", flatten=True, **target)
+        self.send("Page.enable")
+
+    def send(self, method, **params):
+        self.last_id += 1
+        command = {"id": self.last_id, "method": method, "params": params, **self.session}
+        self.commands.write(json.dumps(command).encode() + b"\0")
+        self.commands.flush()
+        while True:
+            while b"\0" not in self.unread:
+                more = self.replies.read1(1 << 20)
+                assert more, "Chromium has gone"
+                self.unread += more
+            message, self.unread = self.unread.split(b"\0", 1)
+            reply = json.loads(message)
+            if reply.get("id") == self.last_id:
+                assert "error" not in reply, reply
+                return reply["result"]
+
+    def run(self, script):
+        reply = self.send(
+            "Runtime.evaluate", expression=script, awaitPromise=True, returnByValue=True
+        )
+        assert "exceptionDetails" not in reply, reply
+        return reply["result"].get("value")
+
+    def visit(self, path):
+        self.send("Page.navigate", url=self.address + path)
+        loaded = f"location.href == '{self.address}{path}' && !!document.querySelector('button')"
+        wait_for("the page", lambda: self.run(loaded))
+
+    def click(self, label):
+        """Uses the mouse, since a browser allows sound only after a real click."""
+        x, y = wait_for(f"a button called {label}", lambda: self.run(f"""{{
+          const button = [...document.querySelectorAll("button")]
+            .find(it => (it.ariaLabel ?? it.textContent.trim()) == {json.dumps(label)})
+          button?.scrollIntoView({{ block: "center", behavior: "instant" }})
+          const box = button?.getBoundingClientRect()
+          box && [box.x + box.width / 2, box.y + box.height / 2]
+        }}"""))
+        for kind in ["mousePressed", "mouseReleased"]:
+            self.send("Input.dispatchMouseEvent", type=kind, x=x, y=y, button="left", clickCount=1)
+
+
+class QuietHandler(http.server.SimpleHTTPRequestHandler):
+    def log_message(self, *_):
+        pass
+
+
+def start_chromium(profile):
+    """Returns the process, and the pipes that it reads commands from and writes replies to."""
+    names = [os.environ.get("CHROME_PATH", ""), "chromium", "chromium-browser", "google-chrome"]
+    program = next(filter(None, map(shutil.which, names)), None)
+    assert program, "Chromium isn't on PATH"
+    flags = [
+        "--headless",
+        "--remote-debugging-pipe",
+        "--mute-audio",
+        "--autoplay-policy=document-user-activation-required",
+        "--disable-background-networking",
+        "--window-size=1280,900",
+        f"--user-data-dir={profile}",
+    ]
+    if os.geteuid() == 0:
+        flags.append("--no-sandbox")  # Chromium has no sandbox for root.
+
+    (its_commands, commands), (replies, its_replies) = os.pipe(), os.pipe()
+
+    def use_descriptors_3_and_4():
+        ends = [fcntl.fcntl(end, fcntl.F_DUPFD_CLOEXEC, 10) for end in (its_commands, its_replies)]
+        os.dup2(ends[0], 3)
+        os.dup2(ends[1], 4)
+
+    process = subprocess.Popen(
+        [program, *flags],
+        preexec_fn=use_descriptors_3_and_4,
+        close_fds=False,
+        stderr=subprocess.DEVNULL,
+    )
+    os.close(its_commands)
+    os.close(its_replies)
+    return process, open(commands, "wb"), open(replies, "rb")
+
+
+@contextlib.contextmanager
+def open_tab(site):
+    handler = functools.partial(QuietHandler, directory=site)
+    server = http.server.ThreadingHTTPServer(("127.0.0.1", 0), handler)
+    threading.Thread(target=server.serve_forever, daemon=True).start()
+    with tempfile.TemporaryDirectory(ignore_cleanup_errors=True) as folder:
+        process, commands, replies = start_chromium(f"{folder}/profile")
+        try:
+            yield Tab(commands, replies, f"http://127.0.0.1:{server.server_port}", folder)
+        finally:
+            commands.close()  # Chromium ends when its pipe does.
+            with contextlib.suppress(subprocess.TimeoutExpired):
+                process.wait(10)
+            process.kill()
+            server.shutdown()
