@@ -43,6 +43,16 @@ pub fn Call.judge(self, answer: Pair, book: Songbook) -> Exchange {
   claim succeeds == counts(answer, @pair, book)
   claim if succeeds { result.call == @pair and result.answer == answer }
 
+  // The reason that's given for a miss is true.
+  claim (fails :echo) == (answer == @pair)
+  claim if fails :unlisted(stranger) {
+    not book.words.has(stranger) and (stranger == answer.first or stranger == answer.second)
+  }
+
+  claim if fails :different_change {
+    book.words.has(answer.first) and book.words.has(answer.second)
+  }
+
   if answer == @pair { fail Miss.echo }
   if not book.words.has(answer.first) { fail Miss.unlisted(answer.first) }
   if not book.words.has(answer.second) { fail Miss.unlisted(answer.second) }

@@ -1,6 +1,6 @@
 // Chooses the saucer's calls for an evening, and the word cards that the band gets for each.
 import random { Rng }
-import ./call { Call }
+import ./call { Call, counts }
 import ./evening { are_different }
 import ./songbook { Songbook }
 import ./word { Letter, Pair, Word }
@@ -9,6 +9,7 @@ const answers_dealt = 2
 const near_misses_dealt = 4
 
 const opening_call = "TAP TAPE"
+const opening_pair = word.pair(opening_call)
 const opening_answer = "PIN PINE"
 
 // An evening has one call from each row. They add a letter at the front, add one inside, reverse,
@@ -38,9 +39,14 @@ pub fn calls(seed: Int) -> List<Pair> {
 pub data Hand { cards: List<Word>, solution: Pair }
 
 pub fn hand_for(call: Call, book: Songbook, seed: Int) -> Hand {
+  // A hint never points to a pair that's refused, or that can't be made from the cards. The opening
+  // call's is chosen by hand, and a test checks that it counts.
+  claim call.pair == opening_pair or counts(result.solution, call.pair, book)
+  claim result.cards.has(result.solution.first) and result.cards.has(result.solution.second)
+
   var rng = random.new(seed)
   var answers = shortlist(call.answers(book), call.pair, edit rng)
-  if call.pair == word.pair(opening_call) { answers.insert(0, word.pair(opening_answer)) }
+  if call.pair == opening_pair { answers.insert(0, word.pair(opening_answer)) }
   solution = answers.first() else panic("a built-in call has no answer")
 
   var cards = List<Word>()
@@ -53,6 +59,11 @@ pub fn hand_for(call: Call, book: Songbook, seed: Int) -> Hand {
 
 // Adds both words of up to `count` pairs, skipping any pair that would repeat a card.
 fn add_pairs(edit cards: List<Word>, pairs: [Pair], count: Size) {
+  claim (old cards).is_prefix_of(cards)
+  claim if (old cards).is_empty() and count > 0 and pairs.first() is some(first) {
+    cards.has(first.first) and cards.has(first.second)
+  }
+
   wanted = cards.size + 2 * count
   for pair in pairs {
     if cards.size == wanted { return }

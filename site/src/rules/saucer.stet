@@ -23,6 +23,13 @@ pub fn reply_to(lead: Pair, book: Songbook, heard: [Word], seed: Int) -> Reply {
   claim if result is :no_words(recipe) { is_simplest(recipe, lead) }
   claim (result is :no_recipe) == every recipe: Recipe { not is_simplest(recipe, lead) }
 
+  // It leaves a word as it was only if no real change counts.
+  claim if result is :imitation(exchange) and exchange.answer.first == exchange.answer.second {
+    every answer: Pair {
+      answer.first == answer.second or not counts(answer, lead, book)
+    }
+  }
+
   call = Call(lead)
   recipe = call.recipes.first() else return :no_recipe
   answers = call.answers(book)
@@ -34,6 +41,11 @@ pub fn reply_to(lead: Pair, book: Songbook, heard: [Word], seed: Int) -> Reply {
 
 // The position of the answer that's most fun to hear.
 fn favorite(answers: [Pair], lead: Pair, heard: [Word], seed: Int) -> Size {
+  claim result < answers.size
+  claim if answers[result].first == answers[result].second {
+    every answer in answers { answer.first == answer.second }
+  }
+
   var order = List.filled_by(answers.size, at => at)
   random.new(seed).shuffle(edit order)
   order.min_by(at => dullness(answers[at], lead, heard)) else panic("there are no answers")

@@ -6,6 +6,12 @@ const bytes_per_frame = 4
 const header_size = 44
 
 pub fn wav_bytes(recording: Recording) -> List<u8> {
+  claim result.size == header_size + recording.left.size * bytes_per_frame
+  claim every at, left in recording.left {
+    result.le16(header_size + 4 * at) == quantized(left)
+      and result.le16(header_size + 4 * at + 2) == quantized(recording.right[at])
+  }
+
   data_size = recording.left.size * bytes_per_frame
   var bytes = List<u8>()
   bytes.extend("RIFF")
