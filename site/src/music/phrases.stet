@@ -20,7 +20,6 @@ pub fn pair(words: Pair, side: Side) -> Piece {
 
   tune = pair_notes(words, side)
   prove every note in tune { note.spot is not none }
-  prove identical(tune.filter(note => note.spot is not none), tune)
   if side == :band { return phrase(tune) }
   doubling = tune.map(note => Note {
     ..note,

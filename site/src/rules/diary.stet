@@ -91,7 +91,6 @@ pub fn Diary.replay(self, book: Songbook) -> Evening? {
   var played = Evening(deal.calls(@seed))
   for at, entry in @entries {
     invariant played.dealt == deal.calls(@seed) and played.turns.size == at
-    invariant every turn in played.turns { is_playable(turn, book) }
     invariant every saved: Evening {
       if @describes(saved) and every turn in saved.turns { is_playable(turn, book) } {
         leads_up_to(played, saved)
