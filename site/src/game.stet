@@ -37,6 +37,9 @@ pub var phase = Phase.welcome
 pub var remark: Remark? = none
 pub var shows_hint = false
 
+// The diary keeps the seed in place of the calls, so the two have to stay in step.
+tested claim @evening.calls == deal.calls(@seed)[deal.call_count - @evening.calls.size..]
+
 task save {
   restart on @evening, @seed
 

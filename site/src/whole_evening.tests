@@ -114,7 +114,7 @@ test "a reload after starting over brings back the new evening, and not the old 
   tab.click("Start over")
   tab.click("Start afresh")
   model = Model {}
-  reload(tab)
+  if each(false, true) { reload(tab) }
   expect_to_match(tab, model)
 
   // The calls after the first depend on the new evening's seed.

@@ -1,5 +1,9 @@
 import math { tau }
+import ../music/fanfare { fanfare }
 import ../music/phrases
+import ../rules/call { Call }
+import ../rules/evening { Turn, lamp_count }
+import ../rules/songbook { Songbook }
 import ../rules/word { pair }
 
 // How strong a frequency is during the tenth of a second from `seconds`.
@@ -65,5 +69,25 @@ test "notes that sound together are all heard" {
   heard = record(Piece { tick: 100ms, notes }).left
   for frequency in [261.6, 392.0, 659.3] {
     expect level(heard, 0.1, frequency) > 3.0 * level(heard, 0.1, frequency * 2.0.pow(1.0 / 12.0))
+  }
+}
+
+test "every letter of the longest fanfare stands out from its accompaniment" {
+  set_time_limit(2m)
+  exchange =
+    Call(pair("TRIANGLE ELGNAIRT")).judge(pair("STRESSED DESSERTS"), Songbook("stressed desserts"))
+  turns = List.filled_by(lamp_count, at => Turn {
+    leader: if at < 6 { :saucer } else { :band },
+    exchange,
+  })
+
+  piece = fanfare(turns)
+  heard = record(piece).left
+  backing = record(Piece { ..piece, notes: piece.notes.filter(note => note.spot is none) }).left
+  tune = piece.notes.filter(note => note.spot is not none)
+  expect tune.size == lamp_count * 32
+  for note in tune {
+    from = samples_in(0.115 * F64(note.start) + 0.04)
+    expect peak(List.filled_by(samples_in(0.04), at => heard[from + at] - backing[from + at])) > 0.1
   }
 }

@@ -73,6 +73,26 @@ test "the scene and the program follow the fanfare, which can be stopped and pla
   expect tab.is_visible("Play it again")
 }
 
+test "the tiles follow the fanfare through each of four exchanges" {
+  set_time_limit(2m)
+  tab = start_leading()
+  var shown: List<(Text, Text)> = [("PIN PINE", "TAP TAPE")]
+  for first in ["ZORP", "QZ", "UUU"] {
+    lead(tab, first, "{first}Y")
+    shown.push(("{first} {first}Y", tiles(tab, "saucer")))
+    tab.click("Lead again")
+  }
+
+  // The opening lasts two bars of 0.92 seconds, and each exchange four.
+  tab.click("Play the fanfare")
+  for pairs in shown {
+    wait(3680ms)
+    expect (tiles(tab, "band"), tiles(tab, "saucer")) == pairs
+    expect tab.texts(css(".current text.band")).join(" ") == pairs.0
+    expect tab.texts(css("[aria-current=true] b.band")) == [pairs.0.replace(" ", " → ")]
+  }
+}
+
 test "going back to the conversation stops the fanfare, and keeps its exchanges" {
   tab = finale_of_two()
   tab.click("Keep talking")
