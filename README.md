@@ -12,10 +12,11 @@ Every letter is a brass note, and the page synthesizes all of its own sound.
 
 It's written in Stet, whose pages are experimental, and it has only been tried in Chromium.
 
-    stet run --watch    # serves it at http://127.0.0.1:8080, with Node 22.15 or later
-    stet prove          # proves the claims
-    stet test           # runs the tests, some of them in Chromium
-    stet release        # writes the site to site/dist
+    stet run --watch     # serves it at http://127.0.0.1:8080, with Node 22.15 or later
+    stet prove           # proves the claims
+    stet test            # runs the tests, some of them in Chromium
+    stet test --scripts  # also listens to the built page, with Python 3.10 or later
+    stet release         # writes the site to site/dist
 
 ## The rules
 
@@ -36,28 +37,62 @@ about 5,600 words that was written by hand, so it lacks many good ones.
 
 ## What's proved
 
-These hold for every pair and every songbook, in the code in site/src/rules.
+These hold for every pair, songbook and evening, whenever the code returns. They're about plain
+functions, so that the page passes those the right values, and shows what they return, is only tested.
 
+**Recipes and answers**
+
+- A step does just what it says: a new letter lands in the place that's named, counting from either
+  end, a swap trades its two places, and a reversal reverses. No recipe takes a letter away.
 - The search finds all of a call's simplest recipes, and nothing else.
-- An answer is accepted exactly when it counts.
+- An answer is accepted exactly when it counts. If it's refused as an echo, for an unlisted word or
+  as a different change, that reason is true.
 - The saucer's reply counts, so its words are listed. It has no reply only when no listed pair
   counts, and it says that there's no recipe exactly when there's none of three steps or fewer.
+  It leaves a word as it was only when no real change counts.
 - The recipe that's kept with an exchange is one of the call's simplest, and fits the answer too.
-- No recipe takes a letter away.
+  Its working takes each of its steps in order, and ends where the recipe does. Putting it into
+  English is only tested.
+- The pair that a hint leads to is among the cards, and it counts. That PIN → PINE counts for the
+  opening call, and that every call has an answer to deal, are only tested.
+
+**The evening**
+
 - An answer that counts adds just its own exchange to the evening and moves on to the next call.
   One that doesn't changes nothing. Passing adds nothing, and there are never more than twelve exchanges.
+- No call is in two exchanges, and the saucer makes its calls in the order that they were dealt.
+- A lead is allowed exactly when the saucer has no calls left, there's room for another exchange,
+  it changes its word, and no exchange has that call. The reason for refusing one is true.
+- An evening that's written as JSON and read back has the same calls waiting and the same exchanges,
+  recipes included. That takes the seed that it was dealt from, words of one to eight letters, and
+  answers that are in the songbook. That the page saves it, with that seed, is only tested.
+- Whatever has been saved, every answer in a restored evening counts.
 
-The proofs share one definition with the code: which letter a place such as "second-last" means.
-That's only tested.
+**The music**
+
+- A pair's tune has one note for each letter, in order, on its side's instrument, with a bar for
+  each word. The proof shares the scale, and the table of which letter has which note, with the code.
+- The fanfare has each exchange once, in order, in four bars of its own: the leader's call, and then
+  the other side's answer. No other note in it stands for a letter. Turning notes into sound is only tested.
+- A WAV file has each left and right sample once, in order. Its header, and the rounding of a sample
+  to 16 bits, are only tested.
+
+A word that's too long for a bar, or a recipe that doesn't suit its word, would be a bug. Those are
+checked on every call that makes a tune or a working.
 
 ## What's only tested
 
-- That the cards for each call hide at least two answers, and that hints lead to one.
-- Which leads are refused, and which reply the saucer prefers.
-- The English of recipes and messages, and the working that's shown.
-- The tunes, and that the fanfare plays every exchange in order.
-- The sound's pitch, level and stereo position. These were measured, and nobody has judged it by ear.
-- The WAV file, and restoring an evening.
+- The English of recipes. A reader that shares no code with the rules follows the English of every
+  step that eight letters allow, and of some recipe cards and hints on the page.
+- The other messages, which letters the working marks, and the rest of the saucer's preferences.
+- That each call has twelve cards, which hide at least two answers.
+- That the page plays the right side's words at each turn, and that the fanfare that it plays and
+  saves has the evening's exchanges. Whole evenings, with reloads, are compared with a plain model.
+- That sound comes out. test/loudspeaker.py records what the built page sends to Chromium's sound
+  card, and checks its pitch and side, Mute and Stop, and that the longest fanfare begins just as
+  its file does.
+- The accompaniment's length and chords, and the sound's pitch, level and stereo position. These were measured, and
+  nobody has judged it by ear.
 - Everything on the page: its controls, tiles, lamps and score, and that it fits a phone.
 
 ## The code
