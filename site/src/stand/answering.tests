@@ -39,6 +39,13 @@ test "each kind of mistake is explained, and lights no lamp" {
   expect lamps_lit(tab) == 0 and tab.is_visible("Call 1 of 6") and fields(tab) == (first, second)
 }
 
+test "a miss doesn't spell out a word that the songbook leaves out" {
+  tab = start()
+  answer(tab, "rap", "reap")
+  expect remark(tab)
+    == "Not quite. The saucer's change doesn't turn RAP into REAP, or any other word in the songbook."
+}
+
 test "a backward answer can be switched round" {
   tab = start()
   answer(tab, "pine", "pin")
