@@ -1,5 +1,7 @@
 import random
 import ../reader { obey }
+import ./deal
+import ./songbook
 import ./step { Places }
 import ./word { Letter, pair, word }
 
@@ -69,6 +71,27 @@ test "a miss is told what the saucer's change would have made" {
 
   // Switching these would only make an echo.
   expect feedback("TAP TAPE", "TAPE TAP").starts_with("Not quite.")
+}
+
+// The words that a remark has in capitals.
+fn words_named(remark: Str) -> List<Text> {
+  tokens = remark.replace(",", " ").replace(".", " ")
+  tokens.words().list().filter(token => token == token.upper_ascii()).map(token => "{token}")
+}
+
+test "whatever listed word a miss starts from, its remark names only listed words" {
+  set_time_limit(2m)
+  book = songbook.built_in()
+  var listed = Set<Text>()
+  for letters in book.words { listed.add(spell(letters)) }
+
+  call = Call(each(deal.calls(each(0..3))))
+  for first in book.words {
+    answer = Pair { first, second: word("TROMBONE") }
+    named = words_named(miss_text(:different_change, call, answer))
+    expect named.has(spell(first))
+    expect named.filter(text => not listed.has(text)) == []
+  }
 }
 
 test "the saucer says why it has no recipe" {
