@@ -173,7 +173,7 @@ fn answer(pair: Pair) {
   waiting = copy (@call else return)
   exchange = @evening.answer(pair, @book) catch error {
     return puzzle_over(match error {
-      Miss(miss) => wording.miss_text(miss, waiting, pair)
+      Miss(miss) => wording.miss_text(miss, waiting, pair, @book)
       Refusal(refusal) => wording.refusal_text(refusal)
     })
   }

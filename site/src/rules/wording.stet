@@ -2,6 +2,7 @@
 import ./call { Call, Miss }
 import ./evening { Refusal }
 import ./recipe { longest_recipe }
+import ./songbook { Songbook }
 import ./step { Place, Step }
 import ./word { Misspelling, Pair, longest_word, spell }
 
@@ -64,31 +65,37 @@ pub fn refusal_text(refusal: Refusal) -> Text {
   }
 }
 
-pub fn miss_text(miss: Miss, call: Call, answer: Pair) -> Text {
+pub fn miss_text(miss: Miss, call: Call, answer: Pair, book: Songbook) -> Text {
   match miss {
     :echo => "That's only an echo. Make the same change to a different word."
     :unlisted(stranger) => "{spell(stranger)} isn't in the band's songbook. Try another word."
-    :different_change => different_change_text(call, answer)
+    :different_change => different_change_text(call, answer, book)
   }
 }
 
-fn different_change_text(call: Call, answer: Pair) -> Text {
+fn different_change_text(call: Call, answer: Pair, book: Songbook) -> Text {
   switched = Pair { first: answer.second, second: answer.first }
   if switched != call.pair and call.outcomes(switched.first).has(switched.second) {
     return "So close! That's the right change, but backward. Try the words the other way round."
   }
 
-  var expected = List<Text>()
-  for outcome in call.outcomes(answer.first) { expected.push(spell(outcome)) }
   (first, second) = (spell(answer.first), spell(answer.second))
-  match expected {
-    [] => "Not quite. {first} is too short for the saucer's change."
-    [one, other] =>
-      "Not quite. The saucer's change turns {first} into {one} or {other}, not {second}."
-    [one] => "Not quite. The saucer's change turns {first} into {one}, not {second}."
-    [one, ..] =>
-      "Not quite. The saucer's change could turn {first} into {one}, but not into {second}."
+  outcomes = call.outcomes(answer.first)
+  if outcomes.is_empty() {
+    return "Not quite. {first} is too short for the saucer's change."
   }
+
+  // An outcome that isn't listed could spell anything, so it's never named.
+  for outcome in outcomes {
+    if not book.words.has(outcome) { continue }
+    return if outcomes.size == 1 {
+      "Not quite. The saucer's change turns {first} into {spell(outcome)}, not {second}."
+    } else {
+      "Not quite. The saucer's change could turn {first} into {spell(outcome)}, but not into {second}."
+    }
+  }
+
+  "Not quite. The saucer's change doesn't turn {first} into {second}, or any other word in the songbook."
 }
 
 pub fn no_recipe_text(lead: Pair) -> Text {

@@ -1,7 +1,6 @@
 import random
 import ../reader { obey }
 import ./deal
-import ./songbook
 import ./step { Places }
 import ./word { Letter, pair, word }
 
@@ -10,7 +9,7 @@ fn recipes_for(call: Str) -> List<Text> {
 }
 
 fn feedback(call: Str, answer: Str) -> Text {
-  miss_text(:different_change, Call(pair(call)), pair(answer))
+  miss_text(:different_change, Call(pair(call)), pair(answer), songbook.built_in())
 }
 
 test "each kind of step has its own words" {
@@ -63,10 +62,12 @@ test "a miss is told what the saucer's change would have made" {
   expect feedback("TAP TAPE", "PAL PEAL")
     == "Not quite. The saucer's change turns PAL into PALE, not PEAL."
   expect feedback("TAP TAPE", "SLAP LAPS")
-    == "Not quite. The saucer's change turns SLAP into SLAPE or SLAEP, not LAPS."
+    == "Not quite. The saucer's change doesn't turn SLAP into LAPS, or any other word in the songbook."
   expect feedback("SALT SLAT", "A AT") == "Not quite. A is too short for the saucer's change."
   expect feedback("TOP POT", "STONE TONES")
-    == "Not quite. The saucer's change could turn STONE into ENOTS, but not into TONES."
+    == "Not quite. The saucer's change doesn't turn STONE into TONES, or any other word in the songbook."
+  expect feedback("TAP TAPE", "STEP PETS")
+    == "Not quite. The saucer's change could turn STEP into STEEP, but not into PETS."
   expect feedback("TAP TAPE", "PINE PIN").starts_with("So close!")
 
   // Switching these would only make an echo.
@@ -88,7 +89,7 @@ test "whatever listed word a miss starts from, its remark names only listed word
   call = Call(each(deal.calls(each(0..3))))
   for first in book.words {
     answer = Pair { first, second: word("TROMBONE") }
-    named = words_named(miss_text(:different_change, call, answer))
+    named = words_named(miss_text(:different_change, call, answer, book))
     expect named.has(spell(first))
     expect named.filter(text => not listed.has(text)) == []
   }
