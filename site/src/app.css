@@ -30,8 +30,9 @@ header {
 
 h1 { flex: 1; color: var(--tunic); font-size: 1.3rem; letter-spacing: 0 }
 
-/* On a phone the scene stays at the top, and the stand scrolls under it. */
-@media (max-width: 52rem) and (min-height: 30rem) {
+/* On a phone the scene stays at the top, and the stand scrolls under it. A short window keeps
+   them side by side, unless it's too narrow for both. */
+@media (max-width: 52rem) and (min-height: 30rem), (max-width: 35rem) {
   main {
     grid-template: "stage" auto "stand" 1fr "score" auto / minmax(0, 1fr);
     height: auto;
