@@ -1,6 +1,6 @@
 // What can be seen in windows of different shapes. These tests run in Chromium.
-import test_tabs { css }
-import ./helpers { FakeSpeaker, start }
+import test_tabs { BrowserTab, css }
+import ./helpers { FakeSpeaker, lead, start, start_leading }
 import ./sound/speaker { Speaker }
 
 with test_tabs, Speaker = FakeSpeaker {}
@@ -28,4 +28,23 @@ test "a window of any shape shows the saucer, and has room across it for the who
       expect saucer.y >= 0.0 and saucer.y + saucer.height <= F64(height)
     }
   }
+}
+
+// Whether all of an element is in the window, and clear of the scene.
+fn is_in_sight(tab: BrowserTab, selector: Str, window_height: Int) -> Bool {
+  box = tab.bounding_box(css(selector))
+  stage = tab.bounding_box(css(".stage"))
+  top = if box.x < stage.x + stage.width { stage.y + stage.height } else { 0.0 }
+
+  // Scrolling stops at whole pixels.
+  box.y > top - 1.0 and box.y + box.height < F64(window_height) + 1.0
+}
+
+test "a phone shows the saucer's reply, and a long recipe from its first step" {
+  set_time_limit(2m)
+  tab = start_leading()
+  tab.resize(390, 664)
+  lead(tab, "listen", "silent")
+  expect is_in_sight(tab, "h2", 664)
+  expect is_in_sight(tab, ".recipe ol > li:first-child", 664)
 }
