@@ -1,6 +1,6 @@
 // What can be seen in windows of different shapes. These tests run in Chromium.
-import test_tabs { BrowserTab, css }
-import ./helpers { FakeSpeaker, lead, start, start_leading }
+import test_tabs { BrowserTab, css, open_blank_tab, wait }
+import ./helpers { FakeSpeaker, answer, lead, start, start_leading }
 import ./sound/speaker { Speaker }
 
 with test_tabs, Speaker = FakeSpeaker {}
@@ -47,4 +47,30 @@ test "a phone shows the saucer's reply, and a long recipe from its first step" {
   lead(tab, "listen", "silent")
   expect is_in_sight(tab, "h2", 664)
   expect is_in_sight(tab, ".recipe ol > li:first-child", 664)
+}
+
+test "each sheet on the stand opens with its heading in sight" {
+  set_time_limit(2m)
+  (width, height) = each((320, 454), (390, 664), (844, 340), (1280, 560))
+  tab = open_blank_tab()
+  tab.resize(width, height)
+  tab.visit("/")
+  expect is_in_sight(tab, "h2", height)
+  tab.click("Strike up the band")
+  expect is_in_sight(tab, "h2", height)
+
+  // A miss stays on its sheet, and there it's the remark that has to be seen.
+  answer(tab, "pal", "peal")
+  expect is_in_sight(tab, "p.remark", height)
+  answer(tab, "pin", "pine")
+  expect is_in_sight(tab, "h2", height)
+
+  for button in [
+    "Next call", "Pass", "Next call", "Skip to leading", "LISTEN → SILENT", "Play the fanfare",
+    "Keep talking",
+  ] {
+    tab.click(button)
+    wait(3s)
+    expect is_in_sight(tab, "h2", height)
+  }
 }
