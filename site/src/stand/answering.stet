@@ -7,13 +7,14 @@ import ../rules/deal { Hand, call_count }
 import ../rules/word { spell }
 import ../rules/wording
 import ./composer { Composer }
+import ./heading { Heading }
 
 pub view Answering(call: Call, hand: Hand) {
-  <hgroup>
+  <Heading>
     <p class="eyebrow">"Call {call_count - game.evening.calls.size + 1} of {call_count}"</p>
     <h2 tabindex="-1" autofocus>"The saucer plays {call.pair.text()}"</h2>
     <p>"Pick two words that change in the same way, or type a pair of your own."</p>
-  </hgroup>
+  </Heading>
   <Composer submit_label="Play my answer">
     <div class="cards" role="group" aria-label="Word cards">
       for card in hand.cards key spell(card) {

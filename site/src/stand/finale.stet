@@ -8,18 +8,19 @@ import ../game
 import ../music/fanfare { fanfare }
 import ../playback
 import ../rules/wording
+import ./heading { Heading }
 
 pub view Finale() {
   live turns = game.evening.turns
   live leads = @turns.count(turn => turn.leader == :band)
 
-  <hgroup>
+  <Heading>
     <p class="eyebrow">"The closing fanfare"</p>
     <h2>"Fanfare for Band and Saucer, in {@turns.size.with_noun("Exchange", "Exchanges")}"</h2>
     <p>
       "You answered {(@turns.size - @leads).with_noun("call", "calls")}, and the saucer copied {@leads} of yours."
     </p>
-  </hgroup>
+  </Heading>
   <button
     class="primary"
     autofocus

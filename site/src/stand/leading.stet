@@ -4,6 +4,7 @@ import ../rules/recipe { longest_recipe }
 import ../rules/word { pair }
 import ./composer { Composer }
 import ./finale { FanfareButton }
+import ./heading { Heading }
 
 // Leads that show what the saucer can do, and one that it can't.
 const ideas = [
@@ -11,14 +12,14 @@ const ideas = [
 ].map(text => pair(text))
 
 pub view Leading() {
-  <hgroup>
+  <Heading>
     <p class="eyebrow">"Your lead"</p>
     <h2 tabindex="-1" autofocus>"Play the saucer any pair"</h2>
     <p>
       "Made-up words are welcome. The saucer can insert a letter, swap two letters' places or "
       "reverse the word, in up to {longest_recipe} steps."
     </p>
-  </hgroup>
+  </Heading>
   <Composer submit_label="Play it to the saucer"/>
   <div class="ideas" role="group" aria-label="Ideas">
     <p>"Or try"</p>

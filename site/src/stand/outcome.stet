@@ -3,10 +3,11 @@ import ../game
 import ../rules/call { Exchange }
 import ../rules/evening { Turn }
 import ./finale { FanfareButton }
+import ./heading { Heading }
 import ./recipe_card { RecipeCard }
 
 pub view Understood(turn: Turn) {
-  <hgroup>
+  <Heading>
     <p class="eyebrow">"Lamp {game.evening.turns.size} is lit"</p>
     if turn.leader == :saucer {
       <h2>"The saucer understands!"</h2>
@@ -14,16 +15,16 @@ pub view Understood(turn: Turn) {
     } else {
       <h2>"The saucer replies {turn.exchange.answer.text()}"</h2>
     }
-  </hgroup>
+  </Heading>
   <RecipeCard exchange={turn.exchange} leader={turn.leader}/>
   <Onward/>
 }
 
 pub view Passed(solution: Exchange) {
-  <hgroup>
+  <Heading>
     <p class="eyebrow">"No lamp this time"</p>
     <h2>"One answer was {solution.answer.text()}"</h2>
-  </hgroup>
+  </Heading>
   <RecipeCard exchange={solution} leader={:saucer}/>
   <Onward/>
 }

@@ -1,14 +1,15 @@
 import icons { Icon }
 import ../rules/deal
 import ../game
+import ./heading { Heading }
 
 pub view Welcome() {
   live is_fresh = game.evening.calls.size == deal.call_count
 
-  <hgroup>
+  <Heading>
     <p class="eyebrow">"Band practice, half past nine"</p>
     <h2>"Something is hovering over the green."</h2>
-  </hgroup>
+  </Heading>
   <p>
     "It flashes "
     <b>"TAP"</b>
