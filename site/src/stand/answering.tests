@@ -1,10 +1,8 @@
-import test_tabs { BrowserTab, css, wait }
+import test_tabs { css, wait }
 import ../sound/speaker { Speaker }
-import ../helpers { FakeSpeaker, answer, heading, lamps_lit, remark, start, tiles, type_pair }
+import ../helpers { FakeSpeaker, answer, fields, heading, lamps_lit, remark, start, tiles, type_pair }
 
 with test_tabs, Speaker = FakeSpeaker {}
-
-fn fields(tab: BrowserTab) -> (Text, Text) { (tab.value("First word"), tab.value("Second word")) }
 
 test "picking PIN and PINE answers the first call" {
   tab = start()
