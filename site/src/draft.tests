@@ -1,5 +1,5 @@
-import test_tabs { wait }
-import ./helpers { FakeSpeaker, fields, start_leading, type_pair }
+import test_tabs { css, wait }
+import ./helpers { FakeSpeaker, fields, start, start_leading, type_pair }
 import ./sound/speaker { Speaker }
 
 with test_tabs, Speaker = FakeSpeaker {}
@@ -20,4 +20,25 @@ test "a lead that the saucer has yet to reply to is still there after a reload" 
   tab.reload()
   tab.click("Carry on where you left off")
   expect fields(tab) == ("zorp", "zorpy")
+}
+
+test "giving up on a call clears its words, and a reload doesn't bring them back" {
+  tab = start()
+  tab.click("Pass")
+  tab.click("Next call")
+  type_pair(tab, "zorp", "zorpy")
+  tab.click(each("Pass", "Skip to leading", "Start over"))
+  tab.reload()
+  tab.click(css("button.primary"))
+  expect fields(tab) == ("", "")
+}
+
+test "a pair that has lit a lamp doesn't come back after a reload" {
+  tab = if each(false, true) { start_leading() } else { start() }
+  type_pair(tab, "pal", "pale")
+  tab.press_in("Second word", "enter")
+  wait(3s)
+  tab.reload()
+  tab.click("Carry on where you left off")
+  expect fields(tab) == ("", "")
 }

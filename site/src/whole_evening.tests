@@ -2,7 +2,8 @@
 import random
 import test_tabs { BrowserTab, css }
 import ./helpers {
-  FakeSpeaker, answer, heading, lamps_lit, lead, remark, start, tiles, tune_for, tune_playing,
+  FakeSpeaker, answer, fields, heading, lamps_lit, lead, remark, start, tiles, tune_for,
+  tune_playing,
 }
 import ./reader { obey }
 import ./sound/speaker { Speaker }
@@ -12,7 +13,7 @@ with test_tabs, Speaker = FakeSpeaker {}
 type Whim = succeed | blunder | give_up | reload | hear_fanfare
 
 data Lamp { leader: Text, call: Text, follower: Text, answer: Text }
-data Model { calls_left: Int = 6, lamps: List<Lamp> = [] }
+data Model { calls_left: Int = 6, lamps: List<Lamp> = [], typed: (Text, Text) = ("", "") }
 
 // There are few of these, so that they come up twice. The first is also the saucer's first call.
 const leads = ["TAP TAPE", "ZORP ZORPY", "QZX SXZQ", "STRESSED DESSERTS", "UU SUU"]
@@ -31,6 +32,7 @@ fn answer_from_hint(tab: BrowserTab, edit model: Model) {
 
   answer(tab, first, second)
   model.calls_left -= 1
+  model.typed = ("", "")
   model.lamps.push(Lamp { leader: "saucer", call, follower: "band", answer: "{first} {second}" })
   tab.click(css("button.primary"))
 }
@@ -40,11 +42,13 @@ fn lead_with(tab: BrowserTab, edit model: Model, call: Str) {
   lead(tab, first, second)
   if model.lamps.any(lamp => lamp.call == call) {
     expect remark(tab) == "That call is already in the fanfare. Try a new one."
+    model.typed = (first, second)
     return
   }
 
   reply = tiles(tab, "saucer")
   expect reply != call and tune_playing(Speaker.playing) == tune_for("saucer", reply)
+  model.typed = ("", "")
   model.lamps.push(Lamp { leader: "band", call, follower: "saucer", answer: reply })
   tab.click("Lead again")
 }
@@ -71,6 +75,7 @@ fn hear_fanfare(tab: BrowserTab, model: Model) {
 
 fn expect_to_match(tab: BrowserTab, model: Model) {
   expect lamps_lit(tab) == model.lamps.size
+  expect fields(tab) == model.typed
   expect tab.texts(css("#score text")).join(" ")
     == model.lamps.map(lamp => "{lamp.call} {lamp.answer}").join(" ")
   expect tab.texts(css("#score text.band")).join(" ")
@@ -92,12 +97,15 @@ test "the lamps, the score and the fanfare keep just what worked, through any re
         else :succeed {
       :succeed if is_answering => answer_from_hint(tab, edit model)
       :succeed => lead_with(tab, edit model, leads[rng.below(leads.size)])
-      :blunder | :give_up if not is_answering => lead(tab, "cat", "dog")
-      :blunder => answer(tab, "cat", "dog")
-      :give_up => {
+      :give_up if is_answering => {
         tab.click("Pass")
         model.calls_left -= 1
+        model.typed = ("", "")
         tab.click(css("button.primary"))
+      }
+      :blunder | :give_up => {
+        if is_answering { answer(tab, "cat", "dog") } else { lead(tab, "cat", "dog") }
+        model.typed = ("cat", "dog")
       }
       :reload => reload(tab)
       :hear_fanfare => if not is_answering { hear_fanfare(tab, model) }
