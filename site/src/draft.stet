@@ -1,9 +1,24 @@
-// The pair that the player is putting together, by typing or by picking cards.
+// The pair that the player is putting together, by typing or by picking cards. It lasts until its
+// turn ends, even through a reload.
+import json { Json }
+import storage
 import ./music/note { Half }
 import ./rules/word { Pair, Word, letters_in, read_word, spell }
 
-pub var first = ""
-pub var second = ""
+data Fields { first: Text = "", second: Text = "" }
+Fields is Json
+
+// If storage is full, the evening's own save says so, and needn't be echoed at every letter.
+live saved = storage.slot("draft", Fields {}, area: :session, shows_notice: false)
+
+pub var first = @saved.value.first
+pub var second = @saved.value.second
+
+task save {
+  restart on @first, @second
+
+  @saved.set(Fields { first: @first, second: @second })
+}
 
 // As much as can be shown of what has been typed so far.
 pub live sketch = Pair { first: letters_in(@first), second: letters_in(@second) }
@@ -17,6 +32,8 @@ pub fn set(new_first: Str, new_second: Str) {
   @first = new_first
   @second = new_second
 }
+
+pub fn clear() { set("", "") }
 
 pub fn set_word(half: Half, text: Str) {
   if half == :first { @first = text } else { @second = text }
@@ -36,7 +53,7 @@ pub fn pick(card: Word) -> Half? {
     return none
   }
 
-  if not @first.is_blank() and not @second.is_blank() { set("", "") }
+  if not @first.is_blank() and not @second.is_blank() { clear() }
   half: Half = if @first.is_blank() { :first } else { :second }
   set_word(half, spell(card))
   half

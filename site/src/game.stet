@@ -85,7 +85,6 @@ pub fn next_turn() {
   @phase = :composing
   @remark = none
   @shows_hint = false
-  draft.set("", "")
   play_call()
 }
 
@@ -120,12 +119,14 @@ pub fn show_hint() { @shows_hint = true }
 pub fn pass() {
   shown = copy (@solution else return)
   @evening.pass(1)
+  draft.clear()
   @phase = :passed(shown)
   playback.play(phrases.pair(shown.answer, :band))
 }
 
 pub fn skip_to_leading() {
   @evening.pass(@evening.calls.size)
+  draft.clear()
   next_turn()
 }
 
@@ -140,6 +141,7 @@ pub fn start_over() {
   submit.stop()
   @seed = new_seed()
   @evening = Evening(deal.calls(@seed))
+  draft.clear()
   next_turn()
 }
 
@@ -178,6 +180,7 @@ fn answer(pair: Pair) {
     })
   }
 
+  draft.clear()
   @phase = :understood(Turn { leader: :saucer, exchange })
   playback.play(phrases.cheer())
 }
@@ -208,6 +211,7 @@ fn think_about(pair: Pair) -> Reply {
 
 fn imitate(exchange: Exchange) {
   @evening.add_lead(exchange) catch refusal { return puzzle_over(wording.refusal_text(refusal)) }
+  draft.clear()
   @phase = :understood(Turn { leader: :band, exchange })
   playback.play(phrases.pair(exchange.answer, :saucer).then(phrases.cheer()))
 }

@@ -48,7 +48,9 @@ pub fn type_pair(tab: BrowserTab, first: Str, second: Str) {
   tab.type("Second word", second)
 }
 
-pub fn fields(tab: BrowserTab) -> (Text, Text) { (tab.value("First word"), tab.value("Second word")) }
+pub fn fields(tab: BrowserTab) -> (Text, Text) {
+  (tab.value("First word"), tab.value("Second word"))
+}
 
 pub fn answer(tab: BrowserTab, first: Str, second: Str) {
   type_pair(tab, first, second)

@@ -1,6 +1,8 @@
 import test_tabs { css, wait }
 import ../sound/speaker { Speaker }
-import ../helpers { FakeSpeaker, answer, fields, heading, lamps_lit, remark, start, tiles, type_pair }
+import ../helpers {
+  FakeSpeaker, answer, fields, heading, lamps_lit, remark, start, tiles, type_pair,
+}
 
 with test_tabs, Speaker = FakeSpeaker {}
 
