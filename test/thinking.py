@@ -1,0 +1,37 @@
+#!/usr/bin/env python3
+"""Times the saucer's replies on the built page, since a page test's clock is simulated."""
+import os
+import sys
+import time
+
+sys.dont_write_bytecode = True
+from support.chromium import open_tab, wait_for
+
+# The band takes 2.2 seconds to play a lead, and the saucer should be ready by then. The rest is
+# for a slow machine.
+LONGEST_WAIT_SECONDS = 6
+
+LEADS = ["AAAAA AAAAAAAA"]
+
+
+def seconds_to_reply(tab, lead):
+    wait_for("the form", lambda: tab.run("!!document.getElementById('first')"))
+    for field, word in zip(["first", "second"], lead.split()):
+        tab.run(f"{{ const it = document.getElementById('{field}'); it.focus(); it.select() }}")
+        tab.send("Input.insertText", text=word)
+    tab.click("Play it to the saucer")
+    began = time.monotonic()
+    reaction = "/The saucer (replies|has no reply)/.exec(document.body.textContent)?.[1]"
+    has_replied = wait_for("the saucer", lambda: tab.run(reaction)) == "replies"
+    seconds = time.monotonic() - began
+    if has_replied:
+        tab.click("Lead again")
+    return seconds
+
+
+with open_tab(os.environ["SITE"]) as tab:
+    tab.visit("/")
+    for label in ["Strike up the band", "Pass", "Next call", "Skip to leading"]:
+        tab.click(label)
+    waits = {lead: round(seconds_to_reply(tab, lead), 1) for lead in LEADS}
+    assert max(waits.values()) <= LONGEST_WAIT_SECONDS, f"the saucer is too slow: {waits}"
