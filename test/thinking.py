@@ -11,7 +11,14 @@ from support.chromium import open_tab, wait_for
 # for a slow machine.
 LONGEST_WAIT_SECONDS = 6
 
-LEADS = ["AAAAA AAAAAAAA"]
+# Repeated letters give a lead thousands of simplest recipes. These had the most that a search
+# could find, among leads that gain three letters, two, one and none.
+LEADS = [
+    "AAAAA AAAAAAAA", "SSSS SSSSSSS",
+    "SSSSSE ESSSSSSS", "SSSSE ESSSSSS",
+    "SSSSASA SSAASSSS", "SSSESE EESSSSS",
+    "SSSSSEEE SSEEESSS", "SSEESE EESSES",
+]
 
 
 def seconds_to_reply(tab, lead):
