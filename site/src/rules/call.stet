@@ -1,7 +1,8 @@
 // A call is the pair that opens an exchange. This says what counts as an answer to it.
+import ./pattern { Pattern, fill, patterns_of, stand_for }
 import ./recipe { Recipe, fits, follow, is_simplest, outcome }
 import ./songbook { Songbook }
-import ./word { Letter, Pair, Word }
+import ./word { Letter, Pair, Word, longest_word }
 
 pub type Call { pub readonly pair: Pair, pub readonly recipes: List<Recipe> }
   claim every recipe: Recipe { @recipes.has(recipe) == is_simplest(recipe, @pair) }
@@ -87,26 +88,27 @@ pub fn Call.outcomes(self, letters: [Letter]) -> Set<Word> {
 pub fn Call.answers(self, book: Songbook) -> List<Pair> {
   claim every answer: Pair { result.has(answer) == counts(answer, @pair, book) }
 
+  patterns_by_size = List.filled_by(longest_word + 1, size => patterns_of(@recipes, size))
   var found = List<Pair>()
   for first in book.words {
     invariant every answer: Pair {
       found.has(answer) == (counts(answer, @pair, book) and not _rest.has(answer.first))
     }
 
-    found.append(@answers_from(first, book))
+    found.append(@answers_from(first, patterns_by_size[first.size], book))
   }
 
   found
 }
 
-fn Call.answers_from(self, first: Word, book: Songbook) -> List<Pair> {
-  proved require book.words.has(first)
+fn Call.answers_from(self, first: Word, patterns: [Pattern], book: Songbook) -> List<Pair> {
+  proved require book.words.has(first), stand_for(patterns, @recipes, first.size)
   claim every answer: Pair {
     result.has(answer) == (answer.first == first and counts(answer, @pair, book))
   }
 
   var found = List<Pair>()
-  seconds = @outcomes(first)
+  seconds = Set.of(patterns.map(pattern => fill(pattern, first)))
   for second in seconds {
     invariant every answer: Pair {
       found.has(answer)
