@@ -31,9 +31,7 @@ body {
 
 h2 { font: 700 1.6rem / 1.15 var(--font-heading); letter-spacing: 0 }
 h1, p { margin: 0 }
-
-/* The margin makes a scroll to a heading go all the way to the top of the stand. */
-hgroup { display: grid; gap: 0.3rem; scroll-margin-top: 100vh }
+hgroup { display: grid; gap: 0.3rem; scroll-margin-top: 0.75rem }
 hgroup > * { margin: 0 }
 hgroup > p { color: var(--faded-ink) }
 [tabindex="-1"]:focus { outline: none }

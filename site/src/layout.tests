@@ -74,3 +74,11 @@ test "each sheet on the stand opens with its heading in sight" {
     expect is_in_sight(tab, "h2", height)
   }
 }
+
+test "a phone's first screen has the button that starts the evening" {
+  set_time_limit(2m)
+  tab = open_blank_tab()
+  tab.resize(390, 664)
+  tab.visit("/")
+  expect is_in_sight(tab, "button.primary", 664)
+}
