@@ -47,3 +47,18 @@ test "an exchange has the plainest recipe that fits both pairs" {
   expect Call(pair("TAP TAPE")).judge(pair("STEP STEEP"), book).recipe == [:insert('E', 4)]
   expect Call(pair("TOP POT")).judge(pair("NET TEN"), book).recipe == [:reverse]
 }
+
+test "everyday answers to the saucer's own calls are in the songbook" {
+  (call, answer) = each(
+    ("TAP TAPE", "BATH BATHE"),
+    ("TAP TAPE", "BREATH BREATHE"),
+    ("TAP TAPE", "DUD DUDE"),
+    ("TOP STOP", "LOWER SLOWER"),
+    ("RAIN TRAIN", "REASON TREASON"),
+    ("RING BRING", "RANCH BRANCH"),
+    ("LAY PLAY", "REACH PREACH"),
+    ("LOCK CLOCK", "HUNK CHUNK"),
+    ("SALT SLAT", "LION LOIN"),
+  )
+  expect counts_for(call, answer)
+}

@@ -27,3 +27,8 @@ test "the saucer prefers a real change, then new words, then words of the lead's
 test "a dull reply is still given when there's no other" {
   expect answer_to("STAR RATS", "noon") == "NOON → NOON"
 }
+
+test "the saucer has no misspelled plural of VETO to reply with" {
+  replies = Call(pair("TUBA TUBAS")).answers(songbook.built_in())
+  expect replies.has(pair("SOLO SOLOS")) and not replies.has(pair("VETO VETOS"))
+}
