@@ -44,6 +44,9 @@ pub fn hand_for(call: Call, book: Songbook, seed: Int) -> Hand {
   claim call.pair == opening_pair or counts(result.solution, call.pair, book)
   claim result.cards.has(result.solution.first) and result.cards.has(result.solution.second)
 
+  // A word that's left as it was can count, but a card can't be picked twice.
+  claim call.pair == opening_pair or result.solution.first != result.solution.second
+
   var rng = random.new(seed)
   var answers = shortlist(call.answers(book), call.pair, edit rng)
   if call.pair == opening_pair { answers.insert(0, word.pair(opening_answer)) }

@@ -84,6 +84,14 @@ pub fn Evening.answer(edit self, answer: Pair, book: Songbook) -> Exchange {
       and @turns == before.turns + [Turn { leader: :saucer, exchange: result }]
   }
 
+  // The reason that's given for a miss is true.
+  claim if fails :echo { answer == before.calls[0] }
+  claim if fails :unlisted(stranger) {
+    not book.words.has(stranger) and (stranger == answer.first or stranger == answer.second)
+  }
+
+  claim if fails :different_change { answer != before.calls[0] and book.lists(answer) }
+
   waiting = @calls.first() else fail Refusal.out_of_turn
   exchange = Call(waiting).judge(answer, book)
   _ = @calls.remove(0)
