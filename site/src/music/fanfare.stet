@@ -114,7 +114,8 @@ fn accompaniment(tune: [Note]) -> List<Note> {
 
   var notes: List<Note> = [Note { instrument: :cymbal, start: 0, length: 1, loudness: 0.4 }]
   for bar in 0..bars_per_turn {
-    held = tune.last_where(note => note.start / ticks_per_bar == bar) else continue
+    held =
+      tune.last_where(note => note.start / ticks_per_bar == bar) else panic("a bar has no word")
     notes.append(delayed(oom_pah(chord_for(bar, held.pitch)), bar * ticks_per_bar))
   }
 

@@ -1,5 +1,5 @@
 // The short pieces that the band plays during the conversation.
-import ../rules/evening { Side, Turn }
+import ../rules/evening { Side }
 import ../rules/word { Letter, Pair }
 import ./melody { letter_note, pair_notes, spells_pair, word_notes }
 import ./note { Half, Instrument, Note, Piece, Spot, octave, tonic }
@@ -31,10 +31,6 @@ pub fn pair(words: Pair, side: Side) -> Piece {
 
   prove identical((tune + doubling).filter(note => note.spot is not none), tune)
   phrase(tune + doubling)
-}
-
-pub fn exchange(turn: Turn) -> Piece {
-  pair(turn.exchange.call, turn.leader).then(pair(turn.exchange.answer, turn.leader.other()))
 }
 
 // The whole band plays the tonic chord.
