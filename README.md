@@ -8,15 +8,35 @@ Every letter is a brass note, and the page synthesizes all of its own sound.
 2. **Lead.** Play any pair of up to eight letters each, real or made up. The saucer works out a
    recipe, replies with words of its own and shows its working. Try LISTEN and SILENT.
 3. **Take a bow.** Each exchange that works lights one of twelve lamps, and adds four bars to a
-   closing march, which you can save as a WAV file. The evening outlasts a reload of its tab.
+   closing march, which you can save as a WAV file. The evening, and any words in the fields,
+   outlast a reload of the tab.
 
 It's written in Stet, whose pages are experimental, and it has only been tried in Chromium.
 
     stet run --watch     # serves it at http://127.0.0.1:8080, with Node 22.15 or later
     stet prove           # proves the claims
     stet test            # runs the tests, some of them in Chromium
-    stet test --scripts  # also listens to the built page, with Python 3.10 or later
+    stet test --scripts  # also listens to and times the built page, with Python 3.10 or later
     stet release         # writes the site to site/dist
+
+## Open questions for the owner
+
+1. **Should a recipe's working show the strings between its steps?** It does, and they needn't be
+   listed, so a few are offensive. CARP → SCRAP passes through one, and so does the saucer's reply
+   HIT → SHIFT. The alternatives are a list of banned strings, or working through only the call.
+   Please settle this before the page is published.
+2. **Should a word that's left as it was count as an answer?** By the brief's rule it does, so
+   BOOK → BOOK answers SALT → SLAT. Over half of the answers to each swapping call are like that,
+   though a hint never gives one. The alternative is to refuse them, as an unchanged lead is refused.
+3. **Should an evening outlast its tab?** Closing the tab loses the fanfare without a warning, unless
+   it was saved as a WAV. It could be kept on the device, but then all tabs would share one evening.
+4. **Are the limits right?** The brief says "any pair" and "a short recipe". Here that's eight letters
+   and three steps, so TRIANGLE → INTEGRAL gets no reply. A swap never replaces a letter, so nor does
+   CAT → COT.
+5. **Is the songbook enough?** Its 5,700 or so words were written by hand, and have never been checked
+   against a dictionary. It lacks many good ones, such as SHOULD and BEFORE. A dictionary would accept
+   more answers, but would need weeding, since the saucer and the cards draw on the same list.
+6. **Does it sound like a brass band?** Nobody has judged it by ear.
 
 ## The rules
 
@@ -29,16 +49,16 @@ It's written in Stet, whose pages are experimental, and it has only been tried i
   STEP → STEEP both answer TAP → TAPE.
 - The saucer replies only with a pair that counts, and reveals the recipe. If there's none, it says so.
 - A lead has to change its word, and a call can light only one lamp.
-
-The brief left some of that open. A swap could have meant replacing a letter, but here it doesn't,
-so CAT → COT has no recipe. A word that a recipe leaves as it was, such as NOON when it's reversed,
-does count, though the saucer only offers one when it has nothing better. The songbook is a list of
-about 5,600 words that was written by hand, so it lacks many good ones.
+- The reason for a miss names only listed words and the player's own.
+- A saved evening is judged afresh on a reload, and is dropped whole if any of it is refused. So
+  removing a word or changing the saucer's calls can end an evening that's under way.
 
 ## What's proved
 
 These hold for every pair, songbook and evening, whenever the code returns. They're about plain
 functions, so that the page passes those the right values, and shows what they return, is only tested.
+The claims take the songbook as given, and share the limits of three steps, eight letters and twelve
+lamps with the code. None says how long anything takes.
 
 **Recipes and answers**
 
@@ -53,8 +73,8 @@ functions, so that the page passes those the right values, and shows what they r
 - The recipe that's kept with an exchange is one of the call's simplest, and fits the answer too.
   Its working takes each of its steps in order, and ends where the recipe does. Putting it into
   English is only tested.
-- The pair that a hint leads to is among the cards, and it counts. That PIN → PINE counts for the
-  opening call, and that every call has an answer to deal, are only tested.
+- The pair that a hint leads to is two different cards, and it counts. That this goes for the opening
+  call's PIN → PINE, and that every call has an answer to deal, are only tested.
 
 **The evening**
 
@@ -84,6 +104,7 @@ checked on every call that makes a tune or a working.
 
 - The English of recipes. A reader that shares no code with the rules follows the English of every
   step that eight letters allow, and of some recipe cards and hints on the page.
+- That the reason for a miss names no unlisted word of its own making.
 - The other messages, which letters the working marks, and the rest of the saucer's preferences.
 - That each call has twelve cards, which hide at least two answers.
 - That the page plays the right side's words at each turn, and that the fanfare that it plays and
@@ -93,7 +114,9 @@ checked on every call that makes a tune or a working.
   its file does.
 - The accompaniment's length and chords, and the sound's pitch, level and stereo position. These were measured, and
   nobody has judged it by ear.
-- Everything on the page: its controls, tiles, lamps and score, and that it fits a phone.
+- That the saucer doesn't keep the player waiting. test/thinking.py times the hardest known leads.
+- Everything on the page: its controls, tiles, lamps and score, and that typed words last until their
+  turn ends. So is its layout, in windows down to 320 by 256, and that a sheet opens at its heading.
 
 ## The code
 
