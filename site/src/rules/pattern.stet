@@ -46,9 +46,7 @@ pub fn patterns_of(recipes: [Recipe], size: Size) -> List<Pattern> {
   }
 
   var found = List<Pattern>()
-  for done, recipe in recipes {
-    invariant stand_for(found, recipes[..done], size)
-
+  for recipe in recipes {
     pattern = pattern_after(recipe, unchanged) else continue
     if not found.has(pattern) { found.push(pattern) }
   }
