@@ -1,5 +1,6 @@
 import test_tabs { BrowserTab, css }
-import ../helpers { FakeSpeaker, lead, start, start_leading, tiles }
+import unicode
+import ../helpers { FakeSpeaker, heading, lamps_lit, lead, start, start_leading, tiles }
 import ../reader { obey }
 import ../sound/speaker { Speaker }
 
@@ -65,4 +66,22 @@ test "each of the other recipes on a card fits the call, and none is listed twic
   expect others.size == 4 and others.all(other => obey(other, "VWXYZ") == "WVXZY")
   kept = tab.texts(css(".recipe ol .step")).join(", then ")
   expect Set.of((others + [kept]).map(text => text.lower_ascii())).size == 5
+}
+
+// The runs of capitals in some text, where a dot counts as a capital.
+fn strings_in(text: Str) -> List<Text> {
+  unicode
+    .split_where(text, c => c is not 'A'..='Z' | '·')
+    .filter(run => not run.is_empty())
+    .map(run => "{run}")
+}
+
+test "the working of an innocent lead spells nothing rude" {
+  (first, second) = each(("HIT", "SHIFT"), ("CARP", "SCRAP"))
+  tab = start_leading()
+  lead(tab, first, second)
+  expect heading(tab).starts_with("The saucer replies") and lamps_lit(tab) == 2
+  shown = strings_in(tab.screen())
+  expect shown.has(second)
+  expect shown.filter(text => text is "SHIT" | "SHAT" | "HIFT" | "HAFT" | "CRAP") == []
 }
