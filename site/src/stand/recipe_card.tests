@@ -1,7 +1,11 @@
+import random { Rng }
 import test_tabs { BrowserTab, css }
 import unicode
 import ../helpers { FakeSpeaker, heading, lamps_lit, lead, start, start_leading, tiles }
 import ../reader { obey }
+import ../rules/recipe { follow }
+import ../rules/songbook { Songbook }
+import ../rules/word { Pair, pair, word }
 import ../sound/speaker { Speaker }
 
 with test_tabs, Speaker = FakeSpeaker {}
@@ -84,4 +88,39 @@ test "the working of an innocent lead spells nothing rude" {
   shown = strings_in(tab.screen())
   expect shown.has(second)
   expect shown.filter(text => text is "SHIT" | "SHAT" | "HIFT" | "HAFT" | "CRAP") == []
+}
+
+// Between them these take every kind of step, first, last and in the middle.
+const long_calls = [
+  "HIT SHIFT", "CARP SCRAP", "PAN SNAP", "TAP STRAPS", "EARTH HEART", "LISTEN SILENT", "AT TAPS",
+  "STOP SPOTS", "TEA EAT", "TOP SPOTS",
+]
+
+// A lead that follows one of those calls' recipes, from a listed word or a made-up one.
+fn draw_lead(edit rng: Rng, book: Songbook) -> Pair {
+  call = Call(pair(long_calls[rng.below(long_calls.size)]))
+  if rng.chance(0.5) { return rng.choice(call.answers(book)) else call.pair }
+  first = rng.sample(word("BCFIKSUZ"), call.pair.first.size)
+  Pair { first, second: follow(call.recipes[0], first) else panic("a recipe suits its own size") }
+}
+
+test "the page shows two letters at most of anything that's neither listed nor the player's own" {
+  set_time_limit(2m)
+  book = songbook.built_in()
+  var rng = random.new(each(0..3)), typed = List<Text>()
+  tab = start_leading()
+  for _ in 0..10 {
+    drawn = draw_lead(edit rng, book)
+    typed.extend([spell(drawn.first), spell(drawn.second)])
+    lead(tab, spell(drawn.first), spell(drawn.second))
+    strangers = strings_in(tab.screen()).filter(
+      text => text.replace("·", "").size > 2
+        and not typed.has(text)
+        and (text.contains("·") or not book.words.has(word(text)))
+    )
+    expect strangers == []
+    if tab.is_visible("Lead again") { tab.click("Lead again") }
+  }
+
+  expect lamps_lit(tab) >= 8
 }
