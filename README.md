@@ -48,6 +48,11 @@ It's written in Stet, whose pages are experimental, and it has only been tried i
   and any of those recipes turns its first word exactly into its second. So PLAN → PLANE and
   STEP → STEEP both answer TAP → TAPE.
 - The saucer replies only with a pair that counts, and reveals the recipe. If there's none, it says so.
+- A recipe's **working** spells out a string between two steps only if it's in the songbook, or is one
+  of the exchange's own four words. Any other is **hidden**, from a screen reader too. It has a dot for
+  each letter but those that the line's step acts on: a swap's two, a reversal's first and last, or an
+  insertion's new one. So a swap or a reversal shows the whole of a string of only two letters.
+  A card with dots says what they stand for.
 - A lead has to change its word, and a call can light only one lamp.
 - The reason for a miss names only listed words and the player's own.
 - A saved evening is judged afresh on a reload, and is dropped whole if any of it is refused. So

@@ -26,7 +26,7 @@ pub type Phase =
 // Why the last pair didn't light a lamp.
 pub data Remark { text: Text, puzzles_saucer: Bool = false }
 
-var book = songbook.built_in()
+pub var book = songbook.built_in()
 
 // Each tab has its own evening, which outlasts a reload.
 live saved = storage.slot<Diary?>("evening", none, area: :session)

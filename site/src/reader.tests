@@ -30,6 +30,31 @@ fn obey_clause(clause: Str, letters: [u8]) -> List<u8>? {
   }
 }
 
+// The line of working for one step's English. Of a string that isn't among those to be spelled, it
+// has only the letters that the step acts on.
+pub fn working_line(clause: Str, before: Str, is_spelled: fn(Str) -> Bool) -> Text? {
+  after = try obey(clause, before)
+
+  // Taking the step in a row of digits shows where it puts things.
+  digits = "12345678".first_bytes(before.size)
+  moved = try obey(clause, digits)
+  acts_on = List.filled_by(after.size, at => {
+    if after.size > before.size { return not moved[at].is_digit() }
+    if clause.ends_with("the word") {
+      at == 0 or at == after.size - 1
+    } else {
+      moved[at] != digits[at]
+    }
+  })
+
+  left = dotted(before, at => is_spelled(before) or (after.size == before.size and acts_on[at]))
+  "{left} → {dotted(after, at => is_spelled(after) or acts_on[at])}"
+}
+
+fn dotted(word: Str, shows: fn(Int) -> Bool) -> Text {
+  List.filled_by(word.size, at => if shows(at) { "{Char(word[at])}" } else { "·" }).join("")
+}
+
 // The index of a place such as "third", "last" or "second-last".
 fn count_to(place: Str, size: Int) -> Int? {
   (ordinal, suffix) = (if place == "last" { "first-last" } else { place }).cut('-')

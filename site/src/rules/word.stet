@@ -62,6 +62,8 @@ pub proof fn a_spelled_word_reads_back(letters: Word) {
   claim read_word(spell(letters)) == letters
 }
 
+pub fn Pair.has(self, letters: [Letter]) -> Bool { @first == letters or @second == letters }
+
 pub fn Pair.text(self) -> Text { "{spell(@first)} → {spell(@second)}" }
 
 expect spell(read_word(" Tap ")) == "TAP"

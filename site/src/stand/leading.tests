@@ -35,8 +35,8 @@ test "a recipe of several steps is worked through in order" {
   tab = start_leading()
   lead(tab, "qzx", "sxzq")
   expect tab.texts(css(".recipe ol .step")) == ["Reverse the word", "Add S at the front"]
-  expect tab.texts(css(".working.band")) == ["QZX → XZQ", "XZQ → SXZQ"]
-  expect tab.texts(css(".working.band mark")) == ["X", "Z", "Q", "S"]
+  expect tab.texts(css(".working.band")) == ["QZX → X·Q", "··· → SXZQ"]
+  expect tab.texts(css(".working.band mark")) == ["X", "·", "Q", "S"]
 }
 
 test "the saucer admits it when it has no reply" {

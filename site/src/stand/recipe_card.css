@@ -16,6 +16,8 @@ ol > li::marker, ol .step { font-weight: 700 }
 .band { color: var(--amber); --highlight: var(--brass) }
 mark { padding: 0 0.12em; border-radius: 4px; background: var(--highlight); color: var(--ink) }
 
+.legend { color: var(--faded-ink); font-size: 0.875rem }
+
 details { padding: 0; border: 0; color: var(--faded-ink); font-size: 0.875rem }
 summary { font-weight: 400 }
 ul { margin: 0.3rem 0 0; padding-left: 1.4rem }

@@ -1,15 +1,15 @@
 // Reveals an exchange's recipe, and works both pairs through it a step at a time.
+import ../game
 import ../rules/call { Call, Exchange }
 import ../rules/evening { Side }
-import ../rules/recipe { Stage, stages }
-import ../rules/word { spell }
+import ../rules/word { Letter }
 import ../rules/wording
+import ../rules/working { Line, working_of }
 
 const most_alternatives_shown = 4
 
 pub view RecipeCard(exchange: Exchange, leader: Side) {
-  live call_stages = stages(exchange.recipe, exchange.call.first)
-  live answer_stages = stages(exchange.recipe, exchange.answer.first)
+  live lines = working_of(exchange.recipe, exchange.call, exchange.answer, game.book)
 
   <div class="recipe">
     <h3 class="eyebrow">"The saucer's recipe"</h3>
@@ -17,25 +17,36 @@ pub view RecipeCard(exchange: Exchange, leader: Side) {
       for i, step in exchange.recipe key i {
         <li>
           <p class="step">{wording.instruction([step])}</p>
-          <Working stage={@call_stages[i]} side={leader}/>
-          <Working stage={@answer_stages[i]} side={leader.other()}/>
+          <WorkingLine line={@lines.call[i]} side={leader}/>
+          <WorkingLine line={@lines.answer[i]} side={leader.other()}/>
         </li>
       }
     </ol>
+    if @lines.has_dots() {
+      <p class="legend">"Dots stand for letters that don't spell a songbook word yet."</p>
+    }
     <Alternatives exchange={exchange}/>
   </div>
 }
 
-view Working(stage: Stage, side: Side) {
+view WorkingLine(line: Line, side: Side) {
   <p class="working {side.name}">
-    <span>{spell(stage.before)}</span>
+    <span>{line.before.map(letter_or_dot).join("")}</span>
     " → "
     <span>
-      for at, letter in stage.after key at {
-        if stage.move.touches(at) { <mark>"{Char(letter)}"</mark> } else { "{Char(letter)}" }
+      for at, letter in line.after key at {
+        if line.move.touches(at) {
+          <mark>{letter_or_dot(letter)}</mark>
+        } else {
+          "{letter_or_dot(letter)}"
+        }
       }
     </span>
   </p>
+}
+
+fn letter_or_dot(seen: Letter?) -> Text {
+  if seen is some(letter) { "{Char(letter)}" } else { "·" }
 }
 
 view Alternatives(exchange: Exchange) {

@@ -2,27 +2,40 @@ import random { Rng }
 import test_tabs { BrowserTab, css }
 import unicode
 import ../helpers { FakeSpeaker, heading, lamps_lit, lead, start, start_leading, tiles }
-import ../reader { obey }
+import ../reader { obey, working_line }
 import ../rules/recipe { follow }
 import ../rules/songbook { Songbook }
-import ../rules/word { Pair, pair, word }
+import ../rules/word { Pair, pair, spell, word }
 import ../sound/speaker { Speaker }
 
 with test_tabs, Speaker = FakeSpeaker {}
 
+const legend = "Dots stand for letters that don't spell a songbook word yet."
+
 // Follows the card's English from a side's first tile word, and expects to pass through each line
 // of that side's working on the way to its second.
-fn expect_working(tab: BrowserTab, side: Str) {
+fn expect_working(tab: BrowserTab, side: Str, book: Songbook) {
+  own = "{tiles(tab, "band")} {tiles(tab, "saucer")}"
   shown = tiles(tab, side)
   (first, second) = shown.cut(' ')
   var reached: Text = first, lines = List<Text>()
   for step in tab.texts(css(".recipe ol .step")) {
-    next = obey(step, reached) else panic("a step can't be taken")
-    lines.push("{reached} → {next}")
-    reached = next
+    line = working_line(
+      step,
+      reached,
+      text => own.words().list().has(text) or book.words.has(word(text)),
+    )
+    lines.push(line else panic("a step can't be taken"))
+    reached = obey(step, reached) else panic("a step can't be taken")
   }
 
   expect tab.texts(css(".working.{side}")) == lines and reached == second
+}
+
+fn expect_card(tab: BrowserTab, book: Songbook) {
+  expect_working(tab, "band", book)
+  expect_working(tab, "saucer", book)
+  expect tab.is_visible(legend) == tab.texts(css(".working")).any(line => line.contains("·"))
 }
 
 test "a lead's card works both pairs through the steps that it names, and so does the program" {
@@ -37,8 +50,7 @@ test "a lead's card works both pairs through the steps that it names, and so doe
   tab = start_leading()
   lead(tab, first, second)
   expect tiles(tab, "band") == "{first} {second}"
-  expect_working(tab, "band")
-  expect_working(tab, "saucer")
+  expect_card(tab, songbook.built_in())
   steps = tab.texts(css(".recipe ol .step"))
   expect steps.size == step_count
 
@@ -48,13 +60,13 @@ test "a lead's card works both pairs through the steps that it names, and so doe
 
 test "a passed call's card works the call and its answer through the hint's recipe" {
   set_time_limit(2m)
+  book = songbook.built_in()
   tab = start()
   for round in 1..=6 {
     tab.click("Hint")
     hint = tab.texts(css(".hint")).join("")
     tab.click("Pass")
-    expect_working(tab, "saucer")
-    expect_working(tab, "band")
+    expect_card(tab, book)
     steps = tab.texts(css(".recipe ol .step")).join(", then ")
     start = tiles(tab, "band").cut(' ').0
     expect hint.lower_ascii() == "Hint: {steps}. Try starting from {start}.".lower_ascii()
@@ -113,13 +125,16 @@ test "the page shows two letters at most of anything that's neither listed nor t
     drawn = draw_lead(edit rng, book)
     typed.extend([spell(drawn.first), spell(drawn.second)])
     lead(tab, spell(drawn.first), spell(drawn.second))
+    ideas = strings_in(tab.texts(css(".ideas button")).join(" "))
     strangers = strings_in(tab.screen()).filter(
       text => text.replace("·", "").size > 2
-        and not typed.has(text)
+        and not (typed + ideas).has(text)
         and (text.contains("·") or not book.words.has(word(text)))
     )
     expect strangers == []
-    if tab.is_visible("Lead again") { tab.click("Lead again") }
+    if not tab.is_visible("Lead again") { continue }
+    expect_card(tab, book)
+    tab.click("Lead again")
   }
 
   expect lamps_lit(tab) >= 8
