@@ -53,6 +53,9 @@ It's written in Stet, whose pages are experimental, and it has only been tried i
   each letter but those that the line's step acts on: a swap's two, a reversal's first and last, or an
   insertion's new one. So a swap or a reversal shows the whole of a string of only two letters.
   A card with dots says what they stand for.
+- Of the simplest recipes that fit both pairs, the one that's **revealed** hides the fewest strings,
+  counting each pair's string between each two steps once. A tie goes to the one that takes the least
+  counting along a word. That goes for a hint, a pass and a reloaded evening too.
 - A lead has to change its word, and a call can light only one lamp.
 - The reason for a miss names only listed words and the player's own.
 - A saved evening is judged afresh on a reload, and is dropped whole if any of it is refused. So

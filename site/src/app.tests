@@ -1,5 +1,7 @@
 import test_tabs { css, open_tab, wait }
-import ./helpers { FakeSpeaker, answer, heading, lamps_lit, lead, start, start_leading }
+import ./helpers {
+  FakeSpeaker, answer, carry_on_from, heading, lamps_lit, lead, start, start_leading,
+}
 
 test "the saucer arrives with twelve dark lamps" with test_tabs {
   tab = open_tab("/")
@@ -43,6 +45,25 @@ test "a reload keeps the band's leads, and another tab has its own evening"
   tab.reload()
   expect tab.texts(css("#score text")) == score and lamps_lit(tab) == 2
   expect lamps_lit(open_tab("/")) == 0
+}
+
+test "an evening in the first version's format opens with all its lamps, and the clearest recipes"
+    with test_tabs, Speaker = FakeSpeaker {} {
+  entries = [
+    `{"call":{"first":"TAP","second":"TAPE"},"answer":{"first":"PIN","second":"PINE"},"band_led":false}`,
+    `{"call":{"first":"TAG","second":"STAGE"},"answer":{"first":"HAD","second":"SHADE"},"band_led":false}`,
+    `{"call":{"first":"HIT","second":"SHIFT"},"answer":{"first":"HAT","second":"SHAFT"},"band_led":true}`,
+    `{"call":{"first":"CAR","second":"SCARE"},"answer":{"first":"TON","second":"STONE"},"band_led":true}`,
+  ]
+  tab = carry_on_from(`{"seed":13,"calls_left":0,"entries":[` + entries.join(",") + "]}")
+  expect lamps_lit(tab) == 4
+  tab.click("Play the fanfare")
+  expect tab.texts(css("ol small")) == [
+    "Add E at the end",
+    "Add S at the front, then add E at the end",
+    "Add S at the front, then add F as the second-last letter",
+    "Add E at the end, then add S at the front",
+  ]
 }
 
 test "a damaged save gives a fresh evening" with test_tabs, Speaker = FakeSpeaker {} {

@@ -2,7 +2,8 @@
 import test_tabs { BrowserTab, css, open_tab, wait }
 import ./music/melody
 import ./music/note { Piece }
-import ./rules/word { word }
+import ./rules/deal
+import ./rules/word { pair, word }
 import ./sound/speaker { Speaker }
 
 // Keeps the piece that's playing, in place of making a sound.
@@ -40,6 +41,26 @@ pub fn tune_for(side: Str, words: Str) -> List<Text> {
 pub fn start() -> BrowserTab {
   tab = open_tab("/")
   tab.click("Strike up the band")
+  tab
+}
+
+// Carries on from an evening whose next call is this one, such as "TAG STAGE".
+pub fn start_at(call: Str) -> BrowserTab {
+  for seed in 0..100 {
+    round = deal.calls(seed).find(pair(call)) else continue
+    return carry_on_from(
+      `{"seed":` + "{seed}" + `,"calls_left":` + "{deal.call_count - round}" + `,"entries":[]}`
+    )
+  }
+
+  panic("that call is never dealt")
+}
+
+pub fn carry_on_from(saved: Str) -> BrowserTab {
+  tab = open_tab("/")
+  tab.store(:session, "evening", saved, is_heard: false)
+  tab.reload()
+  tab.click(css("button.primary"))
   tab
 }
 

@@ -3,6 +3,7 @@ import ./pattern { Pattern, fill, patterns_of, stand_for }
 import ./recipe { Recipe, fits, follow, is_simplest, outcome }
 import ./songbook { Songbook }
 import ./word { Letter, Pair, Word, longest_word }
+import ./working { hidden_count, strings_hidden }
 
 pub type Call { pub readonly pair: Pair, pub readonly recipes: List<Recipe> }
   claim every recipe: Recipe { @recipes.has(recipe) == is_simplest(recipe, @pair) }
@@ -14,7 +15,7 @@ pub fn Call.new(pair: Pair) -> Call {
   Call { pair, recipes: ranked_recipes(pair) }
 }
 
-// The first recipe that fits is the one that's shown, so the plainest to say go first.
+// A tie for the recipe to reveal goes to the first, so the plainest to say go first.
 fn ranked_recipes(pair: Pair) -> List<Recipe> {
   recipe.simplest_recipes(pair).sorted_by(steps => steps.sum(step => step.counting()))
 }
@@ -36,13 +37,37 @@ pub type Exchange {
 }
   claim @answer != @call and is_simplest(@recipe, @call) and fits(@recipe, @answer)
   claim ranked_recipes(@call) returns _
-    and ranked_recipes(@call).first_where(other => fits(other, @answer)) == @recipe
+
+// Whether the exchange has the one recipe that's to be revealed, with this songbook.
+pub spec fn Exchange.has_clearest_recipe(self, book: Songbook) -> Bool {
+  is_clearest(@recipe, ranked_recipes(@call), @call, @answer, book)
+}
+
+// Of the ranked recipes that fit the answer, none hides fewer strings, and the earlier ones hide
+// more.
+spec fn is_clearest(
+  recipe: Recipe,
+  ranked: [Recipe],
+  call: Pair,
+  answer: Pair,
+  book: Songbook,
+) -> Bool {
+  hidden = strings_hidden(recipe, call, answer, book)
+  any rank in 0..ranked.size {
+    ranked[rank] == recipe and every at, other in ranked {
+      if fits(other, answer) {
+        strings_hidden(other, call, answer, book) >= if at < rank { hidden + 1 } else { hidden }
+      }
+    }
+  }
+}
 
 pub type Miss = echo | unlisted(Word) | different_change
 
 pub fn Call.judge(self, answer: Pair, book: Songbook) -> Exchange {
   claim succeeds == counts(answer, @pair, book)
   claim if succeeds { result.call == @pair and result.answer == answer }
+  claim if succeeds { result.has_clearest_recipe(book) }
 
   // The reason that's given for a miss is true.
   claim (fails :echo) == (answer == @pair)
@@ -57,22 +82,25 @@ pub fn Call.judge(self, answer: Pair, book: Songbook) -> Exchange {
   if answer == @pair { fail Miss.echo }
   if not book.words.has(answer.first) { fail Miss.unlisted(answer.first) }
   if not book.words.has(answer.second) { fail Miss.unlisted(answer.second) }
-  recipe = @recipe_for(answer) else fail Miss.different_change
+  recipe = @recipe_for(answer, book) else fail Miss.different_change
   Exchange { call: @pair, answer, recipe }
 }
 
-fn Call.recipe_for(self, answer: Pair) -> Recipe? {
-  claim result == @recipes.first_where(other => fits(other, answer))
-  claim if result is some(found) { @recipes.has(found) and fits(found, answer) }
+// Dots teach less than words, so this chooses the recipe whose working hides the fewest strings.
+fn Call.recipe_for(self, answer: Pair, book: Songbook) -> Recipe? {
+  claim if result is some(found) {
+    @recipes.has(found)
+      and fits(found, answer)
+      and is_clearest(found, @recipes, @pair, answer, book)
+  }
+
   claim if result is none {
     every recipe in @recipes { not fits(recipe, answer) }
   }
 
-  for recipe in @recipes {
-    if follow(recipe, answer.first) == answer.second { return recipe }
-  }
-
-  none
+  @recipes
+    .filter(recipe => follow(recipe, answer.first) == answer.second)
+    .min_by(recipe => hidden_count(recipe, @pair, answer, book))
 }
 
 // The different things that the simplest recipes make of a word, whether or not they're words.

@@ -1,4 +1,6 @@
-import ./word { pair, word }
+import ../reader { obey }
+import ./word { pair, spell, word }
+import ./wording
 
 fn counts_for(call: Str, answer: Str) -> Bool {
   _ = Call(pair(call)).judge(pair(answer), songbook.built_in()) catch _ { return false }
@@ -61,4 +63,47 @@ test "everyday answers to the saucer's own calls are in the songbook" {
     ("SALT SLAT", "LION LOIN"),
   )
   expect counts_for(call, answer)
+}
+
+// How many strings someone with a pencil would hide, or none if the recipe doesn't fit both pairs.
+fn hidden_by_hand(steps: Recipe, call: Pair, answer: Pair, book: Songbook) -> Int? {
+  own = [call.first, call.second, answer.first, answer.second]
+  var hidden = 0
+  for worked in [call, answer] {
+    var reached = spell(worked.first)
+    for step in steps {
+      reached = try obey(wording.instruction([step]), reached)
+      if not own.has(word(reached)) and not book.words.has(word(reached)) { hidden += 1 }
+    }
+
+    if reached != spell(worked.second) { return none }
+  }
+
+  hidden
+}
+
+test "every answer to a call gets the first of the recipes that hide the fewest strings" {
+  set_time_limit(2m)
+  call = Call(
+    pair(
+      each(
+        "CAR SCARE",
+        "PAN SNAP",
+        "TAG STAGE",
+        "RAIN TRAINS",
+        "POT STOP",
+        "HIT SHIFT",
+        "TAP STRAPS",
+        "EARTH HEART",
+      )
+    )
+  )
+  book = songbook.built_in()
+  answers = call.answers(book)
+  expect not answers.is_empty()
+  for answer in answers {
+    hidden = call.recipes.map(steps => hidden_by_hand(steps, call.pair, answer, book))
+    first_best = hidden.find(hidden.filter_map(count => count).min()) else panic("nothing fits")
+    expect call.judge(answer, book).recipe == call.recipes[first_best]
+  }
 }

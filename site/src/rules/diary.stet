@@ -34,11 +34,13 @@ spec fn Spelling.describes(self, pair: Pair) -> Bool {
     and @second.bytes == pair.second.map(letter => u8(letter))
 }
 
-// Whether a turn could come about on the page, where answers are listed and words can be typed.
+// Whether a turn could come about on the page, where it's judged by this songbook and its words can
+// be typed.
 pub spec fn is_playable(turn: Turn, book: Songbook) -> Bool {
   (call, answer) = (turn.exchange.call, turn.exchange.answer)
   book.words.has(answer.first)
     and book.words.has(answer.second)
+    and turn.exchange.has_clearest_recipe(book)
     and can_be_typed(call)
     and can_be_typed(answer)
 }

@@ -80,6 +80,7 @@ pub fn Evening.answer(edit self, answer: Pair, book: Songbook) -> Exchange {
   claim if succeeds {
     result.call == before.calls[0]
       and result.answer == answer
+      and result.has_clearest_recipe(book)
       and @calls == before.calls[1..]
       and @turns == before.turns + [Turn { leader: :saucer, exchange: result }]
   }

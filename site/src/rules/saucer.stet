@@ -13,7 +13,9 @@ pub type Reply =
 // `heard` has the words that have come up already, and the seed chooses among equally good replies.
 pub fn reply_to(lead: Pair, book: Songbook, heard: [Word], seed: Int) -> Reply {
   claim if result is :imitation(exchange) {
-    exchange.call == lead and counts(exchange.answer, lead, book)
+    exchange.call == lead
+      and counts(exchange.answer, lead, book)
+      and exchange.has_clearest_recipe(book)
   }
 
   claim if result is not :imitation(_) {

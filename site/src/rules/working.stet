@@ -1,6 +1,6 @@
 // A recipe's working, as its card shows it. The strings between the steps could spell anything, so
 // those that aren't known to be fit for children are hidden behind dots.
-import ./recipe { Stage, stages }
+import ./recipe { Stage, follow, outcome, stages }
 import ./songbook { Songbook }
 import ./step { Move, Step }
 import ./word { Letter, Pair, Word }
@@ -32,6 +32,21 @@ pub fn Working.has_dots(self) -> Bool {
   (@call + @answer).any(line => line.before.has(none) or line.after.has(none))
 }
 
+// How many strings the working hides. Each pair has one between each two steps.
+pub fn hidden_count(steps: [Step], call: Pair, answer: Pair, book: Songbook) -> Int {
+  claim result == strings_hidden(steps, call, answer, book)
+
+  var count = 0
+  for done in 1..steps.size {
+    between = [follow(steps[..done], call.first), follow(steps[..done], answer.first)]
+    count += between.count(
+      reached => reached is some(letters) and is_hidden(letters, call, answer, book)
+    )
+  }
+
+  count
+}
+
 fn line_of(stage: Stage, call: Pair, answer: Pair, book: Songbook) -> Line {
   claim is_line_of(result, stage, call, answer, book)
   claim is_harmless(result.before, call, answer, book)
@@ -61,6 +76,15 @@ fn glimpse(letters: [Letter], hides: Bool, kept: [Int]) -> Glimpse {
 
 spec fn may_be_spelled(letters: Word, call: Pair, answer: Pair, book: Songbook) -> Bool {
   book.words.has(letters) or [call.first, call.second, answer.first, answer.second].has(letters)
+}
+
+pub spec fn strings_hidden(steps: [Step], call: Pair, answer: Pair, book: Songbook) -> Int {
+  range_list(1, steps.size).sum(
+    done => [call.first, answer.first].count(
+      first => outcome(steps[..done], first) is some(between)
+        and not may_be_spelled(between, call, answer, book)
+    )
+  )
 }
 
 spec fn are_lines_of(

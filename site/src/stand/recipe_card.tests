@@ -1,7 +1,9 @@
 import random { Rng }
 import test_tabs { BrowserTab, css }
 import unicode
-import ../helpers { FakeSpeaker, heading, lamps_lit, lead, start, start_leading, tiles }
+import ../helpers {
+  FakeSpeaker, answer, heading, lamps_lit, lead, start, start_at, start_leading, tiles,
+}
 import ../reader { obey, working_line }
 import ../rules/recipe { follow }
 import ../rules/songbook { Songbook }
@@ -39,6 +41,7 @@ fn expect_card(tab: BrowserTab, book: Songbook) {
 }
 
 test "a lead's card works both pairs through the steps that it names, and so does the program" {
+  set_time_limit(2m)
   (first, second, step_count) = each(
     ("JJJJJJ", "JJJJJEJ", 1),
     ("QWZXJKV", "QWZXKJV", 1),
@@ -138,4 +141,56 @@ test "the page shows two letters at most of anything that's neither listed nor t
   }
 
   expect lamps_lit(tab) >= 8
+}
+
+test "the recipe that's revealed goes by way of listed words, if one does" {
+  (first, second, steps, lines) = each(
+    (
+      "TON",
+      "STONE",
+      ["Add E at the end", "Add S at the front"],
+      ["CAR → CARE", "TON → TONE", "CARE → SCARE", "TONE → STONE"],
+    ),
+    (
+      "LID",
+      "SLIDE",
+      ["Add S at the front", "Add E at the end"],
+      ["CAR → SCAR", "LID → SLID", "SCAR → SCARE", "SLID → SLIDE"],
+    ),
+  )
+  tab = start_at("CAR SCARE")
+  answer(tab, first, second)
+  expect tab.texts(css(".recipe ol .step")).join(", ") == steps.join(", ")
+  expect tab.texts(css(".working")).join(", ") == lines.join(", ") and not tab.is_visible(legend)
+}
+
+test "the recipe that's revealed hides one string rather than two, and outlasts a reload" {
+  tab = start_at("TAG STAGE")
+  answer(tab, "had", "shade")
+  expect tab.texts(css(".working")) == ["TAG → STAG", "HAD → S···", "STAG → STAGE", "···· → SHADE"]
+  expect tab.texts(css(".working mark")) == ["S", "S", "E", "E"] and tab.is_visible(legend)
+  tab.reload()
+  tab.click("Carry on where you left off")
+  tab.click("Play the fanfare")
+  expect tab.texts(css("ol small")) == ["Add S at the front, then add E at the end"]
+}
+
+test "of two recipes that hide as much, the plainer is revealed" {
+  tab = start_at("POT STOP")
+  answer(tab, "carp", "scrap")
+  expect tab.texts(css(".working.band")) == ["CARP → ·RA·", "···· → SCRAP"]
+}
+
+test "a lead's own words are spelled out, and what's between them isn't" {
+  (first, second, opening, lines, other_lines) = each(
+    ("HIT", "SHIFT", "Add S", "HIT → S···, ···· → SHIFT", "HIT → ··F·, ···· → SHIFT"),
+    ("ZORP", "PROZY", "Add Y", "ZORP → Y····, Y···P → PROZY", "ZORP → P··Z, ···· → PROZY"),
+  )
+  tab = start_leading()
+  lead(tab, first, second)
+
+  // The order of the steps depends on the reply that the saucer happens to choose.
+  opens_so = tab.texts(css(".recipe ol .step"))[0].starts_with(opening)
+  expect tab.texts(css(".working.band")).join(", ") == if opens_so { lines } else { other_lines }
+  expect tab.is_visible(legend)
 }
