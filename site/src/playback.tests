@@ -118,3 +118,10 @@ test "muting the band leaves its lights on" {
   tab.click("Mute")
   expect not Speaker.is_muted
 }
+
+test "Mute is still pressed after a reload" {
+  tab = start()
+  tab.click("Mute")
+  tab.reload()
+  expect tab.attribute("Mute", "aria-pressed") == "true"
+}
