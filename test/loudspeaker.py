@@ -86,6 +86,18 @@ def muting_works_before_and_after_the_first_sound(tab):
     assert peak_during(tab, 1.5) == 0, "muting should silence the band"
 
 
+def muting_lasts_through_a_reload_and_a_new_evening(tab):
+    visit(tab, 24_000)
+    tab.click("Strike up the band")
+    assert peak_during(tab, 1.5) == 0, "a page that was muted should be silent after a reload"
+    tab.click("Start over")
+    assert peak_during(tab, 1.5) == 0, "starting over shouldn't bring the sound back"
+    tab.click("Mute")
+    visit(tab, 32_000)
+    left, _ = hear_after(tab, "Strike up the band", 1.0)
+    assert peak(left) > AUDIBLE, "a page that was unmuted should be heard after a reload"
+
+
 def longest_evening():
     """Twelve exchanges of eight-letter words, as the page saves them."""
     answer = {"first": "STRESSED", "second": "DESSERTS"}
@@ -142,5 +154,6 @@ with open_tab(os.environ["SITE"]) as tab:
     tab.send("Page.addScriptToEvaluateOnNewDocument", source=f"{{ {ear} }}")
     the_saucer_and_the_band_are_heard(tab)
     muting_works_before_and_after_the_first_sound(tab)
+    muting_lasts_through_a_reload_and_a_new_evening(tab)
     the_longest_fanfare_is_heard_as_it_is_saved_and_can_be_stopped(tab)
     a_new_piece_ends_the_one_that_was_playing(tab)

@@ -1,4 +1,5 @@
-import test_tabs { BrowserTab, css, wait }
+import random
+import test_tabs { BrowserTab, css, open_tab, wait }
 import ./music/phrases
 import ./sound/speaker { Speaker }
 import ./helpers {
@@ -124,4 +125,33 @@ test "Mute is still pressed after a reload" {
   tab.click("Mute")
   tab.reload()
   expect tab.attribute("Mute", "aria-pressed") == "true"
+}
+
+test "only the Mute button mutes a tab or brings its sound back" {
+  set_time_limit(2m)
+  var rng = random.new(each(0..3)), wants_quiet = false
+  tab = start()
+  for _ in 0..16 {
+    match rng.below(4) {
+      0 => {
+        tab.click("Mute")
+        wants_quiet = not wants_quiet
+      }
+      1 => {
+        Speaker.set_muted(false)  // The real loudspeaker doesn't outlast its page.
+        tab.reload()
+        tab.click(css("button.primary"))
+      }
+      2 => tab.click("Start over")
+      else => tab.click("Replay")
+    }
+
+    expect Speaker.is_muted == wants_quiet
+      and tab.attribute("Mute", "aria-pressed") == "{wants_quiet}"
+  }
+}
+
+test "a new tab starts with sound" {
+  start().click("Mute")
+  expect open_tab("/").attribute("Mute", "aria-pressed") == "false"
 }
