@@ -1,10 +1,23 @@
 // Plays one piece at a time, and says which notes are sounding so that the scene can follow.
+import storage
 import ./music/note { Note, Piece, Spot }
 import ./sound/speaker { Speaker }
 
 pub var sounding: List<Note> = []
 pub var position: Int? = none  // The tick that the piece has reached.
-pub var is_muted = false
+
+// Muting lasts as long as the tab does. If storage is full, the evening's own save says so.
+live saved = storage.slot("muted", false, area: :session, shows_notice: false)
+
+pub var is_muted = @saved.value
+
+// This also runs as the page opens, so a muted tab is silent from its first note.
+task keep_muting {
+  restart on @is_muted
+
+  Speaker.set_muted(@is_muted)
+  @saved.set(@is_muted)
+}
 
 pub live instruments = @sounding.map(note => note.instrument)
 
@@ -38,7 +51,4 @@ fn rest() {
   @position = none
 }
 
-pub fn toggle_mute() {
-  @is_muted = not @is_muted
-  Speaker.set_muted(@is_muted)
-}
+pub fn toggle_mute() { @is_muted = not @is_muted }
