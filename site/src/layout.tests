@@ -1,6 +1,6 @@
 // What can be seen in windows of different shapes. These tests run in Chromium.
 import test_tabs { BrowserTab, css, open_blank_tab, wait }
-import ./helpers { FakeSpeaker, answer, lead, start, start_leading }
+import ./helpers { FakeSpeaker, answer, lead, remark, start, start_leading }
 import ./sound/speaker { Speaker }
 
 with test_tabs, Speaker = FakeSpeaker {}
@@ -81,4 +81,18 @@ test "a phone's first screen has the button that starts the evening" {
   tab.resize(390, 664)
   tab.visit("/")
   expect is_in_sight(tab, "button.primary", 664)
+}
+
+fn has_focus_on_a_control(tab: BrowserTab) -> Bool {
+  tab.count(css("form :is(button, input):focus, .ideas button:focus")) == 1
+}
+
+test "an idea that gets no reply leaves the focus on the leading sheet, and the remark in sight" {
+  set_time_limit(2m)
+  tab = start_leading()
+  tab.resize(390, 844)
+  tab.press_in("CAT → DOG", "enter")
+  wait(3s)
+  expect remark(tab).starts_with("The saucer has no reply.") and is_in_sight(tab, "p.remark", 844)
+  expect has_focus_on_a_control(tab)
 }
