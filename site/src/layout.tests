@@ -1,6 +1,6 @@
 // What can be seen in windows of different shapes. These tests run in Chromium.
 import test_tabs { BrowserTab, css, open_blank_tab, wait }
-import ./helpers { FakeSpeaker, answer, lead, remark, start, start_leading }
+import ./helpers { FakeSpeaker, answer, lead, remark, start, start_leading, type_pair }
 import ./sound/speaker { Speaker }
 
 with test_tabs, Speaker = FakeSpeaker {}
@@ -95,4 +95,49 @@ test "an idea that gets no reply leaves the focus on the leading sheet, and the 
   wait(3s)
   expect remark(tab).starts_with("The saucer has no reply.") and is_in_sight(tab, "p.remark", 844)
   expect has_focus_on_a_control(tab)
+}
+
+type Way = press_idea | click_idea | double_click_idea | press_button | click_button | press_enter
+
+// Between them, these meet all three reasons for having no reply.
+fn lead_in_vain(tab: BrowserTab, way: Way) {
+  match way {
+    :press_idea => tab.press_in("CAT → DOG", "space")
+    :click_idea => tab.click("CAT → DOG")
+    :double_click_idea => tab.double_click("CAT → DOG")
+    :press_button => {
+      type_pair(tab, "triangle", "integral")
+      tab.press_in("Play it to the saucer", "enter")
+    }
+    :click_button => {
+      type_pair(tab, "tap", "tapq")
+      tab.click("Play it to the saucer")
+    }
+    :press_enter => {
+      type_pair(tab, "cat", "cot")
+      tab.press_in("Second word", "enter")
+    }
+  }
+}
+
+test "however a lead with no reply was made, the focus is on the sheet or where the player put it" {
+  set_time_limit(3m)
+  (width, height) = each((320, 454), (390, 844), (1280, 560))
+  tab = start_leading()
+  tab.resize(width, height)
+  for way in Way.all {
+    lead_in_vain(tab, way)
+    wait(3s)
+    expect remark(tab).starts_with("The saucer has no reply.")
+      and is_in_sight(tab, "p.remark", height)
+    expect has_focus_on_a_control(tab)
+    if way == :press_enter { expect tab.is_focused("Second word") }
+
+    elsewhere = if Int(way) % 2 == 0 { "Mute" } else { "First word" }
+    lead_in_vain(tab, way)
+    wait(1s)
+    tab.focus(elsewhere)
+    wait(2s)
+    expect tab.is_focused(elsewhere) and is_in_sight(tab, "p.remark", height)
+  }
 }
