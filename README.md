@@ -58,6 +58,8 @@ It's written in Stet, whose pages are experimental, and it has only been tried i
   counting along a word. That goes for a hint, a pass and a reloaded evening too.
 - A lead has to change its word, and a call can light only one lamp.
 - The reason for a miss names only listed words and the player's own.
+- If nothing has the focus when a remark appears, the button that plays the pair gets it. Otherwise
+  the focus stays where it is.
 - Mute lasts as long as its tab, through reloads and starting over. A new tab starts with sound.
 - A saved evening is judged afresh on a reload, and is dropped whole if any of it is refused. So
   removing a word or changing the saucer's calls can end an evening that's under way.

@@ -104,7 +104,11 @@ fn lead_in_vain(tab: BrowserTab, way: Way) {
   match way {
     :press_idea => tab.press_in("CAT → DOG", "space")
     :click_idea => tab.click("CAT → DOG")
-    :double_click_idea => tab.double_click("CAT → DOG")
+    :double_click_idea => {
+      // Typing clears the last remark, whose going would move the idea away between the clicks.
+      tab.type("First word", "")
+      tab.double_click("CAT → DOG")
+    }
     :press_button => {
       type_pair(tab, "triangle", "integral")
       tab.press_in("Play it to the saucer", "enter")

@@ -31,15 +31,22 @@ pub view Composer(submit_label: Str, children: view()) {
         on.edit={game.type_word(:second, value)}
       />
     </div>
-    <button class="primary" aria-busy={if game.is_listening { true } else { none }}>
+    <button id="play" class="primary" aria-busy={if game.is_listening { true } else { none }}>
       <Icon name={icons.music}/>{submit_label}
     </button>
     <div role="status">
       if game.remark is some(remark) {
-        <p id="remark" class="remark" on.mount={Window.scroll_into_view("remark")}>{remark.text}</p>
+        <p id="remark" class="remark" on.mount={show_remark()}>{remark.text}</p>
       }
     </div>
   </form>
+}
+
+// A button that's disabled while the band plays gives up the focus, which falls to the body. It
+// then goes to the button beside the remark, since a field would open a phone's keyboard.
+fn show_remark() {
+  if Window.find("body", "id").any(((_, has_focus)) => has_focus) { Window.focus("play") }
+  Window.scroll_into_view("remark")
 }
 
 view WordField(id: HtmlName, label: Str, text: Str, on.edit: Text) {
