@@ -24,6 +24,17 @@ test "a typed answer may use another reading of the call, in either case" {
   expect tab.is_visible("STEP → STEEP changes just as TAP → TAPE does.")
 }
 
+test "a space before or after a word is ignored, whether or not it can break" {
+  space = each(" ", "\u{a0}", "\u{202f}", "\u{2007}", " \u{a0} \u{a0}")
+  tab = start()
+  answer(tab, "P{space}IN", "PINE")
+  expect remark(tab) == "The band can only play the letters A to Z."
+  answer(tab, "PIN", space)
+  expect remark(tab) == "The band needs two words: one to start from, and what it turns into."
+  answer(tab, "{space}PIN{space}", "{space}PINE{space}")
+  expect tab.is_visible("PIN → PINE changes just as TAP → TAPE does.") and lamps_lit(tab) == 1
+}
+
 test "each kind of mistake is explained, and lights no lamp" {
   (first, second, expected) = each(
     ("pal", "peal", "Not quite. The saucer's change turns PAL into PALE, not PEAL."),
