@@ -56,6 +56,7 @@ It's written in Stet, whose pages are experimental, and it has only been tried i
 - Of the simplest recipes that fit both pairs, the one that's **revealed** hides the fewest strings,
   counting each pair's string between each two steps once. A tie goes to the one that takes the least
   counting along a word. That goes for a hint, a pass and a reloaded evening too.
+- Spaces before and after a word are ignored, including non-breaking ones. One inside it is refused.
 - A lead has to change its word, and a call can light only one lamp.
 - The reason for a miss names only listed words and the player's own.
 - If nothing has the focus when a remark appears, the button that plays the pair gets it. Otherwise

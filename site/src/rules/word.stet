@@ -1,4 +1,5 @@
 // Words, and the pairs of them that the two sides trade.
+import unicode
 
 pub const longest_word = 8
 
@@ -12,19 +13,19 @@ pub const blank_pair = Pair { first: [], second: [] }
 
 pub type Misspelling = blank | not_letters | too_long
 
-// Reads what someone typed, in either case.
+// Reads what someone typed or pasted, in either case, and with any kind of space around it.
 pub fn read_word(typed: Str) -> Word {
   claim if succeeds { 1 <= result.size <= longest_word }
   claim if succeeds {
-    result.map(letter => u8(letter)) == typed.trim().upper_ascii().bytes
+    result.map(letter => u8(letter)) == unicode.trim(typed).upper_ascii().bytes
   }
 
   claim succeeds
-    == (1 <= typed.trim().size <= longest_word
-      and every byte in typed.trim().upper_ascii().bytes { 'A' <= byte <= 'Z' })
+    == (1 <= unicode.trim(typed).size <= longest_word
+      and every byte in unicode.trim(typed).upper_ascii().bytes { 'A' <= byte <= 'Z' })
 
   var letters = Word()
-  for byte in typed.trim().upper_ascii().bytes {
+  for byte in unicode.trim(typed).upper_ascii().bytes {
     letters.push(Letter.of(byte) else fail Misspelling.not_letters)
   }
 
@@ -68,6 +69,7 @@ pub fn Pair.text(self) -> Text { "{spell(@first)} → {spell(@second)}" }
 
 expect spell(read_word(" Tap ")) == "TAP"
 expect read_word("stressed").size == longest_word
+expect read_word("\u{a0}stressed\u{a0}").size == longest_word
 expect read_word("  ") fails Misspelling.blank
 expect read_word("two words") fails Misspelling.not_letters
 expect read_word("café") fails Misspelling.not_letters
