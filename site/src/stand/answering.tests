@@ -1,7 +1,7 @@
 import test_tabs { css, wait }
 import ../sound/speaker { Speaker }
 import ../helpers {
-  FakeSpeaker, answer, fields, heading, lamps_lit, remark, start, tiles, type_pair,
+  FakeSpeaker, answer, fields, heading, lamps_lit, remark, start, start_at, tiles, type_pair,
 }
 
 with test_tabs, Speaker = FakeSpeaker {}
@@ -22,6 +22,13 @@ test "a typed answer may use another reading of the call, in either case" {
   tab = start()
   answer(tab, " step", "Steep ")
   expect tab.is_visible("STEP → STEEP changes just as TAP → TAPE does.")
+}
+
+test "an answer that leaves its word as it was lights a lamp, and isn't said to change" {
+  tab = start_at("BOLT BLOT")
+  answer(tab, "book", "book")
+  expect lamps_lit(tab) == 1
+  expect tab.is_visible("The recipe for BOLT → BLOT leaves BOOK as it was, and that counts.")
 }
 
 test "a space before or after a word is ignored, whether or not it can break" {
