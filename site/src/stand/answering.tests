@@ -1,4 +1,7 @@
+import random
 import test_tabs { css, wait }
+import ../rules/songbook
+import ../rules/word { pair }
 import ../sound/speaker { Speaker }
 import ../helpers {
   FakeSpeaker, answer, fields, heading, lamps_lit, remark, start, start_at, tiles, type_pair,
@@ -29,6 +32,26 @@ test "an answer that leaves its word as it was lights a lamp, and isn't said to 
   answer(tab, "book", "book")
   expect lamps_lit(tab) == 1
   expect tab.is_visible("The recipe for BOLT → BLOT leaves BOOK as it was, and that counts.")
+}
+
+test "whatever counts as an answer to a swap, the sheet says truly what became of its word" {
+  set_time_limit(2m)
+  text = each("SALT SLAT", "FORM FROM", "DEAL LEAD", "DAIRY DIARY")
+  answers = Call(pair(text)).answers(songbook.built_in())
+  var rng = random.new(1)
+  for changes in [true, false] {
+    drawn = rng.choice(answers.filter(it => (it.first != it.second) == changes))
+      else panic("there's no such answer")
+    tab = start_at(text)
+    answer(tab, spell(drawn.first), spell(drawn.second))
+    expect tab.texts(css("hgroup h2 + p")) == [
+      if changes {
+        "{drawn.text()} changes just as {pair(text).text()} does."
+      } else {
+        "The recipe for {pair(text).text()} leaves {spell(drawn.first)} as it was, and that counts."
+      },
+    ]
+  }
 }
 
 test "a space before or after a word is ignored, whether or not it can break" {
