@@ -1,4 +1,4 @@
-// Puts recipes, and the reasons that a pair didn't work, into plain English.
+// Puts recipes, and the reasons that a pair did or didn't work, into plain English.
 import ./call { Call, Miss }
 import ./evening { Refusal }
 import ./recipe { longest_recipe }
@@ -46,6 +46,14 @@ pub fn instruction(steps: [Step]) -> Text {
   text = recipe_text(steps)
   initial = text.first_bytes(1)
   initial.upper_ascii() + text[initial.size..]
+}
+
+pub fn understood_text(call: Pair, answer: Pair) -> Text {
+  if answer.first == answer.second {
+    "The recipe for {call.text()} leaves {spell(answer.first)} as it was, and that counts."
+  } else {
+    "{answer.text()} changes just as {call.text()} does."
+  }
 }
 
 pub fn misspelling_text(misspelling: Misspelling) -> Text {

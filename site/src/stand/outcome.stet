@@ -2,6 +2,7 @@
 import ../game
 import ../rules/call { Exchange }
 import ../rules/evening { Turn }
+import ../rules/wording
 import ./finale { FanfareButton }
 import ./heading { Heading }
 import ./recipe_card { RecipeCard }
@@ -11,7 +12,7 @@ pub view Understood(turn: Turn) {
     <p class="eyebrow">"Lamp {game.evening.turns.size} is lit"</p>
     if turn.leader == :saucer {
       <h2>"The saucer understands!"</h2>
-      <p>"{turn.exchange.answer.text()} changes just as {turn.exchange.call.text()} does."</p>
+      <p>{wording.understood_text(turn.exchange.call, turn.exchange.answer)}</p>
     } else {
       <h2>"The saucer replies {turn.exchange.answer.text()}"</h2>
     }
