@@ -175,6 +175,17 @@ test "the recipe that's revealed hides one string rather than two, and outlasts 
   expect tab.texts(css("ol small")) == ["Add S at the front, then add E at the end"]
 }
 
+test "a hint and a pass reveal the recipe that the same answer would" {
+  call = each("CAR SCARE", "PAN SNAP", "TAG STAGE", "RAIN TRAINS", "POT STOP")
+  tab = start_at(call)
+  tab.click("Hint")
+  hint = tab.texts(css(".hint")).join("")
+  tab.click("Pass")
+  judged = Call(pair(call)).judge(pair(tiles(tab, "band")), songbook.built_in()).recipe
+  expect hint.starts_with("Hint: {wording.recipe_text(judged)}.")
+  expect tab.texts(css(".recipe ol .step")) == judged.map(step => wording.instruction([step]))
+}
+
 test "of two recipes that hide as much, the plainer is revealed" {
   tab = start_at("POT STOP")
   answer(tab, "carp", "scrap")
