@@ -19,25 +19,6 @@ It's written in Stet, whose pages are experimental, and it has only been tried i
     stet test --scripts  # also listens to and times the built page, with Python 3.10 or later
     stet release         # writes the site to site/dist
 
-## Open questions for the owner
-
-1. **Should a recipe's working show the strings between its steps?** It does, and they needn't be
-   listed, so a few are offensive. CARP → SCRAP passes through one, and so does the saucer's reply
-   HIT → SHIFT. The alternatives are a list of banned strings, or working through only the call.
-   Please settle this before the page is published.
-2. **Should a word that's left as it was count as an answer?** By the brief's rule it does, so
-   BOOK → BOOK answers SALT → SLAT. Over half of the answers to each swapping call are like that,
-   though a hint never gives one. The alternative is to refuse them, as an unchanged lead is refused.
-3. **Should an evening outlast its tab?** Closing the tab loses the fanfare without a warning, unless
-   it was saved as a WAV. It could be kept on the device, but then all tabs would share one evening.
-4. **Are the limits right?** The brief says "any pair" and "a short recipe". Here that's eight letters
-   and three steps, so TRIANGLE → INTEGRAL gets no reply. A swap never replaces a letter, so nor does
-   CAT → COT.
-5. **Is the songbook enough?** Its 5,700 or so words were written by hand, and have never been checked
-   against a dictionary. It lacks many good ones, such as SHOULD and BEFORE. A dictionary would accept
-   more answers, but would need weeding, since the saucer and the cards draw on the same list.
-6. **Does it sound like a brass band?** Nobody has judged it by ear.
-
 ## The rules
 
 - A **recipe** has up to three steps. A step inserts a letter, swaps the places of two letters, or
@@ -46,7 +27,8 @@ It's written in Stet, whose pages are experimental, and it has only been tried i
   add E at the end, and add E as the fourth letter.
 - An answer **counts** if it's a different pair from the call, both its words are in the songbook,
   and any of those recipes turns its first word exactly into its second. So PLAN → PLANE and
-  STEP → STEEP both answer TAP → TAPE.
+  STEP → STEEP both answer TAP → TAPE. A word that's left as it was counts too, so BOOK → BOOK answers
+  BOLT → BLOT, and the sheet says that the recipe left it alone.
 - The saucer replies only with a pair that counts, and reveals the recipe. If there's none, it says so.
 - A recipe's **working** spells out a string between two steps only if it's in the songbook, or is one
   of the exchange's own four words. Any other is **hidden**, from a screen reader too. It has a dot for
@@ -64,6 +46,15 @@ It's written in Stet, whose pages are experimental, and it has only been tried i
 - Mute lasts as long as its tab, through reloads and starting over. A new tab starts with sound.
 - A saved evening is judged afresh on a reload, and is dropped whole if any of it is refused. So
   removing a word or changing the saucer's calls can end an evening that's under way.
+
+## The limits
+
+- A word has up to eight letters, and a recipe up to three steps, of just those three kinds. So
+  TRIANGLE → INTEGRAL gets no reply, and nor does CAT → COT, since no step replaces a letter.
+- An evening lasts as long as its tab. Closing that loses the fanfare, unless it was saved as a WAV.
+- The songbook's 5,700 or so words are written by hand, so it refuses some good ones, such as SHOULD
+  and BEFORE.
+- The sound has been measured, and not judged by ear.
 
 ## What's proved
 
@@ -83,8 +74,12 @@ lamps with the code. None says how long anything takes.
   counts, and it says that there's no recipe exactly when there's none of three steps or fewer.
   It leaves a word as it was only when no real change counts.
 - The recipe that's kept with an exchange is one of the call's simplest, and fits the answer too.
-  Its working takes each of its steps in order, and ends where the recipe does. Putting it into
-  English is only tested.
+  No other such recipe hides fewer strings, and a tie goes to the first in the call's ranking. The
+  ranking itself, and putting a recipe into English, are only tested.
+- A working takes each of the recipe's steps in order, and ends where the recipe does. A line spells
+  out each string that's listed or is one of the exchange's four words. Of any other, it shows just
+  the letters that its step acts on, in their places, and never more than two. That the card draws
+  those lines and nothing more is only tested.
 - The pair that a hint leads to is two different cards, and it counts. That this goes for the opening
   call's PIN → PINE, and that every call has an answer to deal, are only tested.
 
@@ -97,7 +92,7 @@ lamps with the code. None says how long anything takes.
   it changes its word, and no exchange has that call. The reason for refusing one is true.
 - An evening that's written as JSON and read back has the same calls waiting and the same exchanges,
   recipes included. That takes the seed that it was dealt from, words of one to eight letters, and
-  answers that are in the songbook. That the page saves it, with that seed, is only tested.
+  the songbook that judged it. That the page saves it, with that seed, is only tested.
 - Whatever has been saved, every answer in a restored evening counts.
 
 **The music**
@@ -117,24 +112,27 @@ checked on every call that makes a tune or a working.
 - The English of recipes. A reader that shares no code with the rules follows the English of every
   step that eight letters allow, and of some recipe cards and hints on the page.
 - That the reason for a miss names no unlisted word of its own making.
+- That the page's text has no more than two letters of a hidden string, for leads that are drawn at
+  random, and that a card explains its dots just when it has some.
 - The other messages, which letters the working marks, and the rest of the saucer's preferences.
 - That each call has twelve cards, which hide at least two answers.
 - That the page plays the right side's words at each turn, and that the fanfare that it plays and
   saves has the evening's exchanges. Whole evenings, with reloads, are compared with a plain model.
 - That sound comes out. test/loudspeaker.py records what the built page sends to Chromium's sound
-  card, and checks its pitch and side, Mute and Stop, and that the longest fanfare begins just as
-  its file does.
-- The accompaniment's length and chords, and the sound's pitch, level and stereo position. These were measured, and
-  nobody has judged it by ear.
+  card, and checks its pitch and side, Stop, Mute through a reload, and that the longest fanfare begins
+  just as its file does.
+- The accompaniment's length and chords, and the sound's pitch, level and stereo position.
 - That the saucer doesn't keep the player waiting. test/thinking.py times the hardest known leads.
 - Everything on the page: its controls, tiles, lamps and score, and that typed words last until their
-  turn ends. So is its layout, in windows down to 320 by 256, and that a sheet opens at its heading.
+  turn ends. So is its layout, in windows down to 320 by 256, that a sheet opens at its heading, and
+  where the focus is after a lead that gets no reply.
+- That an evening in the first version's format still opens.
 
 ## The code
 
 | In site/src | |
 |-|-|
-| rules/ | Words, recipes, judging, the saucer's reply and the deal. It has no vars or views |
+| rules/ | Words, recipes and their working, judging, the saucer's reply and the deal. It has no vars or views |
 | music/ | Turns words into notes, and exchanges into a march |
 | sound/ | Turns notes into samples, and sends them to the loudspeaker or a file |
 | game.stet, draft.stet, playback.stet | The page's state |
