@@ -1,7 +1,8 @@
 # Trading Words With a Saucer
 
 A flying saucer flashes TAP, then TAPE, and waits for the village band to show that it understands.
-Every letter is a brass note, and the page synthesizes all of its own sound.
+Every letter is a brass note, and the page synthesizes all of its own sound. Or pick the big band,
+which can also drop and replace letters, and gets different calls each evening.
 
 1. **Answer.** The saucer makes six calls. For each, pick two cards that change in the same way,
    such as PIN and PINE, or type any two words from the songbook. You can ask for a hint, or pass.
@@ -21,26 +22,44 @@ It's written in Stet, whose pages are experimental, and it has only been tried i
 
 ## The rules
 
+- An evening is played by the **village band** or the **big band**, and keeps it through reloads. One
+  that was saved before there was a choice is a village evening.
+- The band is picked on the welcome sheet, where the village band comes first. Starting over goes back
+  to that sheet. A reload before any call is answered or passed offers the choice again, with the
+  evening's own band picked, and picking the other begins a new evening.
 - A **recipe** has up to three steps. A step inserts a letter, swaps the places of two letters, or
   reverses the whole word. A place may be counted from either end.
-- The **simplest** recipes for a call are those that fit it in the fewest steps. TAP → TAPE has two:
-  add E at the end, and add E as the fourth letter.
+- The big band has two more steps. A **drop** takes a named letter from a place, and a **replacement**
+  turns a named letter in a place into a different one. The place is counted before the step is taken.
+  If it's missing, or holds another letter, the recipe can't be followed.
+- The **simplest** recipes for a call are those that fit it in the fewest of the band's own steps.
+  TAP → TAPE has two: add E at the end, and add E as the fourth letter. EARTH → HEART takes the village
+  band three steps and the big band two, so it has different answers in each.
 - An answer **counts** if it's a different pair from the call, both its words are in the songbook,
   and any of those recipes turns its first word exactly into its second. So PLAN → PLANE and
   STEP → STEEP both answer TAP → TAPE. A word that's left as it was counts too, so BOOK → BOOK answers
   BOLT → BLOT, and the sheet says that the recipe left it alone.
 - The saucer replies only with a pair that counts, and reveals the recipe. If there's none, it says so.
+  If that's because a village lead loses a letter, it adds that the big band can drop and replace them.
+- The big band's **calls** are TAPE → TAP, and then five from the whole songbook: a replacement, a drop
+  and three of two steps. Each has listed words of three to six letters, and loses a letter. None merely
+  drops a final S, and no word is in two of them.
+- Every call has twelve **cards**, which hide at least two answers among tempting misses.
 - A recipe's **working** spells out a string between two steps only if it's in the songbook, or is one
   of the exchange's own four words. Any other is **hidden**, from a screen reader too. It has a dot for
-  each letter but those that the line's step acts on: a swap's two, a reversal's first and last, or an
-  insertion's new one. So a swap or a reversal shows the whole of a string of only two letters.
-  A card with dots says what they stand for.
+  each letter but those that the line's step acts on: a swap's two, a reversal's first and last, an
+  insertion's new one, a drop's on the left, or a replacement's old one on the left and new one on the
+  right. So a string of only one or two letters may show whole. A dot is as wide as a letter, and a card
+  with dots says what they stand for. A dropped letter is marked, and so is a new one.
 - Of the simplest recipes that fit both pairs, the one that's **revealed** hides the fewest strings,
   counting each pair's string between each two steps once. A tie goes to the one that takes the least
-  counting along a word. That goes for a hint, a pass and a reloaded evening too.
+  counting along a word, where a drop's or a replacement's place takes as much as an insertion's. That
+  goes for a hint, a pass and a reloaded evening too.
 - Spaces before and after a word are ignored, including non-breaking ones. One inside it is refused.
 - A lead has to change its word, and a call can light only one lamp.
-- The reason for a miss names only listed words and the player's own.
+- The reason for a miss names only listed words and the player's own. If no simplest recipe can be
+  followed on a big-band answer's first word, it says that the change doesn't work on that word, unless
+  the answer is an echo, is unlisted or is backward.
 - If nothing has the focus when a remark appears, the button that plays the pair gets it. Otherwise
   the focus stays where it is.
 - Mute lasts as long as its tab, through reloads and starting over. A new tab starts with sound.
@@ -49,8 +68,9 @@ It's written in Stet, whose pages are experimental, and it has only been tried i
 
 ## The limits
 
-- A word has up to eight letters, and a recipe up to three steps, of just those three kinds. So
-  TRIANGLE → INTEGRAL gets no reply, and nor does CAT → COT, since no step replaces a letter.
+- A word has up to eight letters, though a string between two steps may have more. A recipe has up to
+  three steps, so BLACK → WHITE gets no reply. Nor does CAT → COT in a village evening, where no step
+  replaces a letter.
 - An evening lasts as long as its tab. Closing that loses the fanfare, unless it was saved as a WAV.
 - The songbook's 5,700 or so words are written by hand, so it refuses some good ones, such as SHOULD
   and BEFORE.
