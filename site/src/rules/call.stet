@@ -136,7 +136,7 @@ fn Call.answers_from(self, first: Word, patterns: [Pattern], book: Songbook) -> 
   }
 
   var found = List<Pair>()
-  seconds = Set.of(patterns.map(pattern => fill(pattern, first)))
+  seconds = Set.of(patterns.filter_map(pattern => fill(pattern, first)))
   for second in seconds {
     invariant every answer: Pair {
       found.has(answer)

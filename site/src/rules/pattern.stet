@@ -4,25 +4,40 @@ import ./recipe { Recipe, outcome }
 import ./step { Move, Step }
 import ./word { Letter, Word }
 
-// Where each letter of the second word comes from.
+// Where a letter of the second word comes from.
 pub type Source = kept(at: Size) | added(Letter)
-pub type Pattern = List<Source>
+
+// A drop or a replacement names its letter, which has to be the one that it finds.
+pub data Need { source: Source, letter: Letter }
+
+pub data Pattern { sources: List<Source>, needs: List<Need> = [] }
 
 // A spec has to have an answer for a letter that the word lacks, where `fill` would panic.
-pub spec fn filled(pattern: [Source], letters: [Letter]) -> Word {
-  pattern.map(source => match source {
+spec fn letter_from(source: Source, letters: [Letter]) -> Letter {
+  match source {
     :kept(at) => letters.get(at) else 'A'
     :added(letter) => letter
-  })
+  }
 }
 
-pub fn fill(pattern: [Source], letters: [Letter]) -> Word {
+pub spec fn filled(pattern: Pattern, letters: [Letter]) -> Word? {
+  if not pattern.needs.all(need => letter_from(need.source, letters) == need.letter) { return none }
+  pattern.sources.map(source => letter_from(source, letters))
+}
+
+// This is none if the word doesn't meet the pattern's needs.
+pub fn fill(pattern: Pattern, letters: [Letter]) -> Word? {
   claim result == filled(pattern, letters)
 
-  pattern.map(source => match source {
+  if not pattern.needs.all(need => need.source.letter(letters) == need.letter) { return none }
+  pattern.sources.map(source => source.letter(letters))
+}
+
+fn Source.letter(self, letters: [Letter]) -> Letter {
+  match self {
     :kept(at) => letters[at]
     :added(letter) => letter
-  })
+  }
 }
 
 // Whether the patterns make just what the recipes do, of any word of this size.
@@ -40,9 +55,9 @@ pub spec fn stand_for(patterns: [Pattern], recipes: [Recipe], size: Int) -> Bool
 pub fn patterns_of(recipes: [Recipe], size: Size) -> List<Pattern> {
   claim stand_for(result, recipes, size)
 
-  unchanged = List.filled_by(size, at => Source.kept(at))
+  unchanged = Pattern { sources: List.filled_by(size, at => Source.kept(at)) }
   prove every letters: Word {
-    if letters.size == size { identical(filled(unchanged, letters), letters) }
+    if letters.size == size { identical(filled(unchanged, letters), some(letters)) }
   }
 
   var found = List<Pattern>()
@@ -54,25 +69,31 @@ pub fn patterns_of(recipes: [Recipe], size: Size) -> List<Pattern> {
   found
 }
 
-// This is none if one of the steps can't be taken.
-fn pattern_after(steps: [Step], before: [Source]) -> Pattern? {
+// This is none if one of the steps names a place that isn't there.
+fn pattern_after(steps: [Step], before: Pattern) -> Pattern? {
   claim every letters: Word {
+    made = if filled(before, letters) is some(start) { outcome(steps, start) } else { none }
     match result {
-      some(after) => outcome(steps, filled(before, letters)) == filled(after, letters)
-      none => outcome(steps, filled(before, letters)) is none
+      some(after) => made == filled(after, letters)
+      none => made is none
     }
   }
 
   first = steps.first() else return before
-  pattern_after(steps[1..], moved(before, try first.move_for(before.size)))
+  pattern_after(steps[1..], moved(before, try first.move_for(before.sources.size)))
 }
 
-fn moved(before: [Source], move: Move) -> Pattern {
-  var after: Pattern = before
+fn moved(before: Pattern, move: Move) -> Pattern {
+  var after = before
   match move {
-    :insert(letter, at) => after.insert(at, :added(letter))
-    :swap(left, right) => after.swap(left, right)
-    :reverse => after.reverse()
+    :insert(letter, at) => after.sources.insert(at, :added(letter))
+    :swap(left, right) => after.sources.swap(left, right)
+    :reverse => after.sources.reverse()
+    :drop(letter, at) => after.needs.push(Need { source: after.sources.remove(at), letter })
+    :replace(change, at) => {
+      after.needs.push(Need { source: after.sources[at], letter: change.from })
+      after.sources[at] = :added(change.to)
+    }
   }
 
   after

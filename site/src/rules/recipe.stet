@@ -105,9 +105,7 @@ fn recipes_between(from: [Letter], to: [Letter], length: Size) -> List<Recipe> {
     }
 
     endings = recipes_between(move.apply(from), to, length - 1)
-    if not endings.is_empty() {
-      found.append(with_openings(move.readings(from.size), endings))
-    }
+    if not endings.is_empty() { found.append(with_openings(move.readings(from), endings)) }
   }
 
   prove every recipe: Recipe {
@@ -159,7 +157,7 @@ pub fn missing_letters(from: [Letter], to: [Letter]) -> List<Letter> {
 }
 
 spec fn is_worth_trying(move: Move, from: [Letter], to: [Letter]) -> Bool {
-  move.suits(from.size) and match move {
+  move.suits(from) and match move {
     :insert(letter, _) => copies_of(letter, from) < copies_of(letter, to)
     else => true
   }

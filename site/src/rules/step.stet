@@ -1,4 +1,5 @@
-// The three things that can be done to a word: an insertion, a swap and a reversal.
+// The five things that can be done to a word: an insertion, a swap, a reversal, a drop and a
+// replacement.
 //
 // A Step is an instruction that suits words of many sizes, such as "add E at the end". A Move is
 // what that comes to for one word, such as "put E at index 3". One move can be read as several
@@ -12,10 +13,23 @@ pub type Place = Int where it != 0
 // The places are kept in order, so that there's only one way to write each swap.
 pub data Places { low: Place, high: Place } where low < high
 
-// An insertion's place is where the new letter stands afterward.
-pub type Step = insert(letter: Letter, place: Place) | swap(Places) | reverse
+pub data Change { from: Letter, to: Letter } where from != to
 
-pub type Move = insert(letter: Letter, at: Size) | swap(left: Size, right: Size) | reverse
+// An insertion's place is where the new letter stands afterward. A drop's or a replacement's is
+// where the letter that it names stands before.
+pub type Step =
+  | insert(letter: Letter, place: Place)
+  | swap(Places)
+  | reverse
+  | drop(letter: Letter, place: Place)
+  | replace(change: Change, place: Place)
+
+pub type Move =
+  | insert(letter: Letter, at: Size)
+  | swap(left: Size, right: Size)
+  | reverse
+  | drop(letter: Letter, at: Size)
+  | replace(change: Change, at: Size)
 
 fn index_of(place: Place, size: Int) -> Size? {
   if place > size or place < -size { return none }
@@ -33,13 +47,15 @@ pub fn Step.move_for(self, size: Size) -> Move? {
       :swap(min(one, other), max(one, other))
     }
     :reverse => :reverse
+    :drop(letter, place) => :drop(letter, try index_of(place, size))
+    :replace(change, place) => :replace(change, try index_of(place, size))
   }
 }
 
 // How far someone has to count along a word to follow this step.
 pub fn Step.counting(self) -> Int {
   match self {
-    :insert(_, place) => distance_to(place)
+    :insert(_, place) | :drop(_, place) | :replace(_, place) => distance_to(place)
     :swap(places) => distance_to(places.low) + distance_to(places.high)
     :reverse => 0
   }
@@ -50,21 +66,26 @@ fn distance_to(place: Place) -> Int {
   if place > 0 { 2 * place } else { -3 * place }
 }
 
-pub fn Move.suits(self, size: Size) -> Bool {
+// Whether the word has the move's places, and any letter that it names there.
+pub fn Move.suits(self, letters: [Letter]) -> Bool {
   match self {
-    :insert(_, at) => at <= size
-    :swap(left, right) => left < right < size
+    :insert(_, at) => at <= letters.size
+    :swap(left, right) => left < right < letters.size
     :reverse => true
+    :drop(letter, at) => letters.get(at) == letter
+    :replace(change, at) => letters.get(at) == change.from
   }
 }
 
 pub fn Move.apply(self, letters: [Letter]) -> Word {
-  require @suits(letters.size)
+  require @suits(letters)
   claim match self {
     :insert(letter, at) => result == letters[..at] + [letter] + letters[at..]
     :swap(left, right) =>
       result == letters.with_item_at(left, letters[right]).with_item_at(right, letters[left])
     :reverse => result == letters.reversed()
+    :drop(_, at) => result == letters.without(at)
+    :replace(change, at) => result == letters.with_item_at(at, change.to)
   }
 
   var changed: Word = letters
@@ -72,6 +93,8 @@ pub fn Move.apply(self, letters: [Letter]) -> Word {
     :insert(letter, at) => changed.insert(at, letter)
     :swap(left, right) => changed.swap(left, right)
     :reverse => changed.reverse()
+    :drop(_, at) => _ = changed.remove(at)
+    :replace(change, at) => changed[at] = change.to
   }
 
   changed
@@ -80,20 +103,24 @@ pub fn Move.apply(self, letters: [Letter]) -> Word {
 // Whether the letter that's at this index after the move was put there by it.
 pub fn Move.touches(self, index: Int) -> Bool {
   match self {
-    :insert(_, at) => index == at
+    :insert(_, at) | :replace(_, at) => index == at
     :swap(left, right) => index == left or index == right
     :reverse => true
+    :drop(_, _) => false
   }
 }
 
-pub fn Step.apply(self, letters: [Letter]) -> Word? { (try @move_for(letters.size)).apply(letters) }
+pub fn Step.apply(self, letters: [Letter]) -> Word? {
+  move = try @move_for(letters.size)
+  if move.suits(letters) { move.apply(letters) } else { none }
+}
 
 // The letter that someone reaches by counting along a word, or along its reverse.
 spec fn letter_in(place: Place, letters: [Letter]) -> Letter? {
   if place > 0 { letters.get(place - 1) } else { letters.reversed().get(-place - 1) }
 }
 
-// The rules are all stated in terms of Step.apply, so these three say what each step does.
+// The rules are all stated in terms of Step.apply, so these five say what each step does.
 pub proof fn an_insertion_lands_in_its_place(letter: Letter, place: Place, before: Word) {
   spec after = Step.insert(letter, place).apply(before)
   claim (after is none) == (place > before.size + 1 or -place > before.size + 1)
@@ -125,11 +152,31 @@ pub proof fn a_reversal_reverses(before: Word) {
   claim Step.reverse.apply(before) == before.reversed()
 }
 
-// Every step that comes to this move, in a word of this size.
-pub fn Move.readings(self, size: Size) -> List<Step> {
-  require @suits(size)
-  claim every step: Step { result.has(step) == (step.move_for(size) == self) }
+pub proof fn a_drop_takes_only_its_letter(letter: Letter, place: Place, before: Word) {
+  spec after = Step.drop(letter, place).apply(before)
+  claim (after is none) == (letter_in(place, before) != letter)
+  claim if after is some(changed) {
+    changed == before.without(if place > 0 { place - 1 } else { before.size + place })
+  }
+}
 
+pub proof fn a_replacement_changes_only_its_letter(change: Change, place: Place, before: Word) {
+  spec after = Step.replace(change, place).apply(before)
+  claim (after is none) == (letter_in(place, before) != change.from)
+  claim if after is some(changed) { letter_in(place, changed) == change.to }
+  claim if after is some(changed) {
+    changed.size == before.size and every at in 0..before.size {
+      [at + 1, at - before.size].has(place) or changed[at] == before[at]
+    }
+  }
+}
+
+// Every step that comes to this move, in this word.
+pub fn Move.readings(self, letters: [Letter]) -> List<Step> {
+  require @suits(letters)
+  claim every step: Step { result.has(step) == (step.move_for(letters.size) == self) }
+
+  size = letters.size
   match self {
     :insert(letter, at) => [:insert(letter, at + 1), :insert(letter, at - size - 1)]
     :swap(left, right) => [
@@ -139,13 +186,15 @@ pub fn Move.readings(self, size: Size) -> List<Step> {
       :swap(Places { low: left - size, high: right - size }),
     ]
     :reverse => [:reverse]
+    :drop(letter, at) => [:drop(letter, at + 1), :drop(letter, at - size)]
+    :replace(change, at) => [:replace(change, at + 1), :replace(change, at - size)]
   }
 }
 
 // Every swap that suits a word of this size.
 pub fn swaps(size: Size) -> List<Move> {
   claim every move: Move {
-    result.has(move) == (move is :swap(_, _) and move.suits(size))
+    result.has(move) == (move is :swap(left, right) and left < right < size)
   }
 
   var moves = List<Move>()

@@ -15,7 +15,16 @@ fn step_text(step: Step) -> Text {
     :swap(places) if places.low < 0 < places.high => swap_text(places.high, places.low)
     :swap(places) => swap_text(places.low, places.high)
     :reverse => "reverse the word"
+    :drop(letter, place) => "drop the {Char(letter)} {where_text(place)}"
+    :replace(change, place) =>
+      "change the {Char(change.from)} {where_text(place)} to {Char(change.to)}"
   }
+}
+
+table where_text(place: Place) -> Text {
+  1    => "at the front"
+  -1   => "at the end"
+  else => "in {place_text(place)} place"
 }
 
 fn swap_text(one: Place, other: Place) -> Text {
@@ -36,6 +45,7 @@ table ordinal(number: Int) -> Text {
   6    => "sixth"
   7    => "seventh"
   8    => "eighth"
+  9    => "ninth"
   else => "{number}th"
 }
 

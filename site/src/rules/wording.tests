@@ -1,7 +1,7 @@
 import random
 import ../reader { obey }
 import ./deal
-import ./step { Places }
+import ./step { Change, Places }
 import ./word { Letter, pair, word }
 
 fn recipes_for(call: Str) -> List<Text> {
@@ -26,12 +26,29 @@ test "each kind of step has its own words" {
   expect recipes_for("PAN SNAP")[0] == "reverse the word, then add S at the front"
 }
 
+test recipe_text {
+  [:drop('E', -1)]                              => "drop the E at the end"
+  [:drop('L', 2)]                               => "drop the L in second place"
+  [:drop('S', 9)]                               => "drop the S in ninth place"
+  [:replace(Change { from: 'C', to: 'B' }, 1)]  => "change the C at the front to B"
+  [:replace(Change { from: 'I', to: 'A' }, -3)] => "change the I in third-last place to A"
+}
+
+// A string between two steps can gain a letter that a later step drops.
+const longest_string = longest_word + 1
+
 // Every step that a recipe for words of up to eight letters can have.
 fn every_step() -> List<Step> {
-  places = List.filled_by(longest_word, at => at + 1).flat_map(count => [count, -count])
+  places = List.filled_by(longest_string, at => at + 1).flat_map(count => [count, -count])
   var steps: List<Step> = [:reverse]
   for high in places {
-    for letter in u8('A')..='Z' { steps.push(:insert(letter, high)) }
+    for letter in u8('A')..='Z' {
+      steps.extend([:insert(letter, high), :drop(letter, high)])
+      for to in u8('A')..='Z' {
+        if to != letter { steps.push(:replace(Change { from: letter, to }, high)) }
+      }
+    }
+
     for low in places {
       if low < high { steps.push(:swap(Places { low, high })) }
     }
@@ -41,11 +58,11 @@ fn every_step() -> List<Step> {
 }
 
 fn followed(steps: [Step], text: Str) -> Text? {
-  recipe.follow(steps, word(text)).map(made => spell(made))
+  recipe.follow(steps, text.bytes.filter_map(byte => Letter.of(byte))).map(made => spell(made))
 }
 
 test "following any step's English, in a word of any size, does what the step does" {
-  start = "STUVWXYZ".first_bytes(each(1..=longest_word))
+  start = "RSTUVWXYZ".first_bytes(each(1..=longest_string))
   for step in every_step() {
     expect obey(instruction([step]), start) == followed([step], start)
   }
@@ -53,7 +70,13 @@ test "following any step's English, in a word of any size, does what the step do
 
 test "following a recipe's English takes all of its steps, in order" (seed: u32) {
   var rng = random.new(seed)
-  steps = rng.sample(every_step(), rng.between(2, longest_recipe))
+
+  // Few drops and replacements suit any one word, so they'd crowd out the recipes that can be
+  // taken.
+  usable = every_step().filter(
+    step => step is not :drop(_, _) | :replace(_, _) or followed([step], "STUVWXYZ") is not none
+  )
+  steps = rng.sample(usable, rng.between(2, longest_recipe))
   expect obey(recipe_text(steps), "STUVWXYZ") == followed(steps, "STUVWXYZ")
   expect obey(instruction(steps), "STUVWXYZ") == followed(steps, "STUVWXYZ")
 }

@@ -56,6 +56,8 @@ fn line_of(stage: Stage, call: Pair, answer: Pair, book: Songbook) -> Line {
     :insert(_, at) => ([], [at])
     :swap(left, right) => ([left, right], [left, right])
     :reverse => ([0, stage.before.size - 1], [0, stage.after.size - 1])
+    :drop(_, at) => ([at], [])
+    :replace(_, at) => ([at], [at])
   }
 
   Line {
@@ -111,13 +113,18 @@ spec fn is_line_of(line: Line, stage: Stage, call: Pair, answer: Pair, book: Son
       line.before[at] == if shows { some(letter) } else { none }
     }
     and every at, letter in after {
-      shows = may_be_spelled(after, call, answer, book) or acts_on(move, at, after.size)
+      shows = may_be_spelled(after, call, answer, book)
+        or (move is not :drop(_, _) and acts_on(move, at, after.size))
       line.after[at] == if shows { some(letter) } else { none }
     }
 }
 
 spec fn acts_on(move: Move, index: Int, size: Int) -> Bool {
-  if move is :reverse { index == 0 or index == size - 1 } else { move.touches(index) }
+  match move {
+    :reverse => index == 0 or index == size - 1
+    :drop(_, at) => index == at
+    else => move.touches(index)
+  }
 }
 
 spec fn is_harmless(seen: Glimpse, call: Pair, answer: Pair, book: Songbook) -> Bool {

@@ -1,4 +1,4 @@
-import ./step { Places }
+import ./step { Change, Places }
 import ./word { pair }
 
 fn text_of(seen: Glimpse) -> Text {
@@ -32,6 +32,21 @@ test "a hidden string keeps a reversal's first and last letters, on both sides" 
     == ["ZORP → Y····", "Y···P → PROZY"]
   expect answer_lines([:reverse, :insert('Y', -1)], "TRAP PARTY", "ZORP PROZY")
     == ["ZORP → P··Z", "···· → PROZY"]
+}
+
+test "a hidden string keeps a drop's letter, on the left only" {
+  expect answer_lines([:drop('S', 1), :drop('F', -2)], "SHAFT HAT", "SHIFT HIT")
+    == ["SHIFT → ····", "··F· → HIT"]
+  expect answer_lines([:drop('F', -2), :drop('S', 1)], "SHAFT HAT", "SHIFT HIT")
+    == ["SHIFT → ····", "S··· → HIT"]
+}
+
+test "a hidden string keeps a replacement's old letter on the left, and its new one on the right" {
+  steps: List<Step> = [
+    :replace(Change { from: 'U', to: 'I' }, 2),
+    :replace(Change { from: 'S', to: 'C' }, 3),
+  ]
+  expect answer_lines(steps, "RUSE RICE", "MUSE MICE") == ["MUSE → ·I··", "··S· → MICE"]
 }
 
 test "a string is spelled out if it's listed, or is any of the exchange's own words" {
