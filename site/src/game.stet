@@ -50,7 +50,7 @@ fn new_seed() -> u32 { u32(Random.below(1_000_000_000)) }
 
 pub live is_listening = @phase is :listening
 
-pub live call = @evening.calls.first().map(waiting => Call(waiting))
+pub live call = @evening.calls.first().map(waiting => Call(waiting, :village))
 
 pub live hand =
   @call.map(waiting => deal.hand_for(waiting, @book, Int(@seed) + @evening.calls.size))
@@ -205,8 +205,8 @@ fn lead(pair: Pair) {
 // A long lead can have a thousand recipes to try on every listed word, so a worker does that.
 fn think_about(pair: Pair) -> Reply {
   (heard, choice) = (@evening.words_heard(), new_seed())
-  await worker.run(() => saucer.reply_to(pair, songbook.built_in(), heard, choice))
-    else saucer.reply_to(pair, @book, heard, choice)
+  await worker.run(() => saucer.reply_to(pair, :village, songbook.built_in(), heard, choice))
+    else saucer.reply_to(pair, :village, @book, heard, choice)
 }
 
 fn imitate(exchange: Exchange) {

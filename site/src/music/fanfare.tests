@@ -5,7 +5,7 @@ import ../rules/word { Letter, pair }
 import ./note { Spot }
 
 fn turn(leader: Side, call: Str, answer: Str) -> Turn {
-  exchange = Call(pair(call)).judge(pair(answer), Songbook(answer)) catch _ {
+  exchange = Call(pair(call), :village).judge(pair(answer), Songbook(answer)) catch _ {
     panic("that's no answer")
   }
 

@@ -3,7 +3,7 @@ import ./word { pair, spell, word }
 import ./wording
 
 fn counts_for(call: Str, answer: Str) -> Bool {
-  _ = Call(pair(call)).judge(pair(answer), songbook.built_in()) catch _ { return false }
+  _ = Call(pair(call), :village).judge(pair(answer), songbook.built_in()) catch _ { return false }
   true
 }
 
@@ -29,7 +29,7 @@ test "a longer recipe that also fits the call doesn't count" {
 }
 
 test "an echo doesn't count, and nor does a word that isn't listed" {
-  call = Call(pair("TAP TAPE"))
+  call = Call(pair("TAP TAPE"), :village)
   book = Songbook("tap tape pin zigs")
   expect call.judge(pair("TAP TAPE"), book) fails Miss.echo
   expect call.judge(pair("PIN PINE"), book) fails Miss.unlisted(['P', 'I', 'N', 'E'])
@@ -38,16 +38,17 @@ test "an echo doesn't count, and nor does a word that isn't listed" {
 
 test "the answers to a call are all the listed pairs that count" {
   book = Songbook("tap tape pin pine step steep pal peal cub")
-  expect Call(pair("TAP TAPE")).answers(book) == [pair("PIN PINE"), pair("STEP STEEP")]
-  expect Call(pair("TAP TAPS")).answers(book).is_empty()
-  expect Call(pair("TAPE TAP")).answers(book).is_empty()
+  expect Call(pair("TAP TAPE"), :village).answers(book) == [pair("PIN PINE"), pair("STEP STEEP")]
+  expect Call(pair("TAP TAPS"), :village).answers(book).is_empty()
+  expect Call(pair("TAPE TAP"), :village).answers(book).is_empty()
 }
 
 test "an exchange has the plainest recipe that fits both pairs" {
   book = songbook.built_in()
-  expect Call(pair("TAP TAPE")).judge(pair("PIN PINE"), book).recipe == [:insert('E', -1)]
-  expect Call(pair("TAP TAPE")).judge(pair("STEP STEEP"), book).recipe == [:insert('E', 4)]
-  expect Call(pair("TOP POT")).judge(pair("NET TEN"), book).recipe == [:reverse]
+  expect Call(pair("TAP TAPE"), :village).judge(pair("PIN PINE"), book).recipe == [:insert('E', -1)]
+  expect Call(pair("TAP TAPE"), :village).judge(pair("STEP STEEP"), book).recipe
+    == [:insert('E', 4)]
+  expect Call(pair("TOP POT"), :village).judge(pair("NET TEN"), book).recipe == [:reverse]
 }
 
 test "everyday answers to the saucer's own calls are in the songbook" {
@@ -84,20 +85,16 @@ fn hidden_by_hand(steps: Recipe, call: Pair, answer: Pair, book: Songbook) -> In
 
 test "every answer to a call gets the first of the recipes that hide the fewest strings" {
   set_time_limit(2m)
-  call = Call(
-    pair(
-      each(
-        "CAR SCARE",
-        "PAN SNAP",
-        "TAG STAGE",
-        "RAIN TRAINS",
-        "POT STOP",
-        "HIT SHIFT",
-        "TAP STRAPS",
-        "EARTH HEART",
+  (band, text) = each(
+    [
+      "CAR SCARE", "PAN SNAP", "TAG STAGE", "RAIN TRAINS", "POT STOP", "HIT SHIFT", "TAP STRAPS",
+      "EARTH HEART",
+    ].map(it => (Band.village, it))
+      + ["SHIFT HIT", "MOUSE MICE", "CAT DOG", "EARTH HEART", "STEAM MAST"].map(
+        it => (Band.big, it)
       )
-    )
   )
+  call = Call(pair(text), band)
   book = songbook.built_in()
   answers = call.answers(book)
   expect not answers.is_empty()
@@ -106,4 +103,38 @@ test "every answer to a call gets the first of the recipes that hide the fewest 
     first_best = hidden.find(hidden.filter_map(count => count).min()) else panic("nothing fits")
     expect call.judge(answer, book).recipe == call.recipes[first_best]
   }
+}
+
+fn answers_to(call: Str, band: Band) -> List<Text> {
+  Call(pair(call), band).answers(songbook.built_in()).map(answer => answer.text()).sorted()
+}
+
+test "a pair can have different answers in the two bands" {
+  expect answers_to("EARTH HEART", :big) == ["AH → HA", "ASH → HAS", "EARTHY → HEARTY", "EH → HE"]
+  expect answers_to("EARTH HEART", :village).has("PEARS → SPEAR")
+  expect answers_to("CAT DOG", :big) == ["CATS → DOGS"]
+  expect answers_to("CAT DOG", :village) == []
+}
+
+test "a big-band call's answers are the listed pairs that following its English makes" {
+  set_time_limit(2m)
+  call = Call(
+    pair(each("TAPE TAP", "SING SANG", "MOUSE MICE", "STAR RAT", "SALT SLOT", "SEED SAD")),
+    :big,
+  )
+  book = songbook.built_in()
+  var expected = Set<Text>()
+  for steps in call.recipes {
+    english = wording.instruction(steps)
+    for first in book.words {
+      second = obey(english, spell(first)) else continue
+      if second.is_empty() or second.size > longest_word { continue }
+      answer = Pair { first, second: word(second) }
+      if answer != call.pair and book.lists(answer) { expected.add(answer.text()) }
+    }
+  }
+
+  answers = call.answers(book)
+  expect answers.size == expected.size and answers.all(answer => expected.has(answer.text()))
+  expect not answers.is_empty()
 }

@@ -41,7 +41,7 @@ pub data Hand { cards: List<Word>, solution: Pair }
 pub fn hand_for(call: Call, book: Songbook, seed: Int) -> Hand {
   // A hint never points to a pair that's refused, or that can't be made from the cards. The opening
   // call's is chosen by hand, and a test checks that it counts.
-  claim call.pair == opening_pair or counts(result.solution, call.pair, book)
+  claim call.pair == opening_pair or counts(result.solution, call.pair, call.band, book)
   claim result.cards.has(result.solution.first) and result.cards.has(result.solution.second)
 
   // A word that's left as it was can count, but a card can't be picked twice.
@@ -111,7 +111,7 @@ fn near_misses(call: Call, book: Songbook) -> List<Pair> {
 // A miss is more tempting if it takes few steps. Only the first few are weighed, to save time.
 fn most_tempting(misses: [Pair]) -> List<Pair> {
   misses[..min(misses.size, 30)].sorted_by(
-    miss => Call(miss).recipes.first()?.size else Int.max_value()
+    miss => Call(miss, :village).recipes.first()?.size else Int.max_value()
   )
 }
 

@@ -142,7 +142,7 @@ fn replay_entry(edit played: Evening, entry: Entry, book: Songbook) {
   (call, answer) = (entry.call.pair(), entry.answer.pair())
   if entry.band_led {
     played.pass(played.calls.size)
-    played.add_lead(Call(call).judge(answer, book))
+    played.add_lead(Call(call, :village).judge(answer, book))
   } else {
     played.pass(played.calls.find(call) else played.calls.size)
     _ = played.answer(answer, book)

@@ -18,7 +18,7 @@ test "an evening of answers, passes and a lead comes back as it was at each poin
   var played = Evening(deal.calls(7))
   for round in 0..deal.call_count {
     if (answered >> round) & 1 == 1 {
-      _ = played.answer(Call(played.calls[0]).answers(book)[0], book)
+      _ = played.answer(Call(played.calls[0], :village).answers(book)[0], book)
     } else {
       played.pass(1)
     }
@@ -26,7 +26,7 @@ test "an evening of answers, passes and a lead comes back as it was at each poin
     expect_to_come_back(played, 7, book)
   }
 
-  played.add_lead(Call(pair("ZORP ZORPE")).judge(pair("PLAN PLANE"), book))
+  played.add_lead(Call(pair("ZORP ZORPE"), :village).judge(pair("PLAN PLANE"), book))
   expect_to_come_back(played, 7, book)
 }
 
@@ -45,15 +45,16 @@ test "an evening comes back at each point on its way to twelve lamps" (
   book = songbook.built_in()
   var played = Evening(deal.calls(seed)), rng = random.new(seed)
   for is_answered in answered {
-    answer = rng.choice(Call(played.calls[0]).answers(book)) else panic("a call has no answer")
+    answer =
+      rng.choice(Call(played.calls[0], :village).answers(book)) else panic("a call has no answer")
     if is_answered { _ = played.answer(answer, book) } else { played.pass(1) }
     expect_to_come_back(played, seed, book)
   }
 
   for text in rng.sample(leads, leads.size) {
     if played.objection_to(pair(text)) is not none { continue }
-    :imitation(exchange) =
-      saucer.reply_to(pair(text), book, [], rng.below(100)) else panic("a lead has no reply")
+    :imitation(exchange) = saucer.reply_to(pair(text), :village, book, [], rng.below(100))
+      else panic("a lead has no reply")
     played.add_lead(exchange)
     expect_to_come_back(played, seed, book)
   }

@@ -75,7 +75,7 @@ pub fn Evening.is_full(self) -> Bool { @turns.size == lamp_count }
 // The band answers the call that's waiting. If that fails, the call goes on waiting.
 pub fn Evening.answer(edit self, answer: Pair, book: Songbook) -> Exchange {
   spec before = old self
-  claim succeeds == (before.calls.size > 0 and counts(answer, before.calls[0], book))
+  claim succeeds == (before.calls.size > 0 and counts(answer, before.calls[0], :village, book))
   claim if fails { identical(self, before) }
   claim if succeeds {
     result.call == before.calls[0]
@@ -94,7 +94,7 @@ pub fn Evening.answer(edit self, answer: Pair, book: Songbook) -> Exchange {
   claim if fails :different_change { answer != before.calls[0] and book.lists(answer) }
 
   waiting = @calls.first() else fail Refusal.out_of_turn
-  exchange = Call(waiting).judge(answer, book)
+  exchange = Call(waiting, :village).judge(answer, book)
   _ = @calls.remove(0)
   @turns.push(Turn { leader: :saucer, exchange })
   exchange

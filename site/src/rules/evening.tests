@@ -4,7 +4,9 @@ import ./word { pair, spell }
 fn book() -> Songbook { Songbook("tap tape pin pine pal peal star rats top pot") }
 
 fn reversal(lead: Str) -> Exchange {
-  Call(pair(lead)).judge(pair("STAR RATS"), book()) catch _ { panic("that isn't a reversal") }
+  Call(pair(lead), :village).judge(pair("STAR RATS"), book()) catch _ {
+    panic("that isn't a reversal")
+  }
 }
 
 test "a miss leaves the call waiting, and an answer moves on to the next" {

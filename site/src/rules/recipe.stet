@@ -1,6 +1,7 @@
 // Recipes, and the search for the simplest ones that fit a pair of words.
+import ./band { Band, knows_all }
 import ./step { Move, Step }
-import ./word { Letter, Pair, Word }
+import ./word { Letter, Pair, Word, alphabet }
 
 pub const longest_recipe = 3
 
@@ -55,28 +56,31 @@ pub fn stages(steps: [Step], letters: [Letter]) -> List<Stage> {
   taken
 }
 
-// The rule that the search has to agree with: a recipe is among the simplest if it's short, it
-// fits, and nothing with fewer steps fits.
-pub spec fn is_simplest(recipe: Recipe, pair: Pair) -> Bool {
+// The rule that the search has to agree with: a recipe is among the simplest if it's short, it has
+// only the band's steps, it fits, and nothing with fewer of those steps fits.
+pub spec fn is_simplest(recipe: Recipe, pair: Pair, band: Band) -> Bool {
   recipe.size <= longest_recipe
+    and knows_all(band, recipe)
     and fits(recipe, pair)
-    and every shorter in 0..recipe.size { not has_recipe_of(shorter, pair) }
+    and every shorter in 0..recipe.size { not has_recipe_of(shorter, pair, band) }
 }
 
-spec fn has_recipe_of(length: Int, pair: Pair) -> Bool {
-  any recipe: Recipe { recipe.size == length and fits(recipe, pair) }
+spec fn has_recipe_of(length: Int, pair: Pair, band: Band) -> Bool {
+  any recipe: Recipe {
+    recipe.size == length and knows_all(band, recipe) and fits(recipe, pair)
+  }
 }
 
-pub fn simplest_recipes(pair: Pair) -> List<Recipe> {
-  claim every recipe: Recipe { result.has(recipe) == is_simplest(recipe, pair) }
+pub fn simplest_recipes(pair: Pair, band: Band) -> List<Recipe> {
+  claim every recipe: Recipe { result.has(recipe) == is_simplest(recipe, pair, band) }
 
   for length in 0..=longest_recipe {
     // The shorter lengths have all come up empty, so whatever is found now is simplest.
-    invariant every shorter in 0..length { not has_recipe_of(shorter, pair) }
+    invariant every shorter in 0..length { not has_recipe_of(shorter, pair, band) }
 
-    found = recipes_between(pair.first, pair.second, length)
+    found = recipes_between(pair.first, pair.second, length, band)
     if not found.is_empty() {
-      prove found.has(found[0]) and has_recipe_of(length, pair)
+      prove found.has(found[0]) and has_recipe_of(length, pair, band)
       return found
     }
   }
@@ -84,39 +88,45 @@ pub fn simplest_recipes(pair: Pair) -> List<Recipe> {
   []
 }
 
-// Every recipe of exactly this length that turns one word into the other.
-fn recipes_between(from: [Letter], to: [Letter], length: Size) -> List<Recipe> {
+// Every recipe of the band's, of exactly this length, that turns one word into the other.
+fn recipes_between(from: [Letter], to: [Letter], length: Size, band: Band) -> List<Recipe> {
   claim every recipe: Recipe {
-    result.has(recipe) == (recipe.size == length and outcome(recipe, from) == to)
+    result.has(recipe) == (recipe.size == length and leads_to(recipe, from, to, band))
   }
 
   if length == 0 {
     return if from == to { [[]] } else { [] }
   }
 
+  if not is_within_reach(from, to, length) { return [] }
+
   var found = List<Recipe>()
-  moves = moves_toward(from, to)
+  moves = moves_toward(from, to, length, band)
   for tried, move in moves {
     invariant every recipe: Recipe {
       found.has(recipe)
         == (recipe.size == length
-          and outcome(recipe, from) == to
+          and leads_to(recipe, from, to, band)
           and opens_with(recipe, moves[..tried], from.size))
     }
 
-    endings = recipes_between(move.apply(from), to, length - 1)
+    endings = recipes_between(move.apply(from), to, length - 1, band)
     if not endings.is_empty() { found.append(with_openings(move.readings(from), endings)) }
   }
 
   prove every recipe: Recipe {
-    if recipe.size == length and outcome(recipe, from) == to {
+    if recipe.size == length and leads_to(recipe, from, to, band) {
       opens_with(recipe, moves, from.size)
     }
   } by {
-    opens_well(recipe, from, to)
+    opens_well(recipe, from, to, band)
   }
 
   found
+}
+
+spec fn leads_to(steps: [Step], from: [Letter], to: [Letter], band: Band) -> Bool {
+  knows_all(band, steps) and outcome(steps, from) == to
 }
 
 spec fn opens_with(recipe: Recipe, moves: [Move], size: Size) -> Bool {
@@ -132,12 +142,44 @@ fn with_openings(openings: [Step], endings: [Recipe]) -> List<Recipe> {
   openings.flat_map(opening => endings.map(ending => [opening] + ending))
 }
 
-// The moves that are worth trying. No step takes a letter away, so there's no use in adding one
-// that the word already has enough of.
-fn moves_toward(from: [Letter], to: [Letter]) -> List<Move> {
-  claim every move: Move { result.has(move) == is_worth_trying(move, from, to) }
+// A quick test that rules out most strings. A step takes away one stray letter at most, and brings
+// in one at most of the letters that are wanted.
+fn is_within_reach(from: [Letter], to: [Letter], length: Size) -> Bool {
+  if length == 1 { return look_one_step_apart(from, to) }
+  wanted = from.count(letter => to.has(letter))
+  max(from.size, to.size) - wanted <= length
+}
 
-  [Move.reverse] + step.swaps(from.size) + step.insertions(missing_letters(from, to), from.size)
+fn look_one_step_apart(from: [Letter], to: [Letter]) -> Bool {
+  if from.size != to.size { return is_inside(from, to) or is_inside(to, from) }
+  var differences = 0
+  for at, letter in from {
+    if letter != to[at] { differences += 1 }
+  }
+
+  differences <= 2 or (from.first() == to.last() and from.last() == to.first())
+}
+
+// Whether each letter stands in the same place in the longer word, or in the next.
+fn is_inside(shorter: [Letter], longer: [Letter]) -> Bool {
+  if shorter.size + 1 != longer.size { return false }
+  for at, letter in shorter {
+    if letter != longer[at] and letter != longer[at + 1] { return false }
+  }
+
+  true
+}
+
+// The moves that are worth trying, with this many steps to go.
+fn moves_toward(from: [Letter], to: [Letter], length: Size, band: Band) -> List<Move> {
+  claim every move: Move {
+    result.has(move) == is_worth_trying(move, from, to, length, band)
+  }
+
+  // A letter that the word already has enough of is no use, unless a later step can take one away.
+  letters = if band == :big and length > 1 { alphabet } else { missing_letters(from, to) }
+  moves = [Move.reverse] + step.swaps(from.size) + step.insertions(letters, from.size)
+  if band == :village { moves } else { moves + step.drops(from) + step.replacements(letters, from) }
 }
 
 // The letters that `to` has more of than `from` does, with no repeats.
@@ -156,27 +198,35 @@ pub fn missing_letters(from: [Letter], to: [Letter]) -> List<Letter> {
   missing
 }
 
-spec fn is_worth_trying(move: Move, from: [Letter], to: [Letter]) -> Bool {
+spec fn is_worth_trying(move: Move, from: [Letter], to: [Letter], length: Int, band: Band) -> Bool {
   move.suits(from) and match move {
-    :insert(letter, _) => copies_of(letter, from) < copies_of(letter, to)
-    else => true
+    :insert(letter, _) =>
+      (band == :big and length > 1) or copies_of(letter, from) < copies_of(letter, to)
+    :swap(_, _) | :reverse => true
+    :drop(_, _) => band == :big
+    :replace(change, _) =>
+      band == :big and (length > 1 or copies_of(change.to, from) < copies_of(change.to, to))
   }
 }
 
 fn copies_of(letter: Letter, letters: [Letter]) -> Size { letters.count(other => other == letter) }
 
 // A recipe that fits never opens with a move that the search leaves out.
-proof fn opens_well(recipe: Recipe, from: [Letter], to: [Letter]) {
-  require recipe.size > 0, outcome(recipe, from) == to
-  claim recipe[0].move_for(from.size) is some(move) and is_worth_trying(move, from, to)
+proof fn opens_well(recipe: Recipe, from: [Letter], to: [Letter], band: Band) {
+  require recipe.size > 0, leads_to(recipe, from, to, band)
+  claim recipe[0].move_for(from.size) is some(move)
+    and is_worth_trying(move, from, to, recipe.size, band)
 
-  if recipe[0].move_for(from.size) is some(move) and move is :insert(letter, _) {
+  if band == :village
+      and recipe[0].move_for(from.size) is some(move)
+      and move is :insert(letter, _) {
     no_letter_is_lost(recipe[1..], move.apply(from), to, letter)
   }
 }
 
+// No recipe of the village band's takes a letter away.
 pub proof fn no_letter_is_lost(steps: [Step], from: [Letter], to: [Letter], letter: Letter) {
-  require outcome(steps, from) == to
+  require knows_all(:village, steps), outcome(steps, from) == to
   claim copies_of(letter, from) <= copies_of(letter, to)
 
   if steps.size > 0 and steps[0].apply(from) is some(next) {

@@ -1,5 +1,6 @@
 // How the saucer replies when the band leads.
 import random
+import ./band { Band }
 import ./call { Call, Exchange, counts }
 import ./recipe { Recipe, is_simplest }
 import ./songbook { Songbook }
@@ -11,33 +12,34 @@ pub type Reply =
   | no_words(Recipe)  // This recipe fits, but no other listed pair follows it or any of its equals.
 
 // `heard` has the words that have come up already, and the seed chooses among equally good replies.
-pub fn reply_to(lead: Pair, book: Songbook, heard: [Word], seed: Int) -> Reply {
+pub fn reply_to(lead: Pair, band: Band, book: Songbook, heard: [Word], seed: Int) -> Reply {
   claim if result is :imitation(exchange) {
     exchange.call == lead
-      and counts(exchange.answer, lead, book)
+      and exchange.band == band
+      and counts(exchange.answer, lead, band, book)
       and exchange.has_clearest_recipe(book)
   }
 
   claim if result is not :imitation(_) {
-    every answer: Pair { not counts(answer, lead, book) }
+    every answer: Pair { not counts(answer, lead, band, book) }
   }
 
-  claim if result is :no_words(recipe) { is_simplest(recipe, lead) }
-  claim (result is :no_recipe) == every recipe: Recipe { not is_simplest(recipe, lead) }
+  claim if result is :no_words(recipe) { is_simplest(recipe, lead, band) }
+  claim (result is :no_recipe) == every recipe: Recipe { not is_simplest(recipe, lead, band) }
 
   // It leaves a word as it was only if no real change counts.
   claim if result is :imitation(exchange) and exchange.answer.first == exchange.answer.second {
     every answer: Pair {
-      answer.first == answer.second or not counts(answer, lead, book)
+      answer.first == answer.second or not counts(answer, lead, band, book)
     }
   }
 
-  call = Call(lead)
+  call = Call(lead, band)
   recipe = call.recipes.first() else return :no_recipe
   answers = call.answers(book)
   if answers.is_empty() { return :no_words(recipe) }
   chosen = answers[favorite(answers, lead, heard, seed)]
-  prove answers.has(chosen) and counts(chosen, lead, book)  // So the judge can't refuse it.
+  prove answers.has(chosen) and counts(chosen, lead, band, book)  // So the judge can't refuse it.
   :imitation(call.judge(chosen, book) catch _ { never })
 }
 

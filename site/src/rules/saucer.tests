@@ -1,7 +1,8 @@
 import ./word { pair, word }
 
 fn answer_to(lead: Str, listed: Str, heard: [Word] = [], seed: Int = 0) -> Text? {
-  :imitation(exchange) = reply_to(pair(lead), Songbook(listed), heard, seed) else return none
+  :imitation(exchange) =
+    reply_to(pair(lead), :village, Songbook(listed), heard, seed) else return none
   exchange.answer.text()
 }
 
@@ -11,8 +12,8 @@ test "the saucer replies with listed words, even to a lead that isn't listed" {
 
 test "the saucer says which of the two things it lacks" {
   book = Songbook("tap tape cat cot")
-  expect reply_to(pair("CAT COT"), book, [], 0) is :no_recipe
-  expect reply_to(pair("TAP TAPE"), book, [], 0) is :no_words([:insert('E', -1)])
+  expect reply_to(pair("CAT COT"), :village, book, [], 0) is :no_recipe
+  expect reply_to(pair("TAP TAPE"), :village, book, [], 0) is :no_words([:insert('E', -1)])
 }
 
 test "the saucer prefers a real change, then new words, then words of the lead's size" (seed: u8) {
@@ -29,6 +30,6 @@ test "a dull reply is still given when there's no other" {
 }
 
 test "the saucer has no misspelled plural of VETO to reply with" {
-  replies = Call(pair("TUBA TUBAS")).answers(songbook.built_in())
+  replies = Call(pair("TUBA TUBAS"), :village).answers(songbook.built_in())
   expect replies.has(pair("SOLO SOLOS")) and not replies.has(pair("VETO VETOS"))
 }

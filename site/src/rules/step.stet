@@ -223,3 +223,29 @@ pub fn insertions(letters: [Letter], size: Size) -> List<Move> {
 
   moves
 }
+
+// Every way to take a letter out of this word.
+pub fn drops(word: [Letter]) -> List<Move> {
+  claim every move: Move {
+    result.has(move) == (move is :drop(_, _) and move.suits(word))
+  }
+
+  List.filled_by(word.size, at => Move.drop(word[at], at))
+}
+
+// Every way to change a letter of this word into one of these letters.
+pub fn replacements(letters: [Letter], word: [Letter]) -> List<Move> {
+  claim every move: Move {
+    result.has(move)
+      == (move is :replace(change, _) and letters.has(change.to) and move.suits(word))
+  }
+
+  var moves = List<Move>()
+  for at, from in word {
+    for to in letters {
+      if to != from { moves.push(:replace(Change { from, to }, at)) }
+    }
+  }
+
+  moves
+}

@@ -17,7 +17,7 @@ test "the village band is dealt the calls and the cards that it always was" {
   var lines = List<Text>()
   for seed in 0..12 {
     for dealt in deal.calls(seed) {
-      hand = deal.hand_for(Call(dealt), book, seed)
+      hand = deal.hand_for(Call(dealt, :village), book, seed)
       lines.extend([dealt.text(), hand.solution.text()])
       lines.append(hand.cards.map(card => spell(card)))
     }
@@ -37,10 +37,10 @@ test "the village band has the recipes, answers and replies that it always had, 
   book = songbook.built_in()
   var lines = List<Text>()
   for seed, text in leads {
-    call = Call(pair(text))
+    call = Call(pair(text), :village)
     lines.append(call.recipes.map(steps => recipe_text(steps)))
     lines.append(call.answers(book).map(answer => answer.text()))
-    lines.push(match saucer.reply_to(call.pair, book, [], seed) {
+    lines.push(match saucer.reply_to(call.pair, :village, book, [], seed) {
       :imitation(exchange) => "{exchange.answer.text()}: {recipe_text(exchange.recipe)}"
       :no_words(steps) => recipe_text(steps)
       :no_recipe => "no recipe"

@@ -6,6 +6,8 @@ pub const longest_word = 8
 pub type Letter = u8 where 'A' <= it <= 'Z'
 pub type Word = List<Letter>
 
+pub const alphabet: List<Letter> = List.filled_by(26, at => Letter('A' + at))
+
 // A word, and what it's changed into.
 pub data Pair { first: Word, second: Word }
 

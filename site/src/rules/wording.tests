@@ -5,11 +5,11 @@ import ./step { Change, Places }
 import ./word { Letter, pair, word }
 
 fn recipes_for(call: Str) -> List<Text> {
-  Call(pair(call)).recipes.map(steps => recipe_text(steps))
+  Call(pair(call), :village).recipes.map(steps => recipe_text(steps))
 }
 
 fn feedback(call: Str, answer: Str) -> Text {
-  miss_text(:different_change, Call(pair(call)), pair(answer), songbook.built_in())
+  miss_text(:different_change, Call(pair(call), :village), pair(answer), songbook.built_in())
 }
 
 test "each kind of step has its own words" {
@@ -109,7 +109,7 @@ test "whatever listed word a miss starts from, its remark names only listed word
   var listed = Set<Text>()
   for letters in book.words { listed.add(spell(letters)) }
 
-  call = Call(each(deal.calls(each(0..3))))
+  call = Call(each(deal.calls(each(0..3))), :village)
   for first in book.words {
     answer = Pair { first, second: word("TROMBONE") }
     named = words_named(miss_text(:different_change, call, answer, book))

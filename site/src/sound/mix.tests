@@ -74,8 +74,8 @@ test "notes that sound together are all heard" {
 
 test "every letter of the longest fanfare stands out from its accompaniment" {
   set_time_limit(2m)
-  exchange =
-    Call(pair("TRIANGLE ELGNAIRT")).judge(pair("STRESSED DESSERTS"), Songbook("stressed desserts"))
+  exchange = Call(pair("TRIANGLE ELGNAIRT"), :village)
+    .judge(pair("STRESSED DESSERTS"), Songbook("stressed desserts"))
   turns = List.filled_by(lamp_count, at => Turn {
     leader: if at < 6 { :saucer } else { :band },
     exchange,

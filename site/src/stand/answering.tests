@@ -37,7 +37,7 @@ test "an answer that leaves its word as it was lights a lamp, and isn't said to 
 test "whatever counts as an answer to a swap, the sheet says truly what became of its word" {
   set_time_limit(2m)
   text = each("SALT SLAT", "FORM FROM", "DEAL LEAD", "DAIRY DIARY")
-  answers = Call(pair(text)).answers(songbook.built_in())
+  answers = Call(pair(text), :village).answers(songbook.built_in())
   var rng = random.new(1)
   for changes in [true, false] {
     drawn = rng.choice(answers.filter(it => (it.first != it.second) == changes))

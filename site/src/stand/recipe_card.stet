@@ -50,7 +50,7 @@ fn letter_or_dot(seen: Letter?) -> Text {
 }
 
 view Alternatives(exchange: Exchange) {
-  live others = Call(exchange.call).recipes.filter(other => other != exchange.recipe)
+  live others = Call(exchange.call, exchange.band).recipes.filter(other => other != exchange.recipe)
   live shown = min(@others.size, most_alternatives_shown)
 
   if not @others.is_empty() {

@@ -113,7 +113,7 @@ const long_calls = [
 
 // A lead that follows one of those calls' recipes, from a listed word or a made-up one.
 fn draw_lead(edit rng: Rng, book: Songbook) -> Pair {
-  call = Call(pair(long_calls[rng.below(long_calls.size)]))
+  call = Call(pair(long_calls[rng.below(long_calls.size)]), :village)
   if rng.chance(0.5) { return rng.choice(call.answers(book)) else call.pair }
   first = rng.sample(word("BCFIKSUZ"), call.pair.first.size)
   Pair { first, second: follow(call.recipes[0], first) else panic("a recipe suits its own size") }
@@ -181,7 +181,7 @@ test "a hint and a pass reveal the recipe that the same answer would" {
   tab.click("Hint")
   hint = tab.texts(css(".hint")).join("")
   tab.click("Pass")
-  judged = Call(pair(call)).judge(pair(tiles(tab, "band")), songbook.built_in()).recipe
+  judged = Call(pair(call), :village).judge(pair(tiles(tab, "band")), songbook.built_in()).recipe
   expect hint.starts_with("Hint: {wording.recipe_text(judged)}.")
   expect tab.texts(css(".recipe ol .step")) == judged.map(step => wording.instruction([step]))
 }
