@@ -1,21 +1,29 @@
 // Chooses the saucer's calls for an evening, and the word cards that the band gets for each.
 import random { Rng }
+import ./band { Band }
 import ./call { Call, counts }
 import ./evening { are_different }
+import ./slips { Slip, misses_by }
 import ./songbook { Songbook }
 import ./word { Letter, Pair, Word }
 
 const answers_dealt = 2
 const near_misses_dealt = 4
 
-const opening_call = "TAP TAPE"
-const opening_pair = word.pair(opening_call)
-const opening_answer = "PIN PINE"
+// The pair that opens an evening, and the answer that its hint points to.
+pub data Opening { call: Pair, answer: Pair }
 
-// An evening has one call from each row. They add a letter at the front, add one inside, reverse,
-// swap, and then take two steps.
+const village_opening = Opening { call: word.pair("TAP TAPE"), answer: word.pair("PIN PINE") }
+const big_opening = Opening { call: word.pair("TAPE TAP"), answer: word.pair("PINE PIN") }
+
+pub fn opening(band: Band) -> Opening {
+  if band == :village { village_opening } else { big_opening }
+}
+
+// A village evening has one call from each row. They add a letter at the front, add one inside,
+// reverse, swap, and then take two steps.
 const rounds: List<List<Text>> = [
-  [opening_call],
+  ["TAP TAPE"],
   ["TOP STOP", "RAIN TRAIN", "RING BRING", "LAY PLAY", "LOCK CLOCK"],
   ["BAD BAND", "CAP CLAP", "TIP TRIP", "SAND STAND", "PAN PAIN"],
   ["STAR RATS", "LIVE EVIL", "WOLF FLOW", "PART TRAP", "DRAW WARD"],
@@ -41,21 +49,21 @@ pub data Hand { cards: List<Word>, solution: Pair }
 pub fn hand_for(call: Call, book: Songbook, seed: Int) -> Hand {
   // A hint never points to a pair that's refused, or that can't be made from the cards. The opening
   // call's is chosen by hand, and a test checks that it counts.
-  claim call.pair == opening_pair or counts(result.solution, call.pair, call.band, book)
+  spec is_opening = call.pair == opening(call.band).call
+  claim is_opening or counts(result.solution, call.pair, call.band, book)
   claim result.cards.has(result.solution.first) and result.cards.has(result.solution.second)
 
   // A word that's left as it was can count, but a card can't be picked twice.
-  claim call.pair == opening_pair or result.solution.first != result.solution.second
+  claim is_opening or result.solution.first != result.solution.second
 
   var rng = random.new(seed)
   var answers = shortlist(call.answers(book), call.pair, edit rng)
-  if call.pair == opening_pair { answers.insert(0, word.pair(opening_answer)) }
-  solution = answers.first() else panic("a built-in call has no answer")
+  if call.pair == opening(call.band).call { answers.insert(0, opening(call.band).answer) }
+  solution = answers.first() else panic("a call that was dealt has no answer")
 
   var cards = List<Word>()
   add_pairs(edit cards, answers, answers_dealt)
-  misses = shortlist(near_misses(call, book), call.pair, edit rng)
-  add_pairs(edit cards, most_tempting(misses), near_misses_dealt)
+  add_pairs(edit cards, tempting_misses(call, book, edit rng), near_misses_dealt)
   rng.shuffle(edit cards)
   Hand { cards, solution }
 }
@@ -88,6 +96,15 @@ fn makes_good_cards(pair: Pair, call: Pair) -> Bool {
   are_plurals = pair.first.last() == 'S' and pair.second.last() == 'S'
   repeats_call = [pair.first, pair.second].any(used => used == call.first or used == call.second)
   pair.first != pair.second and not are_plurals and not repeats_call
+}
+
+// The most tempting go first. The big band's have the right letters in the wrong place, or failing
+// that, a wrong letter in the right place.
+fn tempting_misses(call: Call, book: Songbook, edit rng: Rng) -> List<Pair> {
+  match call.band {
+    :village => most_tempting(shortlist(near_misses(call, book), call.pair, edit rng))
+    :big => Slip.all.flat_map(slip => shortlist(misses_by(slip, call, book), call.pair, edit rng))
+  }
 }
 
 // Listed pairs that gain just the letters that the call does, but that don't count.

@@ -4,25 +4,27 @@ fn pairs_among(cards: [Word]) -> List<Pair> {
   cards.flat_map(first => cards.map(second => Pair { first, second }))
 }
 
-test "every call's hand has twelve different listed cards, and at least two answers" {
-  text = each(rounds.flat_map(choices => choices))
-  seed = each(0..3)
-  book = songbook.built_in()
-  call = Call(pair(text), :village)
+fn expect_full_hand(call: Call, book: Songbook, seed: Int) {
   hand = hand_for(call, book, seed)
   expect Set.of(hand.cards).size == 12 and hand.cards.all(card => book.words.has(card))
 
   all_answers = call.answers(book)
   answers =
     pairs_among(hand.cards).filter(pair => pair.first != pair.second and all_answers.has(pair))
-  expect answers.size >= answers_dealt and answers.has(hand.solution)
+  expect answers.size >= 2 and answers.has(hand.solution)
+}
+
+test "every village call's hand has twelve different listed cards, and at least two answers" {
+  text = each(rounds.flat_map(choices => choices))
+  seed = each(0..3)
+  expect_full_hand(Call(pair(text), :village), songbook.built_in(), seed)
 }
 
 test "an evening opens with TAP and TAPE, and PIN and PINE are on the stand" {
   seed = each(0..5)
-  opening = calls(seed)[0]
-  expect opening == pair("TAP TAPE")
-  expect hand_for(Call(opening, :village), songbook.built_in(), seed).solution == pair("PIN PINE")
+  first = calls(seed)[0]
+  expect first == pair("TAP TAPE")
+  expect hand_for(Call(first, :village), songbook.built_in(), seed).solution == pair("PIN PINE")
 }
 
 test "only the last round's calls take two steps" {
@@ -37,4 +39,17 @@ test "only the last round's calls take two steps" {
 test "a near miss gains the call's letter in the wrong place" {
   book = Songbook("pin pine pal peal pale pink")
   expect near_misses(Call(pair("TAP TAPE"), :village), book) == [pair("PAL PEAL")]
+}
+
+test "the big band's opening call has a full hand, with PINE and PIN" {
+  (call, book, seed) = (Call(pair("TAPE TAP"), :big), songbook.built_in(), each(0..20))
+  expect_full_hand(call, book, seed)
+  expect hand_for(call, book, seed).solution == pair("PINE PIN")
+}
+
+test "the big band's misses have the right letter in the wrong place, while there are such pairs" {
+  book = Songbook("pink pin beat bat")
+  var rng = random.new(1)
+  expect tempting_misses(Call(pair("TAPE TAP"), :big), book, edit rng)
+    == [pair("BEAT BAT"), pair("PINK PIN")]
 }
