@@ -32,13 +32,13 @@ pub var book = songbook.built_in()
 live saved = storage.slot<Diary?>("evening", none, area: :session)
 
 var seed = @saved.value?.seed else new_seed()
-pub var evening = @saved.value?.replay(@book) else Evening(deal.calls(@seed))
+pub var evening = @saved.value?.replay(@book) else Evening(deal.calls(@seed, :village, @book))
 pub var phase = Phase.welcome
 pub var remark: Remark? = none
 pub var shows_hint = false
 
 // The diary keeps the seed in place of the calls, so the two have to stay in step.
-tested claim @evening.calls == deal.calls(@seed)[deal.call_count - @evening.calls.size..]
+tested claim @evening.calls == deal.calls(@seed, :village, @book)[deal.call_count - @evening.calls.size..]
 
 task save {
   restart on @evening, @seed
@@ -53,7 +53,7 @@ pub live is_listening = @phase is :listening
 pub live call = @evening.calls.first().map(waiting => Call(waiting, :village))
 
 pub live hand =
-  @call.map(waiting => deal.hand_for(waiting, @book, Int(@seed) + @evening.calls.size))
+  @call.map(waiting => deal.hand_for(waiting, @book, deal.hand_seed(@seed, @evening.calls.size)))
 
 // One answer that can be made from the cards, and its recipe.
 pub live solution = solve()
@@ -140,7 +140,7 @@ pub fn play_fanfare() {
 pub fn start_over() {
   submit.stop()
   @seed = new_seed()
-  @evening = Evening(deal.calls(@seed))
+  @evening = Evening(deal.calls(@seed, :village, @book))
   draft.clear()
   next_turn()
 }

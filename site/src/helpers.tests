@@ -3,6 +3,7 @@ import test_tabs { BrowserTab, css, open_tab, wait }
 import ./music/melody
 import ./music/note { Piece }
 import ./rules/deal
+import ./rules/songbook
 import ./rules/word { pair, word }
 import ./sound/speaker { Speaker }
 
@@ -46,8 +47,9 @@ pub fn start() -> BrowserTab {
 
 // Carries on from an evening whose next call is this one, such as "TAG STAGE".
 pub fn start_at(call: Str) -> BrowserTab {
+  book = songbook.built_in()
   for seed in 0..100 {
-    round = deal.calls(seed).find(pair(call)) else continue
+    round = deal.calls(seed, :village, book).find(pair(call)) else continue
     return carry_on_from(
       `{"seed":` + "{seed}" + `,"calls_left":` + "{deal.call_count - round}" + `,"entries":[]}`
     )

@@ -2,6 +2,7 @@
 import random { Rng }
 import ./band { Band }
 import ./call { Call, counts }
+import ./draw
 import ./evening { are_different }
 import ./slips { Slip, misses_by }
 import ./songbook { Songbook }
@@ -35,7 +36,13 @@ pub const call_count = rounds.size
 
 const calls_by_round: List<List<Pair>> = rounds.map(choices => choices.map(text => word.pair(text)))
 
-pub fn calls(seed: Int) -> List<Pair> {
+pub fn calls(seed: Int, band: Band, book: Songbook) -> List<Pair> {
+  claim result.size == call_count and are_different(result)
+
+  if band == :village { village_calls(seed) } else { draw.calls(seed, book) }
+}
+
+fn village_calls(seed: Int) -> List<Pair> {
   claim result.size == call_count and are_different(result)
 
   var rng = random.new(seed)
@@ -66,6 +73,15 @@ pub fn hand_for(call: Call, book: Songbook, seed: Int) -> Hand {
   add_pairs(edit cards, tempting_misses(call, book, edit rng), near_misses_dealt)
   rng.shuffle(edit cards)
   Hand { cards, solution }
+}
+
+// An evening's seed also deals the cards for each of its calls.
+pub fn hand_seed(seed: Int, calls_left: Int) -> Int { seed + calls_left }
+
+// Whether the call has enough answers and misses for all of its cards.
+pub fn can_fill_hand(call: Call, book: Songbook, seed: Int) -> Bool {
+  call.answers(book).count(answer => makes_good_cards(answer, call.pair)) >= answers_dealt
+    and hand_for(call, book, seed).cards.size == 2 * (answers_dealt + near_misses_dealt)
 }
 
 // Adds both words of up to `count` pairs, skipping any pair that would repeat a card.

@@ -22,7 +22,7 @@ test "every village call's hand has twelve different listed cards, and at least 
 
 test "an evening opens with TAP and TAPE, and PIN and PINE are on the stand" {
   seed = each(0..5)
-  first = calls(seed)[0]
+  first = calls(seed, :village, songbook.built_in())[0]
   expect first == pair("TAP TAPE")
   expect hand_for(Call(first, :village), songbook.built_in(), seed).solution == pair("PIN PINE")
 }

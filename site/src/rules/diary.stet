@@ -15,12 +15,18 @@ Spelling is Json
 Entry is Json
 pub Diary is Json
 
-// Whether the diary has the evening's words, turn by turn, and the seed of its deal.
+// Whether the diary has the evening's words, turn by turn.
 pub spec fn Diary.describes(self, played: Evening) -> Bool {
-  deal.calls(@seed) == played.dealt
-    and @calls_left == played.calls.size
+  @calls_left == played.calls.size
     and @entries.size == played.turns.size
     and every at, entry in @entries { entry.describes(played.turns[at]) }
+}
+
+// Whether it's the diary of an evening that was dealt from its seed, and played with this songbook.
+spec fn Diary.records(self, played: Evening, book: Songbook) -> Bool {
+  @describes(played)
+    and played.dealt == deal.calls(@seed, :village, book)
+    and every turn in played.turns { is_playable(turn, book) }
 }
 
 spec fn Entry.describes(self, turn: Turn) -> Bool {
@@ -50,8 +56,7 @@ spec fn can_be_typed(pair: Pair) -> Bool {
 }
 
 pub fn diary_of(played: Evening, seed: u32) -> Diary {
-  claim result.seed == seed
-  claim if played.dealt == deal.calls(seed) { result.describes(played) }
+  claim result.seed == seed and result.describes(played)
 
   entries = played.turns.map(turn => Entry {
     call: spelling_of(turn.exchange.call),
@@ -80,23 +85,22 @@ fn Spelling.pair(self) -> Pair {
 pub fn Diary.replay(self, book: Songbook) -> Evening? {
   // An evening comes back as it was.
   claim every saved: Evening {
-    if @describes(saved) and every turn in saved.turns { is_playable(turn, book) } {
+    if @records(saved, book) {
       result is some(restored) and restored.calls == saved.calls and restored.turns == saved.turns
     }
   }
 
   // Whatever is in the diary, no unlisted answer gets in.
   claim if result is some(restored) {
-    restored.dealt == deal.calls(@seed) and every turn in restored.turns { is_playable(turn, book) }
+    restored.dealt == deal.calls(@seed, :village, book)
+      and every turn in restored.turns { is_playable(turn, book) }
   }
 
-  var played = Evening(deal.calls(@seed))
+  var played = Evening(deal.calls(@seed, :village, book))
   for at, entry in @entries {
-    invariant played.dealt == deal.calls(@seed) and played.turns.size == at
+    invariant played.dealt == deal.calls(@seed, :village, book) and played.turns.size == at
     invariant every saved: Evening {
-      if @describes(saved) and every turn in saved.turns { is_playable(turn, book) } {
-        leads_up_to(played, saved)
-      }
+      if @records(saved, book) { leads_up_to(played, saved) }
     }
 
     replay_entry(edit played, entry, book) catch _ { return none }
@@ -151,7 +155,8 @@ fn replay_entry(edit played: Evening, entry: Entry, book: Songbook) {
 
 // The whole way from an evening to the text in storage, and back.
 pub proof fn a_reload_changes_nothing(played: Evening, seed: u32, book: Songbook) {
-  require played.dealt == deal.calls(seed), every turn in played.turns { is_playable(turn, book) }
+  require played.dealt == deal.calls(seed, :village, book),
+    every turn in played.turns { is_playable(turn, book) }
   claim json.try_decode<Diary>(json.encode(diary_of(played, seed))) is some(diary)
     and diary.seed == seed
     and diary.replay(book) is some(restored)

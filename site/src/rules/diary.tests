@@ -15,7 +15,7 @@ fn expect_to_come_back(played: Evening, seed: u32, book: Songbook) {
 test "an evening of answers, passes and a lead comes back as it was at each point" {
   answered = each(0b000000, 0b000001, 0b101010, 0b111111)
   book = songbook.built_in()
-  var played = Evening(deal.calls(7))
+  var played = Evening(deal.calls(7, :village, book))
   for round in 0..deal.call_count {
     if (answered >> round) & 1 == 1 {
       _ = played.answer(Call(played.calls[0], :village).answers(book)[0], book)
@@ -43,7 +43,7 @@ test "an evening comes back at each point on its way to twelve lamps" (
 ) {
   set_time_limit(2m)
   book = songbook.built_in()
-  var played = Evening(deal.calls(seed)), rng = random.new(seed)
+  var played = Evening(deal.calls(seed, :village, book)), rng = random.new(seed)
   for is_answered in answered {
     answer =
       rng.choice(Call(played.calls[0], :village).answers(book)) else panic("a call has no answer")

@@ -16,7 +16,7 @@ test "the village band is dealt the calls and the cards that it always was" {
   book = songbook.built_in()
   var lines = List<Text>()
   for seed in 0..12 {
-    for dealt in deal.calls(seed) {
+    for dealt in deal.calls(seed, :village, book) {
       hand = deal.hand_for(Call(dealt, :village), book, seed)
       lines.extend([dealt.text(), hand.solution.text()])
       lines.append(hand.cards.map(card => spell(card)))

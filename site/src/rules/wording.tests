@@ -109,7 +109,7 @@ test "whatever listed word a miss starts from, its remark names only listed word
   var listed = Set<Text>()
   for letters in book.words { listed.add(spell(letters)) }
 
-  call = Call(each(deal.calls(each(0..3))), :village)
+  call = Call(each(deal.calls(each(0..3), :village, book)), :village)
   for first in book.words {
     answer = Pair { first, second: word("TROMBONE") }
     named = words_named(miss_text(:different_change, call, answer, book))

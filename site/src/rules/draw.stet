@@ -1,0 +1,109 @@
+// Draws the big band's calls from the whole songbook. A random walk proposes pairs, and `is_fit`
+// decides which of them will do.
+import random { Rng }
+import ./call { Call }
+import ./deal { call_count, can_fill_hand, hand_for, hand_seed, opening }
+import ./recipe { Recipe, is_simplest, missing_letters }
+import ./songbook { Songbook }
+import ./step { Move, Step }
+import ./word { Letter, Pair, Word, alphabet }
+
+type Round = replacement | drop | two_steps
+
+// The opening call is a drop too.
+const rounds: List<Round> = [:drop, :replacement, :drop, :two_steps, :two_steps, :two_steps]
+
+pub fn calls(seed: Int, book: Songbook) -> List<Pair> {
+  claim result.size == call_count and result[0] == opening(:big).call
+  claim every later in 0..result.size {
+    every earlier in 0..later { not share_a_word(result[earlier], result[later]) }
+  }
+
+  claim every at in 1..result.size { is_good_call(result[at], at, book, seed) }
+
+  var rng = random.new(seed), firsts = List<Word>()
+  for listed in book.words {
+    if has_good_size(listed) { firsts.push(listed) }
+  }
+
+  rng.shuffle(edit firsts)
+  var drawn: List<Pair> = [opening(:big).call]
+  for first in firsts {
+    second = wander(first, rounds[drawn.size], book, edit rng) else continue
+    pair = Pair { first, second }
+    if drawn.any(earlier => share_a_word(earlier, pair)) { continue }
+    if is_fit(pair, drawn.size, book, seed) { drawn.push(pair) }
+    if drawn.size == call_count { return drawn }
+  }
+
+  panic("the songbook is too small for the big band")
+}
+
+fn share_a_word(one: Pair, other: Pair) -> Bool { one.has(other.first) or one.has(other.second) }
+
+fn has_good_size(letters: [Letter]) -> Bool { 3 <= letters.size <= 6 }
+
+// Two steps go by way of a listed word, as in a word ladder.
+fn wander(from: Word, round: Round, book: Songbook, edit rng: Rng) -> Word? {
+  match round {
+    :replacement => neighbor(from, step.replacements(alphabet, from), book, edit rng)
+    :drop => neighbor(from, step.drops(from), book, edit rng)
+    :two_steps => {
+      between = try neighbor(from, every_move(from), book, edit rng)
+      neighbor(between, every_move(between), book, edit rng)
+    }
+  }
+}
+
+fn every_move(from: [Letter]) -> List<Move> {
+  [Move.reverse]
+    + step.swaps(from.size)
+    + step.insertions(alphabet, from.size)
+    + step.drops(from)
+    + step.replacements(alphabet, from)
+}
+
+fn neighbor(from: [Letter], moves: [Move], book: Songbook, edit rng: Rng) -> Word? {
+  rng.choice(moves.map(move => move.apply(from)).filter(made => book.words.has(made)))
+}
+
+// Whether the pair can be the call at this position, in the evening that has this seed.
+fn is_fit(pair: Pair, at: Size, book: Songbook, seed: Int) -> Bool {
+  claim if result { is_good_call(pair, at, book, seed) }
+
+  if not (book.lists(pair) and has_good_size(pair.first) and has_good_size(pair.second)) {
+    return false
+  }
+
+  if missing_letters(pair.second, pair.first).is_empty() { return false }
+  if pair.first == pair.second + ['S'] { return false }
+  call = Call(pair, :big)
+  plainest = call.recipes.first() else return false
+  suits(plainest, rounds[at]) and can_fill_hand(call, book, hand_seed(seed, call_count - at))
+}
+
+table suits(recipe: [Step], round: Round) -> Bool {
+  [:replace(_, _)] | :replacement => true
+  [:drop(_, _)]    | :drop        => true
+  [_, _]           | :two_steps   => true
+  _                | _            => false
+}
+
+pub spec fn is_good_call(pair: Pair, at: Int, book: Songbook, seed: Int) -> Bool {
+  Pair { first, second } = pair
+  book.lists(pair)
+    and 3 <= first.size <= 6
+    and 3 <= second.size <= 6
+    and (any lost: Letter {
+      second.count(it => it == lost) < first.count(it => it == lost)
+    })
+    and first != second + ['S']
+    and (any recipe: Recipe {
+      is_simplest(recipe, pair, :big) and match at {
+        1 => recipe is [:replace(_, _)]
+        2 => recipe is [:drop(_, _)]
+        else => recipe.size == 2
+      }
+    })
+    and hand_for(Call(pair, :big), book, hand_seed(seed, call_count - at)).cards.size == 12
+}

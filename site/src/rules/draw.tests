@@ -1,0 +1,62 @@
+import ../reader { obey }
+import ./word { spell }
+import ./wording { recipe_text }
+
+fn loses_a_letter(first: Str, second: Str) -> Bool {
+  first.bytes.any(
+    lost => second.bytes.count(it => it == lost) < first.bytes.count(it => it == lost)
+  )
+}
+
+// The pairs of different cards that someone can make by following any of the recipes.
+fn answers_among(cards: [Text], recipes: [Text]) -> Set<Text> {
+  Set.of(cards.flat_map(first => recipes.filter_map(english => {
+    second = try obey(english, first)
+    if second != first and cards.has(second) { "{first} → {second}" } else { none }
+  })))
+}
+
+fn expect_good_evening(seed: Int, book: Songbook) -> List<Pair> {
+  drawn = calls(seed, book)
+  words = drawn.flat_map(pair => [spell(pair.first), spell(pair.second)])
+  expect words[..2] == ["TAPE", "TAP"] and Set.of(words).size == 12
+
+  for at, pair in drawn {
+    (first, second) = (spell(pair.first), spell(pair.second))
+    expect book.lists(pair) and 3 <= first.size <= 6 and 3 <= second.size <= 6
+    expect loses_a_letter(first, second) and first != "{second}S"
+
+    call = Call(pair, :big)
+    recipes = call.recipes.map(steps => recipe_text(steps))
+    expect recipes[0].split_text(", then ").list().size == if at < 3 { 1 } else { 2 }
+    if at < 3 {
+      expect recipes[0].starts_with(if at == 1 { "change" } else { "drop" })
+    }
+
+    expect call.answers(book).all(answer => answer.first != answer.second)
+
+    hand = hand_for(call, book, hand_seed(seed, 6 - at))
+    expect Set.of(hand.cards).size == 12 and hand.cards.all(card => book.words.has(card))
+    answers = answers_among(hand.cards.map(card => spell(card)), recipes)
+    expect answers.size >= 2 and answers.has(hand.solution.text()) and not answers.has(pair.text())
+  }
+
+  drawn
+}
+
+test "two hundred evenings have good calls and cards, and at least 500 different calls" {
+  set_time_limit(3m)
+  book = songbook.built_in()
+  var different = Set<Pair>()
+  for seed in 0..200 {
+    for pair in expect_good_evening(seed, book) { different.add(pair) }
+  }
+
+  expect different.size >= 500
+}
+
+test "any seed deals a good evening, and deals it again" (seed: u32) {
+  set_time_limit(3m)
+  book = songbook.built_in()
+  expect expect_good_evening(seed, book) == calls(seed, book)
+}
