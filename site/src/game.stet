@@ -6,6 +6,7 @@ import ./music/fanfare { fanfare, turn_at }
 import ./music/note { Half }
 import ./music/phrases
 import ./playback
+import ./rules/band { Band }
 import ./rules/call { Call, Exchange, Miss }
 import ./rules/deal
 import ./rules/diary { Diary, diary_of }
@@ -32,13 +33,14 @@ pub var book = songbook.built_in()
 live saved = storage.slot<Diary?>("evening", none, area: :session)
 
 var seed = @saved.value?.seed else new_seed()
-pub var evening = @saved.value?.replay(@book) else Evening(deal.calls(@seed, :village, @book))
+pub var evening = @saved.value?.replay(@book) else new_evening(:village)
 pub var phase = Phase.welcome
 pub var remark: Remark? = none
 pub var shows_hint = false
 
 // The diary keeps the seed in place of the calls, so the two have to stay in step.
-tested claim @evening.calls == deal.calls(@seed, :village, @book)[deal.call_count - @evening.calls.size..]
+tested claim @evening.calls
+  == deal.calls(@seed, @evening.band, @book)[deal.call_count - @evening.calls.size..]
 
 task save {
   restart on @evening, @seed
@@ -48,9 +50,11 @@ task save {
 
 fn new_seed() -> u32 { u32(Random.below(1_000_000_000)) }
 
+fn new_evening(band: Band) -> Evening { Evening(band, deal.calls(@seed, band, @book)) }
+
 pub live is_listening = @phase is :listening
 
-pub live call = @evening.calls.first().map(waiting => Call(waiting, :village))
+pub live call = @evening.calls.first().map(waiting => Call(waiting, @evening.band))
 
 pub live hand =
   @call.map(waiting => deal.hand_for(waiting, @book, deal.hand_seed(@seed, @evening.calls.size)))
@@ -140,7 +144,7 @@ pub fn play_fanfare() {
 pub fn start_over() {
   submit.stop()
   @seed = new_seed()
-  @evening = Evening(deal.calls(@seed, :village, @book))
+  @evening = new_evening(:village)
   draft.clear()
   next_turn()
 }
@@ -204,9 +208,9 @@ fn lead(pair: Pair) {
 
 // A long lead can have a thousand recipes to try on every listed word, so a worker does that.
 fn think_about(pair: Pair) -> Reply {
-  (heard, choice) = (@evening.words_heard(), new_seed())
-  await worker.run(() => saucer.reply_to(pair, :village, songbook.built_in(), heard, choice))
-    else saucer.reply_to(pair, :village, @book, heard, choice)
+  (band, heard, choice) = (@evening.band, @evening.words_heard(), new_seed())
+  await worker.run(() => saucer.reply_to(pair, band, songbook.built_in(), heard, choice))
+    else saucer.reply_to(pair, band, @book, heard, choice)
 }
 
 fn imitate(exchange: Exchange) {

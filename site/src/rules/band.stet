@@ -1,7 +1,10 @@
 // The two kinds of evening, and the steps that each has.
+import json { Json }
 import ./step { Step }
 
 pub type Band = village | big
+
+pub Band is Json
 
 pub table knows(band: Band, step: Step) -> Bool {
   :big     | _                                     => true

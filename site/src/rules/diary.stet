@@ -1,6 +1,7 @@
 // An evening as it's saved across a reload. Only the words are kept, and they're judged afresh when
 // they're read back, so nothing gets into the fanfare by way of storage that couldn't by play.
 import json { Json }
+import ./band { Band }
 import ./call { Call }
 import ./deal
 import ./evening { Evening, Turn, round_of }
@@ -9,15 +10,18 @@ import ./word { Pair, longest_word, read_word, spell }
 
 pub data Spelling { first: Text, second: Text }
 pub data Entry { call: Spelling, answer: Spelling, band_led: Bool }
-pub data Diary { seed: u32, calls_left: u8, entries: List<Entry> }
+
+// One that was saved before there was a big band names no band.
+pub data Diary { seed: u32, calls_left: u8, entries: List<Entry>, band: Band = :village }
 
 Spelling is Json
 Entry is Json
 pub Diary is Json
 
-// Whether the diary has the evening's words, turn by turn.
+// Whether the diary has the evening's band, and its words, turn by turn.
 pub spec fn Diary.describes(self, played: Evening) -> Bool {
-  @calls_left == played.calls.size
+  @band == played.band
+    and @calls_left == played.calls.size
     and @entries.size == played.turns.size
     and every at, entry in @entries { entry.describes(played.turns[at]) }
 }
@@ -25,7 +29,7 @@ pub spec fn Diary.describes(self, played: Evening) -> Bool {
 // Whether it's the diary of an evening that was dealt from its seed, and played with this songbook.
 spec fn Diary.records(self, played: Evening, book: Songbook) -> Bool {
   @describes(played)
-    and played.dealt == deal.calls(@seed, :village, book)
+    and played.dealt == deal.calls(@seed, @band, book)
     and every turn in played.turns { is_playable(turn, book) }
 }
 
@@ -64,7 +68,7 @@ pub fn diary_of(played: Evening, seed: u32) -> Diary {
     band_led: turn.leader == :band,
   })
 
-  Diary { seed, calls_left: u8(played.calls.size), entries }
+  Diary { seed, calls_left: u8(played.calls.size), entries, band: played.band }
 }
 
 fn spelling_of(pair: Pair) -> Spelling {
@@ -86,19 +90,25 @@ pub fn Diary.replay(self, book: Songbook) -> Evening? {
   // An evening comes back as it was.
   claim every saved: Evening {
     if @records(saved, book) {
-      result is some(restored) and restored.calls == saved.calls and restored.turns == saved.turns
+      result is some(restored)
+        and restored.band == saved.band
+        and restored.calls == saved.calls
+        and restored.turns == saved.turns
     }
   }
 
   // Whatever is in the diary, no unlisted answer gets in.
   claim if result is some(restored) {
-    restored.dealt == deal.calls(@seed, :village, book)
+    restored.band == @band
+      and restored.dealt == deal.calls(@seed, @band, book)
       and every turn in restored.turns { is_playable(turn, book) }
   }
 
-  var played = Evening(deal.calls(@seed, :village, book))
+  var played = Evening(@band, deal.calls(@seed, @band, book))
   for at, entry in @entries {
-    invariant played.dealt == deal.calls(@seed, :village, book) and played.turns.size == at
+    invariant played.band == @band
+      and played.dealt == deal.calls(@seed, @band, book)
+      and played.turns.size == at
     invariant every saved: Evening {
       if @records(saved, book) { leads_up_to(played, saved) }
     }
@@ -113,7 +123,8 @@ pub fn Diary.replay(self, book: Songbook) -> Evening? {
 
 // Whether the saved evening could go on from this one.
 spec fn leads_up_to(played: Evening, saved: Evening) -> Bool {
-  played.dealt == saved.dealt
+  played.band == saved.band
+    and played.dealt == saved.dealt
     and played.turns.size <= saved.turns.size
     and played.turns == saved.turns[..played.turns.size]
     and played.calls.size >= saved.calls.size
@@ -127,7 +138,7 @@ spec fn leads_up_to(played: Evening, saved: Evening) -> Bool {
 fn replay_entry(edit played: Evening, entry: Entry, book: Songbook) {
   spec before = old played
   spec at = before.turns.size
-  claim played.dealt == before.dealt
+  claim played.band == before.band and played.dealt == before.dealt
   claim if succeeds {
     played.turns.size == at + 1
       and played.turns[..at] == before.turns
@@ -146,7 +157,7 @@ fn replay_entry(edit played: Evening, entry: Entry, book: Songbook) {
   (call, answer) = (entry.call.pair(), entry.answer.pair())
   if entry.band_led {
     played.pass(played.calls.size)
-    played.add_lead(Call(call, :village).judge(answer, book))
+    played.add_lead(Call(call, played.band).judge(answer, book))
   } else {
     played.pass(played.calls.find(call) else played.calls.size)
     _ = played.answer(answer, book)
@@ -155,11 +166,12 @@ fn replay_entry(edit played: Evening, entry: Entry, book: Songbook) {
 
 // The whole way from an evening to the text in storage, and back.
 pub proof fn a_reload_changes_nothing(played: Evening, seed: u32, book: Songbook) {
-  require played.dealt == deal.calls(seed, :village, book),
+  require played.dealt == deal.calls(seed, played.band, book),
     every turn in played.turns { is_playable(turn, book) }
   claim json.try_decode<Diary>(json.encode(diary_of(played, seed))) is some(diary)
     and diary.seed == seed
     and diary.replay(book) is some(restored)
+    and restored.band == played.band
     and restored.calls == played.calls
     and restored.turns == played.turns
 }

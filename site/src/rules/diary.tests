@@ -9,16 +9,18 @@ fn entry(call: Str, answer: Str, band_led: Bool = false) -> Entry {
 fn expect_to_come_back(played: Evening, seed: u32, book: Songbook) {
   saved = json.encode(diary_of(played, seed))
   restored = json.decode<Diary>(saved).replay(book) else panic("the diary was refused")
+  expect restored.band == played.band
   expect restored.calls == played.calls and restored.turns == played.turns
 }
 
 test "an evening of answers, passes and a lead comes back as it was at each point" {
   answered = each(0b000000, 0b000001, 0b101010, 0b111111)
   book = songbook.built_in()
-  var played = Evening(deal.calls(7, :village, book))
+  band = each(Band.all)
+  var played = Evening(band, deal.calls(7, band, book))
   for round in 0..deal.call_count {
     if (answered >> round) & 1 == 1 {
-      _ = played.answer(Call(played.calls[0], :village).answers(book)[0], book)
+      _ = played.answer(Call(played.calls[0], band).answers(book)[0], book)
     } else {
       played.pass(1)
     }
@@ -26,13 +28,13 @@ test "an evening of answers, passes and a lead comes back as it was at each poin
     expect_to_come_back(played, 7, book)
   }
 
-  played.add_lead(Call(pair("ZORP ZORPE"), :village).judge(pair("PLAN PLANE"), book))
+  played.add_lead(Call(pair("ZORP ZORPE"), band).judge(pair("PLAN PLANE"), book))
   expect_to_come_back(played, 7, book)
 }
 
 // These take from one to three steps. Some are calls of the saucer's too, which can be led only if
 // they weren't answered.
-const leads = [
+const leads: List<Text> = [
   "TAP TAPE", "STAR RATS", "TOP STOP", "A AT", "ZORP ZORPY", "QZX SXZQ", "STRESSED DESSERTS",
   "SALT SLAT", "QZX SQZXED", "XYZ ZYX", "UU SUU", "PAN SNAP", "BAD BAND",
 ]
@@ -42,19 +44,33 @@ test "an evening comes back at each point on its way to twelve lamps" (
   answered: [Bool; 6],
 ) {
   set_time_limit(2m)
+  expect_every_point_to_come_back(:village, leads, seed, answered)
+}
+
+test "a big-band evening comes back at each point on its way to twelve lamps" {
+  set_time_limit(2m)
+  seed = each(0..4)
+  big_leads: List<Text> = [
+    "CAT DOG", "MOUSE MICE", "SHIFT HIT", "EARTH HEART", "SING SANG", "TAPE TAP",
+  ]
+  answered = List.filled_by(6, round => (round + seed) % 3 > 0)
+  expect_every_point_to_come_back(:big, big_leads + leads[..6], u32(seed), answered)
+}
+
+fn expect_every_point_to_come_back(band: Band, texts: [Text], seed: u32, answered: [Bool]) {
   book = songbook.built_in()
-  var played = Evening(deal.calls(seed, :village, book)), rng = random.new(seed)
+  var played = Evening(band, deal.calls(seed, band, book)), rng = random.new(seed)
   for is_answered in answered {
     answer =
-      rng.choice(Call(played.calls[0], :village).answers(book)) else panic("a call has no answer")
+      rng.choice(Call(played.calls[0], band).answers(book)) else panic("a call has no answer")
     if is_answered { _ = played.answer(answer, book) } else { played.pass(1) }
     expect_to_come_back(played, seed, book)
   }
 
-  for text in rng.sample(leads, leads.size) {
+  for text in rng.sample(texts, texts.size) {
     if played.objection_to(pair(text)) is not none { continue }
-    :imitation(exchange) = saucer.reply_to(pair(text), :village, book, [], rng.below(100))
-      else panic("a lead has no reply")
+    :imitation(exchange) =
+      saucer.reply_to(pair(text), band, book, [], rng.below(100)) else panic("a lead has no reply")
     played.add_lead(exchange)
     expect_to_come_back(played, seed, book)
   }
@@ -76,4 +92,12 @@ test "a diary that play couldn't have written is refused" {
   expect Diary { seed: 1, calls_left: 0, entries }.replay(book) is none
   expect Diary { seed: 1, calls_left: 6, entries: [good] }.replay(book) is none
   expect Diary { seed: 1, calls_left: 5, entries: [good] }.replay(book) is not none
+}
+
+test "a diary is judged by the band that it names, or by the village band if it names none" {
+  book = songbook.built_in()
+  entries = [entry("CAT DOG", "CATS DOGS", band_led: true)]
+  expect Diary { seed: 1, calls_left: 0, entries, band: :big }.replay(book) is not none
+  expect Diary { seed: 1, calls_left: 0, entries, band: :village }.replay(book) is none
+  expect json.decode<Diary>(`{"seed":1,"calls_left":6,"entries":[]}`).band == :village
 }

@@ -1,5 +1,6 @@
 // An evening's conversation: the calls that the saucer has yet to make, and the exchanges that will
 // go into the fanfare.
+import ./band { Band, knows_all }
 import ./call { Call, Exchange, counts }
 import ./songbook { Songbook }
 import ./word { Pair, Word }
@@ -20,11 +21,16 @@ pub fn Turn.pair_of(self, side: Side) -> Pair {
 }
 
 pub type Evening {
+  pub readonly band: Band,
   pub readonly calls: List<Pair>,
   pub readonly turns: List<Turn>,
   pub readonly dealt: ProofOnly<List<Pair>>,  // The calls that it began with.
 }
   claim @calls.size + @turns.size <= lamp_count
+  // It uses only its own band's steps.
+  claim every turn in @turns {
+    turn.exchange.band == @band and knows_all(@band, turn.exchange.recipe)
+  }
   // A call lights only one lamp: it's in just one turn, and then it isn't waiting any more.
   claim are_different(@turns.map(turn => turn.exchange.call) + @calls)
   // A lead changes its word, and comes only once the saucer has no calls left.
@@ -57,12 +63,13 @@ pub spec fn are_different(calls: [Pair]) -> Bool {
 
 pub type Refusal = out_of_turn | lamps_full | unchanged | repeated
 
-pub fn Evening.new(calls: [Pair]) -> Evening {
+pub fn Evening.new(band: Band, calls: [Pair]) -> Evening {
   require calls.size <= lamp_count
   proved require are_different(calls)
+  claim result.band == band
   claim result.calls == calls and result.dealt == calls and result.turns.is_empty()
 
-  Evening { calls, turns: [], dealt: proof_only(calls) }
+  Evening { band, calls, turns: [], dealt: proof_only(calls) }
 }
 
 // The saucer leads until it runs out of calls.
@@ -75,7 +82,8 @@ pub fn Evening.is_full(self) -> Bool { @turns.size == lamp_count }
 // The band answers the call that's waiting. If that fails, the call goes on waiting.
 pub fn Evening.answer(edit self, answer: Pair, book: Songbook) -> Exchange {
   spec before = old self
-  claim succeeds == (before.calls.size > 0 and counts(answer, before.calls[0], :village, book))
+  claim succeeds == (before.calls.size > 0 and counts(answer, before.calls[0], before.band, book))
+  claim @band == before.band
   claim if fails { identical(self, before) }
   claim if succeeds {
     result.call == before.calls[0]
@@ -94,7 +102,7 @@ pub fn Evening.answer(edit self, answer: Pair, book: Songbook) -> Exchange {
   claim if fails :different_change { answer != before.calls[0] and book.lists(answer) }
 
   waiting = @calls.first() else fail Refusal.out_of_turn
-  exchange = Call(waiting, :village).judge(answer, book)
+  exchange = Call(waiting, @band).judge(answer, book)
   _ = @calls.remove(0)
   @turns.push(Turn { leader: :saucer, exchange })
   exchange
@@ -103,7 +111,7 @@ pub fn Evening.answer(edit self, answer: Pair, book: Songbook) -> Exchange {
 // The band lets some calls go by, and they add nothing to the fanfare.
 pub fn Evening.pass(edit self, count: Size) {
   require count <= @calls.size
-  claim @calls == (old @calls)[count..] and @turns == old @turns
+  claim @calls == (old @calls)[count..] and @turns == old @turns and @band == old @band
 
   @calls.remove_range(0, count)
 }
@@ -136,6 +144,8 @@ pub fn Evening.objection_to(self, lead: Pair) -> Refusal? {
 
 // Adds a lead of the band's that the saucer has imitated.
 pub fn Evening.add_lead(edit self, exchange: Exchange) {
+  require exchange.band == @band
+  claim @band == old @band
   claim succeeds == (old self).welcomes(exchange.call)
   claim if fails { identical(self, old self) }
   claim if succeeds {

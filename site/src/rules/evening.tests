@@ -10,7 +10,7 @@ fn reversal(lead: Str) -> Exchange {
 }
 
 test "a miss leaves the call waiting, and an answer moves on to the next" {
-  var evening = Evening([pair("TAP TAPE"), pair("STAR RATS")])
+  var evening = Evening(:village, [pair("TAP TAPE"), pair("STAR RATS")])
   expect evening.answer(pair("PAL PEAL"), book()) fails Miss.different_change
   expect evening.calls.size == 2 and evening.turns.is_empty()
   _ = evening.answer(pair("PIN PINE"), book())
@@ -19,7 +19,7 @@ test "a miss leaves the call waiting, and an answer moves on to the next" {
 }
 
 test "the band leads only once the saucer's calls are answered or passed" {
-  var evening = Evening([pair("TAP TAPE")])
+  var evening = Evening(:village, [pair("TAP TAPE")])
   expect evening.leader() == :saucer
   expect evening.add_lead(reversal("LIVE EVIL")) fails Refusal.out_of_turn
   evening.pass(1)
@@ -30,7 +30,7 @@ test "the band leads only once the saucer's calls are answered or passed" {
 }
 
 test "a lead has to change its word, and can't light a second lamp" {
-  var evening = Evening([])
+  var evening = Evening(:village, [])
   expect evening.objection_to(pair("TAP TAP")) == :unchanged
   evening.add_lead(reversal("LIVE EVIL"))
   expect evening.objection_to(pair("LIVE EVIL")) == :repeated
@@ -38,16 +38,25 @@ test "a lead has to change its word, and can't light a second lamp" {
 }
 
 test "there's room for twelve exchanges" {
-  var evening = Evening([])
+  var evening = Evening(:village, [])
   for letter in "ABCDEFGHIJKL".chars { evening.add_lead(reversal("{letter}XYZ ZYX{letter}")) }
   expect evening.is_full()
   expect evening.add_lead(reversal("LIVE EVIL")) fails Refusal.lamps_full
 }
 
 test "a call that was answered can't be led, but one that was passed can" {
-  var evening = Evening([pair("TAP TAPE"), pair("LIVE EVIL")])
+  var evening = Evening(:village, [pair("TAP TAPE"), pair("LIVE EVIL")])
   _ = evening.answer(pair("PIN PINE"), book())
   evening.pass(1)
   expect evening.objection_to(pair("TAP TAPE")) == :repeated
   expect evening.objection_to(pair("LIVE EVIL")) is none
+}
+
+test "an evening judges by its own band's steps" {
+  (calls, listed) = ([pair("EARTH HEART")], Songbook("ash has pears spear"))
+  var village = Evening(:village, calls), big = Evening(:big, calls)
+  expect village.answer(pair("ASH HAS"), listed) fails Miss.different_change
+  expect big.answer(pair("PEARS SPEAR"), listed) fails Miss.different_change
+  expect village.answer(pair("PEARS SPEAR"), listed).recipe.size == 3
+  expect big.answer(pair("ASH HAS"), listed).recipe.size == 2
 }
