@@ -91,6 +91,7 @@ def muting_lasts_through_a_reload_and_a_new_evening(tab):
     tab.click("Strike up the band")
     assert peak_during(tab, 1.5) == 0, "a page that was muted should be silent after a reload"
     tab.click("Start over")
+    tab.click("Strike up the band")
     assert peak_during(tab, 1.5) == 0, "starting over shouldn't bring the sound back"
     tab.click("Mute")
     visit(tab, 32_000)
@@ -140,6 +141,7 @@ def a_new_piece_ends_the_one_that_was_playing(tab):
     hear_after(tab, "Play it again", 0.5)
     tab.click("New evening")
     tab.click("Start afresh")
+    tab.click("Strike up the band")
     wait_for("the first call", lambda: tab.run("document.body.textContent.includes('Call 1 of 6')"))
     let_pass(tab, 1.0)
     for _ in range(12):

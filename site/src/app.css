@@ -28,7 +28,9 @@ header {
   border-bottom: 3px double var(--rule);
 }
 
-h1 { flex: 1; color: var(--tunic); font-size: 1.3rem; letter-spacing: 0 }
+.titles { flex: 1 }
+h1 { color: var(--tunic); font-size: 1.3rem; letter-spacing: 0 }
+.playing-tonight { color: var(--faded-ink); font-size: 0.8rem; line-height: 1.2 }
 
 /* On a phone the scene stays at the top, and the stand scrolls under it. A short window keeps
    them side by side, unless it's too narrow for both. */

@@ -19,7 +19,10 @@ view Page() {
     <div class="score"><Score/></div>
     <section class="stand light">
       <header>
-        <h1>"Trading Words With a Saucer"</h1>
+        <div class="titles">
+          <h1>"Trading Words With a Saucer"</h1>
+          <p class="playing-tonight">"{game.evening.band.title()} is playing"</p>
+        </div>
         if game.phase is not :welcome {
           <button
             class="ghost icon"

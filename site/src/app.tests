@@ -1,6 +1,6 @@
 import test_tabs { css, open_tab, wait }
 import ./helpers {
-  FakeSpeaker, answer, carry_on_from, heading, lamps_lit, lead, start, start_leading,
+  FakeSpeaker, answer, band_named, carry_on_from, heading, lamps_lit, lead, start, start_leading,
 }
 
 test "the saucer arrives with twelve dark lamps" with test_tabs {
@@ -56,7 +56,7 @@ test "an evening in the first version's format opens with all its lamps, and the
     `{"call":{"first":"CAR","second":"SCARE"},"answer":{"first":"TON","second":"STONE"},"band_led":true}`,
   ]
   tab = carry_on_from(`{"seed":13,"calls_left":0,"entries":[` + entries.join(",") + "]}")
-  expect lamps_lit(tab) == 4
+  expect lamps_lit(tab) == 4 and band_named(tab) == "The village band is playing"
   tab.click("Play the fanfare")
   expect tab.texts(css("ol small")) == [
     "Add E at the end",

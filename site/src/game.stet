@@ -141,12 +141,20 @@ pub fn play_fanfare() {
   playback.play(fanfare(@evening.turns))
 }
 
+// The player picks the new evening's band on the welcome sheet.
 pub fn start_over() {
   submit.stop()
+  playback.stop()
+  pick_band(:village)
+  @phase = :welcome
+  @remark = none
+}
+
+// An evening never changes its band, so this deals a new one.
+pub fn pick_band(band: Band) {
   @seed = new_seed()
-  @evening = new_evening(:village)
+  @evening = new_evening(band)
   draft.clear()
-  next_turn()
 }
 
 pub action submit() {

@@ -45,6 +45,13 @@ pub fn start() -> BrowserTab {
   tab
 }
 
+pub fn start_big_band() -> BrowserTab {
+  tab = open_tab("/")
+  tab.click("The big band")
+  tab.click("Strike up the band")
+  tab
+}
+
 // Carries on from an evening whose next call is this one, such as "TAG STAGE".
 pub fn start_at(call: Str) -> BrowserTab {
   book = songbook.built_in()
@@ -83,6 +90,7 @@ pub fn answer(tab: BrowserTab, first: Str, second: Str) {
 
 pub fn heading(tab: BrowserTab) -> Text { tab.texts(css("h2")).join("") }
 pub fn remark(tab: BrowserTab) -> Text { tab.texts(css("p.remark")).join("") }
+pub fn band_named(tab: BrowserTab) -> Text { tab.texts(css("header p")).join("") }
 pub fn lamps_lit(tab: BrowserTab) -> Int { tab.count(css(".lamp.lit")) }
 
 // The words on a side's tiles, as "TAP TAPE".

@@ -80,7 +80,21 @@ test "a phone's first screen has the button that starts the evening" {
   tab = open_blank_tab()
   tab.resize(390, 664)
   tab.visit("/")
+  expect is_in_sight(tab, "button.primary", 664) and is_in_sight(tab, "fieldset", 664)
+  tab.click("The big band")
   expect is_in_sight(tab, "button.primary", 664)
+}
+
+test "after starting over, the keyboard alone can pick the big band and strike it up" {
+  set_time_limit(2m)
+  tab = start_leading()
+  tab.resize(320, 454)
+  tab.press_in("Start over", "enter")
+  tab.press_in("Start afresh", "enter")
+  expect tab.is_focused("Strike up the band") and is_in_sight(tab, "h2", 454)
+  expect not tab.overflows_horizontally(css("html"))
+  for key in ["shift+tab", "right", "tab", "enter"] { tab.press(key) }
+  expect tab.is_visible("The saucer plays TAPE → TAP")
 }
 
 fn has_focus_on_a_control(tab: BrowserTab) -> Bool {

@@ -142,7 +142,10 @@ test "only the Mute button mutes a tab or brings its sound back" {
         tab.reload()
         tab.click(css("button.primary"))
       }
-      2 => tab.click("Start over")
+      2 => {
+        tab.click("Start over")
+        tab.click("Strike up the band")
+      }
       else => tab.click("Replay")
     }
 

@@ -121,6 +121,7 @@ test "a reload after starting over brings back the new evening, and not the old 
   answer_from_hint(tab, edit model)
   tab.click("Start over")
   tab.click("Start afresh")
+  tab.click("Strike up the band")
   model = Model {}
   if each(false, true) { reload(tab) }
   expect_to_match(tab, model)

@@ -6,6 +6,8 @@ pub type Band = village | big
 
 pub Band is Json
 
+pub fn Band.title(self) -> Text { "The {@name} band" }
+
 pub table knows(band: Band, step: Step) -> Bool {
   :big     | _                                     => true
   :village | :insert(_, _) or :swap(_) or :reverse => true

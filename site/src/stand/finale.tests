@@ -134,6 +134,7 @@ test "a new evening asks first, and then begins again from TAP" {
   expect lamps_lit(tab) == 2
   tab.click("New evening")
   tab.click("Start afresh")
+  tab.click("Strike up the band")
   expect heading(tab) == "The saucer plays TAP → TAPE" and lamps_lit(tab) == 0
 }
 
@@ -143,6 +144,7 @@ test "starting over while an answer is being played forgets that answer" {
   tab.click("Play my answer")
   wait(1s)
   tab.click("Start over")
+  tab.click("Strike up the band")
   wait(5s)
   expect tab.is_visible("Call 1 of 6") and lamps_lit(tab) == 0 and tab.is_enabled("PIN")
 }
@@ -154,6 +156,7 @@ test "starting over while the saucer thinks about a lead forgets that lead" {
   wait(each(0ms, 1s))
   tab.click("Start over")
   tab.click("Start afresh")
+  tab.click("Strike up the band")
   wait(5s)
   expect heading(tab) == "The saucer plays TAP → TAPE" and lamps_lit(tab) == 0
   expect tune_playing(Speaker.playing) == tune_for("saucer", "TAP TAPE")

@@ -15,3 +15,27 @@ li::before {
 }
 
 .aside { color: var(--faded-ink); font-size: 0.875rem; text-align: center }
+
+fieldset { display: grid; grid-template-columns: 1fr 1fr; gap: 0.5rem; margin: 0; padding: 0; border: 0 }
+
+label {
+  display: grid;
+  grid-template-columns: auto 1fr;
+  gap: 0 0.4rem;
+  align-content: start;
+  align-items: center;
+  margin: 0;
+  padding: 0.4rem 0.6rem;
+  border: 1px solid var(--rule);
+  border-radius: var(--radius);
+  background: var(--card-paper);
+  cursor: pointer;
+}
+
+label:has(:checked) { border-color: var(--brass-dark); background: #fde7ae }
+label small { grid-column: 1 / -1; color: var(--faded-ink) }
+
+/* A phone's first screen has room for the choice and its button, or for the list, but not both. */
+@media (max-width: 35rem) {
+  ol { order: 1 }
+}
