@@ -209,7 +209,7 @@ fn lead(pair: Pair) {
   await sleep(ends - Clock.monotonic())
   match reply {
     :imitation(exchange) => imitate(exchange)
-    :no_recipe => puzzle_over(wording.no_recipe_text(pair))
+    :no_recipe => puzzle_over(wording.no_recipe_text(pair, @evening.band))
     :no_words(recipe) => puzzle_over(wording.no_words_text(pair, recipe))
   }
 }

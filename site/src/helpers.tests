@@ -107,6 +107,14 @@ pub fn start_leading() -> BrowserTab {
   tab
 }
 
+pub fn start_leading_big_band() -> BrowserTab {
+  tab = start_big_band()
+  answer(tab, "pine", "pin")
+  tab.click("Next call")
+  tab.click("Skip to leading")
+  tab
+}
+
 pub fn lead(tab: BrowserTab, first: Str, second: Str) {
   type_pair(tab, first, second)
   tab.click("Play it to the saucer")

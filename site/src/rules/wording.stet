@@ -1,4 +1,5 @@
 // Puts recipes, and the reasons that a pair did or didn't work, into plain English.
+import ./band { Band }
 import ./call { Call, Miss }
 import ./evening { Refusal }
 import ./recipe { longest_recipe }
@@ -100,7 +101,10 @@ fn different_change_text(call: Call, answer: Pair, book: Songbook) -> Text {
   (first, second) = (spell(answer.first), spell(answer.second))
   outcomes = call.outcomes(answer.first)
   if outcomes.is_empty() {
-    return "Not quite. {first} is too short for the saucer's change."
+    return match call.band {
+      :village => "Not quite. {first} is too short for the saucer's change."
+      :big => "Not quite. The saucer's change doesn't work on {first}."
+    }
   }
 
   // An outcome that isn't listed could spell anything, so it's never named.
@@ -116,14 +120,14 @@ fn different_change_text(call: Call, answer: Pair, book: Songbook) -> Text {
   "Not quite. The saucer's change doesn't turn {first} into {second}, or any other word in the songbook."
 }
 
-pub fn no_recipe_text(lead: Pair) -> Text {
-  reason = if recipe.missing_letters(lead.second, lead.first).first() is some(lost) {
-    "it loses the letter {Char(lost)}, and no insertion, swap or reversal takes a letter away"
+pub fn no_recipe_text(lead: Pair, band: Band) -> Text {
+  opening = "The saucer has no reply. {lead.text()} has no recipe, since"
+  if band == :village and recipe.missing_letters(lead.second, lead.first).first() is some(lost) {
+    "{opening} it loses the letter {Char(lost)}, and no insertion, swap or reversal takes a letter "
+      + "away. The big band can drop and replace letters."
   } else {
-    "it would take more than {longest_recipe} steps"
+    "{opening} it would take more than {longest_recipe} steps."
   }
-
-  "The saucer has no reply. {lead.text()} has no recipe, since {reason}."
 }
 
 pub fn no_words_text(lead: Pair, steps: [Step]) -> Text {

@@ -109,7 +109,8 @@ test "whatever listed word a miss starts from, its remark names only listed word
   var listed = Set<Text>()
   for letters in book.words { listed.add(spell(letters)) }
 
-  call = Call(each(deal.calls(each(0..3), :village, book)), :village)
+  band = each(Band.all)
+  call = Call(each(deal.calls(each(0..3), band, book)), band)
   for first in book.words {
     answer = Pair { first, second: word("TROMBONE") }
     named = words_named(miss_text(:different_change, call, answer, book))
@@ -119,7 +120,16 @@ test "whatever listed word a miss starts from, its remark names only listed word
 }
 
 test "the saucer says why it has no recipe" {
-  expect no_recipe_text(pair("CAT COT")).contains("it loses the letter A")
-  expect no_recipe_text(pair("TOOT TOT")).contains("it loses the letter O")
-  expect no_recipe_text(pair("TRIANGLE INTEGRAL")).contains("more than 3 steps")
+  expect no_recipe_text(pair("CAT COT"), :village).contains("it loses the letter A")
+  expect no_recipe_text(pair("TOOT TOT"), :village).contains("it loses the letter O")
+  expect no_recipe_text(pair("TRIANGLE INTEGRAL"), :village).contains("more than 3 steps")
+}
+
+test "only a village lead that loses a letter is told of the big band" {
+  expect no_recipe_text(pair("TRIANGLE INTEGRAL"), :village)
+    == "The saucer has no reply. TRIANGLE → INTEGRAL has no recipe, since it would take more than 3 steps."
+  expect no_recipe_text(pair("BLACK WHITE"), :big)
+    == "The saucer has no reply. BLACK → WHITE has no recipe, since it would take more than 3 steps."
+  expect no_recipe_text(pair("BLACK WHITE"), :village)
+    .ends_with("takes a letter away. The big band can drop and replace letters.")
 }

@@ -1,10 +1,12 @@
 import random
 import test_tabs { css, wait }
+import ../rules/band { Band }
 import ../rules/songbook
 import ../rules/word { pair }
 import ../sound/speaker { Speaker }
 import ../helpers {
-  FakeSpeaker, answer, fields, heading, lamps_lit, remark, start, start_at, tiles, type_pair,
+  FakeSpeaker, answer, fields, heading, lamps_lit, remark, start, start_at, start_big_band, tiles,
+  type_pair,
 }
 
 with test_tabs, Speaker = FakeSpeaker {}
@@ -142,7 +144,7 @@ test "the recipe that's revealed is the one that the answer followed" {
 
 test "all six calls can be answered from the cards, starting from each hint's word" {
   set_time_limit(2m)
-  tab = start()
+  tab = if each(Band.all) == :village { start() } else { start_big_band() }
   for round in 1..=6 {
     tab.click("Hint")
     hint = tab.texts(css(".hint")).join("")
@@ -156,4 +158,35 @@ test "all six calls can be answered from the cards, starting from each hint's wo
     expect lamps_lit(tab) == round
     tab.click(if round < 6 { "Next call" } else { "Take the lead" })
   }
+}
+
+test "each kind of miss at the big band's first call is explained" {
+  tab = start_big_band()
+  expect heading(tab) == "The saucer plays TAPE → TAP"
+  for (first, second, expected) in [
+    ("pink", "pin", "Not quite. The saucer's change doesn't work on PINK."),
+    ("at", "at", "Not quite. The saucer's change doesn't work on AT."),
+    ("tap", "tape", "Not quite. The saucer's change doesn't work on TAP."),
+    ("pine", "pie", "Not quite. The saucer's change turns PINE into PIN, not PIE."),
+    (
+      "pin",
+      "pine",
+      "So close! That's the right change, but backward. Try the words the other way round.",
+    ),
+    ("tape", "tap", "That's only an echo. Make the same change to a different word."),
+    ("zorp", "pin", "ZORP isn't in the band's songbook. Try another word."),
+  ] {
+    answer(tab, first, second)
+    expect remark(tab) == expected and lamps_lit(tab) == 0
+  }
+}
+
+test "the big band's first call can be answered by either of its recipes" {
+  (first, second, step) =
+    each(("pine", "pin", "Drop the E at the end"), ("steep", "step", "Drop the E in fourth place"))
+  tab = start_big_band()
+  tab.click("Hint")
+  expect tab.texts(css(".hint")) == ["Hint: drop the E at the end. Try starting from PINE."]
+  answer(tab, first, second)
+  expect lamps_lit(tab) == 1 and tab.texts(css(".recipe ol .step")) == [step]
 }

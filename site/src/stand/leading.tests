@@ -1,5 +1,8 @@
 import test_tabs { css, wait }
-import ../helpers { FakeSpeaker, heading, lamps_lit, lead, remark, start, start_leading, tiles }
+import ../helpers {
+  FakeSpeaker, heading, lamps_lit, lead, remark, start, start_leading, start_leading_big_band,
+  tiles,
+}
 import ../rules/songbook
 import ../sound/speaker { Speaker }
 
@@ -62,8 +65,9 @@ test "a lead has to change something, and can't be used twice" {
 }
 
 test "every idea but the last gets a reply, and is then taken off the list" {
-  tab = start_leading()
-  for idea in ideas[..ideas.size - 1] {
+  (band, last) = each((Band.village, "CAT → DOG"), (Band.big, "BLACK → WHITE"))
+  tab = if band == :village { start_leading() } else { start_leading_big_band() }
+  for idea in ideas(band)[..5] {
     tab.click(idea.text())
     wait(3s)
     expect heading(tab).starts_with("The saucer replies")
@@ -71,7 +75,10 @@ test "every idea but the last gets a reply, and is then taken off the list" {
     tab.click("Lead again")
   }
 
-  expect tab.texts(css(".ideas button")) == ["CAT → DOG"] and lamps_lit(tab) == 6
+  expect tab.texts(css(".ideas button")) == [last] and lamps_lit(tab) == 6
+  tab.click(last)
+  wait(3s)
+  expect remark(tab).starts_with("The saucer has no reply.")
 }
 
 test "a swap marks both letters, and the recipes that aren't listed are counted" {
@@ -100,4 +107,61 @@ test "the saucer doesn't repeat itself while it has other replies" {
   }
 
   expect replies.size == 4
+}
+
+test "each band's sheet names its own kinds of step" {
+  expect start_leading().texts(css("h2 + p")) == [
+    "Made-up words are welcome. The saucer can insert a letter, swap two letters' places or reverse the word, in up to 3 steps.",
+  ]
+  tab = start_leading_big_band()
+  expect tab.texts(css("h2 + p")) == [
+    "Made-up words are welcome. The saucer can insert, drop or replace a letter, swap two letters' places or reverse the word, in up to 3 steps.",
+  ]
+  expect tab.texts(css(".ideas button")).has("CAT → DOG")
+}
+
+test "SING → SANG gets a reply that changes an I to an A" {
+  tab = start_leading_big_band()
+  lead(tab, "sing", "sang")
+  reply = pair(tiles(tab, "saucer"))
+  [step] = tab.texts(css(".recipe ol .step")) else panic("there should be one step")
+  expect step is "Change the I in second place to A" | "Change the I in third-last place to A"
+  at = if step.contains("second") { 1 } else { reply.first.size - 3 }
+  expect reply.first[at] == 'I'
+    and reply.second == reply.first[..at] + ['A'] + reply.first[at + 1..]
+  tab.click("1 other recipe for this call, just as simple")
+  expect tab.texts(css("details li")).size == 1 and not tab.texts(css("details li")).has(step)
+}
+
+test "in a village evening, SING → SANG is told of the big band" {
+  tab = start_leading()
+  lead(tab, "sing", "sang")
+  expect remark(tab)
+    == "The saucer has no reply. SING → SANG has no recipe, since it loses the letter I, and no "
+      + "insertion, swap or reversal takes a letter away. The big band can drop and replace letters."
+}
+
+test "EARTH → HEART takes the big band two steps, and the village band three" {
+  tab = start_leading_big_band()
+  lead(tab, "earth", "heart")
+  expect tiles(tab, "saucer") is "AH HA" | "ASH HAS" | "EH HE" | "EARTHY HEARTY"
+  [add, drop] = tab.texts(css(".recipe ol .step")).sorted() else panic("there should be two steps")
+  expect add.starts_with("Add H") and drop.starts_with("Drop the H")
+
+  village = start_leading()
+  lead(village, "earth", "heart")
+  expect village.count(css(".recipe ol .step")) == 3
+}
+
+test "the big band's saucer admits it when it has no reply" {
+  tab = start_leading_big_band()
+  lead(tab, "black", "white")
+  expect remark(tab)
+    == "The saucer has no reply. BLACK → WHITE has no recipe, since it would take more than 3 steps."
+  lead(tab, "mum", "dad")
+  expect remark(tab)
+    == "The saucer has no reply. It sees the recipe for MUM → DAD (change the M at the front to D, "
+      + "then change the U in second place to A, then change the M at the end to D), but no other "
+      + "pair in the songbook changes that way."
+  expect lamps_lit(tab) == 1
 }
