@@ -1,6 +1,8 @@
 // What can be seen in windows of different shapes. These tests run in Chromium.
 import test_tabs { BrowserTab, css, open_blank_tab, wait }
-import ./helpers { FakeSpeaker, answer, lead, remark, start, start_leading, type_pair }
+import ./helpers {
+  FakeSpeaker, answer, lead, remark, start, start_leading, start_leading_big_band, type_pair,
+}
 import ./sound/speaker { Speaker }
 
 with test_tabs, Speaker = FakeSpeaker {}
@@ -158,4 +160,26 @@ test "however a lead with no reply was made, the focus is on the sheet or where 
     wait(2s)
     expect tab.is_focused(elsewhere) and is_in_sight(tab, "p.remark", height)
   }
+}
+
+test "a dot in a working is as wide as a letter, in both bands" {
+  set_time_limit(2m)
+  is_big = each(false, true)
+  tab = if is_big { start_leading_big_band() } else { start_leading() }
+  lead(tab, "hit", "shift")
+
+  // The first line is HIT and four characters, and the second is four dots and SHIFT.
+  letters = tab.bounding_box(css("li:first-child > .working.band span:first-child")).width
+  dots = tab.bounding_box(css("li:last-child > .working.band span:first-child")).width
+  expect tab.texts(css("li:last-child > .working.band span")) == ["····", "SHIFT"]
+  expect (dots / 4.0 - letters / 3.0).abs() < 0.5
+}
+
+test "a small phone has room for the big band's longest working" {
+  set_time_limit(2m)
+  tab = start_leading_big_band()
+  tab.resize(320, 454)
+  lead(tab, "qwmzxjks", "sqwmzxjk")
+  expect tab.count(css(".working")) > 0 and not tab.overflows_horizontally(css("html"))
+  expect not tab.overflows_horizontally(css(".recipe"))
 }

@@ -110,6 +110,9 @@ pub fn Move.touches(self, index: Int) -> Bool {
   }
 }
 
+// Whether the letter that's at this index before the move is taken out by it.
+pub fn Move.drops(self, index: Int) -> Bool { self is :drop(_, at) and index == at }
+
 pub fn Step.apply(self, letters: [Letter]) -> Word? {
   move = try @move_for(letters.size)
   if move.suits(letters) { move.apply(letters) } else { none }

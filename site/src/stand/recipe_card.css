@@ -11,7 +11,9 @@ h3, p, ol, li { margin: 0 }
 ol { display: grid; gap: 0.6rem; padding-left: 1.4rem }
 ol > li::marker, ol .step { font-weight: 700 }
 
-.working { font: 700 1.05rem / 1.6 var(--font-letters); letter-spacing: 0.06em }
+/* Every character of this font is as wide as the next, so that dots can be counted. */
+.working { font: 700 1.1rem / 1.55 ui-monospace, Menlo, Consolas, "DejaVu Sans Mono", monospace; letter-spacing: 0.06em }
+.working span { white-space: nowrap }
 .saucer { color: var(--sea); --highlight: var(--glow) }
 .band { color: var(--amber); --highlight: var(--brass) }
 mark { padding: 0 0.12em; border-radius: 4px; background: var(--highlight); color: var(--ink) }

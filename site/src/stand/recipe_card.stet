@@ -31,18 +31,22 @@ pub view RecipeCard(exchange: Exchange, leader: Side) {
 
 view WorkingLine(line: Line, side: Side) {
   <p class="working {side.name}">
-    <span>{line.before.map(letter_or_dot).join("")}</span>
+    <span>
+      for at, letter in line.before key at {
+        <Character seen={letter} is_marked={line.move.drops(at)}/>
+      }
+    </span>
     " → "
     <span>
       for at, letter in line.after key at {
-        if line.move.touches(at) {
-          <mark>{letter_or_dot(letter)}</mark>
-        } else {
-          "{letter_or_dot(letter)}"
-        }
+        <Character seen={letter} is_marked={line.move.touches(at)}/>
       }
     </span>
   </p>
+}
+
+view Character(seen: Letter?, is_marked: Bool) {
+  if is_marked { <mark>{letter_or_dot(seen)}</mark> } else { "{letter_or_dot(seen)}" }
 }
 
 fn letter_or_dot(seen: Letter?) -> Text {

@@ -2,9 +2,11 @@ import random { Rng }
 import test_tabs { BrowserTab, css }
 import unicode
 import ../helpers {
-  FakeSpeaker, answer, heading, lamps_lit, lead, start, start_at, start_leading, tiles,
+  FakeSpeaker, answer, heading, lamps_lit, lead, start, start_at, start_big_band, start_leading,
+  start_leading_big_band, tiles,
 }
 import ../reader { obey, working_line }
+import ../rules/band { Band }
 import ../rules/recipe { follow }
 import ../rules/songbook { Songbook }
 import ../rules/word { Pair, pair, spell, word }
@@ -64,7 +66,7 @@ test "a lead's card works both pairs through the steps that it names, and so doe
 test "a passed call's card works the call and its answer through the hint's recipe" {
   set_time_limit(2m)
   book = songbook.built_in()
-  tab = start()
+  tab = if each(Band.all) == :village { start() } else { start_big_band() }
   for round in 1..=6 {
     tab.click("Hint")
     hint = tab.texts(css(".hint")).join("")
@@ -111,21 +113,34 @@ const long_calls = [
   "STOP SPOTS", "TEA EAT", "TOP SPOTS",
 ]
 
+const long_big_band_calls = [
+  "SHIFT HIT", "SCRAP CARP", "STRAPS TAP", "STEAM MAST", "MOUSE MICE", "STOP POD", "CATS HAT",
+  "RAIN TRAM", "STARE RAT", "LISTEN SILENT",
+]
+
 // A lead that follows one of those calls' recipes, from a listed word or a made-up one.
-fn draw_lead(edit rng: Rng, book: Songbook) -> Pair {
-  call = Call(pair(long_calls[rng.below(long_calls.size)]), :village)
+fn draw_lead(edit rng: Rng, band: Band, book: Songbook) -> Pair {
+  texts = if band == :village { long_calls } else { long_big_band_calls }
+  call = Call(pair(texts[rng.below(texts.size)]), band)
   if rng.chance(0.5) { return rng.choice(call.answers(book)) else call.pair }
-  first = rng.sample(word("BCFIKSUZ"), call.pair.first.size)
-  Pair { first, second: follow(call.recipes[0], first) else panic("a recipe suits its own size") }
+  var first = rng.sample(word("BCFIKSUZ"), call.pair.first.size)
+
+  // A drop or a replacement needs its own letter, so the call's are put back until it has that.
+  for at in rng.sample(List.filled_by(first.size, it => it), first.size) {
+    if follow(call.recipes[0], first) is none { first[at] = call.pair.first[at] }
+  }
+
+  Pair { first, second: follow(call.recipes[0], first) else panic("a recipe suits its own call") }
 }
 
 test "the page shows two letters at most of anything that's neither listed nor the player's own" {
   set_time_limit(2m)
   book = songbook.built_in()
   var rng = random.new(each(0..3)), typed = List<Text>()
-  tab = start_leading()
+  band = each(Band.all)
+  tab = if band == :village { start_leading() } else { start_leading_big_band() }
   for _ in 0..10 {
-    drawn = draw_lead(edit rng, book)
+    drawn = draw_lead(edit rng, band, book)
     typed.extend([spell(drawn.first), spell(drawn.second)])
     lead(tab, spell(drawn.first), spell(drawn.second))
     ideas = strings_in(tab.texts(css(".ideas button")).join(" "))
@@ -204,4 +219,35 @@ test "a lead's own words are spelled out, and what's between them isn't" {
   opens_so = tab.texts(css(".recipe ol .step"))[0].starts_with(opening)
   expect tab.texts(css(".working.band")).join(", ") == if opens_so { lines } else { other_lines }
   expect tab.is_visible(legend)
+}
+
+test "CAT → DOG goes by way of COT and COTS, and has no dots" {
+  tab = start_leading_big_band()
+  lead(tab, "cat", "dog")
+  expect heading(tab) == "The saucer replies CATS → DOGS"
+  expect tab.texts(css(".recipe ol .step"))[0] == "Change the A in second place to O"
+  lines = tab.texts(css(".working"))
+  expect lines.size == 6 and lines[..2] == ["CAT → COT", "CATS → COTS"]
+  expect not lines.any(line => line.contains("·")) and not tab.is_visible(legend)
+}
+
+test "a dropped letter is marked on the left, and a replacement's new one on the right" {
+  tab = start_leading_big_band()
+  lead(tab, "mouse", "mice")
+  expect heading(tab) == "The saucer replies ROUSE → RICE" and tab.is_visible(legend)
+  expect tab.texts(css(".working"))
+    == ["MOUSE → MUSE", "ROUSE → RUSE", "MUSE → ·I··", "RUSE → RISE", "··S· → MICE", "RISE → RICE"]
+  expect tab.texts(css(".working span:first-child mark")) == ["O", "O"]
+  expect tab.texts(css(".working span:last-child mark")) == ["I", "I", "C", "C"]
+}
+
+test "the working of an innocent lead that drops letters spells nothing rude" {
+  tab = start_leading_big_band()
+  lead(tab, "shift", "hit")
+  expect heading(tab).starts_with("The saucer replies")
+  drops_s_first = tab.texts(css(".recipe ol .step"))[0].starts_with("Drop the S")
+  expect tab.texts(css(".working.band"))
+    == ["SHIFT → ····", if drops_s_first { "··F· → HIT" } else { "S··· → HIT" }]
+  shown = strings_in(tab.screen())
+  expect shown.has("SHIFT") and not shown.has("SHIT") and not shown.has("HIFT")
 }
