@@ -1,3 +1,11 @@
+.village { --coat: var(--tunic); --sleeve: #96202b }
+.big { --coat: #3558d6; --sleeve: #2540a3 }
+
+.shell { fill: #4a1631; fill-opacity: 0.88; stroke: var(--brass-dark); stroke-width: 12 }
+.rib { fill: none; stroke: var(--brass-dark); stroke-width: 2; opacity: 0.6 }
+.bulb { fill: #fff3c4; filter: drop-shadow(0 0 5px #ffc933) }
+.riser { fill: #2b1024; stroke: var(--brass-dark); stroke-width: 2 }
+
 .platform { fill: #8a5a3c }
 .apron { fill: #3a2230 }
 .bunting { fill: var(--tunic) }
@@ -18,11 +26,11 @@
 .playing .body { rotate: -7deg }
 
 .trousers { fill: #1a1c3f; stroke: #34386e }
-.tunic { fill: var(--tunic) }
+.tunic { fill: var(--coat) }
 .sash { fill: none; stroke: var(--trim); stroke-width: 4; stroke-linecap: butt }
 .plume { fill: var(--trim) }
 .peak { stroke: #12132e; stroke-width: 3.5 }
-.arm { fill: none; stroke: #96202b; stroke-width: 10 }
+.arm { fill: none; stroke: var(--sleeve); stroke-width: 10 }
 .glove { fill: #fff8ea }
 .eye { fill: #20140f }
 .complexion-0 { fill: #f0c19b }

@@ -1,8 +1,50 @@
 // The band. The low brass on the left speaks for the saucer, and the trumpets on the right for the
 // player.
+import math { pi }
 import ../music/note { Instrument }
+import ../rules/band { Band }
 
-pub view Bandstand(playing: [Instrument]) {
+const bulb_count = 23
+
+pub view Bandstand(band: Band, playing: [Instrument]) {
+  <g class="bandstand {band.name}">
+    if band == :big {
+      <Shell/>
+      <BackRow playing={playing}/>
+    }
+    <FrontRow playing={playing}/>
+  </g>
+}
+
+// The big band plays under an arch of lights.
+view Shell() {
+  <path class="shell" d="M 40 606 V 590 A 360 186 0 0 1 760 590 V 606 Z"/>
+  <path class="rib" d="M 90 590 A 310 160 0 0 1 710 590 M 140 590 A 260 134 0 0 1 660 590"/>
+  for i in 0..bulb_count {
+    angle = pi * F64(i) / F64(bulb_count - 1)
+    <circle class="bulb" cx={400.0 + 360.0 * angle.cos()} cy={590.0 - 186.0 * angle.sin()} r="5.5"/>
+  }
+}
+
+// These stand on a riser, and are smaller for being further off.
+view BackRow(playing: [Instrument]) {
+  <rect class="riser" x="150" y="540" width="500" height="52"/>
+  <g transform="translate(80 61) scale(0.8)">
+    for i, x in [130, 250] key x {
+      <Player x={x} complexion={2 - i} speaks_for_saucer is_playing={playing.has(:trombone)}>
+        <Trombone/>
+      </Player>
+    }
+    <Player x={430} complexion={0} faces_left is_playing={playing.has(:horn)}><Horn/></Player>
+    for i, x in [565, 680] key x {
+      <Player x={x} complexion={2 - i} faces_left is_playing={playing.has(:trumpet)}>
+        <Trumpet/>
+      </Player>
+    }
+  </g>
+}
+
+view FrontRow(playing: [Instrument]) {
   <path class="platform" d="M 96 590 H 704 L 722 606 H 78 Z"/>
   <rect class="apron" x="78" y="606" width="644" height="40"/>
   <text class="caption for-saucer" x="205" y="629">"FOR THE SAUCER"</text>

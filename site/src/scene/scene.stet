@@ -18,7 +18,7 @@ pub view Scene() {
     viewBox="0 0 800 640"
     preserveAspectRatio="xMidYMax meet"
     role="img"
-    aria-label="A flying saucer hovers over a brass band"
+    aria-label="A flying saucer hovers over a {game.evening.band.name} brass band"
   >
     <defs>
       <linearGradient id="beam" x2="0" y2="1">
@@ -29,7 +29,7 @@ pub view Scene() {
     <Landscape/>
     if game.fanfare_turn is not none { <Fireworks/> }
     <path fill="url(#beam)" d="M 346 182 H 454 L 720 600 H 80 Z"/>
-    <Bandstand playing={playback.instruments}/>
+    <Bandstand band={game.evening.band} playing={playback.instruments}/>
     <Craft mood={@mood} lamps_lit={game.evening.turns.size}/>
     <TileRow side={:saucer} pair={game.pair_of(:saucer)} y={266}/>
     <TileRow side={:band} pair={game.pair_of(:band)} y={362}/>

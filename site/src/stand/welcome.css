@@ -33,7 +33,8 @@ label {
 }
 
 label:has(:checked) { border-color: var(--brass-dark); background: #fde7ae }
-label small { grid-column: 1 / -1; color: var(--faded-ink) }
+label b { grid-area: 1 / 2 }
+label small { grid-column: 1 / -1; color: var(--faded-ink); font-size: 0.8rem }
 
 /* A phone's first screen has room for the choice and its button, or for the list, but not both. */
 @media (max-width: 35rem) {

@@ -77,3 +77,16 @@ test "a village lead that's under way doesn't reach a new big-band evening" {
   wait(5s)
   expect heading(tab) == "The saucer plays TAPE → TAP" and lamps_lit(tab) == 0
 }
+
+test "the big band has more players in the picture, and an arch of lights" {
+  tab = open_tab("/")
+  expect tab.count(css(".player")) == 6 and tab.count(css(".bulb")) == 0
+  tab.click("The big band")
+  expect tab.count(css(".player")) == 11 and tab.count(css(".bulb")) == 23
+  expect tab.attribute(css(".stage svg"), "aria-label")
+    == "A flying saucer hovers over a big brass band"
+
+  // Its back row joins in with the front.
+  tab.click("Strike up the band")
+  expect tab.count(css(".playing")) == 4 and tab.count(css(".playing.for-saucer")) == 4
+}
