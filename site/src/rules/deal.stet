@@ -63,6 +63,15 @@ pub fn hand_for(call: Call, book: Songbook, seed: Int) -> Hand {
   // A word that's left as it was can count, but a card can't be picked twice.
   claim is_opening or result.solution.first != result.solution.second
 
+  // A hand of twelve cards hides a second answer too.
+  claim is_opening or result.cards.size != 12 or any other: Pair {
+    other != result.solution
+      and other.first != other.second
+      and result.cards.has(other.first)
+      and result.cards.has(other.second)
+      and counts(other, call.pair, call.band, book)
+  }
+
   var rng = random.new(seed)
   var answers = shortlist(call.answers(book), call.pair, edit rng)
   if call.pair == opening(call.band).call { answers.insert(0, opening(call.band).answer) }
@@ -91,8 +100,22 @@ fn add_pairs(edit cards: List<Word>, pairs: [Pair], count: Size) {
     cards.has(first.first) and cards.has(first.second)
   }
 
+  claim cards.size <= (old cards).size + 2 * count
+  claim if (old cards).is_empty() and cards.size > 2 {
+    any pair in pairs {
+      pair != pairs[0] and cards.has(pair.first) and cards.has(pair.second)
+    }
+  }
+
   wanted = cards.size + 2 * count
   for pair in pairs {
+    invariant cards.size <= wanted and (wanted - cards.size) % 2 == 0
+    invariant if (old cards).is_empty() and cards.size > 2 {
+      any added in pairs {
+        added != pairs[0] and cards.has(added.first) and cards.has(added.second)
+      }
+    }
+
     if cards.size == wanted { return }
     if not cards.has(pair.first) and not cards.has(pair.second) {
       cards.extend([pair.first, pair.second])

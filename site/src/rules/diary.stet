@@ -4,7 +4,7 @@ import json { Json }
 import ./band { Band }
 import ./call { Call }
 import ./deal
-import ./evening { Evening, Turn, round_of }
+import ./evening { Evening, Turn, are_different, lamp_count, round_of }
 import ./songbook { Songbook }
 import ./word { Pair, longest_word, read_word, spell }
 
@@ -26,10 +26,10 @@ pub spec fn Diary.describes(self, played: Evening) -> Bool {
     and every at, entry in @entries { entry.describes(played.turns[at]) }
 }
 
-// Whether it's the diary of an evening that was dealt from its seed, and played with this songbook.
-spec fn Diary.records(self, played: Evening, book: Songbook) -> Bool {
+// Whether it's the diary of an evening that was dealt these calls, and played with this songbook.
+spec fn Diary.records(self, played: Evening, dealt: [Pair], book: Songbook) -> Bool {
   @describes(played)
-    and played.dealt == deal.calls(@seed, @band, book)
+    and played.dealt == dealt
     and every turn in played.turns { is_playable(turn, book) }
 }
 
@@ -87,9 +87,15 @@ fn Spelling.pair(self) -> Pair {
 
 // Plays the evening through again. This is none if the rules refuse any of it.
 pub fn Diary.replay(self, book: Songbook) -> Evening? {
+  @replay_with(deal.calls(@seed, @band, book), book)
+}
+
+fn Diary.replay_with(self, dealt: [Pair], book: Songbook) -> Evening? {
+  proved require dealt.size <= lamp_count, are_different(dealt)
+
   // An evening comes back as it was.
   claim every saved: Evening {
-    if @records(saved, book) {
+    if @records(saved, dealt, book) {
       result is some(restored)
         and restored.band == saved.band
         and restored.calls == saved.calls
@@ -100,17 +106,15 @@ pub fn Diary.replay(self, book: Songbook) -> Evening? {
   // Whatever is in the diary, no unlisted answer gets in.
   claim if result is some(restored) {
     restored.band == @band
-      and restored.dealt == deal.calls(@seed, @band, book)
+      and restored.dealt == dealt
       and every turn in restored.turns { is_playable(turn, book) }
   }
 
-  var played = Evening(@band, deal.calls(@seed, @band, book))
+  var played = Evening(@band, dealt)
   for at, entry in @entries {
-    invariant played.band == @band
-      and played.dealt == deal.calls(@seed, @band, book)
-      and played.turns.size == at
+    invariant played.band == @band and played.dealt == dealt and played.turns.size == at
     invariant every saved: Evening {
-      if @records(saved, book) { leads_up_to(played, saved) }
+      if @records(saved, dealt, book) { leads_up_to(played, saved) }
     }
 
     replay_entry(edit played, entry, book) catch _ { return none }
@@ -164,14 +168,16 @@ fn replay_entry(edit played: Evening, entry: Entry, book: Songbook) {
   }
 }
 
-// The whole way from an evening to the text in storage, and back.
+// The whole way from an evening to the text in storage, and back. A deal panics if the songbook
+// is too small, so the last line takes it that dealing again from the diary's seed returns.
 pub proof fn a_reload_changes_nothing(played: Evening, seed: u32, book: Songbook) {
   require played.dealt == deal.calls(seed, played.band, book),
     every turn in played.turns { is_playable(turn, book) }
   claim json.try_decode<Diary>(json.encode(diary_of(played, seed))) is some(diary)
     and diary.seed == seed
-    and diary.replay(book) is some(restored)
+    and diary.replay_with(played.dealt, book) is some(restored)
     and restored.band == played.band
     and restored.calls == played.calls
     and restored.turns == played.turns
+    and if diary.replay(book) returns replayed { identical(replayed, some(restored)) }
 }

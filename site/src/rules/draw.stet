@@ -1,9 +1,9 @@
 // Draws the big band's calls from the whole songbook. A random walk proposes pairs, and `is_fit`
 // decides which of them will do.
 import random { Rng }
-import ./call { Call }
+import ./call { Call, counts }
 import ./deal { call_count, can_fill_hand, hand_for, hand_seed, opening }
-import ./recipe { Recipe, is_simplest, missing_letters }
+import ./recipe { Recipe, copies_in, fits, is_simplest, missing_letters, words_change_alike }
 import ./songbook { Songbook }
 import ./step { Move, Step }
 import ./word { Letter, Pair, Word, alphabet }
@@ -15,11 +15,10 @@ const rounds: List<Round> = [:drop, :replacement, :drop, :two_steps, :two_steps,
 
 pub fn calls(seed: Int, book: Songbook) -> List<Pair> {
   claim result.size == call_count and result[0] == opening(:big).call
+  claim every at in 1..result.size { is_good_call(result[at], at, book, seed) }
   claim every later in 0..result.size {
     every earlier in 0..later { not share_a_word(result[earlier], result[later]) }
   }
-
-  claim every at in 1..result.size { is_good_call(result[at], at, book, seed) }
 
   var rng = random.new(seed), firsts = List<Word>()
   for listed in book.words {
@@ -69,16 +68,20 @@ fn neighbor(from: [Letter], moves: [Move], book: Songbook, edit rng: Rng) -> Wor
 
 // Whether the pair can be the call at this position, in the evening that has this seed.
 fn is_fit(pair: Pair, at: Size, book: Songbook, seed: Int) -> Bool {
+  proved require 1 <= at < call_count
   claim if result { is_good_call(pair, at, book, seed) }
 
   if not (book.lists(pair) and has_good_size(pair.first) and has_good_size(pair.second)) {
     return false
   }
 
-  if missing_letters(pair.second, pair.first).is_empty() { return false }
+  lost = missing_letters(pair.second, pair.first)
+  if lost.is_empty() { return false }
+  prove lost.has(lost[0]) and loses_a_letter(pair)
   if pair.first == pair.second + ['S'] { return false }
   call = Call(pair, :big)
   plainest = call.recipes.first() else return false
+  prove call.recipes.has(plainest) and is_simplest(plainest, pair, :big)
   suits(plainest, rounds[at]) and can_fill_hand(call, book, hand_seed(seed, call_count - at))
 }
 
@@ -94,9 +97,7 @@ pub spec fn is_good_call(pair: Pair, at: Int, book: Songbook, seed: Int) -> Bool
   book.lists(pair)
     and 3 <= first.size <= 6
     and 3 <= second.size <= 6
-    and (any lost: Letter {
-      second.count(it => it == lost) < first.count(it => it == lost)
-    })
+    and loses_a_letter(pair)
     and first != second + ['S']
     and (any recipe: Recipe {
       is_simplest(recipe, pair, :big) and match at {
@@ -106,4 +107,23 @@ pub spec fn is_good_call(pair: Pair, at: Int, book: Songbook, seed: Int) -> Bool
       }
     })
     and hand_for(Call(pair, :big), book, hand_seed(seed, call_count - at)).cards.size == 12
+}
+
+spec fn loses_a_letter(pair: Pair) -> Bool {
+  any lost: Letter { copies_in(lost, pair.second) < copies_in(lost, pair.first) }
+}
+
+pub proof fn an_unchanged_word_never_answers(call: Pair, same: Word, book: Songbook) {
+  require loses_a_letter(call)
+  claim not counts(Pair { first: same, second: same }, call, :big, book)
+
+  prove every steps: Recipe {
+    every lost: Letter {
+      not (fits(steps, call)
+        and fits(steps, Pair { first: same, second: same })
+        and copies_in(lost, call.second) < copies_in(lost, call.first))
+    }
+  } by {
+    words_change_alike(steps, call.first, same, lost)
+  }
 }

@@ -1,5 +1,6 @@
 // Recipes, and the search for the simplest ones that fit a pair of words.
 import ./band { Band, knows_all }
+import ./reach { is_within_reach, recipes_stay_within_reach }
 import ./step { Move, Step }
 import ./word { Letter, Pair, Word, alphabet }
 
@@ -98,7 +99,13 @@ fn recipes_between(from: [Letter], to: [Letter], length: Size, band: Band) -> Li
     return if from == to { [[]] } else { [] }
   }
 
-  if not is_within_reach(from, to, length) { return [] }
+  if not is_within_reach(from, to, length) {
+    prove every recipe: Recipe { recipe.size != length or outcome(recipe, from) != to } by {
+      if outcome(recipe, from) == to { recipes_stay_within_reach(recipe, from, to) }
+    }
+
+    return []
+  }
 
   var found = List<Recipe>()
   moves = moves_toward(from, to, length, band)
@@ -140,34 +147,6 @@ fn with_openings(openings: [Step], endings: [Recipe]) -> List<Recipe> {
   }
 
   openings.flat_map(opening => endings.map(ending => [opening] + ending))
-}
-
-// A quick test that rules out most strings. A step takes away one stray letter at most, and brings
-// in one at most of the letters that are wanted.
-fn is_within_reach(from: [Letter], to: [Letter], length: Size) -> Bool {
-  if length == 1 { return look_one_step_apart(from, to) }
-  wanted = from.count(letter => to.has(letter))
-  max(from.size, to.size) - wanted <= length
-}
-
-fn look_one_step_apart(from: [Letter], to: [Letter]) -> Bool {
-  if from.size != to.size { return is_inside(from, to) or is_inside(to, from) }
-  var differences = 0
-  for at, letter in from {
-    if letter != to[at] { differences += 1 }
-  }
-
-  differences <= 2 or (from.first() == to.last() and from.last() == to.first())
-}
-
-// Whether each letter stands in the same place in the longer word, or in the next.
-fn is_inside(shorter: [Letter], longer: [Letter]) -> Bool {
-  if shorter.size + 1 != longer.size { return false }
-  for at, letter in shorter {
-    if letter != longer[at] and letter != longer[at + 1] { return false }
-  }
-
-  true
 }
 
 // The moves that are worth trying, with this many steps to go.
@@ -231,5 +210,24 @@ pub proof fn no_letter_is_lost(steps: [Step], from: [Letter], to: [Letter], lett
 
   if steps.size > 0 and steps[0].apply(from) is some(next) {
     no_letter_is_lost(steps[1..], next, to, letter)
+  }
+}
+
+// This is `copies_of` for a proof's strings, which may be of any size.
+pub spec fn copies_in(letter: Letter, letters: [Letter]) -> Int {
+  letters.count(other => other == letter)
+}
+
+// A step names each letter that it adds or takes away, so every word gains and loses the same ones.
+pub proof fn words_change_alike(steps: [Step], one: [Letter], other: [Letter], letter: Letter) {
+  claim if outcome(steps, one) is some(made) and outcome(steps, other) is some(also_made) {
+    copies_in(letter, made) - copies_in(letter, one)
+      == copies_in(letter, also_made) - copies_in(letter, other)
+  }
+
+  if steps.size > 0
+      and steps[0].apply(one) is some(next)
+      and steps[0].apply(other) is some(also_next) {
+    words_change_alike(steps[1..], next, also_next, letter)
   }
 }
