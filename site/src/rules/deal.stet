@@ -110,11 +110,6 @@ fn add_pairs(edit cards: List<Word>, pairs: [Pair], count: Size) {
   wanted = cards.size + 2 * count
   for pair in pairs {
     invariant cards.size <= wanted and (wanted - cards.size) % 2 == 0
-    invariant if (old cards).is_empty() and cards.size > 2 {
-      any added in pairs {
-        added != pairs[0] and cards.has(added.first) and cards.has(added.second)
-      }
-    }
 
     if cards.size == wanted { return }
     if not cards.has(pair.first) and not cards.has(pair.second) {

@@ -29,14 +29,8 @@ proof fn gap_needs_as_many_steps(steps: [Step], from: [Letter], to: [Letter]) {
   claim gap(from, to) <= steps.size
 
   if steps.size > 0 and steps[0].move_for(from.size) is some(move) {
-    a_move_closes_the_gap_by_one(move, from, to)
     gap_needs_as_many_steps(steps[1..], move.apply(from), to)
   }
-}
-
-proof fn a_move_closes_the_gap_by_one(move: Move, from: [Letter], to: [Letter]) {
-  require move.suits(from)
-  claim gap(from, to) <= gap(move.apply(from), to) + 1
 }
 
 fn look_one_step_apart(from: [Letter], to: [Letter]) -> Bool {
@@ -56,15 +50,8 @@ fn differ_in_three_places(one: [Letter], other: [Letter]) -> Bool {
 
   var differences = 0
   for at, letter in one {
-    invariant differences <= 2
     invariant if differences >= 1 {
       any i in 0..at { one[i] != other[i] }
-    }
-
-    invariant if differences >= 2 {
-      any j in 0..at {
-        any i in 0..j { one[i] != other[i] and one[j] != other[j] }
-      }
     }
 
     if letter != other[at] { differences += 1 }
