@@ -35,7 +35,7 @@ proof fn gap_needs_as_many_steps(steps: [Step], from: [Letter], to: [Letter]) {
 
 fn look_one_step_apart(from: [Letter], to: [Letter]) -> Bool {
   if from.size != to.size { return is_inside(from, to) or is_inside(to, from) }
-  not differ_in_three_places(from, to) or (from.first() == to.last() and from.last() == to.first())
+  not differ_in_three_places(from, to) or (from.first() == to.last() and from.reversed() == to)
 }
 
 fn differ_in_three_places(one: [Letter], other: [Letter]) -> Bool {
@@ -61,11 +61,11 @@ fn differ_in_three_places(one: [Letter], other: [Letter]) -> Bool {
   false
 }
 
-// Whether each letter stands in the same place in the longer word, or in the next.
+// Whether the longer word is the shorter with one letter put in.
 fn is_inside(shorter: [Letter], longer: [Letter]) -> Bool {
   if shorter.size + 1 != longer.size { return false }
   for at, letter in shorter {
-    if letter != longer[at] and letter != longer[at + 1] { return false }
+    if letter != longer[at] { return shorter[at..] == longer[at + 1..] }
   }
 
   true
