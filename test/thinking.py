@@ -20,6 +20,12 @@ LEADS = [
     "SSSSSEEE SSEEESSS", "SSEESE EESSES",
 ]
 
+# The big band's slowest, with some that lose letters, and one whose long search finds nothing.
+BIG_BAND_LEADS = [
+    "AAAAA AAAAAAAA", "AAAAAAAA AAAAA", "SSSSASA SSAASSSS", "SSSAESS SASEESSS",
+    "SSSSSEEE SSEEESSS", "SSSSSSSE EESSSSS", "ABCDEFGH BADCFEGH", "TRIANGLE INTEGRAL",
+]
+
 
 def seconds_to_reply(tab, lead):
     wait_for("the form", lambda: tab.run("!!document.getElementById('first')"))
@@ -36,9 +42,27 @@ def seconds_to_reply(tab, lead):
     return seconds
 
 
-with open_tab(os.environ["SITE"]) as tab:
-    tab.visit("/")
-    for label in ["Strike up the band", "Pass", "Next call", "Skip to leading"]:
-        tab.click(label)
-    waits = {lead: round(seconds_to_reply(tab, lead), 1) for lead in LEADS}
-    assert max(waits.values()) <= LONGEST_WAIT_SECONDS, f"the saucer is too slow: {waits}"
+def seconds_to_reload(tab):
+    """A reload deals the calls again, and judges every exchange."""
+    tab.run("window.isStale = true")
+    began = time.monotonic()
+    tab.send("Page.reload")
+    wait_for("the page", lambda: tab.run("!window.isStale && !!document.querySelector('h2')"))
+    return time.monotonic() - began
+
+
+def time_an_evening(band, leads):
+    with open_tab(os.environ["SITE"]) as tab:
+        tab.visit("/")
+        tab.run(f"document.querySelector('[aria-label=\"{band}\"]').click()")
+        for label in ["Strike up the band", "Pass", "Next call", "Skip to leading"]:
+            tab.click(label)
+        waits = {lead: round(seconds_to_reply(tab, lead), 1) for lead in leads}
+        waits["a reload"] = round(seconds_to_reload(tab), 1)
+        assert tab.run("document.querySelector('header p').textContent") == f"{band} is playing"
+        print(band, waits)
+        assert max(waits.values()) <= LONGEST_WAIT_SECONDS, f"the saucer is too slow: {waits}"
+
+
+time_an_evening("The village band", LEADS)
+time_an_evening("The big band", BIG_BAND_LEADS)

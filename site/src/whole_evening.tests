@@ -2,8 +2,8 @@
 import random
 import test_tabs { BrowserTab, css }
 import ./helpers {
-  FakeSpeaker, answer, fields, heading, lamps_lit, lead, remark, start, tiles, tune_for,
-  tune_playing,
+  FakeSpeaker, answer, band_named, fields, heading, lamps_lit, lead, remark, start, start_big_band,
+  tiles, tune_for, tune_playing,
 }
 import ./reader { obey }
 import ./sound/speaker { Speaker }
@@ -17,6 +17,7 @@ data Model { calls_left: Int = 6, lamps: List<Lamp> = [], typed: (Text, Text) = 
 
 // There are few of these, so that they come up twice. The first is also the saucer's first call.
 const leads = ["TAP TAPE", "ZORP ZORPY", "QZX SXZQ", "STRESSED DESSERTS", "UU SUU"]
+const big_band_leads = ["TAPE TAP", "ZORP ZARP", "CAT DOG", "EARTH HEART", "SQZX XZQ"]
 
 fn answer_from_hint(tab: BrowserTab, edit model: Model) {
   call = tiles(tab, "saucer")
@@ -89,14 +90,23 @@ fn expect_to_match(tab: BrowserTab, model: Model) {
 
 test "the lamps, the score and the fanfare keep just what worked, through any reload" {
   set_time_limit(2m)
-  var rng = random.new(each(0..4)), model = Model {}
-  tab = start()
+  play_beside_the_model(start(), each(0..4), leads, ("cat", "dog"))
+}
+
+test "a big-band evening keeps just what worked too, and its band" {
+  set_time_limit(3m)
+  play_beside_the_model(start_big_band(), each(0..2), big_band_leads, ("black", "white"))
+}
+
+fn play_beside_the_model(tab: BrowserTab, seed: Int, choices: [Str], blunder: (Str, Str)) {
+  var rng = random.new(seed), model = Model {}
+  band = band_named(tab)
   for _ in 0..28 {
     is_answering = model.calls_left > 0
     match rng.choice([Whim.succeed, :succeed, :blunder, :give_up, :reload, :hear_fanfare])
         else :succeed {
       :succeed if is_answering => answer_from_hint(tab, edit model)
-      :succeed => lead_with(tab, edit model, leads[rng.below(leads.size)])
+      :succeed => lead_with(tab, edit model, choices[rng.below(choices.size)])
       :give_up if is_answering => {
         tab.click("Pass")
         model.calls_left -= 1
@@ -104,14 +114,20 @@ test "the lamps, the score and the fanfare keep just what worked, through any re
         tab.click(css("button.primary"))
       }
       :blunder | :give_up => {
-        if is_answering { answer(tab, "cat", "dog") } else { lead(tab, "cat", "dog") }
-        model.typed = ("cat", "dog")
+        if is_answering {
+          answer(tab, blunder.0, blunder.1)
+        } else {
+          lead(tab, blunder.0, blunder.1)
+        }
+
+        model.typed = (blunder.0, blunder.1)
       }
       :reload => reload(tab)
       :hear_fanfare => if not is_answering { hear_fanfare(tab, model) }
     }
 
     expect_to_match(tab, model)
+    expect band_named(tab) == band
   }
 }
 
