@@ -43,8 +43,10 @@ It's written in Stet, whose pages are experimental, and it has only been tried i
   If that's because a village lead loses a letter, it adds that the big band can drop and replace them.
 - The big band's **calls** are TAPE → TAP, and then five from the whole songbook: a replacement, a drop
   and three of two steps. Each has listed words of three to six letters, and loses a letter. None merely
-  drops a final S, and no word is in two of them.
-- Every call has twelve **cards**, which hide at least two answers among tempting misses.
+  drops a final S, and no word is in two of them. A call of two steps is found by way of a listed word,
+  as in a word ladder.
+- Every call has twelve **cards**, which hide at least two answers among tempting misses. The big
+  band's misses follow the recipe with one slip: a wrong place or, if those run out, a wrong letter.
 - A recipe's **working** spells out a string between two steps only if it's in the songbook, or is one
   of the exchange's own four words. Any other is **hidden**, from a screen reader too. It has a dot for
   each letter but those that the line's step acts on: a swap's two, a reversal's first and last, an
@@ -64,7 +66,8 @@ It's written in Stet, whose pages are experimental, and it has only been tried i
   the focus stays where it is.
 - Mute lasts as long as its tab, through reloads and starting over. A new tab starts with sound.
 - A saved evening is judged afresh on a reload, and is dropped whole if any of it is refused. So
-  removing a word or changing the saucer's calls can end an evening that's under way.
+  removing a word or changing the saucer's calls can end an evening that's under way. Any change to the
+  songbook changes the big band's calls.
 
 ## The limits
 
@@ -78,7 +81,7 @@ It's written in Stet, whose pages are experimental, and it has only been tried i
 
 ## What's proved
 
-These hold for every pair, songbook and evening, whenever the code returns. They're about plain
+These hold for every pair, band, songbook and evening, whenever the code returns. They're about plain
 functions, so that the page passes those the right values, and shows what they return, is only tested.
 The claims take the songbook as given, and share the limits of three steps, eight letters and twelve
 lamps with the code. None says how long anything takes.
@@ -86,8 +89,10 @@ lamps with the code. None says how long anything takes.
 **Recipes and answers**
 
 - A step does just what it says: a new letter lands in the place that's named, counting from either
-  end, a swap trades its two places, and a reversal reverses. No recipe takes a letter away.
-- The search finds all of a call's simplest recipes, and nothing else.
+  end, a swap trades its two places, and a reversal reverses. A drop or a replacement can be taken
+  exactly when its place holds the letter that it names, and acts on that letter alone.
+- No recipe of the village band's takes a letter away.
+- The search finds all of a call's simplest recipes among its band's steps, and nothing else.
 - An answer is accepted exactly when it counts. If it's refused as an echo, for an unlisted word or
   as a different change, that reason is true.
 - The saucer's reply counts, so its words are listed. It has no reply only when no listed pair
@@ -100,17 +105,28 @@ lamps with the code. None says how long anything takes.
   out each string that's listed or is one of the exchange's four words. Of any other, it shows just
   the letters that its step acts on, in their places, and never more than two. That the card draws
   those lines and nothing more is only tested.
-- The pair that a hint leads to is two different cards, and it counts. That this goes for the opening
-  call's PIN → PINE, and that every call has an answer to deal, are only tested.
+- The pair that a hint leads to is two different cards, and it counts. A hand of twelve cards hides a
+  second answer too. That these go for the two opening calls, and that every village call has an answer
+  to deal, are only tested.
+
+**The big band's calls**
+
+- There are six, beginning with the band's opening call, and no word is in two of them.
+- The other five are a replacement, a drop and three of two steps. Each has listed words of three to
+  six letters, loses a letter, doesn't merely drop a final S, and gets twelve cards.
+- An unchanged word never answers a call that loses a letter.
+- That the songbook has enough such calls to finish a deal is only tested.
 
 **The evening**
 
+- An evening keeps its band, and each of its recipes has only that band's steps. That a lead was
+  judged by the evening's band is checked on every call that adds one.
 - An answer that counts adds just its own exchange to the evening and moves on to the next call.
   One that doesn't changes nothing. Passing adds nothing, and there are never more than twelve exchanges.
 - No call is in two exchanges, and the saucer makes its calls in the order that they were dealt.
 - A lead is allowed exactly when the saucer has no calls left, there's room for another exchange,
   it changes its word, and no exchange has that call. The reason for refusing one is true.
-- An evening that's written as JSON and read back has the same calls waiting and the same exchanges,
+- An evening that's written as JSON and read back has the same band, calls waiting and exchanges,
   recipes included. That takes the seed that it was dealt from, words of one to eight letters, and
   the songbook that judged it. That the page saves it, with that seed, is only tested.
 - Whatever has been saved, every answer in a restored evening counts.
@@ -130,29 +146,34 @@ checked on every call that makes a tune or a working.
 ## What's only tested
 
 - The English of recipes. A reader that shares no code with the rules follows the English of every
-  step that eight letters allow, and of some recipe cards and hints on the page.
+  step that nine letters allow, and of some recipe cards and hints on the page.
 - That the reason for a miss names no unlisted word of its own making.
 - That the page's text has no more than two letters of a hidden string, for leads that are drawn at
   random, and that a card explains its dots just when it has some.
 - The other messages, which letters the working marks, and the rest of the saucer's preferences.
-- That each call has twelve cards, which hide at least two answers.
+- That the village band's calls and the big band's first have twelve cards, which hide at least two
+  answers, and which misses are dealt.
+- That two hundred big-band evenings bring at least 500 different calls.
+- That the village band's calls, cards, recipes and replies are what they were before the big band
+  came. village.tests compares a sample of them with digests from that version.
 - That the page plays the right side's words at each turn, and that the fanfare that it plays and
   saves has the evening's exchanges. Whole evenings, with reloads, are compared with a plain model.
 - That sound comes out. test/loudspeaker.py records what the built page sends to Chromium's sound
   card, and checks its pitch and side, Stop, Mute through a reload, and that the longest fanfare begins
   just as its file does.
 - The accompaniment's length and chords, and the sound's pitch, level and stereo position.
-- That the saucer doesn't keep the player waiting. test/thinking.py times the hardest known leads.
-- Everything on the page: its controls, tiles, lamps and score, and that typed words last until their
-  turn ends. So is its layout, in windows down to 320 by 256, that a sheet opens at its heading, and
-  where the focus is after a lead that gets no reply.
-- That an evening in the first version's format still opens.
+- That the saucer doesn't keep the player waiting. test/thinking.py times each band's hardest known
+  leads, and a reload.
+- Everything on the page: its controls, tiles, lamps and score, picking a band, and that typed words
+  last until their turn ends. So is its layout, in windows down to 320 by 256, the width of a dot, that
+  a sheet opens at its heading, and where the focus is after a lead that gets no reply.
+- That an evening in the first version's format still opens, as a village evening.
 
 ## The code
 
 | In site/src | |
 |-|-|
-| rules/ | Words, recipes and their working, judging, the saucer's reply and the deal. It has no vars or views |
+| rules/ | Words, the bands, recipes and their working, judging, the saucer's reply and the deal. It has no vars or views |
 | music/ | Turns words into notes, and exchanges into a march |
 | sound/ | Turns notes into samples, and sends them to the loudspeaker or a file |
 | game.stet, draft.stet, playback.stet | The page's state |
