@@ -87,6 +87,13 @@ fn Spelling.pair(self) -> Pair {
 
 // Plays the evening through again. This is none if the rules refuse any of it.
 pub fn Diary.replay(self, book: Songbook) -> Evening? {
+  // Whatever is in the diary, no unlisted answer gets in.
+  claim if result is some(restored) {
+    restored.band == @band
+      and restored.dealt == deal.calls(@seed, @band, book)
+      and every turn in restored.turns { is_playable(turn, book) }
+  }
+
   @replay_with(deal.calls(@seed, @band, book), book)
 }
 
@@ -101,13 +108,6 @@ fn Diary.replay_with(self, dealt: [Pair], book: Songbook) -> Evening? {
         and restored.calls == saved.calls
         and restored.turns == saved.turns
     }
-  }
-
-  // Whatever is in the diary, no unlisted answer gets in.
-  claim if result is some(restored) {
-    restored.band == @band
-      and restored.dealt == dealt
-      and every turn in restored.turns { is_playable(turn, book) }
   }
 
   var played = Evening(@band, dealt)
