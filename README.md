@@ -7,7 +7,8 @@ which can also drop and replace letters, and gets different calls each evening.
 1. **Answer.** The saucer makes six calls. For each, pick two cards that change in the same way,
    such as PIN and PINE, or type any two words from the songbook. You can ask for a hint, or pass.
 2. **Lead.** Play any pair of up to eight letters each, real or made up. The saucer works out a
-   recipe, replies with words of its own and shows its working. Try LISTEN and SILENT.
+   recipe, replies with words of its own and shows its working. Try LISTEN and SILENT. Or try SING
+   and SANG, and call in the big band.
 3. **Take a bow.** Each exchange that works lights one of twelve lamps, and adds four bars to a
    closing march, which you can save as a WAV file. The evening, and any words in the fields,
    outlast a reload of the tab.
@@ -27,6 +28,13 @@ It's written in Stet, whose pages are experimental, and it has only been tried i
 - The band is picked on the welcome sheet, where the village band comes first. Starting over goes back
   to that sheet. A reload before any call is answered or passed offers the choice again, with the
   evening's own band picked, and picking the other begins a new evening.
+- When a village lead gets no reply because it loses a letter, that remark, and no other, has a button
+  to **call in the big band**. The button goes when the remark does, as on a reload. Pressing it asks
+  nothing, and the big band plays the same pair as a lead. Reply or no reply, it stays for the rest of
+  the evening. That's the only way that an evening changes its band, and it never changes back.
+- Calling in the big band brings no new calls. The exchanges so far keep their lamps, their order and
+  their village recipes, through reloads too, and later ones follow them, up to twelve in all. After a
+  reload, the welcome sheet names the big band, and still tells of the evening's own first call.
 - A **recipe** has up to three steps. A step inserts a letter, swaps the places of two letters, or
   reverses the whole word. A place may be counted from either end.
 - The big band has two more steps. A **drop** takes a named letter from a place, and a **replacement**
@@ -47,6 +55,10 @@ It's written in Stet, whose pages are experimental, and it has only been tried i
   as in a word ladder.
 - Every call has twelve **cards**, which hide at least two answers among tempting misses. The big
   band's misses follow the recipe with one slip: a wrong place or, if those run out, a wrong letter.
+- An answer that's **just the call without its final Ss**, such as TIMER → TIGER for TIMERS → TIGERS or
+  MA → PA for MASS → PASS, is on the cards only when the call hasn't two other answers to deal. Typed,
+  it counts. An answer is never dealt if it has a word of the call's, or if both its words end in S.
+  In a hand that's dealt again to leave such a pair out, two pairs may share a card.
 - A recipe's **working** spells out a string between two steps only if it's in the songbook, or is one
   of the exchange's own four words. Any other is **hidden**, from a screen reader too. It has a dot for
   each letter but those that the line's step acts on: a swap's two, a reversal's first and last, an
