@@ -1,3 +1,5 @@
+import codec
+import sha256
 import ../reader { obey }
 import ./word { spell }
 import ./wording { recipe_text }
@@ -59,4 +61,16 @@ test "any seed deals a good evening, and deals it again" (seed: u32) {
   set_time_limit(3m)
   book = songbook.built_in()
   expect expect_good_evening(seed, book) == calls(seed, book)
+}
+
+// A saved evening has only its seed, so it's lost if that seed's calls change. The digest was taken
+// from the first version that had a big band. Editing the songbook will change it.
+test "the big band is dealt the calls that it always was" {
+  set_time_limit(3m)
+  book = songbook.built_in()
+
+  // In the later ones, a hand has too few misses to go with its other answers.
+  seeds = List.filled_by(40, seed => seed) + [76, 166, 909, 914, 1935, 2464, 2665, 3225, 3362]
+  lines = seeds.flat_map(seed => calls(seed, book).map(dealt => dealt.text()))
+  expect codec.hex(sha256.sha256(lines.join("\n"))[..8]) == "2ef188ad0c060159"
 }
