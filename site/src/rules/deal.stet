@@ -10,6 +10,7 @@ import ./word { Letter, Pair, Word }
 
 const answers_dealt = 2
 const near_misses_dealt = 4
+const hand_size = 2 * (answers_dealt + near_misses_dealt)
 
 // The pair that opens an evening, and the answer that its hint points to.
 pub data Opening { call: Pair, answer: Pair }
@@ -72,16 +73,93 @@ pub fn hand_for(call: Call, book: Songbook, seed: Int) -> Hand {
       and counts(other, call.pair, call.band, book)
   }
 
+  // Nor does it have the call without its final Ss as an answer, if two others could be dealt.
+  spec stems = without_final_ss(call.pair)
+  claim if result.cards.size == 12
+      and result.cards.has(stems.first)
+      and result.cards.has(stems.second)
+      and counts(stems, call.pair, call.band, book) {
+    not has_two_answers_without(stems.first, call, book)
+      and not has_two_answers_without(stems.second, call, book)
+  }
+
   var rng = random.new(seed)
-  var answers = shortlist(call.answers(book), call.pair, edit rng)
+  every_answer = call.answers(book)
+  var answers = shortlist(every_answer, call.pair, edit rng)
   if call.pair == opening(call.band).call { answers.insert(0, opening(call.band).answer) }
   solution = answers.first() else panic("a call that was dealt has no answer")
 
   var cards = List<Word>()
   add_pairs(edit cards, answers, answers_dealt)
-  add_pairs(edit cards, tempting_misses(call, book, edit rng), near_misses_dealt)
-  rng.shuffle(edit cards)
+  misses = tempting_misses(call, book, edit rng)
+  add_pairs(edit cards, misses, near_misses_dealt)
+  var hand = Hand { cards, solution }
+
+  // A short hand rules out its call. It's left short, so that a saved seed keeps its calls.
+  dull = without_final_ss(call.pair)
+  if cards.size == hand_size
+      and cards.has(dull.first)
+      and cards.has(dull.second)
+      and every_answer.has(dull) {
+    hand = hand_without(dull.first, answers, misses)
+      else hand_without(dull.second, answers, misses)
+      else hand
+  }
+
+  rng.shuffle(edit hand.cards)
+  hand
+}
+
+spec fn has_two_answers_without(left_out: Word, call: Call, book: Songbook) -> Bool {
+  any one: Pair {
+    any other: Pair {
+      one != other and every answer in [one, other] {
+        counts(answer, call.pair, call.band, book)
+          and makes_good_cards(answer, call.pair)
+          and not answer.has(left_out)
+      }
+    }
+  }
+}
+
+// Takes off the Ss that both words end in, so that TIMERS → TIGERS is TIMER → TIGER.
+fn without_final_ss(pair: Pair) -> Pair {
+  claim not are_plurals(result)
+  claim result.first.size <= pair.first.size
+  spec ending = List.filled(pair.first.size - result.first.size, Letter('S'))
+  claim pair.first == result.first + ending and pair.second == result.second + ending
+
+  var stems = pair
+  while are_plurals(stems) {
+    _ = stems.first.pop()
+    _ = stems.second.pop()
+  }
+
+  stems
+}
+
+// Deals again, with no card for one word. This is none if that leaves fewer than two answers.
+fn hand_without(left_out: Word, answers: [Pair], misses: [Pair]) -> Hand? {
+  kept_answers = answers.filter(pair => not pair.has(left_out))
+  kept_misses = misses.filter(pair => not pair.has(left_out))
+  solution = try kept_answers.first()
+  another = try kept_answers.first_where(pair => pair != solution)
+
+  var cards = List<Word>()
+  top_up(edit cards, [solution, another])
+  add_pairs(edit cards, kept_misses, near_misses_dealt)
+
+  // If the misses run short, they share cards, and after that come more answers.
+  top_up(edit cards, kept_misses + kept_answers)
   Hand { cards, solution }
+}
+
+// Adds the pairs' words that aren't cards yet, until the hand is full.
+fn top_up(edit cards: List<Word>, pairs: [Pair]) {
+  for pair in pairs {
+    if cards.size < hand_size and not cards.has(pair.first) { cards.push(pair.first) }
+    if cards.size < hand_size and not cards.has(pair.second) { cards.push(pair.second) }
+  }
 }
 
 // An evening's seed also deals the cards for each of its calls.
@@ -90,7 +168,7 @@ pub fn hand_seed(seed: Int, calls_left: Int) -> Int { seed + calls_left }
 // Whether the call has enough answers and misses for all of its cards.
 pub fn can_fill_hand(call: Call, book: Songbook, seed: Int) -> Bool {
   call.answers(book).count(answer => makes_good_cards(answer, call.pair)) >= answers_dealt
-    and hand_for(call, book, seed).cards.size == 2 * (answers_dealt + near_misses_dealt)
+    and hand_for(call, book, seed).cards.size == hand_size
 }
 
 // Adds both words of up to `count` pairs, skipping any pair that would repeat a card.
@@ -127,10 +205,11 @@ fn shortlist(pairs: [Pair], call: Pair, edit rng: Rng) -> List<Pair> {
 }
 
 fn makes_good_cards(pair: Pair, call: Pair) -> Bool {
-  are_plurals = pair.first.last() == 'S' and pair.second.last() == 'S'
   repeats_call = [pair.first, pair.second].any(used => used == call.first or used == call.second)
-  pair.first != pair.second and not are_plurals and not repeats_call
+  pair.first != pair.second and not are_plurals(pair) and not repeats_call
 }
+
+fn are_plurals(pair: Pair) -> Bool { pair.first.last() == 'S' and pair.second.last() == 'S' }
 
 // The most tempting go first. The big band's have the right letters in the wrong place, or failing
 // that, a wrong letter in the right place.

@@ -53,3 +53,48 @@ test "the big band's misses have the right letter in the wrong place, while ther
   expect tempting_misses(Call(pair("TAPE TAP"), :big), book, edit rng)
     == [pair("BEAT BAT"), pair("PINK PIN")]
 }
+
+fn has_both(hand: Hand, words: Str) -> Bool {
+  hand.cards.has(pair(words).first) and hand.cards.has(pair(words).second)
+}
+
+test "the cards for TIMERS → TIGERS never have both TIMER and TIGER, though that pair counts" {
+  set_time_limit(2m)
+  (call, book) = (Call(pair("TIMERS TIGERS"), :big), songbook.built_in())
+  expect call.judge(pair("TIMER TIGER"), book) succeeds
+  for seed in 0..100 {
+    expect not has_both(hand_for(call, book, seed), "TIMER TIGER")
+    expect_full_hand(call, book, seed)
+  }
+}
+
+test "a hand stays full without its dull pair, even with few misses, or a double S" {
+  set_time_limit(2m)
+  (text, dull) = each(
+    ("TARTS PARKS", "TART PARK"),
+    ("BREAKS TREADS", "BREAK TREAD"),
+    ("MUGS SUMS", "MUG SUM"),
+    ("MASS MESS", "MA ME"),
+  )
+  (call, book) = (Call(pair(text), :big), songbook.built_in())
+  full_hands = List.filled_by(40, seed => seed).filter(seed => can_fill_hand(call, book, seed))
+  expect not full_hands.is_empty()
+  for seed in full_hands {
+    expect not has_both(hand_for(call, book, seed), dull)
+    expect_full_hand(call, book, seed)
+  }
+}
+
+test "a call with only one other answer is still dealt its dull pair" {
+  (call, book, seed) = (Call(pair("MOVES CORES"), :big), songbook.built_in(), each(0..3))
+  hand = hand_for(call, book, seed)
+  expect has_both(hand, "MOVE CORE") and has_both(hand, "MOVED CORED")
+  expect_full_hand(call, book, seed)
+}
+
+test "only the Ss that both words end in are taken off" {
+  expect without_final_ss(pair("TIMERS TIGERS")) == pair("TIMER TIGER")
+  expect without_final_ss(pair("MASS PASS")) == pair("MA PA")
+  expect without_final_ss(pair("HISS HITS")) == pair("HIS HIT")
+  expect without_final_ss(pair("BUS BUG")) == pair("BUS BUG")
+}

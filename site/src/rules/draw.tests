@@ -18,6 +18,14 @@ fn answers_among(cards: [Text], recipes: [Text]) -> Set<Text> {
   })))
 }
 
+// An answer isn't dealt if it has a word of the call's, or two that end in S.
+fn answers_to_deal(call: Call, book: Songbook) -> List<Pair> {
+  call.answers(book).filter(answer => {
+    words = [answer.first, answer.second]
+    not words.any(used => call.pair.has(used)) and not words.all(used => used.last() == 'S')
+  })
+}
+
 fn expect_good_evening(seed: Int, book: Songbook) -> List<Pair> {
   drawn = calls(seed, book)
   words = drawn.flat_map(pair => [spell(pair.first), spell(pair.second)])
@@ -41,6 +49,10 @@ fn expect_good_evening(seed: Int, book: Songbook) -> List<Pair> {
     expect Set.of(hand.cards).size == 12 and hand.cards.all(card => book.words.has(card))
     answers = answers_among(hand.cards.map(card => spell(card)), recipes)
     expect answers.size >= 2 and answers.has(hand.solution.text()) and not answers.has(pair.text())
+
+    if answers.any(answer => "{answer.replace(" →", "S →")}S" == pair.text()) {
+      expect answers_to_deal(call, book).size == 2
+    }
   }
 
   drawn
