@@ -21,15 +21,24 @@ pub fn Turn.pair_of(self, side: Side) -> Pair {
 }
 
 pub type Evening {
-  pub readonly band: Band,
+  pub readonly band: Band,              // The one that's playing now.
+  pub readonly called_in_after: Size?,  // How many lamps were lit when the big band was called in.
   pub readonly calls: List<Pair>,
   pub readonly turns: List<Turn>,
   pub readonly dealt: ProofOnly<List<Pair>>,  // The calls that it began with.
 }
   claim @calls.size + @turns.size <= lamp_count
-  // It uses only its own band's steps.
-  claim every turn in @turns {
-    turn.exchange.band == @band and knows_all(@band, turn.exchange.recipe)
+  // Each exchange uses only the steps of the band that was playing at the time.
+  claim every at, turn in @turns {
+    turn.exchange.band == (if at < (@called_in_after else 0) { Band.village } else { @band })
+      and knows_all(turn.exchange.band, turn.exchange.recipe)
+  }
+  // A big band that's called in stays, and the saucer makes no calls to it.
+  claim if @called_in_after is some(lit) {
+    @band == :big
+      and @calls.is_empty()
+      and lit <= @turns.size
+      and every at in lit..@turns.size { @turns[at].leader == :band }
   }
   // A call lights only one lamp: it's in just one turn, and then it isn't waiting any more.
   claim are_different(@turns.map(turn => turn.exchange.call) + @calls)
@@ -66,10 +75,15 @@ pub type Refusal = out_of_turn | lamps_full | unchanged | repeated
 pub fn Evening.new(band: Band, calls: [Pair]) -> Evening {
   require calls.size <= lamp_count
   proved require are_different(calls)
-  claim result.band == band
+  claim result.band == band and result.called_in_after is none
   claim result.calls == calls and result.dealt == calls and result.turns.is_empty()
 
-  Evening { band, calls, turns: [], dealt: proof_only(calls) }
+  Evening { band, called_in_after: none, calls, turns: [], dealt: proof_only(calls) }
+}
+
+// The band that began the evening, and whose calls were dealt.
+pub fn Evening.first_band(self) -> Band {
+  if @called_in_after is none { @band } else { :village }
 }
 
 // The saucer leads until it runs out of calls.
@@ -83,7 +97,7 @@ pub fn Evening.is_full(self) -> Bool { @turns.size == lamp_count }
 pub fn Evening.answer(edit self, answer: Pair, book: Songbook) -> Exchange {
   spec before = old self
   claim succeeds == (before.calls.size > 0 and counts(answer, before.calls[0], before.band, book))
-  claim @band == before.band
+  claim @band == before.band and @called_in_after == before.called_in_after
   claim if fails { identical(self, before) }
   claim if succeeds {
     result.call == before.calls[0]
@@ -111,7 +125,8 @@ pub fn Evening.answer(edit self, answer: Pair, book: Songbook) -> Exchange {
 // The band lets some calls go by, and they add nothing to the fanfare.
 pub fn Evening.pass(edit self, count: Size) {
   require count <= @calls.size
-  claim @calls == (old @calls)[count..] and @turns == old @turns and @band == old @band
+  claim @calls == (old @calls)[count..] and @turns == old @turns
+  claim @band == old @band and @called_in_after == old @called_in_after
 
   @calls.remove_range(0, count)
 }
@@ -145,7 +160,7 @@ pub fn Evening.objection_to(self, lead: Pair) -> Refusal? {
 // Adds a lead of the band's that the saucer has imitated.
 pub fn Evening.add_lead(edit self, exchange: Exchange) {
   require exchange.band == @band
-  claim @band == old @band
+  claim @band == old @band and @called_in_after == old @called_in_after
   claim succeeds == (old self).welcomes(exchange.call)
   claim if fails { identical(self, old self) }
   claim if succeeds {
@@ -154,6 +169,18 @@ pub fn Evening.add_lead(edit self, exchange: Exchange) {
 
   if @objection_to(exchange.call) is some(refusal) { fail refusal }
   @turns.push(Turn { leader: :band, exchange })
+}
+
+// The big band takes over from the village band, for the leads that are still to come.
+pub fn Evening.call_in_big_band(edit self) {
+  require @band == :village, @calls.is_empty()
+  claim @band == :big and @called_in_after == @turns.size
+
+  // It costs no lamp, changes no exchange and brings no new calls.
+  claim @turns == old @turns and @calls.is_empty() and @dealt == old @dealt
+
+  @band = :big
+  @called_in_after = @turns.size
 }
 
 pub fn Evening.words_heard(self) -> List<Word> {

@@ -60,3 +60,20 @@ test "an evening judges by its own band's steps" {
   expect village.answer(pair("PEARS SPEAR"), listed).recipe.size == 3
   expect big.answer(pair("ASH HAS"), listed).recipe.size == 2
 }
+
+test "calling in the big band keeps the exchanges so far, and leaves room for twelve in all" {
+  var evening = Evening(:village, [pair("TAP TAPE")])
+  _ = evening.answer(pair("PIN PINE"), book())
+  evening.add_lead(reversal("LIVE EVIL"))
+  before = copy evening.turns
+  evening.call_in_big_band()
+  expect evening.band == :big and evening.first_band() == :village
+  expect evening.turns == before and evening.leader() == :band
+  expect evening.objection_to(pair("LIVE EVIL")) == :repeated
+
+  for letter in "ABCDEFGHIJ".chars {
+    evening.add_lead(Call(pair("{letter}XYE {letter}XY"), :big).judge(pair("PINE PIN"), book()))
+  }
+
+  expect evening.is_full() and evening.turns[..2] == before
+}
