@@ -40,7 +40,7 @@ pub var shows_hint = false
 
 // The diary keeps the seed in place of the calls, so the two have to stay in step.
 tested claim @evening.calls
-  == deal.calls(@seed, @evening.band, @book)[deal.call_count - @evening.calls.size..]
+  == deal.calls(@seed, @evening.first_band(), @book)[deal.call_count - @evening.calls.size..]
 
 task save {
   restart on @evening, @seed

@@ -11,16 +11,22 @@ import ./word { Pair, longest_word, read_word, spell }
 pub data Spelling { first: Text, second: Text }
 pub data Entry { call: Spelling, answer: Spelling, band_led: Bool }
 
-// One that was saved before there was a big band names no band.
-pub data Diary { seed: u32, calls_left: u8, entries: List<Entry>, band: Band = :village }
+pub data Diary {
+  seed: u32,
+  calls_left: u8,
+  entries: List<Entry>,
+  band: Band = :village,        // The one that began the evening. The oldest diaries name none.
+  called_in_after: u8? = none,  // How many entries came before the big band was called in.
+}
 
 Spelling is Json
 Entry is Json
 pub Diary is Json
 
-// Whether the diary has the evening's band, and its words, turn by turn.
+// Whether the diary has the evening's bands, and its words, turn by turn.
 pub spec fn Diary.describes(self, played: Evening) -> Bool {
-  @band == played.band
+  @band == played.first_band()
+    and @called_in_after.map(lit => Size(lit)) == played.called_in_after
     and @calls_left == played.calls.size
     and @entries.size == played.turns.size
     and every at, entry in @entries { entry.describes(played.turns[at]) }
@@ -68,7 +74,13 @@ pub fn diary_of(played: Evening, seed: u32) -> Diary {
     band_led: turn.leader == :band,
   })
 
-  Diary { seed, calls_left: u8(played.calls.size), entries, band: played.band }
+  Diary {
+    seed,
+    calls_left: u8(played.calls.size),
+    entries,
+    band: played.first_band(),
+    called_in_after: played.called_in_after.map(lit => u8(lit)),
+  }
 }
 
 fn spelling_of(pair: Pair) -> Spelling {
@@ -89,7 +101,7 @@ fn Spelling.pair(self) -> Pair {
 pub fn Diary.replay(self, book: Songbook) -> Evening? {
   // Whatever is in the diary, no unlisted answer gets in.
   claim if result is some(restored) {
-    restored.band == @band
+    restored.first_band() == @band
       and restored.dealt == deal.calls(@seed, @band, book)
       and every turn in restored.turns { is_playable(turn, book) }
   }
@@ -105,6 +117,7 @@ fn Diary.replay_with(self, dealt: [Pair], book: Songbook) -> Evening? {
     if @records(saved, dealt, book) {
       result is some(restored)
         and restored.band == saved.band
+        and restored.called_in_after == saved.called_in_after
         and restored.calls == saved.calls
         and restored.turns == saved.turns
     }
@@ -112,22 +125,37 @@ fn Diary.replay_with(self, dealt: [Pair], book: Songbook) -> Evening? {
 
   var played = Evening(@band, dealt)
   for at, entry in @entries {
-    invariant played.band == @band and played.dealt == dealt and played.turns.size == at
+    invariant played.first_band() == @band and played.dealt == dealt and played.turns.size == at
     invariant every saved: Evening {
       if @records(saved, dealt, book) { leads_up_to(played, saved) }
     }
 
+    @call_in_if_due(edit played)
     replay_entry(edit played, entry, book) catch _ { return none }
   }
 
+  @call_in_if_due(edit played)
+  if @called_in_after is not none and played.called_in_after is none { return none }
   if @calls_left > played.calls.size { return none }
   played.pass(played.calls.size - @calls_left)
   played
 }
 
+// The big band is called in only for a lead, so any calls that are left were passed.
+fn Diary.call_in_if_due(self, edit played: Evening) {
+  if @called_in_after is some(lit) and lit == played.turns.size and played.band == :village {
+    played.pass(played.calls.size)
+    played.call_in_big_band()
+  }
+}
+
 // Whether the saved evening could go on from this one.
 spec fn leads_up_to(played: Evening, saved: Evening) -> Bool {
-  played.band == saved.band
+  played.first_band() == saved.first_band()
+    and (played.called_in_after == saved.called_in_after
+      or (played.called_in_after is none
+        and saved.called_in_after is some(lit)
+        and lit >= played.turns.size))
     and played.dealt == saved.dealt
     and played.turns.size <= saved.turns.size
     and played.turns == saved.turns[..played.turns.size]
@@ -142,7 +170,8 @@ spec fn leads_up_to(played: Evening, saved: Evening) -> Bool {
 fn replay_entry(edit played: Evening, entry: Entry, book: Songbook) {
   spec before = old played
   spec at = before.turns.size
-  claim played.band == before.band and played.dealt == before.dealt
+  claim played.band == before.band and played.called_in_after == before.called_in_after
+  claim played.dealt == before.dealt
   claim if succeeds {
     played.turns.size == at + 1
       and played.turns[..at] == before.turns
@@ -152,6 +181,7 @@ fn replay_entry(edit played: Evening, entry: Entry, book: Songbook) {
   claim every saved: Evening {
     if leads_up_to(before, saved)
         and at < saved.turns.size
+        and before.band == saved.turns[at].exchange.band
         and entry.describes(saved.turns[at])
         and is_playable(saved.turns[at], book) {
       succeeds and leads_up_to(played, saved)
@@ -171,12 +201,13 @@ fn replay_entry(edit played: Evening, entry: Entry, book: Songbook) {
 // The whole way from an evening to the text in storage, and back. A deal panics if the songbook
 // is too small, so the last line takes it that dealing again from the diary's seed returns.
 pub proof fn a_reload_changes_nothing(played: Evening, seed: u32, book: Songbook) {
-  require played.dealt == deal.calls(seed, played.band, book),
+  require played.dealt == deal.calls(seed, played.first_band(), book),
     every turn in played.turns { is_playable(turn, book) }
   claim json.try_decode<Diary>(json.encode(diary_of(played, seed))) is some(diary)
     and diary.seed == seed
     and diary.replay_with(played.dealt, book) is some(restored)
     and restored.band == played.band
+    and restored.called_in_after == played.called_in_after
     and restored.calls == played.calls
     and restored.turns == played.turns
     and if diary.replay(book) returns replayed { identical(replayed, some(restored)) }

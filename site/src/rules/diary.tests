@@ -9,7 +9,7 @@ fn entry(call: Str, answer: Str, band_led: Bool = false) -> Entry {
 fn expect_to_come_back(played: Evening, seed: u32, book: Songbook) {
   saved = json.encode(diary_of(played, seed))
   restored = json.decode<Diary>(saved).replay(book) else panic("the diary was refused")
-  expect restored.band == played.band
+  expect restored.band == played.band and restored.called_in_after == played.called_in_after
   expect restored.calls == played.calls and restored.turns == played.turns
 }
 
@@ -100,4 +100,54 @@ test "a diary is judged by the band that it names, or by the village band if it 
   expect Diary { seed: 1, calls_left: 0, entries, band: :big }.replay(book) is not none
   expect Diary { seed: 1, calls_left: 0, entries, band: :village }.replay(book) is none
   expect json.decode<Diary>(`{"seed":1,"calls_left":6,"entries":[]}`).band == :village
+}
+
+test "an evening comes back at each point, whenever the big band is called in" {
+  set_time_limit(2m)
+  (book, lit) = (songbook.built_in(), each(0..12))
+  var played = Evening(:village, deal.calls(lit, :village, book))
+  for _ in 0..min(lit, 3) {
+    _ = played.answer(Call(played.calls[0], :village).answers(book)[0], book)
+  }
+
+  played.pass(played.calls.size)
+  for letter in "ABCDEFGHIJKL".chars {
+    if played.turns.size == lit {
+      played.call_in_big_band()
+      expect_to_come_back(played, u32(lit), book)
+    }
+
+    // The big band would refuse the village band's answer, and the other way round.
+    (lead, reply) = if played.band == :village {
+      ("WXYZ{letter} {letter}WXYZ", "PEARS SPEAR")
+    } else {
+      ("SING{letter} SANG{letter}", "RING RANG")
+    }
+
+    if played.is_full() { break }
+    played.add_lead(Call(pair(lead), played.band).judge(pair(reply), book))
+    expect_to_come_back(played, u32(lit), book)
+  }
+
+  expect played.is_full() and played.band == :big
+}
+
+test "a diary is refused unless the big band was called in where play could have done it" {
+  book = songbook.built_in()
+  entries = [
+    entry("TAP TAPE", "PIN PINE"),
+    entry("EARTH HEART", "PEARS SPEAR", band_led: true),
+    entry("SING SANG", "RING RANG", band_led: true),
+  ]
+  good = Diary { seed: 1, calls_left: 0, entries, called_in_after: 2 }
+  expect good.replay(book)?.band == :big
+  for lit in [0, 1, 3, 4] {
+    expect Diary { ..good, called_in_after: u8(lit) }.replay(book) is none
+  }
+
+  empty = Diary { seed: 1, calls_left: 0, entries: [], called_in_after: 0 }
+  expect empty.replay(book)?.band == :big
+  expect Diary { ..empty, called_in_after: 1 }.replay(book) is none
+  expect Diary { ..empty, calls_left: 1 }.replay(book) is none
+  expect Diary { ..empty, band: :big }.replay(book) is none
 }
