@@ -25,7 +25,11 @@ pub type Phase =
   | finale
 
 // Why the last pair didn't light a lamp.
-pub data Remark { text: Text, puzzles_saucer: Bool = false }
+pub data Remark {
+  text: Text,
+  puzzles_saucer: Bool = false,
+  for_big_band: Pair? = none,  // The lead, if the big band can be called in to play it.
+}
 
 pub var book = songbook.built_in()
 
@@ -150,7 +154,7 @@ pub fn start_over() {
   @remark = none
 }
 
-// An evening never changes its band, so this deals a new one.
+// Each band has its own calls, so this deals a new evening.
 pub fn pick_band(band: Band) {
   @seed = new_seed()
   @evening = new_evening(band)
@@ -171,6 +175,13 @@ pub action submit() {
 pub fn lead_with(pair: Pair) {
   fill_draft(spell(pair.first), spell(pair.second))
   submit()
+}
+
+// Takes up the remark's offer.
+pub fn call_in_big_band() {
+  pair = copy (@remark?.for_big_band else return)
+  @evening.call_in_big_band()
+  lead_with(pair)
 }
 
 // The band plays the player's pair, and this returns how long that will take.
@@ -209,7 +220,10 @@ fn lead(pair: Pair) {
   await sleep(ends - Clock.monotonic())
   match reply {
     :imitation(exchange) => imitate(exchange)
-    :no_recipe => puzzle_over(wording.no_recipe_text(pair, @evening.band))
+    :no_recipe => puzzle_over(
+      wording.no_recipe_text(pair, @evening.band),
+      for_big_band: saucer.letter_for_big_band(pair, @evening.band).map(_ => copy pair),
+    )
     :no_words(recipe) => puzzle_over(wording.no_words_text(pair, recipe))
   }
 }
@@ -228,8 +242,8 @@ fn imitate(exchange: Exchange) {
   playback.play(phrases.pair(exchange.answer, :saucer).then(phrases.cheer()))
 }
 
-fn puzzle_over(reason: Str) {
+fn puzzle_over(reason: Str, for_big_band: Pair? = none) {
   @phase = :composing
-  @remark = Remark { text: reason, puzzles_saucer: true }
+  @remark = Remark { text: reason, puzzles_saucer: true, for_big_band }
   playback.play(phrases.shrug())
 }

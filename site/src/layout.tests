@@ -183,3 +183,21 @@ test "a small phone has room for the big band's longest working" {
   expect tab.count(css(".working")) > 0 and not tab.overflows_horizontally(css("html"))
   expect not tab.overflows_horizontally(css(".recipe"))
 }
+
+test "the button that calls in the big band is in sight with its remark, and works by keyboard" {
+  set_time_limit(2m)
+  (width, height) = each((320, 454), (390, 664), (844, 340), (1280, 560))
+  tab = start_leading()
+  tab.resize(width, height)
+  lead(tab, "black", "white")
+  expect is_in_sight(tab, "p.remark", height) and is_in_sight(tab, "#remark button", height)
+  expect not tab.overflows_horizontally(css(".stand"))
+
+  tab.press("tab")
+  expect tab.is_focused("Call in the big band")
+  tab.press("enter")
+  expect tab.is_focused("Play it to the saucer")
+  wait(3s)
+  expect remark(tab).ends_with("more than 3 steps.") and is_in_sight(tab, "p.remark", height)
+  expect tab.is_focused("Play it to the saucer")
+}

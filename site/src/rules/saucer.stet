@@ -2,9 +2,9 @@
 import random
 import ./band { Band }
 import ./call { Call, Exchange, counts }
-import ./recipe { Recipe, is_simplest }
+import ./recipe { Recipe, copies_in, is_simplest, missing_letters }
 import ./songbook { Songbook }
-import ./word { Pair, Word }
+import ./word { Letter, Pair, Word }
 
 pub type Reply =
   | imitation(Exchange)
@@ -41,6 +41,19 @@ pub fn reply_to(lead: Pair, band: Band, book: Songbook, heard: [Word], seed: Int
   chosen = answers[favorite(answers, lead, heard, seed)]
   prove answers.has(chosen) and counts(chosen, lead, band, book)  // So the judge can't refuse it.
   :imitation(call.judge(chosen, book) catch _ { never })
+}
+
+// A letter that a village lead loses, which is the one reason to call in the big band.
+pub fn letter_for_big_band(lead: Pair, band: Band) -> Letter? {
+  claim if result is some(lost) {
+    band == :village and copies_in(lost, lead.second) < copies_in(lost, lead.first)
+  }
+
+  claim if result is none and band == :village {
+    every kept: Letter { copies_in(kept, lead.second) >= copies_in(kept, lead.first) }
+  }
+
+  if band == :village { missing_letters(lead.second, lead.first).first() } else { none }
 }
 
 // The position of the answer that's most fun to hear.

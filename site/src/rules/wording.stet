@@ -3,6 +3,7 @@ import ./band { Band }
 import ./call { Call, Miss }
 import ./evening { Refusal }
 import ./recipe { longest_recipe }
+import ./saucer { letter_for_big_band }
 import ./songbook { Songbook }
 import ./step { Place, Step }
 import ./word { Misspelling, Pair, longest_word, spell }
@@ -122,7 +123,7 @@ fn different_change_text(call: Call, answer: Pair, book: Songbook) -> Text {
 
 pub fn no_recipe_text(lead: Pair, band: Band) -> Text {
   opening = "The saucer has no reply. {lead.text()} has no recipe, since"
-  if band == :village and recipe.missing_letters(lead.second, lead.first).first() is some(lost) {
+  if letter_for_big_band(lead, band) is some(lost) {
     "{opening} it loses the letter {Char(lost)}, and no insertion, swap or reversal takes a letter "
       + "away. The big band can drop and replace letters."
   } else {

@@ -17,11 +17,11 @@ input {
 }
 
 [role="status"]:empty { margin-top: -0.85rem }
+#remark { display: grid; gap: 0.5rem; scroll-margin: 1rem }
 
 .remark {
   padding: 0.6rem 0.85rem;
   border-left: 4px solid var(--tunic);
   border-radius: 4px;
   background: #f7e0cf;
-  scroll-margin: 1rem;
 }

@@ -36,7 +36,14 @@ pub view Composer(submit_label: Str, children: view()) {
     </button>
     <div role="status">
       if game.remark is some(remark) {
-        <p id="remark" class="remark" on.mount={show_remark()}>{remark.text}</p>
+        <div id="remark" on.mount={show_remark()}>
+          <p class="remark">{remark.text}</p>
+          if remark.for_big_band is not none {
+            <button type="button" on.click={call_in_big_band()}>
+              <Icon name={icons.megaphone}/>"Call in the big band"
+            </button>
+          }
+        </div>
       }
     </div>
   </form>
@@ -47,6 +54,12 @@ pub view Composer(submit_label: Str, children: view()) {
 fn show_remark() {
   if Window.find("body", "id").any(((_, has_focus)) => has_focus) { Window.focus("play") }
   Window.scroll_into_view("remark")
+}
+
+// This button goes with its remark, so it hands the focus to the one that plays the pair.
+fn call_in_big_band() {
+  Window.focus("play")
+  game.call_in_big_band()
 }
 
 view WordField(id: HtmlName, label: Str, text: Str, on.edit: Text) {

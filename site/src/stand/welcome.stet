@@ -7,7 +7,7 @@ import ./heading { Heading }
 
 pub view Welcome() {
   live is_fresh = game.evening.calls.size == deal.call_count
-  live opening = deal.opening(game.evening.band)
+  live opening = deal.opening(game.evening.first_band())
 
   <Heading>
     <p class="eyebrow">"Band practice, half past nine"</p>
