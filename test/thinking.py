@@ -51,13 +51,19 @@ def seconds_to_reload(tab):
     return time.monotonic() - began
 
 
-def time_an_evening(band, leads):
+def time_an_evening(band, leads, big_band_leads=()):
     with open_tab(os.environ["SITE"]) as tab:
         tab.visit("/")
         tab.run(f"document.querySelector('[aria-label=\"{band}\"]').click()")
         for label in ["Strike up the band", "Pass", "Next call", "Skip to leading"]:
             tab.click(label)
         waits = {lead: round(seconds_to_reply(tab, lead), 1) for lead in leads}
+        if big_band_leads:
+            seconds_to_reply(tab, "BLACK WHITE")
+            tab.click("Call in the big band")
+            wait_for("the remark", lambda: tab.run("/more than 3/.test(document.body.textContent)"))
+            band = "The big band"
+            waits |= {lead: round(seconds_to_reply(tab, lead), 1) for lead in big_band_leads}
         waits["a reload"] = round(seconds_to_reload(tab), 1)
         assert tab.run("document.querySelector('header p').textContent") == f"{band} is playing"
         print(band, waits)
@@ -66,3 +72,4 @@ def time_an_evening(band, leads):
 
 time_an_evening("The village band", LEADS)
 time_an_evening("The big band", BIG_BAND_LEADS)
+time_an_evening("The village band", LEADS[:2], BIG_BAND_LEADS[1:4])

@@ -1,6 +1,6 @@
 // Plays whole evenings on the page, beside a plain model of what the player should see and hear.
 import random
-import test_tabs { BrowserTab, css }
+import test_tabs { BrowserTab, css, wait }
 import ./helpers {
   FakeSpeaker, answer, band_named, fields, heading, lamps_lit, lead, remark, start, start_big_band,
   tiles, tune_for, tune_playing,
@@ -90,16 +90,47 @@ fn expect_to_match(tab: BrowserTab, model: Model) {
 
 test "the lamps, the score and the fanfare keep just what worked, through any reload" {
   set_time_limit(2m)
-  play_beside_the_model(start(), each(0..4), leads, ("cat", "dog"))
+  var model = Model {}
+  play_beside_the_model(start(), edit model, each(0..4), leads, ("cat", "dog"))
 }
 
 test "a big-band evening keeps just what worked too, and its band" {
   set_time_limit(3m)
-  play_beside_the_model(start_big_band(), each(0..2), big_band_leads, ("black", "white"))
+  var model = Model {}
+  play_beside_the_model(
+    start_big_band(),
+    edit model,
+    each(0..2),
+    big_band_leads,
+    ("black", "white"),
+  )
 }
 
-fn play_beside_the_model(tab: BrowserTab, seed: Int, choices: [Str], blunder: (Str, Str)) {
-  var rng = random.new(seed), model = Model {}
+test "an evening that calls in the big band keeps what worked for both bands" {
+  set_time_limit(3m)
+  (tab, seed) = (start(), each(4..6))
+  var model = Model {}
+  play_beside_the_model(tab, edit model, seed, leads, ("cat", "dog"))
+  expect model.calls_left == 0
+
+  lead(tab, "black", "white")
+  tab.click("Call in the big band")
+  wait(3s)
+  model.typed = ("BLACK", "WHITE")
+  expect_to_match(tab, model)
+  expect band_named(tab) == "The big band is playing"
+  play_beside_the_model(tab, edit model, seed, big_band_leads[..3], ("black", "white"))
+  expect model.lamps.any(lamp => lamp.call == "CAT DOG")
+}
+
+fn play_beside_the_model(
+  tab: BrowserTab,
+  edit model: Model,
+  seed: Int,
+  choices: [Str],
+  blunder: (Str, Str),
+) {
+  var rng = random.new(seed)
   band = band_named(tab)
   for _ in 0..28 {
     is_answering = model.calls_left > 0

@@ -5,8 +5,8 @@ import ../rules/songbook
 import ../rules/word { pair }
 import ../sound/speaker { Speaker }
 import ../helpers {
-  FakeSpeaker, answer, fields, heading, lamps_lit, remark, start, start_at, start_big_band, tiles,
-  type_pair,
+  FakeSpeaker, answer, carry_on_from, fields, heading, lamps_lit, remark, start, start_at,
+  start_big_band, tiles, type_pair,
 }
 
 with test_tabs, Speaker = FakeSpeaker {}
@@ -189,4 +189,13 @@ test "the big band's first call can be answered by either of its recipes" {
   expect tab.texts(css(".hint")) == ["Hint: drop the E at the end. Try starting from PINE."]
   answer(tab, first, second)
   expect lamps_lit(tab) == 1 and tab.texts(css(".recipe ol .step")) == [step]
+}
+
+test "TIMER and TIGER aren't both dealt for TIMERS → TIGERS, but they count if they're typed" {
+  tab = carry_on_from(`{"seed":4819,"calls_left":5,"entries":[],"band":"big"}`)
+  cards = tab.texts(css(".cards button"))
+  expect heading(tab) == "The saucer plays TIMERS → TIGERS" and cards.size == 12
+  expect not (cards.has("TIMER") and cards.has("TIGER"))
+  answer(tab, "timer", "tiger")
+  expect heading(tab) == "The saucer understands!" and lamps_lit(tab) == 1
 }
