@@ -97,29 +97,39 @@ pub fn hand_for(call: Call, book: Songbook, seed: Int) -> Hand {
 
   // A short hand rules out its call. It's left short, so that a saved seed keeps its calls.
   dull = without_final_ss(call.pair)
-  if cards.size == hand_size
-      and cards.has(dull.first)
-      and cards.has(dull.second)
-      and every_answer.has(dull) {
-    hand = hand_without(dull.first, answers, misses)
-      else hand_without(dull.second, answers, misses)
-      else hand
-  }
-
+  if cards.size == hand_size and every_answer.has(dull) { hand.avoid(dull, answers, misses) }
   rng.shuffle(edit hand.cards)
+  prove hand.cards.size != 12 or hand.hides_another_of(answers)
+  prove is_opening or every answer in answers { can_be_dealt(answer, call, book) }
+  proof no_two_answers_without(dull.first, answers, call, book)
+  proof no_two_answers_without(dull.second, answers, call, book)
   hand
+}
+
+spec fn Hand.hides_another_of(self, answers: [Pair]) -> Bool {
+  any other in answers {
+    other != @solution and @cards.has(other.first) and @cards.has(other.second)
+  }
 }
 
 spec fn has_two_answers_without(left_out: Word, call: Call, book: Songbook) -> Bool {
   any one: Pair {
-    any other: Pair {
-      one != other and every answer in [one, other] {
-        counts(answer, call.pair, call.band, book)
-          and makes_good_cards(answer, call.pair)
-          and not answer.has(left_out)
-      }
+    can_be_dealt(one, call, book) and not one.has(left_out) and any other: Pair {
+      other != one and can_be_dealt(other, call, book) and not other.has(left_out)
     }
   }
+}
+
+spec fn can_be_dealt(answer: Pair, call: Call, book: Songbook) -> Bool {
+  counts(answer, call.pair, call.band, book) and makes_good_cards(answer, call.pair)
+}
+
+proof fn no_two_answers_without(left_out: Word, answers: [Pair], call: Call, book: Songbook) {
+  require every answer: Pair {
+    if can_be_dealt(answer, call, book) { answers.has(answer) }
+  }
+
+  claim if all_but_one_use(left_out, answers) { not has_two_answers_without(left_out, call, book) }
 }
 
 // Takes off the Ss that both words end in, so that TIMERS → TIGERS is TIMER → TIGER.
@@ -138,8 +148,24 @@ fn without_final_ss(pair: Pair) -> Pair {
   stems
 }
 
+// Keeps the dull pair's words from both being cards, if the other answers allow it.
+fn Hand.avoid(edit self, dull: Pair, answers: [Pair], misses: [Pair]) {
+  claim identical(self, old self) or @is_dealt_from(answers)
+  claim if @cards.has(dull.first) and @cards.has(dull.second) {
+    all_but_one_use(dull.first, answers) and all_but_one_use(dull.second, answers)
+  }
+
+  if not (@cards.has(dull.first) and @cards.has(dull.second)) { return }
+  self = hand_without(dull.first, answers, misses)
+    else hand_without(dull.second, answers, misses)
+    else return
+}
+
 // Deals again, with no card for one word. This is none if that leaves fewer than two answers.
 fn hand_without(left_out: Word, answers: [Pair], misses: [Pair]) -> Hand? {
+  claim if result is some(hand) { hand.is_dealt_from(answers) and not hand.cards.has(left_out) }
+  claim if result is none { all_but_one_use(left_out, answers) }
+
   kept_answers = answers.filter(pair => not pair.has(left_out))
   kept_misses = misses.filter(pair => not pair.has(left_out))
   solution = try kept_answers.first()
@@ -154,8 +180,26 @@ fn hand_without(left_out: Word, answers: [Pair], misses: [Pair]) -> Hand? {
   Hand { cards, solution }
 }
 
+spec fn Hand.is_dealt_from(self, answers: [Pair]) -> Bool {
+  answers.has(@solution)
+    and @cards.has(@solution.first)
+    and @cards.has(@solution.second)
+    and @hides_another_of(answers)
+}
+
+spec fn all_but_one_use(used: Word, pairs: [Pair]) -> Bool {
+  every one in pairs {
+    every other in pairs { one == other or one.has(used) or other.has(used) }
+  }
+}
+
 // Adds the pairs' words that aren't cards yet, until the hand is full.
 fn top_up(edit cards: List<Word>, pairs: [Pair]) {
+  claim (old cards).is_prefix_of(cards) and are_from(cards, old cards, pairs)
+  claim if (old cards).size + 2 * pairs.size <= hand_size {
+    every pair in pairs { cards.has(pair.first) and cards.has(pair.second) }
+  }
+
   for pair in pairs {
     if cards.size < hand_size and not cards.has(pair.first) { cards.push(pair.first) }
     if cards.size < hand_size and not cards.has(pair.second) { cards.push(pair.second) }
@@ -173,7 +217,7 @@ pub fn can_fill_hand(call: Call, book: Songbook, seed: Int) -> Bool {
 
 // Adds both words of up to `count` pairs, skipping any pair that would repeat a card.
 fn add_pairs(edit cards: List<Word>, pairs: [Pair], count: Size) {
-  claim (old cards).is_prefix_of(cards)
+  claim (old cards).is_prefix_of(cards) and are_from(cards, old cards, pairs)
   claim if (old cards).is_empty() and count > 0 and pairs.first() is some(first) {
     cards.has(first.first) and cards.has(first.second)
   }
@@ -196,9 +240,19 @@ fn add_pairs(edit cards: List<Word>, pairs: [Pair], count: Size) {
   }
 }
 
+spec fn are_from(cards: [Word], earlier: [Word], pairs: [Pair]) -> Bool {
+  every card in cards {
+    earlier.has(card) or any pair in pairs { pair.has(card) }
+  }
+}
+
 // Shuffles the pairs that make good cards. Those of the call's own size go first, since there it
 // doesn't matter which end of the word someone counts from.
 fn shortlist(pairs: [Pair], call: Pair, edit rng: Rng) -> List<Pair> {
+  claim every pair: Pair {
+    result.has(pair) == (pairs.has(pair) and makes_good_cards(pair, call))
+  }
+
   var kept = pairs.filter(pair => makes_good_cards(pair, call))
   rng.shuffle(edit kept)
   kept.sorted_by(pair => (pair.first.size - call.first.size).abs())
