@@ -23,7 +23,7 @@ It's written in Stet, whose pages are experimental, and it has only been tried i
 
 ## The rules
 
-- An evening is played by the **village band** or the **big band**, and keeps it through reloads. One
+- An evening is played by the **village band** or the **big band**, and a reload doesn't change which. One
   that was saved before there was a choice is a village evening.
 - The band is picked on the welcome sheet, where the village band comes first. Starting over goes back
   to that sheet. A reload before any call is answered or passed offers the choice again, with the
@@ -75,7 +75,7 @@ It's written in Stet, whose pages are experimental, and it has only been tried i
   followed on a big-band answer's first word, it says that the change doesn't work on that word, unless
   the answer is an echo, is unlisted or is backward.
 - If nothing has the focus when a remark appears, the button that plays the pair gets it. Otherwise
-  the focus stays where it is.
+  the focus stays where it is. Calling in the big band gives the focus to that button too.
 - Mute lasts as long as its tab, through reloads and starting over. A new tab starts with sound.
 - A saved evening is judged afresh on a reload, and is dropped whole if any of it is refused. So
   removing a word or changing the saucer's calls can end an evening that's under way. Any change to the
@@ -84,8 +84,8 @@ It's written in Stet, whose pages are experimental, and it has only been tried i
 ## The limits
 
 - A word has up to eight letters, though a string between two steps may have more. A recipe has up to
-  three steps, so BLACK → WHITE gets no reply. Nor does CAT → COT in a village evening, where no step
-  replaces a letter.
+  three steps, so BLACK → WHITE gets no reply. Nor does CAT → COT from the village band, which has no
+  step that replaces a letter.
 - An evening lasts as long as its tab. Closing that loses the fanfare, unless it was saved as a WAV.
 - The songbook's 5,700 or so words are written by hand, so it refuses some good ones, such as SHOULD
   and BEFORE.
@@ -120,6 +120,9 @@ lamps with the code. None says how long anything takes.
 - The pair that a hint leads to is two different cards, and it counts. A hand of twelve cards hides a
   second answer too. That these go for the two opening calls, and that every village call has an answer
   to deal, are only tested.
+- A hand of twelve cards has the call without its final Ss as an answer only when no two other answers
+  could be dealt without one of that pair's words. The proof shares the test of which answers can be
+  dealt with the code.
 
 **The big band's calls**
 
@@ -131,16 +134,23 @@ lamps with the code. None says how long anything takes.
 
 **The evening**
 
-- An evening keeps its band, and each of its recipes has only that band's steps. That a lead was
-  judged by the evening's band is checked on every call that adds one.
+- Each recipe has only the steps of the band that was playing at the time, which in a village evening
+  is the village band until the big band is called in. That a lead was judged by the band that's playing
+  is checked on every call that adds one.
+- Answering, passing and leading never change the band. Calling in the big band leaves every exchange
+  as it was, and brings no new calls. That it's called in only from a village evening with no calls
+  left is checked on every call, and that only the button does it is only tested.
+- A lead is found to need the big band exactly when it's a village lead that loses a letter. That just
+  those leads get the remark and its button is only tested.
 - An answer that counts adds just its own exchange to the evening and moves on to the next call.
   One that doesn't changes nothing. Passing adds nothing, and there are never more than twelve exchanges.
 - No call is in two exchanges, and the saucer makes its calls in the order that they were dealt.
 - A lead is allowed exactly when the saucer has no calls left, there's room for another exchange,
   it changes its word, and no exchange has that call. The reason for refusing one is true.
 - An evening that's written as JSON and read back has the same band, calls waiting and exchanges,
-  recipes included. That takes the seed that it was dealt from, words of one to eight letters, and
-  the songbook that judged it. That the page saves it, with that seed, is only tested.
+  recipes included, even if the big band was called in partway. That takes the seed that it was dealt
+  from, words of one to eight letters, and the songbook that judged it. That the page saves it, with
+  that seed, is only tested.
 - Whatever has been saved, every answer in a restored evening counts.
 
 **The music**
@@ -166,6 +176,8 @@ checked on every call that makes a tune or a working.
 - That the village band's calls and the big band's first have twelve cards, which hide at least two
   answers, and which misses are dealt.
 - That two hundred big-band evenings bring at least 500 different calls.
+- That a seed draws the big-band calls that it always did, which a saved evening depends on. draw.tests
+  compares a sample with a digest.
 - That the village band's calls, cards, recipes and replies are what they were before the big band
   came. village.tests compares a sample of them with digests from that version.
 - That the page plays the right side's words at each turn, and that the fanfare that it plays and
@@ -176,9 +188,10 @@ checked on every call that makes a tune or a working.
 - The accompaniment's length and chords, and the sound's pitch, level and stereo position.
 - That the saucer doesn't keep the player waiting. test/thinking.py times each band's hardest known
   leads, and a reload.
-- Everything on the page: its controls, tiles, lamps and score, picking a band, and that typed words
-  last until their turn ends. So is its layout, in windows down to 320 by 256, the width of a dot, that
-  a sheet opens at its heading, and where the focus is after a lead that gets no reply.
+- Everything on the page: its controls, tiles, lamps and score, picking a band, calling in the big
+  band, and that typed words last until their turn ends. So is its layout, in windows down to 320 by
+  256, the width of a dot, that a sheet opens at its heading, and where the focus is after a lead that
+  gets no reply.
 - That an evening in the first version's format still opens, as a village evening.
 
 ## The code

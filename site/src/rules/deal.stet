@@ -73,7 +73,7 @@ pub fn hand_for(call: Call, book: Songbook, seed: Int) -> Hand {
       and counts(other, call.pair, call.band, book)
   }
 
-  // Nor does it have the call without its final Ss as an answer, if two others could be dealt.
+  // The call without its final Ss is one of its answers only if two others can't be dealt.
   spec stems = without_final_ss(call.pair)
   claim if result.cards.size == 12
       and result.cards.has(stems.first)
