@@ -93,10 +93,13 @@ It's written in Stet, whose pages are experimental, and it has only been tried i
 
 ## What's proved
 
-These hold for every pair, band, songbook and evening, whenever the code returns. They're about plain
-functions, so that the page passes those the right values, and shows what they return, is only tested.
-The claims take the songbook as given, and share the limits of three steps, eight letters and twelve
-lamps with the code. None says how long anything takes.
+These hold for every pair, band, songbook and evening. They all have the same gaps:
+
+- They're about the rules behind the page. That the page gives the rules the right words and band, shows
+  their answers and saves the evening is only tested. So is the wording of every remark, hint and recipe.
+- They say that an answer is right if one comes, and not that it comes or how soon.
+- They take the songbook as given, and take the limits of three steps, eight letters and twelve lamps
+  from the code.
 
 **Recipes and answers**
 
@@ -106,23 +109,28 @@ lamps with the code. None says how long anything takes.
 - No recipe of the village band's takes a letter away.
 - The search finds all of a call's simplest recipes among its band's steps, and nothing else.
 - An answer is accepted exactly when it counts. If it's refused as an echo, for an unlisted word or
-  as a different change, that reason is true.
+  as a different change, that reason is true. Anything more that the remark says, such as that the
+  answer is backward, is only tested.
 - The saucer's reply counts, so its words are listed. It has no reply only when no listed pair
   counts, and it says that there's no recipe exactly when there's none of three steps or fewer.
   It leaves a word as it was only when no real change counts.
 - The recipe that's kept with an exchange is one of the call's simplest, and fits the answer too.
-  No other such recipe hides fewer strings, and a tie goes to the first in the call's ranking. The
-  ranking itself, and putting a recipe into English, are only tested.
+  No other such recipe hides fewer strings. That a tie goes to the one with the least counting is only
+  tested.
 - A working takes each of the recipe's steps in order, and ends where the recipe does. A line spells
   out each string that's listed or is one of the exchange's four words. Of any other, it shows just
-  the letters that its step acts on, in their places, and never more than two. That the card draws
-  those lines and nothing more is only tested.
+  the letters that its step acts on, in their places, and never more than two. But a hidden string is on
+  two lines, which together may show up to four of its letters, as Y·S and ·A· do.
+
+**The cards**
+
 - The pair that a hint leads to is two different cards, and it counts. A hand of twelve cards hides a
-  second answer too. That these go for the two opening calls, and that every village call has an answer
-  to deal, are only tested.
-- A hand of twelve cards has the call without its final Ss as an answer only when no two other answers
-  could be dealt without one of that pair's words. The proof shares the test of which answers can be
-  dealt with the code.
+  second answer too. For the two opening calls, all of this is only tested.
+- A hand of twelve cards has the call without its final Ss as an answer only as a last resort: leaving
+  out either of those two words would leave fewer than two answers to deal. Which answers are fit to deal
+  is taken from the code.
+- That no card is dealt twice, and that the village band's calls and the big band's first get twelve
+  cards, are only tested.
 
 **The big band's calls**
 
@@ -130,51 +138,52 @@ lamps with the code. None says how long anything takes.
 - The other five are a replacement, a drop and three of two steps. Each has listed words of three to
   six letters, loses a letter, doesn't merely drop a final S, and gets twelve cards.
 - An unchanged word never answers a call that loses a letter.
-- That the songbook has enough such calls to finish a deal is only tested.
+- That a big-band evening is given these calls, and that the songbook has enough of them, are only tested.
 
 **The evening**
 
-- Each recipe has only the steps of the band that was playing at the time, which in a village evening
-  is the village band until the big band is called in. That a lead was judged by the band that's playing
-  is checked on every call that adds one.
+- Each recipe has only the steps of the band that was playing at the time. So a village evening has only
+  the village band's steps until the big band is called in.
 - Answering, passing and leading never change the band. Calling in the big band leaves every exchange
-  as it was, and brings no new calls. That it's called in only from a village evening with no calls
-  left is checked on every call, and that only the button does it is only tested.
-- A lead is found to need the big band exactly when it's a village lead that loses a letter. That just
-  those leads get the remark and its button is only tested.
+  as it was, and brings no new calls. That only the button calls it in is only tested.
+- A lead is found to need the big band exactly when it's a village lead that loses a letter.
 - An answer that counts adds just its own exchange to the evening and moves on to the next call.
   One that doesn't changes nothing. Passing adds nothing, and there are never more than twelve exchanges.
 - No call is in two exchanges, and the saucer makes its calls in the order that they were dealt.
 - A lead is allowed exactly when the saucer has no calls left, there's room for another exchange,
   it changes its word, and no exchange has that call. The reason for refusing one is true.
-- An evening that's written as JSON and read back has the same band, calls waiting and exchanges,
-  recipes included, even if the big band was called in partway. That takes the seed that it was dealt
-  from, words of one to eight letters, and the songbook that judged it. That the page saves it, with
-  that seed, is only tested.
+- An evening that's saved and read back has the same band, calls waiting, exchanges and recipes, even if
+  the big band was called in partway. That holds as long as the songbook and the rules haven't changed.
 - Whatever has been saved, every answer in a restored evening counts.
+- No proof or test covers the browser's Back button. It can bring back an older evening, with fewer lamps
+  and the village band, which is then saved over the newer one. REVIEWS.md has the steps.
 
 **The music**
 
 - A pair's tune has one note for each letter, in order, on its side's instrument, with a bar for
-  each word. The proof shares the scale, and the table of which letter has which note, with the code.
+  each word. The scale, and which letter has which note, are taken from the code.
 - The fanfare has each exchange once, in order, in four bars of its own: the leader's call, and then
   the other side's answer. No other note in it stands for a letter. Turning notes into sound is only tested.
 - A WAV file has each left and right sample once, in order. Its header, and the rounding of a sample
   to 16 bits, are only tested.
 
-A word that's too long for a bar, or a recipe that doesn't suit its word, would be a bug. Those are
-checked on every call that makes a tune or a working.
+**Checked each time, as the page runs**
+
+Only a bug could break one of these, and the page would then stop what it's doing and report an error.
+
+- A lead that lights a lamp was judged by the band that's playing.
+- The big band is called in only in a village evening, once the saucer has no calls left.
+- A word that's played fits in its bar, and a working's recipe can be followed on its words.
 
 ## What's only tested
 
 - The English of recipes. A reader that shares no code with the rules follows the English of every
   step that nine letters allow, and of some recipe cards and hints on the page.
 - That the reason for a miss names no unlisted word of its own making.
-- That the page's text has no more than two letters of a hidden string, for leads that are drawn at
-  random, and that a card explains its dots just when it has some.
+- That the page shows no more than two letters of a hidden string in one place, for leads that are
+  drawn at random, and that a card explains its dots just when it has some.
 - The other messages, which letters the working marks, and the rest of the saucer's preferences.
-- That the village band's calls and the big band's first have twelve cards, which hide at least two
-  answers, and which misses are dealt.
+- Which misses are dealt.
 - That two hundred big-band evenings bring at least 500 different calls.
 - That a seed draws the big-band calls that it always did, which a saved evening depends on. draw.tests
   compares a sample with a digest.
