@@ -57,3 +57,60 @@ the older evening at step 4, and a reload there showed one lamp.
   reload with eleven of them took 0.3 s.
 
 Nobody listened to the sound, and no other browser or screen reader was tried.
+
+## 2027-01-09, a second review, of 02c813a
+
+One new bug was found. This looked mostly at the sound, at failures around the page, and at other ways
+to see and work it, on the built page in Chromium 156. The Back bug above is still open, and wasn't
+tried again.
+
+### Bug: if Mute is pressed in a silence, the next note is still heard
+
+**Input,** in a new tab:
+
+1. Press Strike up the band, and wait five seconds, so that the call has died away.
+2. Press Mute, and wait two seconds.
+3. Press the card PIN.
+
+**The right answer.** Silence, since Mute is on. README.md says that "Mute lasts as long as its tab",
+and test/loudspeaker.py that "muting should silence the band".
+
+**What the page did.** Mute showed as pressed, and the trumpet sounded for about 0.18 s. It peaked at
+5,179 of 32,767, where PIN with the sound on peaks at about 14,750. What came after that was silent.
+
+That happened in all of 20 tries, with a first wait of 5 to 45 s, and also when step 3 was Replay, Pass
+or a typed letter. Later in an evening it happened in 5 of 12, once with the fanfare's drum roll. It
+didn't in four tries with Mute pressed during a tune. Both test/support/ear.js and Chromium's own tab
+capture recorded it. To use the first, open a new browser, and call `ear.forget()` just before step 3.
+
+### For the owner to decide
+
+- **The saucer's unchanged word isn't explained.** The big band's lead SHOUT → SOUTH gets "The saucer
+  replies AH → AH", or another such word, and its recipe. A player's own unchanged answer is told that the
+  recipe leaves it as it was, but this sheet has no such line. That was 2 of 7,861 replies.
+- **A stalled connection stalls the saucer.** The first lead fetches a second script. When the server
+  held that back for 100 s, the lead waited for 100 s, with its fields locked and no notice. With no
+  connection at all, the reply came in the usual 2.4 s.
+- **A screen reader may not be told the saucer's reply.** A remark is in a status region, but a reply
+  isn't, and the focus goes past it to a button that says only "Lead again". This is from the markup.
+- **The dull answer, counted.** In 5,000 big-band evenings, 453 hands had it, and the hint led to it in
+  244. None had two other answers that README.md allows on the cards, but 226 had two others that count.
+  In 50 more hands, the hint led to the call without another ending, as HATE → FARE for HATED → FARED.
+
+### What else was tried, and held
+
+- **Sound.** All 144 letter notes in a saved WAV were at their pitch and time, with every letter and
+  every length of word. Stopping, leaving or starting over while the fanfare was being made left nothing
+  playing.
+- **Failures.** No connection, no workers, no Web Audio, storage that's blocked or full, and a tab that's
+  frozen during a lead. With the processor slowed six times, the longest pause was 0.6 s.
+- **Input.** The keyboard alone, a held Enter, double taps on Hint, a phone keyboard's unfinished word,
+  invisible characters, and a turn that ends behind the Start over dialog.
+- **Looks.** Dark mode, forced colors, phones both ways up, and cards of seven and eight letters.
+- **Quick random play,** of about 5,000 moves with 68 reloads. No lamp was lost, and 984 answers got the
+  verdict and the remark that a separate model gave them. The ticket's seventh case held too.
+- **In a native build of the rules,** 33,400 hands had twelve different cards and a hint whose English
+  works. Five thousand seeds drew the same calls as before the last ticket. In the workings of 7,861
+  replies, to anagrams and to leads that pass near 23 rude words, no two lines together spelled one.
+
+Nobody listened to the sound, and no other browser, real phone or screen reader was tried.
