@@ -28,10 +28,8 @@ BIG_BAND_LEADS = [
 
 
 def seconds_to_reply(tab, lead):
-    wait_for("the form", lambda: tab.run("!!document.getElementById('first')"))
     for field, word in zip(["first", "second"], lead.split()):
-        tab.run(f"{{ const it = document.getElementById('{field}'); it.focus(); it.select() }}")
-        tab.send("Input.insertText", text=word)
+        tab.type(field, word)
     tab.click("Play it to the saucer")
     began = time.monotonic()
     reaction = "/The saucer (replies|has no reply)/.exec(document.body.textContent)?.[1]"
@@ -44,10 +42,8 @@ def seconds_to_reply(tab, lead):
 
 def seconds_to_reload(tab):
     """A reload deals the calls again, and judges every exchange."""
-    tab.run("window.isStale = true")
     began = time.monotonic()
-    tab.send("Page.reload")
-    wait_for("the page", lambda: tab.run("!window.isStale && !!document.querySelector('h2')"))
+    tab.reload()
     return time.monotonic() - began
 
 

@@ -22,6 +22,10 @@ def wait_for(what, look):
     return found
 
 
+class Refused(Exception):
+    """Chromium didn't carry out a command."""
+
+
 class Tab:
     def __init__(self, commands, replies, address, downloads):
         self.commands, self.replies = commands, replies
@@ -45,7 +49,8 @@ class Tab:
             message, self.unread = self.unread.split(b"\0", 1)
             reply = json.loads(message)
             if reply.get("id") == self.last_id:
-                assert "error" not in reply, reply
+                if "error" in reply:
+                    raise Refused(reply)
                 return reply["result"]
 
     def run(self, script):
@@ -55,10 +60,43 @@ class Tab:
         assert "exceptionDetails" not in reply, reply
         return reply["result"].get("value")
 
+    def navigate(self, method, **params):
+        """Waits for another document to show, whether it's loaded or the browser had kept it."""
+        before = self.run("performance.timeOrigin")
+        self.send(method, **params)
+        shows = f"performance.timeOrigin != {before} && !!document.querySelector('button, pre')"
+
+        def has_arrived():
+            with contextlib.suppress(Refused):  # No document answers while one replaces another.
+                return self.run(shows)
+
+        wait_for("the page", has_arrived)
+
     def visit(self, path):
-        self.send("Page.navigate", url=self.address + path)
-        loaded = f"location.href == '{self.address}{path}' && !!document.querySelector('button')"
-        wait_for("the page", lambda: self.run(loaded))
+        self.navigate("Page.navigate", url=self.address + path)
+
+    def visit_another_site(self):
+        """To the browser, this server is a different site under a different name."""
+        elsewhere = self.address.replace("127.0.0.1", "localhost")
+        self.navigate("Page.navigate", url=f"{elsewhere}/licenses.txt")
+
+    def reload(self):
+        self.navigate("Page.reload")
+
+    def go(self, steps):
+        """Jumps through the history, where -1 is Back and 1 is Forward."""
+        history = self.send("Page.getNavigationHistory")
+        entry = history["entries"][history["currentIndex"] + steps]
+        self.navigate("Page.navigateToHistoryEntry", entryId=entry["id"])
+
+    def texts(self, selector):
+        matches = f"[...document.querySelectorAll({json.dumps(selector)})]"
+        return self.run(f"{matches}.map(it => it.textContent.trim())")
+
+    def type(self, field, text):
+        wait_for(f"the field {field}", lambda: self.texts(f"#{field}"))
+        self.run(f"{{ const it = document.getElementById('{field}'); it.focus(); it.select() }}")
+        self.send("Input.insertText", text=text)
 
     def click(self, label):
         """Uses the mouse, since a browser allows sound only after a real click."""
