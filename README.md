@@ -11,7 +11,7 @@ which can also drop and replace letters, and gets different calls each evening.
    and SANG, and call in the big band.
 3. **Take a bow.** Each exchange that works lights one of twelve lamps, and adds four bars to a
    closing march, which you can save as a WAV file. The evening, and any words in the fields,
-   outlast a reload of the tab.
+   outlast a reload of the tab, and its Back and Forward buttons.
 
 It's written in Stet, whose pages are experimental, and it has only been tried in Chromium.
 
@@ -77,6 +77,8 @@ It's written in Stet, whose pages are experimental, and it has only been tried i
 - If nothing has the focus when a remark appears, the button that plays the pair gets it. Otherwise
   the focus stays where it is. Calling in the big band gives the focus to that button too.
 - Mute lasts as long as its tab, through reloads and starting over. A new tab starts with sound.
+- Back and Forward bring up the tab's evening, Mute and typed words as they were last left, and may open
+  on the welcome sheet, as a reload does. Other tabs keep their own. The limits have one exception.
 - A saved evening is judged afresh on a reload, and is dropped whole if any of it is refused. So
   removing a word or changing the saucer's calls can end an evening that's under way. Any change to the
   songbook changes the big band's calls.
@@ -87,6 +89,12 @@ It's written in Stet, whose pages are experimental, and it has only been tried i
   three steps, so BLACK → WHITE gets no reply. Nor does CAT → COT from the village band, which has no
   step that replaces a letter.
 - An evening lasts as long as its tab. Closing that loses the fanfare, unless it was saved as a WAV.
+- One route can still bring back an older evening: go to another site, open the game afresh and play, and
+  then go Back past that site, while the browser still holds a page that's tied to the first visit. That's
+  a tab that was opened from it, or an earlier page of the same site that isn't the game. Chromium then
+  gives the game an old copy of the tab's storage, even after a reload. Forward returns to the newer
+  evening, but playing on saves the older one over it. The way round would be storage that all tabs share,
+  which would outlast the tab, and mix up the evenings of a tab and its duplicate.
 - The songbook's 5,700 or so words are written by hand, so it refuses some good ones, such as SHOULD
   and BEFORE.
 - The sound has been measured, and not judged by ear.
@@ -155,8 +163,6 @@ These hold for every pair, band, songbook and evening. They all have the same ga
 - An evening that's saved and read back has the same band, calls waiting, exchanges and recipes, even if
   the big band was called in partway. That holds as long as the songbook and the rules haven't changed.
 - Whatever has been saved, every answer in a restored evening counts.
-- No proof or test covers the browser's Back button. It can bring back an older evening, with fewer lamps
-  and the village band, which is then saved over the newer one. REVIEWS.md has the steps.
 
 **The music**
 
@@ -201,6 +207,8 @@ Only a bug could break one of these, and the page would then stop what it's doin
   band, and that typed words last until their turn ends. So is its layout, in windows down to 320 by
   256, the width of a dot, that a sheet opens at its heading, and where the focus is after a lead that
   gets no reply.
+- Back and Forward, on the built page. test/back_button.py takes set routes, test/wandering.py takes
+  random ones, and test/kept_pages.py has the browser wake an old page that it was asked to drop.
 - That an evening in the first version's format still opens, as a village evening.
 
 ## The code
@@ -211,6 +219,7 @@ Only a bug could break one of these, and the page would then stop what it's doin
 | music/ | Turns words into notes, and exchanges into a march |
 | sound/ | Turns notes into samples, and sends them to the loudspeaker or a file |
 | game.stet, draft.stet, playback.stet | The page's state |
+| old_pages.stet | Has the browser drop the old pages that it keeps for Back |
 | scene/, stand/, score.stet | The picture, the controls and the written score |
 
 The page uses Stet's look, icons and dialog. It leaves out toasts, since the reason for a miss

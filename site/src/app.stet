@@ -1,6 +1,7 @@
 import icons { Icon }
 import widgets/dialog
 import ./game
+import ./old_pages { Broadcast, OldPages }
 import ./scene/scene { Scene }
 import ./playback
 import ./score { Score }
@@ -11,7 +12,9 @@ import ./stand/leading { Leading }
 import ./stand/outcome { Passed, Understood }
 import ./stand/welcome { Welcome }
 
-with Speaker = WebAudio {}
+with Speaker = WebAudio {}, OldPages = Broadcast {}
+
+task drop_old_pages { OldPages.drop_all() }
 
 view Page() {
   <main>

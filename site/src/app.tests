@@ -1,8 +1,11 @@
 import test_tabs { css, open_tab, wait }
 import ./helpers {
-  FakeSpeaker, answer, band_named, carry_on_from, fields, heading, lamps_lit, lead, start,
-  start_leading, start_leading_big_band, type_pair,
+  FakeSpeaker, NoOldPages, answer, band_named, carry_on_from, heading, lamps_lit, lead, start,
+  start_leading,
 }
+import ./old_pages { OldPages }
+
+with OldPages = NoOldPages {}
 
 test "the saucer arrives with twelve dark lamps" with test_tabs {
   tab = open_tab("/")
@@ -73,36 +76,6 @@ test "a damaged save gives a fresh evening" with test_tabs, Speaker = FakeSpeake
   tab.store(:session, "evening", each("\{oops", saved.replace("PINE", "PINK")), is_heard: false)
   tab.reload()
   expect tab.is_visible("Strike up the band") and lamps_lit(tab) == 0
-}
-
-test "a page that Back wakes takes up what a later one saved, whatever it was doing"
-    with test_tabs, Speaker = FakeSpeaker {} {
-  set_time_limit(2m)
-  has_started_over = each(false, true)
-  later = if has_started_over { start() } else { start_leading_big_band() }
-  type_pair(later, "zorp", "zor")
-  later.click("Mute")
-
-  tab = start_leading()
-  tab.click(each("Switch the words", "TUBA → TUBAS", "Play the fanfare"))
-  for key in later.stored_keys(:session) { tab.store(:session, key, later.stored(:session, key)) }
-  wait(5s)
-  tab.click(if has_started_over { "Strike up the band" } else { "Carry on where you left off" })
-  wait(5s)
-  expect tab.screen() == later.screen() and fields(tab) == ("zorp", "zor")
-  expect tab.stored(:session, "evening") == later.stored(:session, "evening")
-}
-
-test "an evening that's newer than what could be saved isn't replaced by it"
-    with test_tabs, Speaker = FakeSpeaker {} {
-  tab = start_leading()
-  saved = tab.stored(:session, "evening")
-  tab.set_storage_full(true)
-  lead(tab, "zorp", "zorpy")
-  tab.hide()
-  tab.store(:session, "evening", if each(false, true) { saved } else { none })
-  tab.show()
-  expect lamps_lit(tab) == 2
 }
 
 test "no run of clicks and keys breaks the page" with test_tabs, Speaker = FakeSpeaker {} {

@@ -9,7 +9,13 @@ data Fields { first: Text = "", second: Text = "" }
 Fields is Json
 
 // If storage is full, the evening's own save says so, and needn't be echoed at every letter.
-live saved = storage.slot("draft", Fields {}, area: :session, shows_notice: false)
+live saved = storage.slot(
+  "draft",
+  Fields {},
+  area: :session,
+  shows_notice: false,
+  on.outside_change: catch_up(),
+)
 
 pub var first = @saved.value.first
 pub var second = @saved.value.second
@@ -19,6 +25,8 @@ task save {
 
   @saved.set(Fields { first: @first, second: @second })
 }
+
+fn catch_up() { set(@saved.value.first, @saved.value.second) }
 
 // As much as can be shown of what has been typed so far.
 pub live sketch = Pair { first: letters_in(@first), second: letters_in(@second) }

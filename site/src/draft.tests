@@ -1,8 +1,9 @@
 import test_tabs { css, wait }
-import ./helpers { FakeSpeaker, fields, start, start_leading, type_pair }
+import ./helpers { FakeSpeaker, NoOldPages, fields, start, start_leading, type_pair }
+import ./old_pages { OldPages }
 import ./sound/speaker { Speaker }
 
-with test_tabs, Speaker = FakeSpeaker {}
+with test_tabs, Speaker = FakeSpeaker {}, OldPages = NoOldPages {}
 
 test "a lead that's being typed is still there after the fanfare" {
   tab = start_leading()

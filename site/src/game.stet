@@ -34,7 +34,7 @@ pub data Remark {
 pub var book = songbook.built_in()
 
 // Each tab has its own evening, which outlasts a reload.
-live saved = storage.slot<Diary?>("evening", none, area: :session)
+live saved = storage.slot<Diary?>("evening", none, area: :session, on.outside_change: catch_up())
 
 var seed = @saved.value?.seed else new_seed()
 pub var evening = @saved.value?.replay(@book) else new_evening(:village)
@@ -50,6 +50,14 @@ task save {
   restart on @evening, @seed
 
   @saved.set(diary_of(@evening, @seed))
+}
+
+// Back or Forward can wake this page after another in its tab has played on.
+fn catch_up() {
+  diary = @saved.value else return
+  @evening = diary.replay(@book) else return
+  @seed = diary.seed
+  show_welcome()
 }
 
 fn new_seed() -> u32 { u32(Random.below(1_000_000_000)) }
@@ -147,9 +155,13 @@ pub fn play_fanfare() {
 
 // The player picks the new evening's band on the welcome sheet.
 pub fn start_over() {
+  pick_band(:village)
+  show_welcome()
+}
+
+fn show_welcome() {
   submit.stop()
   playback.stop()
-  pick_band(:village)
   @phase = :welcome
   @remark = none
 }

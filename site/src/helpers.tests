@@ -2,6 +2,7 @@
 import test_tabs { BrowserTab, css, open_tab, wait }
 import ./music/melody
 import ./music/note { Piece }
+import ./old_pages { OldPages }
 import ./rules/deal
 import ./rules/songbook
 import ./rules/word { pair, word }
@@ -19,6 +20,12 @@ pub FakeSpeaker is Speaker {
   fn hush(edit self) { @playing = none }
 
   fn set_muted(edit self, is_muted: Bool) { @is_muted = is_muted }
+}
+
+pub data NoOldPages {}
+
+pub NoOldPages is OldPages {
+  fn drop_all(self) {}
 }
 
 // The letters' notes that the loudspeaker was last given, in the order that they sound.

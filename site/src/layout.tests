@@ -1,11 +1,13 @@
 // What can be seen in windows of different shapes. These tests run in Chromium.
 import test_tabs { BrowserTab, css, open_blank_tab, wait }
 import ./helpers {
-  FakeSpeaker, answer, lead, remark, start, start_leading, start_leading_big_band, type_pair,
+  FakeSpeaker, NoOldPages, answer, lead, remark, start, start_leading, start_leading_big_band,
+  type_pair,
 }
+import ./old_pages { OldPages }
 import ./sound/speaker { Speaker }
 
-with test_tabs, Speaker = FakeSpeaker {}
+with test_tabs, Speaker = FakeSpeaker {}, OldPages = NoOldPages {}
 
 test "a small phone shows the scene, and needs no sideways scrolling" {
   set_time_limit(2m)

@@ -7,7 +7,8 @@ pub var sounding: List<Note> = []
 pub var position: Int? = none  // The tick that the piece has reached.
 
 // Muting lasts as long as the tab does. If storage is full, the evening's own save says so.
-live saved = storage.slot("muted", false, area: :session, shows_notice: false)
+live saved =
+  storage.slot("muted", false, area: :session, shows_notice: false, on.outside_change: catch_up())
 
 pub var is_muted = @saved.value
 
@@ -18,6 +19,8 @@ task keep_muting {
   Speaker.set_muted(@is_muted)
   @saved.set(@is_muted)
 }
+
+fn catch_up() { @is_muted = @saved.value }
 
 pub live instruments = @sounding.map(note => note.instrument)
 

@@ -3,10 +3,12 @@ import test_tabs { BrowserTab, css, open_tab, wait }
 import ./music/phrases
 import ./sound/speaker { Speaker }
 import ./helpers {
-  FakeSpeaker, heading, lamps_lit, start, start_leading, tiles, tune_for, tune_playing, type_pair,
+  FakeSpeaker, NoOldPages, heading, lamps_lit, start, start_leading, tiles, tune_for, tune_playing,
+  type_pair,
 }
+import ./old_pages { OldPages }
 
-with test_tabs, Speaker = FakeSpeaker {}
+with test_tabs, Speaker = FakeSpeaker {}, OldPages = NoOldPages {}
 
 // The letters that light up on a side's tiles during the next while, with no repeats in a row.
 fn flashes(tab: BrowserTab, side: Str, time: Duration) -> Text {

@@ -2,13 +2,14 @@
 import random
 import test_tabs { BrowserTab, css, wait }
 import ./helpers {
-  FakeSpeaker, answer, band_named, fields, heading, lamps_lit, lead, remark, start, start_big_band,
-  tiles, tune_for, tune_playing,
+  FakeSpeaker, NoOldPages, answer, band_named, fields, heading, lamps_lit, lead, remark, start,
+  start_big_band, tiles, tune_for, tune_playing,
 }
+import ./old_pages { OldPages }
 import ./reader { obey }
 import ./sound/speaker { Speaker }
 
-with test_tabs, Speaker = FakeSpeaker {}
+with test_tabs, Speaker = FakeSpeaker {}, OldPages = NoOldPages {}
 
 type Whim = succeed | blunder | give_up | reload | hear_fanfare
 

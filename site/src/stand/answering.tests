@@ -5,11 +5,12 @@ import ../rules/songbook
 import ../rules/word { pair }
 import ../sound/speaker { Speaker }
 import ../helpers {
-  FakeSpeaker, answer, carry_on_from, fields, heading, lamps_lit, remark, start, start_at,
-  start_big_band, tiles, type_pair,
+  FakeSpeaker, NoOldPages, answer, carry_on_from, fields, heading, lamps_lit, remark, start,
+  start_at, start_big_band, tiles, type_pair,
 }
+import ../old_pages { OldPages }
 
-with test_tabs, Speaker = FakeSpeaker {}
+with test_tabs, Speaker = FakeSpeaker {}, OldPages = NoOldPages {}
 
 test "picking PIN and PINE answers the first call" {
   tab = start()

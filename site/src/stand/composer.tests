@@ -1,13 +1,14 @@
 // Calling in the big band, by the button that comes with a remark.
 import test_tabs { BrowserTab, css, wait }
 import ../helpers {
-  FakeSpeaker, answer, band_named, carry_on_from, fields, heading, lamps_lit, lead, remark, start,
-  start_leading, start_leading_big_band, tiles, tune_for, tune_playing,
+  FakeSpeaker, NoOldPages, answer, band_named, carry_on_from, fields, heading, lamps_lit, lead,
+  remark, start, start_leading, start_leading_big_band, tiles, tune_for, tune_playing,
 }
+import ../old_pages { OldPages }
 import ../rules/word { pair }
 import ../sound/speaker { Speaker }
 
-with test_tabs, Speaker = FakeSpeaker {}
+with test_tabs, Speaker = FakeSpeaker {}, OldPages = NoOldPages {}
 
 const button = "Call in the big band"
 const village_is_playing = "The village band is playing"

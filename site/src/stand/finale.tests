@@ -1,12 +1,13 @@
 import test_tabs { BrowserTab, css, wait }
 import ../helpers {
-  FakeSpeaker, answer, heading, lamps_lit, lead, start, start_leading, tiles, tune_for,
+  FakeSpeaker, NoOldPages, answer, heading, lamps_lit, lead, start, start_leading, tiles, tune_for,
   tune_playing, type_pair,
 }
+import ../old_pages { OldPages }
 import ../sound/mix
 import ../sound/speaker { Speaker }
 
-with test_tabs, Speaker = FakeSpeaker {}
+with test_tabs, Speaker = FakeSpeaker {}, OldPages = NoOldPages {}
 
 // The band answers one call, and then has one lead fail and one work.
 fn finale_of_two() -> BrowserTab {

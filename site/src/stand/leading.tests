@@ -1,12 +1,13 @@
 import test_tabs { css, wait }
 import ../helpers {
-  FakeSpeaker, heading, lamps_lit, lead, remark, start, start_leading, start_leading_big_band,
-  tiles,
+  FakeSpeaker, NoOldPages, heading, lamps_lit, lead, remark, start, start_leading,
+  start_leading_big_band, tiles,
 }
+import ../old_pages { OldPages }
 import ../rules/songbook
 import ../sound/speaker { Speaker }
 
-with test_tabs, Speaker = FakeSpeaker {}
+with test_tabs, Speaker = FakeSpeaker {}, OldPages = NoOldPages {}
 
 test "the band gets the lead after the sixth call" {
   tab = start()

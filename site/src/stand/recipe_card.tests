@@ -2,9 +2,10 @@ import random { Rng }
 import test_tabs { BrowserTab, css }
 import unicode
 import ../helpers {
-  FakeSpeaker, answer, heading, lamps_lit, lead, start, start_at, start_big_band, start_leading,
-  start_leading_big_band, tiles,
+  FakeSpeaker, NoOldPages, answer, heading, lamps_lit, lead, start, start_at, start_big_band,
+  start_leading, start_leading_big_band, tiles,
 }
+import ../old_pages { OldPages }
 import ../reader { obey, working_line }
 import ../rules/band { Band }
 import ../rules/recipe { follow }
@@ -12,7 +13,7 @@ import ../rules/songbook { Songbook }
 import ../rules/word { Pair, pair, spell, word }
 import ../sound/speaker { Speaker }
 
-with test_tabs, Speaker = FakeSpeaker {}
+with test_tabs, Speaker = FakeSpeaker {}, OldPages = NoOldPages {}
 
 const legend = "Dots stand for letters that don't spell a songbook word yet."
 

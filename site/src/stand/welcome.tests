@@ -1,11 +1,12 @@
 import test_tabs { css, open_tab, wait }
 import ../helpers {
-  FakeSpeaker, answer, band_named, carry_on_from, fields, heading, lamps_lit, start, start_big_band,
-  tiles, tune_for, tune_playing, type_pair,
+  FakeSpeaker, NoOldPages, answer, band_named, carry_on_from, fields, heading, lamps_lit, start,
+  start_big_band, tiles, tune_for, tune_playing, type_pair,
 }
+import ../old_pages { OldPages }
 import ../sound/speaker { Speaker }
 
-with test_tabs, Speaker = FakeSpeaker {}
+with test_tabs, Speaker = FakeSpeaker {}, OldPages = NoOldPages {}
 
 test "a fresh tab offers the village band first, and its sheet follows the band that's picked" {
   tab = open_tab("/")
