@@ -1,8 +1,5 @@
 #!/usr/bin/env python3
-"""Listens to what the built page sends to the sound card, which a page test can't hear.
-
-Time is counted in samples that were heard, so a slow machine only makes this take longer.
-"""
+"""Listens to what the built page sends to the sound card, which a page test can't hear."""
 import array
 import cmath
 import json
@@ -12,42 +9,12 @@ import wave
 from pathlib import Path
 
 sys.dont_write_bytecode = True
-from support.chromium import open_tab, wait_for
+from support.chromium import wait_for
+from support.hearing import (
+    AUDIBLE, hear_after, let_pass, open_tab_with_ear, peak, peak_during, visit,
+)
 
-# Samples are 16-bit, as they are in a WAV file.
-AUDIBLE = 3000
 BAR_SECONDS = 8 * 0.115
-
-
-def visit(tab, rate):
-    tab.visit(f"/?rate={rate}")
-    tab.run("ear.ready")
-
-
-def listen(tab, seconds):
-    wait_for("the sound card to run", lambda: tab.run("ear.seconds()") >= seconds)
-    return tab.run("ear.channel(0)"), tab.run("ear.channel(1)")
-
-
-def hear_after(tab, label, seconds):
-    """Both channels of the sound that a click starts, from the block in which it begins."""
-    tab.run("ear.forget()")
-    tab.click(label)
-    wait_for(f"a sound after {label}", lambda: tab.run("ear.skipSilence()"))
-    return listen(tab, seconds)
-
-
-def peak(samples):
-    return max(map(abs, samples))
-
-
-def peak_during(tab, seconds):
-    tab.run("ear.forget()")
-    return max(map(peak, listen(tab, seconds)))
-
-
-def let_pass(tab, seconds):
-    peak_during(tab, seconds)
 
 
 def level(samples, rate, seconds, frequency):
@@ -150,10 +117,7 @@ def a_new_piece_ends_the_one_that_was_playing(tab):
     raise AssertionError("the fanfare should end when the first call begins")
 
 
-with open_tab(os.environ["SITE"]) as tab:
-    tab.send("Page.setBypassCSP", enabled=True)  # The ear's worklet isn't one of the site's files.
-    ear = Path(__file__).with_name("support").joinpath("ear.js").read_text()
-    tab.send("Page.addScriptToEvaluateOnNewDocument", source=f"{{ {ear} }}")
+with open_tab_with_ear(os.environ["SITE"]) as tab:
     the_saucer_and_the_band_are_heard(tab)
     muting_works_before_and_after_the_first_sound(tab)
     muting_lasts_through_a_reload_and_a_new_evening(tab)

@@ -16,6 +16,14 @@ const worklet = `registerProcessor("ear", class extends AudioWorkletProcessor {
 let blocks = []
 let since = 0  // A block from before this time may still be on its way.
 
+// This tells a piece that's silent from one that hasn't begun.
+let piecesBegun = 0
+const { start } = AudioBufferSourceNode.prototype
+AudioBufferSourceNode.prototype.start = function (...when) {
+  piecesBegun += 1
+  start.apply(this, when)
+}
+
 window.ear = {
   ready: context.audioWorklet.addModule(`data:text/javascript,${encodeURI(worklet)}`).then(() => {
     const node = new AudioWorkletNode(context, "ear")
@@ -26,6 +34,7 @@ window.ear = {
 
   forget() {
     blocks = []
+    piecesBegun = 0
     since = context.currentTime
   },
 
@@ -35,6 +44,8 @@ window.ear = {
     blocks = first < 0 ? [] : blocks.slice(first)
     return first >= 0
   },
+
+  piecesBegun: () => piecesBegun,
 
   seconds: () => blocks.length * 128 / context.sampleRate,
 
