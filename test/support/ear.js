@@ -45,6 +45,9 @@ window.ear = {
     return first >= 0
   },
 
+  // As a phone does for a call. The page's next piece wakes it.
+  suspend: () => context.suspend(),
+
   piecesBegun: () => piecesBegun,
 
   seconds: () => blocks.length * 128 / context.sampleRate,

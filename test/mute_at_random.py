@@ -1,0 +1,55 @@
+#!/usr/bin/env python3
+"""Presses Mute at all sorts of moments, in a random order.
+
+Whatever came before, a piece is silent if it begins with Mute on, and otherwise as loud as ever.
+"""
+import os
+import random
+import sys
+
+sys.dont_write_bytecode = True
+from support.chromium import wait_for
+from support.hearing import AUDIBLE, let_pass, listen, open_tab_with_ear, peak, visit
+
+MOMENTS = ["in a note", "in its echo", "in a silence", "in a note that's suspended"]
+
+
+def play_a_letter(tab):
+    tab.type("first", " ")
+    tab.run("ear.forget()")
+    tab.type("first", "p")
+    wait_for("the band to play", lambda: tab.run("ear.piecesBegun()"))
+
+
+def peak_of_a_letter(tab):
+    play_a_letter(tab)
+    return max(map(peak, listen(tab, tab.run("ear.seconds()") + 0.5)))
+
+
+def press_mute(tab, moment, times):
+    play_a_letter(tab)
+    let_pass(tab, {"in its echo": 0.5, "in a silence": 2.0}.get(moment, 0.02))
+    is_suspended = moment.endswith("suspended")
+    if is_suspended:
+        tab.run("ear.suspend()")
+    tab.send("HeapProfiler.collectGarbage")  # The browser may tidy away old pieces at any time.
+    for _ in range(times):
+        tab.click("Mute")
+    if not is_suspended:
+        let_pass(tab, 1.2)  # What was playing ends.
+
+
+with open_tab_with_ear(os.environ["SITE"]) as tab:
+    visit(tab, 44_100)
+    tab.click("Strike up the band")
+    let_pass(tab, 4)
+    usual = peak_of_a_letter(tab)
+    assert usual > AUDIBLE
+
+    rng, wrong = random.Random(0), []
+    for muted_at, unmuted_at in zip(rng.sample(MOMENTS, 4), rng.sample(MOMENTS, 4)):
+        for moment, expected in [(muted_at, 0), (unmuted_at, usual)]:
+            press_mute(tab, moment, times=rng.choice([1, 1, 3]))
+            if (heard := peak_of_a_letter(tab)) != expected:
+                wrong.append(f"after Mute {moment}, the peak was {heard} and not {expected}")
+    assert not wrong, wrong
