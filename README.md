@@ -77,6 +77,8 @@ It's written in Stet, whose pages are experimental, and it has only been tried i
 - If nothing has the focus when a remark appears, the button that plays the pair gets it. Otherwise
   the focus stays where it is. Calling in the big band gives the focus to that button too.
 - Mute lasts as long as its tab, through reloads and starting over. A new tab starts with sound.
+- While Mute is on, nothing that begins is heard, though what was already playing takes a moment to fade.
+  Once it's off, whatever begins is at its full volume from the start.
 - Back and Forward bring up the tab's evening, Mute and typed words as they were last left, and may open
   on the welcome sheet, as a reload does. Other tabs keep their own. The limits have one exception.
 - A saved evening is judged afresh on a reload, and is dropped whole if any of it is refused. So
@@ -200,6 +202,8 @@ Only a bug could break one of these, and the page would then stop what it's doin
 - That sound comes out. test/loudspeaker.py records what the built page sends to Chromium's sound
   card, and checks its pitch and side, Stop, Mute through a reload, and that the longest fanfare begins
   just as its file does.
+- That Mute silences all that begins, and that turning it off brings back all of a note. test/mute.py and
+  test/mute_at_random.py press it in notes, in silences and while the sound is suspended.
 - The accompaniment's length and chords, and the sound's pitch, level and stereo position.
 - That the saucer doesn't keep the player waiting. test/thinking.py times each band's hardest known
   leads, and a reload.

@@ -12,6 +12,7 @@ from support.chromium import wait_for
 from support.hearing import AUDIBLE, let_pass, listen, open_tab_with_ear, peak, visit
 
 MOMENTS = ["in a note", "in its echo", "in a silence", "in a note that's suspended"]
+LETTER_SECONDS = 1.5  # With its echo, and a little to spare.
 
 
 def play_a_letter(tab):
@@ -23,7 +24,7 @@ def play_a_letter(tab):
 
 def peak_of_a_letter(tab):
     play_a_letter(tab)
-    return max(map(peak, listen(tab, tab.run("ear.seconds()") + 0.5)))
+    return max(map(peak, listen(tab, tab.run("ear.seconds()") + LETTER_SECONDS)))
 
 
 def press_mute(tab, moment, times):
@@ -36,7 +37,7 @@ def press_mute(tab, moment, times):
     for _ in range(times):
         tab.click("Mute")
     if not is_suspended:
-        let_pass(tab, 1.2)  # What was playing ends.
+        let_pass(tab, LETTER_SECONDS)
 
 
 with open_tab_with_ear(os.environ["SITE"]) as tab:

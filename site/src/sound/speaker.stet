@@ -34,21 +34,21 @@ pub WebAudio is Speaker {
   }
 }
 
-// A browser allows sound only after a click or a key press, so the master volume and its audio
-// context are made for the first piece.
-var master: GainNode? = none
+// A browser allows sound only after a click or a key press, so this is made for the first piece.
+var audio: AudioContext? = none
 var master_level = 1.0
 
-// The volume of whatever is playing now.
+// The volume of whatever is playing now. Each piece has its own, since a fade stands still while no
+// sound goes through it, and one that pieces shared would be heard at the start of the next.
 var current: GainNode? = none
 
 fn begin(piece: Piece) {
   fade_out()
-  if @master is none and window.supports("AudioContext") { @master = connect() }
-  volume = copy (@master else return)
-  wake(volume.context)
+  if @audio is none and window.supports("AudioContext") { @audio = AudioContext() }
+  context = copy (@audio else return)
+  wake(context)
   recording = await record(piece)
-  @current = start(recording, volume)
+  @current = start(recording, context)
 }
 
 fn fade_out() {
@@ -57,40 +57,37 @@ fn fade_out() {
 
 fn set_level(level: F64) {
   @master_level = level
-  if @master is some(volume) { fade(volume, level) }
-}
-
-fn connect() -> GainNode {
-  context = AudioContext()
-  volume = GainNode(context, gain: @master_level)
-  volume.connect(context.destination)
-  volume
+  if @current is some(fader) { fade(fader, level) }
 }
 
 // A phone suspends its sound for a call, or when the screen is locked.
-action wake(context: BaseAudioContext) {
+action wake(context: AudioContext) {
   overlap if running
 
-  if context.state != :running and context.as<AudioContext>() is some(suspended) {
+  if context.state != :running {
     // If the browser refuses, the game goes on in silence.
-    await suspended.resume() catch _ {}
+    await context.resume() catch _ {}
   }
 }
 
-fn start(recording: Recording, volume: GainNode) -> GainNode {
-  context = volume.context
+fn start(recording: Recording, context: AudioContext) -> GainNode {
   buffer = context.create_buffer(2, recording.left.size, sample_rate)
   buffer.copy_to_channel(Float32Array(recording.left), 0)
   buffer.copy_to_channel(Float32Array(recording.right), 1)
   source = AudioBufferSourceNode(context, buffer: buffer)
-  fader = GainNode(context)
+  fader = GainNode(context, gain: @master_level)
   source.connect(fader)
-  fader.connect(volume)
+  fader.connect(context.destination)
   source.start()
   fader
 }
 
-// A sudden change of volume would click.
+// A sudden change of volume would click, unless the sound is suspended. A fade would then be put
+// off until it woke, and be heard.
 fn fade(node: GainNode, level: F64) {
-  node.gain.set_target_at_time(level, node.context.current_time, 0.03)
+  if node.context.state == :running {
+    node.gain.set_target_at_time(level, node.context.current_time, 0.03)
+  } else {
+    node.gain.set_value_at_time(level, node.context.current_time)
+  }
 }
