@@ -6,13 +6,13 @@ import json
 import os
 import sys
 import wave
-from pathlib import Path
 
 sys.dont_write_bytecode = True
 from support.chromium import wait_for
 from support.hearing import (
     AUDIBLE, hear_after, let_pass, open_tab_with_ear, peak, peak_during, visit,
 )
+from support.player import download_wav, longest_evening
 
 BAR_SECONDS = 8 * 0.115
 
@@ -66,20 +66,8 @@ def muting_lasts_through_a_reload_and_a_new_evening(tab):
     assert peak(left) > AUDIBLE, "a page that was unmuted should be heard after a reload"
 
 
-def longest_evening():
-    """Twelve exchanges of eight-letter words, as the page saves them."""
-    answer = {"first": "STRESSED", "second": "DESSERTS"}
-    leads = [letter + "TAPINGO" for letter in "BCDEFHJKLMRS"]
-    calls = [{"first": lead, "second": lead[::-1]} for lead in leads]
-    entries = [{"call": call, "answer": answer, "band_led": True} for call in calls]
-    return json.dumps({"seed": 1, "calls_left": 0, "entries": entries})
-
-
 def save_wav(tab, rate):
-    tab.click("Save as WAV")
-    path = Path(tab.downloads, "saucer-fanfare.wav")
-    wait_for("the download", lambda: path.exists() and path.stat().st_size)
-    with wave.open(str(path)) as file:
+    with wave.open(str(download_wav(tab))) as file:
         assert (file.getnchannels(), file.getsampwidth(), file.getframerate()) == (2, 2, rate)
         samples = array.array("h", file.readframes(file.getnframes()))
     return samples[0::2], samples[1::2]

@@ -27,9 +27,9 @@ class Refused(Exception):
 
 
 class Tab:
-    def __init__(self, commands, replies, address, downloads):
-        self.commands, self.replies = commands, replies
-        self.address, self.downloads = address, downloads
+    def __init__(self, commands, replies, server, downloads):
+        self.commands, self.replies, self.server = commands, replies, server
+        self.address, self.downloads = f"http://127.0.0.1:{server.server_port}", downloads
         self.unread, self.last_id, self.session = b"", 0, {}
         self.send("Browser.setDownloadBehavior", behavior="allow", downloadPath=downloads)
         target = self.send("Target.createTarget", url="about:blank")
@@ -111,7 +111,32 @@ class Tab:
             self.send("Input.dispatchMouseEvent", type=kind, x=x, y=y, button="left", clickCount=1)
 
 
+class Server(http.server.ThreadingHTTPServer):
+    def __init__(self, site):
+        super().__init__(("127.0.0.1", 0), functools.partial(QuietHandler, directory=site))
+        self.is_answering = threading.Event()
+        self.is_answering.set()
+
+    @contextlib.contextmanager
+    def stalled(self):
+        """Holds back each request until the block ends, or for 30 seconds."""
+        self.is_answering.clear()
+        try:
+            yield
+        finally:
+            self.is_answering.set()
+
+
 class QuietHandler(http.server.SimpleHTTPRequestHandler):
+    def do_GET(self):
+        self.server.is_answering.wait(30)
+        with contextlib.suppress(ConnectionError):  # The page may have given up.
+            super().do_GET()
+
+    def end_headers(self):
+        self.send_header("Cache-Control", "no-cache")  # Or the browser guesses from a file's age.
+        super().end_headers()
+
     def log_message(self, *_):
         pass
 
@@ -153,13 +178,12 @@ def start_chromium(profile):
 
 @contextlib.contextmanager
 def open_tab(site):
-    handler = functools.partial(QuietHandler, directory=site)
-    server = http.server.ThreadingHTTPServer(("127.0.0.1", 0), handler)
+    server = Server(site)
     threading.Thread(target=server.serve_forever, daemon=True).start()
     with tempfile.TemporaryDirectory(ignore_cleanup_errors=True) as folder:
         process, commands, replies = start_chromium(f"{folder}/profile")
         try:
-            yield Tab(commands, replies, f"http://127.0.0.1:{server.server_port}", folder)
+            yield Tab(commands, replies, server, folder)
         finally:
             commands.close()  # Chromium ends when its pipe does.
             with contextlib.suppress(subprocess.TimeoutExpired):

@@ -1,4 +1,7 @@
 """Moves of the game that the scripts share."""
+import json
+from pathlib import Path
+
 from .chromium import wait_for
 
 
@@ -24,3 +27,25 @@ def start_leading(tab):
     play(tab, "PIN PINE")
     tab.click("Next call")
     tab.click("Skip to leading")
+
+
+def longest_evening():
+    """Twelve exchanges of eight-letter words, as the page saves them."""
+    answer = {"first": "STRESSED", "second": "DESSERTS"}
+    leads = [letter + "TAPINGO" for letter in "BCDEFHJKLMRS"]
+    calls = [{"first": lead, "second": lead[::-1]} for lead in leads]
+    entries = [{"call": call, "answer": answer, "band_led": True} for call in calls]
+    return json.dumps({"seed": 1, "calls_left": 0, "entries": entries})
+
+
+def download_wav(tab):
+    path = Path(tab.downloads, "saucer-fanfare.wav")
+    path.unlink(missing_ok=True)
+    tab.click("Save as WAV")
+    wait_for("the download", lambda: path.exists() and path.stat().st_size)
+    return path
+
+
+def begin_fanfare(tab, label="Play the fanfare"):
+    tab.click(label)
+    wait_for("the fanfare", lambda: tab.texts("button.primary") == ["Stop"])
