@@ -38,14 +38,12 @@ def longest_evening():
     return json.dumps({"seed": 1, "calls_left": 0, "entries": entries})
 
 
-def download_wav(tab):
+def wait_for_wav(tab):
     path = Path(tab.downloads, "saucer-fanfare.wav")
-    path.unlink(missing_ok=True)
-    tab.click("Save as WAV")
     wait_for("the download", lambda: path.exists() and path.stat().st_size)
     return path
 
 
-def begin_fanfare(tab, label="Play the fanfare"):
-    tab.click(label)
-    wait_for("the fanfare", lambda: tab.texts("button.primary") == ["Stop"])
+def download_wav(tab):
+    tab.click("Save as WAV")
+    return wait_for_wav(tab)
