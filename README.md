@@ -81,6 +81,9 @@ It's written in Stet, whose pages are experimental, and it has only been tried i
   Once it's off, whatever begins is at its full volume from the start.
 - Back and Forward bring up the tab's evening, Mute and typed words as they were last left, and may open
   on the welcome sheet, as a reload does. Other tabs keep their own. The limits have one exception.
+- Once the page has opened, a lead, a fanfare or a WAV file waits two seconds at most on the connection.
+  They're made in a worker, which has to fetch its script. If none is ready by then, the page does the
+  work itself, and may stand still for about half a second.
 - A saved evening is judged afresh on a reload, and is dropped whole if any of it is refused. So
   removing a word or changing the saucer's calls can end an evening that's under way. Any change to the
   songbook changes the big band's calls.
@@ -206,7 +209,7 @@ Only a bug could break one of these, and the page would then stop what it's doin
   test/mute_at_random.py press it in notes, in silences and while the sound is suspended.
 - The accompaniment's length and chords, and the sound's pitch, level and stereo position.
 - That the saucer doesn't keep the player waiting. test/thinking.py times each band's hardest known
-  leads, and a reload.
+  leads, and a reload. test/stalled.py times leads, fanfares and files while the server doesn't answer.
 - Everything on the page: its controls, tiles, lamps and score, picking a band, calling in the big
   band, and that typed words last until their turn ends. So is its layout, in windows down to 320 by
   256, the width of a dot, that a sheet opens at its heading, and where the focus is after a lead that
@@ -223,6 +226,7 @@ Only a bug could break one of these, and the page would then stop what it's doin
 | music/ | Turns words into notes, and exchanges into a march |
 | sound/ | Turns notes into samples, and sends them to the loudspeaker or a file |
 | game.stet, draft.stet, playback.stet | The page's state |
+| background.stet | Runs long work in a worker, or without one if that's slow to come |
 | old_pages.stet | Has the browser drop the old pages that it keeps for Back |
 | scene/, stand/, score.stet | The picture, the controls and the written score |
 

@@ -1,5 +1,7 @@
 import icons { Icon }
+import worker
 import widgets/dialog
+import ./background
 import ./game
 import ./old_pages { Broadcast, OldPages }
 import ./scene/scene { Scene }
@@ -13,6 +15,9 @@ import ./stand/outcome { Passed, Understood }
 import ./stand/welcome { Welcome }
 
 with Speaker = WebAudio {}, OldPages = Broadcast {}
+
+// Any other use of a worker could wait on the connection for ever.
+claim never uses worker.Workers except [background.run]
 
 task drop_old_pages { OldPages.drop_all() }
 

@@ -1,6 +1,6 @@
 // Where the evening has got to, and everything that the player can do to move it on.
 import storage
-import worker
+import ./background
 import ./draft
 import ./music/fanfare { fanfare, turn_at }
 import ./music/note { Half }
@@ -243,8 +243,7 @@ fn lead(pair: Pair) {
 // A long lead can have a thousand recipes to try on every listed word, so a worker does that.
 fn think_about(pair: Pair) -> Reply {
   (band, heard, choice) = (@evening.band, @evening.words_heard(), new_seed())
-  await worker.run(() => saucer.reply_to(pair, band, songbook.built_in(), heard, choice))
-    else saucer.reply_to(pair, band, @book, heard, choice)
+  await background.run(() => saucer.reply_to(pair, band, songbook.built_in(), heard, choice))
 }
 
 fn imitate(exchange: Exchange) {

@@ -1,6 +1,6 @@
 // The loudspeaker. It's a port, so that a page test can listen in without a real browser.
 import browser
-import worker
+import ../background
 import ../music/note { Piece }
 import ./mix { Recording, sample_rate }
 
@@ -16,7 +16,7 @@ const longest_quick_piece = 6s
 
 pub fn record(piece: Piece) -> Recording {
   if piece.duration() <= longest_quick_piece { return mix.record(piece) }
-  await worker.run(() => mix.record(piece)) else mix.record(piece)
+  await background.run(() => mix.record(piece))
 }
 
 pub data WebAudio {}
