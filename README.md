@@ -76,6 +76,9 @@ It's written in Stet, whose pages are experimental, and it has only been tried i
   the answer is an echo, is unlisted or is backward.
 - If nothing has the focus when a remark appears, the button that plays the pair gets it. Otherwise
   the focus stays where it is. Calling in the big band gives the focus to that button too.
+- After an answer that counts, a pass or a reply, the sheet's heading is announced to a screen reader, once,
+  and the focus goes to the button that carries on. A remark is announced too. If a turn ends behind the
+  Start over dialog, that's announced when the dialog closes.
 - Mute lasts as long as its tab, through reloads and starting over. A new tab starts with sound.
 - While Mute is on, nothing that begins is heard, though what was already playing takes a moment to fade.
   Once it's off, whatever begins is at its full volume from the start.
@@ -102,7 +105,7 @@ It's written in Stet, whose pages are experimental, and it has only been tried i
   which would outlast the tab, and mix up the evenings of a tab and its duplicate.
 - The songbook's 5,700 or so words are written by hand, so it refuses some good ones, such as SHOULD
   and BEFORE.
-- The sound has been measured, and not judged by ear.
+- The sound has been measured, and not judged by ear. No real screen reader has been tried.
 
 ## What's proved
 
@@ -214,6 +217,7 @@ Only a bug could break one of these, and the page would then stop what it's doin
   band, and that typed words last until their turn ends. So is its layout, in windows down to 320 by
   256, the width of a dot, that a sheet opens at its heading, and where the focus is after a lead that
   gets no reply.
+- That each ending of a turn is put in a status region, once.
 - Back and Forward, on the built page. test/back_button.py takes set routes, test/wandering.py takes
   random ones, and test/kept_pages.py has the browser wake an old page that it was asked to drop.
 - That an evening in the first version's format still opens, as a village evening.

@@ -11,7 +11,7 @@ import ./sound/speaker { Speaker, WebAudio }
 import ./stand/answering { Answering }
 import ./stand/finale { Finale, ask_to_start_over }
 import ./stand/leading { Leading }
-import ./stand/outcome { Passed, Understood }
+import ./stand/outcome { Announcer, Passed, Understood }
 import ./stand/welcome { Welcome }
 
 with Speaker = WebAudio {}, OldPages = Broadcast {}
@@ -54,6 +54,7 @@ view Page() {
       <Sheet/>
       <dialog.ConfirmDialog/>
     </section>
+    <Announcer/>
   </main>
 }
 

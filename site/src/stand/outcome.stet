@@ -1,4 +1,5 @@
 // The music stand once a turn is over.
+import page
 import ../game
 import ../rules/call { Exchange }
 import ../rules/evening { Turn }
@@ -10,11 +11,9 @@ import ./recipe_card { RecipeCard }
 pub view Understood(turn: Turn) {
   <Heading>
     <p class="eyebrow">"Lamp {game.evening.turns.size} is lit"</p>
+    <h2>{understood_heading(turn)}</h2>
     if turn.leader == :saucer {
-      <h2>"The saucer understands!"</h2>
       <p>{wording.understood_text(turn.exchange.call, turn.exchange.answer)}</p>
-    } else {
-      <h2>"The saucer replies {turn.exchange.answer.text()}"</h2>
     }
   </Heading>
   <RecipeCard exchange={turn.exchange} leader={turn.leader}/>
@@ -24,10 +23,47 @@ pub view Understood(turn: Turn) {
 pub view Passed(solution: Exchange) {
   <Heading>
     <p class="eyebrow">"No lamp this time"</p>
-    <h2>"One answer was {solution.answer.text()}"</h2>
+    <h2>{passed_heading(solution)}</h2>
   </Heading>
   <RecipeCard exchange={solution} leader={:saucer}/>
   <Onward/>
+}
+
+fn understood_heading(turn: Turn) -> Text {
+  match turn.leader {
+    :saucer => "The saucer understands!"
+    :band => "The saucer replies {turn.exchange.answer.text()}"
+  }
+}
+
+fn passed_heading(solution: Exchange) -> Text { "One answer was {solution.answer.text()}" }
+
+// Tells a screen reader how a turn ended, since the focus goes past the heading to a button. It's
+// always on the page, because a status region that appears along with its text may not be read.
+pub view Announcer() {
+  var announcement = ""
+
+  task announce {
+    restart on game.phase, game.remark
+
+    @announcement = ""
+
+    // Nothing behind a dialog is read, so a remark's own region goes unheard too.
+    was_covered = page.exists("dialog[open]")
+    while page.exists("dialog[open]") {
+      await Window.wait_for_match("dialog[open]")
+      await sleep(250ms)  // The screen reader has to find this region again before it changes.
+    }
+
+    @announcement = match game.phase {
+      :understood(turn) => understood_heading(turn)
+      :passed(solution) => passed_heading(solution)
+      :composing if was_covered => game.remark?.text else ""
+      else => ""
+    }
+  }
+
+  <p class="sr-only" role="status">{@announcement}</p>
 }
 
 view Onward() {
