@@ -166,3 +166,17 @@ test "the big band's saucer admits it when it has no reply" {
       + "pair in the songbook changes that way."
   expect lamps_lit(tab) == 1
 }
+
+test "a reply that leaves its word as it was says so, and another reply doesn't" {
+  tab = start_leading_big_band()
+  lead(tab, "shout", "south")
+  reply = tiles(tab, "saucer")
+  kept = reply.cut(' ').0
+  expect kept is "AH" | "EH" | "OH" and lamps_lit(tab) == 2
+  expect heading(tab) == "The saucer replies {kept} → {kept}"
+  expect tab.texts(css("h2 + p"))
+    == ["The recipe for SHOUT → SOUTH leaves {kept} as it was, and that counts."]
+  tab.click("Lead again")
+  lead(tab, "cat", "dog")
+  expect heading(tab) == "The saucer replies CATS → DOGS" and tab.count(css("h2 + p")) == 0
+}
