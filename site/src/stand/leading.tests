@@ -1,10 +1,13 @@
+import random
 import test_tabs { css, wait }
 import ../helpers {
   FakeSpeaker, NoOldPages, heading, lamps_lit, lead, remark, start, start_leading,
   start_leading_big_band, tiles,
 }
 import ../old_pages { OldPages }
+import ../rules/saucer { reply_to }
 import ../rules/songbook
+import ../rules/word { Pair, spell, word }
 import ../sound/speaker { Speaker }
 
 with test_tabs, Speaker = FakeSpeaker {}, OldPages = NoOldPages {}
@@ -179,4 +182,34 @@ test "a reply that leaves its word as it was says so, and another reply doesn't"
   tab.click("Lead again")
   lead(tab, "cat", "dog")
   expect heading(tab) == "The saucer replies CATS → DOGS" and tab.count(css("h2 + p")) == 0
+}
+
+// Draws leads that move one letter, until one gets the kind of reply that's asked for.
+fn draw_lead(seed: Int, reply_changes: Bool) -> Pair {
+  var rng = random.new(seed)
+  book = songbook.built_in()
+  loop {
+    var first = word("ABEHSU")
+    rng.shuffle(edit first)
+    var second = copy first
+    moved = second.remove(rng.below(3))
+    second.insert(3 + rng.below(3), moved)
+    drawn = Pair { first, second }
+    if reply_to(drawn, :big, book, [], 0) is :imitation(exchange)
+        and (exchange.answer.first != exchange.answer.second) == reply_changes {
+      return drawn
+    }
+  }
+}
+
+test "whatever the saucer replies, the sheet has a line about it just when its word is unchanged" {
+  set_time_limit(2m)
+  changes = each(true, false)
+  drawn = draw_lead(each(0..3), changes)
+  tab = start_leading_big_band()
+  lead(tab, spell(drawn.first), spell(drawn.second))
+  reply = tiles(tab, "saucer")
+  line = "The recipe for {drawn.text()} leaves {reply.cut(' ').0} as it was, and that counts."
+  expect lamps_lit(tab) == 2
+  expect tab.texts(css("h2 + p")) == if changes { [] } else { [line] }
 }
