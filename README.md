@@ -49,6 +49,7 @@ It's written in Stet, whose pages are experimental, and it has only been tried i
   BOLT → BLOT, and the sheet says that the recipe left it alone.
 - The saucer replies only with a pair that counts, and reveals the recipe. If there's none, it says so.
   If that's because a village lead loses a letter, it adds that the big band can drop and replace them.
+  A reply that leaves its word as it was, such as AH → AH, gets the same line that a player's answer does.
 - The big band's **calls** are TAPE → TAP, and then five from the whole songbook: a replacement, a drop
   and three of two steps. Each has listed words of three to six letters, and loses a letter. None merely
   drops a final S, and no word is in two of them. A call of two steps is found by way of a listed word,

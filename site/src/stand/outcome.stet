@@ -12,7 +12,7 @@ pub view Understood(turn: Turn) {
   <Heading>
     <p class="eyebrow">"Lamp {game.evening.turns.size} is lit"</p>
     <h2>{understood_heading(turn)}</h2>
-    if turn.leader == :saucer {
+    if turn.leader == :saucer or turn.exchange.answer.first == turn.exchange.answer.second {
       <p>{wording.understood_text(turn.exchange.call, turn.exchange.answer)}</p>
     }
   </Heading>
