@@ -1,7 +1,7 @@
 import test_tabs { css, open_tab, wait }
 import ./helpers {
-  FakeSpeaker, NoOldPages, answer, band_named, carry_on_from, heading, lamps_lit, lead, start,
-  start_leading,
+  FakeSpeaker, NoOldPages, answer, band_named, carry_on_from, fields, heading, lamps_lit, lead,
+  start, start_leading, type_pair,
 }
 import ./old_pages { OldPages }
 
@@ -93,4 +93,60 @@ test "the browser's own audio plays, mutes and stops without an error" with test
   expect tab.count(css(".playing")) > 0
   tab.click("Stop")
   expect tab.is_visible("Play it again") and tab.browser_messages().is_empty()
+}
+
+test "an evening that called in the big band opens as it was saved, and is saved the same again"
+    with test_tabs, Speaker = FakeSpeaker {} {
+  entries = [
+    `{"call":{"first":"TAP","second":"TAPE"},"answer":{"first":"PIN","second":"PINE"},"band_led":false}`,
+    `{"call":{"first":"EARTH","second":"HEART"},"answer":{"first":"PEARS","second":"SPEAR"},"band_led":true}`,
+    `{"call":{"first":"SING","second":"SANG"},"answer":{"first":"RING","second":"RANG"},"band_led":true}`,
+  ]
+  saved = `{"seed":1,"calls_left":0,"entries":[`
+    + entries.join(",")
+    + `],"band":"village","called_in_after":2}`
+  tab = carry_on_from(saved)
+  expect band_named(tab) == "The big band is playing" and lamps_lit(tab) == 3
+  expect tab.stored(:session, "evening") == saved
+
+  tab.click("Play the fanfare")
+  expect tab.texts(css("ol small")) == [
+    "Add E at the end",
+    "Swap the first and second-last letters, then swap the second and third letters, then reverse the word",
+    "Change the I in second place to A",
+  ]
+  tab.click("Save as WAV")
+  wait(1s)
+  expect tab.downloads().map(file => file.body.size) == [2_917_700]
+}
+
+test "the typed words and Mute are saved in the form that they always were"
+    with test_tabs, Speaker = FakeSpeaker {} {
+  words = `{"first":"pin","second":"pi"}`
+  tab = start()
+  type_pair(tab, "pin", "pi")
+  tab.click("Mute")
+  expect tab.stored(:session, "draft") == words and tab.stored(:session, "muted") == "true"
+
+  other = open_tab("/")
+  other.store(:session, "draft", words, is_heard: false)
+  other.store(:session, "muted", "true", is_heard: false)
+  other.reload()
+  expect other.attribute("Mute", "aria-pressed") == "true"
+  other.click("Strike up the band")
+  expect fields(other) == ("pin", "pi")
+}
+
+test "the typed words, Mute and the evening go on working when storage is full"
+    with test_tabs, Speaker = FakeSpeaker {} {
+  tab = start()
+  tab.set_storage_full(true)
+  type_pair(tab, "pine", "pin")
+  tab.click("Switch the words")
+  tab.click("Mute")
+  expect fields(tab) == ("pin", "pine") and Speaker.is_muted
+  tab.click("Play my answer")
+  wait(3s)
+  tab.click("Next call")
+  expect fields(tab) == ("", "") and lamps_lit(tab) == 1
 }

@@ -86,3 +86,27 @@ test "the big band is dealt the calls that it always was" {
   lines = seeds.flat_map(seed => calls(seed, book).map(dealt => dealt.text()))
   expect codec.hex(sha256.sha256(lines.join("\n"))[..8]) == "2ef188ad0c060159"
 }
+
+// A reload deals the cards again too, so a change would swap them under a player's hands.
+test "the big band is dealt the cards that it always was" {
+  set_time_limit(3m)
+  book = songbook.built_in()
+  var dealt = List<(Pair, Int)>()
+  for seed in 0..8 {
+    for at, pair in calls(seed, book) { dealt.push((pair, hand_seed(seed, 6 - at))) }
+  }
+
+  // These have a dull answer. Some of their hands share cards, some are short and some keep it.
+  for text in [
+    "TIMERS TIGERS", "TARTS PARKS", "BREAKS TREADS", "MUGS SUMS", "MASS MESS", "MOVES CORES",
+  ] {
+    for seed in 0..12 { dealt.push((word.pair(text), seed)) }
+  }
+
+  lines = dealt.map(((pair, seed)) => {
+    hand = hand_for(Call(pair, :big), book, seed)
+    "{hand.solution.text()}: {hand.cards.map(card => spell(card)).join(" ")}"
+  })
+
+  expect codec.hex(sha256.sha256(lines.join("\n"))[..8]) == "4512f3718b077481"
+}

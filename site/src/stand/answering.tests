@@ -5,7 +5,7 @@ import ../rules/songbook
 import ../rules/word { pair }
 import ../sound/speaker { Speaker }
 import ../helpers {
-  FakeSpeaker, NoOldPages, answer, carry_on_from, fields, heading, lamps_lit, remark, start,
+  FakeSpeaker, NoOldPages, answer, carry_on_from, fields, heading, lamps_lit, lead, remark, start,
   start_at, start_big_band, tiles, type_pair,
 }
 import ../old_pages { OldPages }
@@ -199,4 +199,88 @@ test "TIMER and TIGER aren't both dealt for TIMERS → TIGERS, but they count if
   expect not (cards.has("TIMER") and cards.has("TIGER"))
   answer(tab, "timer", "tiger")
   expect heading(tab) == "The saucer understands!" and lamps_lit(tab) == 1
+}
+
+test "a saved evening is dealt the call, the cards and the hint that it always was" {
+  (seed, calls_left, call, cards, first) = each(
+    (7, 3, "GOAT → POT", "GAIT PER AGAIN PAL GEAR GALA PAIN GAIN GRAY PIT PRY PIN", "GRAY"),
+    (
+      4819,
+      5,
+      "TIMERS → TIGERS",
+      "GOOSE MOOSE MAIN GATED FROG DRAM GUST MATED DRAG FROM GAIN MUST",
+      "MAIN",
+    ),
+    (33786988, 2, "PENS → SEWS", "PINK SOLD PLAN PAN SALE SEW POND SAW SILK SLAW PANE PEN", "PAN"),
+  )
+  tab = carry_on_from(
+    `{"seed":` + "{seed}" + `,"calls_left":` + "{calls_left}" + `,"entries":[],"band":"big"}`
+  )
+  expect heading(tab) == "The saucer plays {call}" and tab.is_visible("Call {7 - calls_left} of 6")
+  expect tab.texts(css(".cards button")).join(" ") == cards
+  tab.click("Hint")
+  expect tab.has_text(css(".hint"), "Try starting from {first}.")
+}
+
+test "GOAT → POT has a hint of two steps, and its cards hide a miss beside an answer" {
+  tab = carry_on_from(`{"seed":7,"calls_left":3,"entries":[],"band":"big"}`)
+  tab.click("Hint")
+  expect tab.texts(css(".hint")) == [
+    "Hint: drop the A in third place, then change the G at the front to P. Try starting from GRAY.",
+  ]
+  answer(tab, "gait", "pit")
+  expect remark(tab).starts_with("Not quite.") and lamps_lit(tab) == 0
+  answer(tab, "gear", "per")
+  expect heading(tab) == "The saucer understands!" and lamps_lit(tab) == 1
+}
+
+test "the first word's fault is the one that's named, and only a pair that's played puzzles" {
+  (first, second, expected, is_puzzled) = each(
+    ("TROMBONES", "", "The band runs out of breath after 8 letters.", false),
+    ("", "P1N", "The band needs two words: one to start from, and what it turns into.", false),
+    ("TROMBONES!", "PIN", "The band can only play the letters A to Z.", false),
+    ("ZORP", "ZORPE", "ZORP isn't in the band's songbook. Try another word.", true),
+  )
+  tab = start()
+  answer(tab, first, second)
+  expect remark(tab) == expected and (tab.count(css(".craft.puzzled")) == 1) == is_puzzled
+}
+
+test "a saucer that a miss has puzzled stays so through a pass, until the next call" {
+  (second, is_puzzled) = each(("peal", true), ("", false))
+  tab = start()
+  answer(tab, "pal", second)
+  tab.click("Pass")
+  expect (tab.count(css(".craft.puzzled")) == 1) == is_puzzled
+  tab.click("Next call")
+  expect tab.count(css(".craft.waiting")) == 1 and remark(tab) == ""
+}
+
+test "a hint outlasts a miss, but not a reload or starting over" {
+  tab = start()
+  tab.click("Hint")
+  answer(tab, "pal", "peal")
+  expect tab.count(css(".hint")) == 1
+  tab.reload()
+  tab.click("Strike up the band")
+  expect tab.count(css(".hint")) == 0
+
+  tab.click("Hint")
+  tab.click("Start over")
+  tab.click("Strike up the band")
+  expect tab.count(css(".hint")) == 0 and remark(tab) == "" and fields(tab) == ("", "")
+}
+
+test "the calls after the first can be skipped, and then a call that was passed can be led" {
+  tab = start()
+  expect not tab.is_visible("Skip to leading")
+  tab.click("Pass")
+  tab.click("Next call")
+  tab.click("Skip to leading")
+  tab.reload()
+  expect tab.count(css("fieldset")) == 0
+  tab.click("Carry on where you left off")
+  expect not tab.is_visible("Play the fanfare")
+  lead(tab, "tap", "tape")
+  expect heading(tab).starts_with("The saucer replies") and lamps_lit(tab) == 1
 }
