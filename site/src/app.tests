@@ -41,7 +41,7 @@ test "a reload keeps the call, its cards and the lamps" with test_tabs, Speaker 
   expect heading(tab) == call and tab.texts(css(".cards button")) == cards
 }
 
-test "a reload keeps the band's leads, and another tab has its own evening"
+test "a reload keeps the player's leads, and another tab has its own evening"
     with test_tabs, Speaker = FakeSpeaker {} {
   tab = start_leading()
   lead(tab, "zorp", "zorpy")

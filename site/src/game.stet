@@ -21,7 +21,7 @@ pub type Phase =
   | composing
   | listening  // The band is playing the player's pair, and the saucer has yet to react.
   | understood(Turn)
-  | passed(Exchange)  // The band gave up on a call, and is shown an answer.
+  | passed(Exchange)  // The player gave up on a call, and is shown an answer.
   | finale
 
 // Why the last pair didn't light a lamp.
@@ -92,7 +92,7 @@ pub fn pair_of(side: Side) -> Pair {
     :understood(turn) => turn.pair_of(side)
     :passed(shown) => Turn { leader: :saucer, exchange: shown }.pair_of(side)
     :finale => @evening.turns[@fanfare_turn else @evening.turns.size - 1].pair_of(side)
-    else => if side == :band { draft.sketch } else { @evening.calls.first() else word.blank_pair }
+    else => if side == :player { draft.sketch } else { @evening.calls.first() else word.blank_pair }
   }
 }
 
@@ -137,7 +137,7 @@ pub fn pass() {
   @evening.pass(1)
   draft.clear()
   @phase = :passed(shown)
-  playback.play(phrases.pair(shown.answer, :band))
+  playback.play(phrases.pair(shown.answer, :player))
 }
 
 pub fn skip_to_leading() {
@@ -181,7 +181,7 @@ pub action submit() {
     return
   }
 
-  if @evening.leader() == :band { await lead(pair) } else { await answer(pair) }
+  if @evening.leader() == :player { await lead(pair) } else { await answer(pair) }
 }
 
 pub fn lead_with(pair: Pair) {
@@ -200,7 +200,7 @@ pub fn call_in_big_band() {
 fn start_playing(pair: Pair) -> Duration {
   @remark = none
   @phase = :listening
-  tune = phrases.pair(pair, :band)
+  tune = phrases.pair(pair, :player)
   playback.play(tune)
   tune.duration()
 }
@@ -249,7 +249,7 @@ fn think_about(pair: Pair) -> Reply {
 fn imitate(exchange: Exchange) {
   @evening.add_lead(exchange) catch refusal { return puzzle_over(wording.refusal_text(refusal)) }
   draft.clear()
-  @phase = :understood(Turn { leader: :band, exchange })
+  @phase = :understood(Turn { leader: :player, exchange })
   playback.play(phrases.pair(exchange.answer, :saucer).then(phrases.cheer()))
 }
 

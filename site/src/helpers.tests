@@ -42,7 +42,7 @@ pub fn tune_for(side: Str, words: Str) -> List<Text> {
   trumpet_pitches = [56, 58, 60, 63, 65, 68, 70, 72, 75, 77, 80]
   words.words().list().flat_map(text => word(text)).map(letter => {
     pitch = trumpet_pitches[melody.degree_of(letter)]
-    if side == "band" { "trumpet {pitch}" } else { "trombone {pitch - 12}" }
+    if side == "player" { "trumpet {pitch}" } else { "trombone {pitch - 12}" }
   })
 }
 

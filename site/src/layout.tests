@@ -171,9 +171,9 @@ test "a dot in a working is as wide as a letter, in both bands" {
   lead(tab, "hit", "shift")
 
   // The first line is HIT and four characters, and the second is four dots and SHIFT.
-  letters = tab.bounding_box(css("li:first-child > .working.band span:first-child")).width
-  dots = tab.bounding_box(css("li:last-child > .working.band span:first-child")).width
-  expect tab.texts(css("li:last-child > .working.band span")) == ["····", "SHIFT"]
+  letters = tab.bounding_box(css("li:first-child > .working.player span:first-child")).width
+  dots = tab.bounding_box(css("li:last-child > .working.player span:first-child")).width
+  expect tab.texts(css("li:last-child > .working.player span")) == ["····", "SHIFT"]
   expect (dots / 4.0 - letters / 3.0).abs() < 0.5
 }
 

@@ -36,18 +36,18 @@ test "the band plays a card that's picked, and a letter that's typed" {
   tab = start()
   tab.click("PIN")
   expect tab.count(css(".playing")) == 2 and tab.count(css(".playing.for-saucer")) == 0
-  expect flashes(tab, "band", 2s) == "PIN"
+  expect flashes(tab, "player", 2s) == "PIN"
   tab.type("Second word", "s")
-  expect flashes(tab, "band", 1s) == "S"
+  expect flashes(tab, "player", 1s) == "S"
   tab.type("Second word", "")
-  expect flashes(tab, "band", 1s) == ""
+  expect flashes(tab, "player", 1s) == ""
 }
 
 test "the saucer reacts once it has heard the whole answer" {
   tab = start()
   type_pair(tab, "pin", "pine")
   tab.press_in("Second word", "enter")
-  expect flashes(tab, "band", 2s) == "PINPINE" and lamps_lit(tab) == 0
+  expect flashes(tab, "player", 2s) == "PINPINE" and lamps_lit(tab) == 0
   wait(500ms)
   expect heading(tab) == "The saucer understands!" and lamps_lit(tab) == 1
 }
@@ -78,7 +78,7 @@ test "the band plays the player's answer, and then cheers or shrugs" {
   tab = start()
   type_pair(tab, first, second)
   tab.click("Play my answer")
-  expect tune_playing(Speaker.playing) == tune_for("band", "{first} {second}")
+  expect tune_playing(Speaker.playing) == tune_for("player", "{first} {second}")
   wait(3s)
   expect Speaker.playing == reaction
 }
@@ -86,7 +86,7 @@ test "the band plays the player's answer, and then cheers or shrugs" {
 test "the band plays the answer to a call that's passed, and then the next call" {
   tab = start()
   tab.click("Pass")
-  expect tune_playing(Speaker.playing) == tune_for("band", "PIN PINE")
+  expect tune_playing(Speaker.playing) == tune_for("player", "PIN PINE")
   tab.click("Next call")
   expect tiles(tab, "saucer") != "TAP TAPE"
   expect tune_playing(Speaker.playing) == tune_for("saucer", tiles(tab, "saucer"))
@@ -98,7 +98,7 @@ test "the band plays the player's lead, and then the saucer's own reply" {
   // The reply can't have the lead's tune, since no listed word is five of the same note.
   type_pair(tab, "qqqqq", "qqqqqy")
   tab.click("Play it to the saucer")
-  expect tune_playing(Speaker.playing) == tune_for("band", "QQQQQ QQQQQY")
+  expect tune_playing(Speaker.playing) == tune_for("player", "QQQQQ QQQQQY")
   wait(3s)
   reply = tiles(tab, "saucer")
   expect heading(tab) == "The saucer replies {reply.replace(" ", " → ")}"

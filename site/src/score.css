@@ -22,7 +22,7 @@ svg.current { background-color: #2a2658 }
 .blank p { margin: 66px 0 0; color: #b9b3e0; font-size: 0.8rem; line-height: 1 }
 
 .saucer { color: var(--glow) }
-.band { color: var(--brass) }
+.player { color: var(--brass) }
 text { fill: currentColor; font: 700 12px var(--font-letters); text-anchor: middle }
 text.long { font-size: 10.5px }
 .barline { stroke: #4a4578 }

@@ -35,7 +35,7 @@ fn answer_from_hint(tab: BrowserTab, edit model: Model) {
   answer(tab, first, second)
   model.calls_left -= 1
   model.typed = ("", "")
-  model.lamps.push(Lamp { leader: "saucer", call, follower: "band", answer: "{first} {second}" })
+  model.lamps.push(Lamp { leader: "saucer", call, follower: "player", answer: "{first} {second}" })
   tab.click(css("button.primary"))
 }
 
@@ -51,7 +51,7 @@ fn lead_with(tab: BrowserTab, edit model: Model, call: Str) {
   reply = tiles(tab, "saucer")
   expect reply != call and tune_playing(Speaker.playing) == tune_for("saucer", reply)
   model.typed = ("", "")
-  model.lamps.push(Lamp { leader: "band", call, follower: "saucer", answer: reply })
+  model.lamps.push(Lamp { leader: "player", call, follower: "saucer", answer: reply })
   tab.click("Lead again")
 }
 
@@ -80,9 +80,9 @@ fn expect_to_match(tab: BrowserTab, model: Model) {
   expect fields(tab) == model.typed
   expect tab.texts(css("#score text")).join(" ")
     == model.lamps.map(lamp => "{lamp.call} {lamp.answer}").join(" ")
-  expect tab.texts(css("#score text.band")).join(" ")
+  expect tab.texts(css("#score text.player")).join(" ")
     == model.lamps
-      .map(lamp => if lamp.leader == "band" { copy lamp.call } else { copy lamp.answer })
+      .map(lamp => if lamp.leader == "player" { copy lamp.call } else { copy lamp.answer })
       .join(" ")
   expect tab.is_visible(
     if model.calls_left > 0 { "Call {7 - model.calls_left} of 6" } else { "Your lead" }

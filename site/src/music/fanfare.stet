@@ -12,7 +12,7 @@ const ticks_per_turn = bars_per_turn * ticks_per_bar
 // Whether the notes are the leader's call, and then the other side's answer.
 spec fn tells(notes: [Note], turn: Turn, start: Int) -> Bool {
   (call, answer) = (turn.exchange.call, turn.exchange.answer)
-  follower: Side = if turn.leader == :band { :saucer } else { :band }
+  follower: Side = if turn.leader == :player { :saucer } else { :player }
   call_size = call.first.size + call.second.size
   notes.size >= call_size
     and spells_pair(notes[..call_size], call, turn.leader, start)

@@ -13,7 +13,7 @@ fn turn(leader: Side, call: Str, answer: Str) -> Turn {
 }
 
 fn two_turns() -> List<Turn> {
-  [turn(:saucer, "TAP TAPE", "PIN PINE"), turn(:band, "ON NO", "TOP OTP")]
+  [turn(:saucer, "TAP TAPE", "PIN PINE"), turn(:player, "ON NO", "TOP OTP")]
 }
 
 test "the fanfare plays every exchange in order, with each side on its own instrument" {
@@ -35,7 +35,7 @@ test "a fanfare of any length has each exchange's own tune in its own four bars"
   // No two of these have the same tune, since they differ in size or in their first letter.
   turns = List.filled_by(count, at => {
     first = "DROT"[at % 4..at % 4 + 1] + "A".repeat(1 + at / 4)
-    turn(if at < 5 { :saucer } else { :band }, "{first} {first}E", "{first}N {first}NE")
+    turn(if at < 5 { :saucer } else { :player }, "{first} {first}E", "{first}N {first}NE")
   })
 
   piece = fanfare(turns)

@@ -41,8 +41,8 @@ const rhythms: List<List<Int>> = [
 pub spec fn sounds(note: Note, letter: Letter, side: Side, half: Half, index: Int) -> Bool {
   note.spot is some(spot)
     and (spot.side, spot.half, spot.index) == (side, half, index)
-    and note.instrument == (if side == :band { Instrument.trumpet } else { :trombone })
-    and note.pitch == tonic + scale[degree_of(letter)] - if side == :band { 0 } else { octave }
+    and note.instrument == (if side == :player { Instrument.trumpet } else { :trombone })
+    and note.pitch == tonic + scale[degree_of(letter)] - if side == :player { 0 } else { octave }
     and note.loudness == 1.0
 }
 
@@ -63,11 +63,11 @@ pub spec fn spells_pair(notes: [Note], pair: Pair, side: Side, start: Int) -> Bo
     and spells(notes[pair.first.size..], pair.second, side, :second, start + ticks_per_bar)
 }
 
-// Trumpets speak for the band, and a trombone speaks for the saucer an octave below.
+// Trumpets speak for the player, and a trombone speaks for the saucer an octave below.
 pub fn letter_note(letter: Letter, spot: Spot, start: Int, length: Int) -> Note {
   pitch = tonic + scale[degree_of(letter)]
   match spot.side {
-    :band => Note { instrument: :trumpet, pitch, start, length, spot }
+    :player => Note { instrument: :trumpet, pitch, start, length, spot }
     :saucer => Note { instrument: :trombone, pitch: pitch - octave, start, length, spot }
   }
 }

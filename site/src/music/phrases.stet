@@ -9,10 +9,10 @@ const talking_tick = 135ms
 fn phrase(take notes: List<Note>) -> Piece { Piece { tick: talking_tick, notes } }
 
 pub fn letter(typed: Letter, half: Half, index: Int) -> Piece {
-  phrase([letter_note(typed, Spot { side: :band, half, index }, 0, 2)])
+  phrase([letter_note(typed, Spot { side: :player, half, index }, 0, 2)])
 }
 
-pub fn word(letters: [Letter], half: Half) -> Piece { phrase(word_notes(letters, :band, half)) }
+pub fn word(letters: [Letter], half: Half) -> Piece { phrase(word_notes(letters, :player, half)) }
 
 // The tuba doubles the saucer's trombone, to make it sound as large as it is.
 pub fn pair(words: Pair, side: Side) -> Piece {
@@ -20,7 +20,7 @@ pub fn pair(words: Pair, side: Side) -> Piece {
 
   tune = pair_notes(words, side)
   prove every note in tune { note.spot is not none }
-  if side == :band { return phrase(tune) }
+  if side == :player { return phrase(tune) }
   doubling = tune.map(note => Note {
     ..note,
     instrument: :tuba,

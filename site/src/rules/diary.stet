@@ -9,7 +9,7 @@ import ./songbook { Songbook }
 import ./word { Pair, longest_word, read_word, spell }
 
 pub data Spelling { first: Text, second: Text }
-pub data Entry { call: Spelling, answer: Spelling, band_led: Bool }
+pub data Entry { call: Spelling, answer: Spelling, player_led: Bool }
 
 pub data Diary {
   seed: u32,
@@ -20,7 +20,7 @@ pub data Diary {
 }
 
 Spelling is Json
-Entry is Json
+Entry is Json { player_led as "band_led" }  // Diaries have always been saved with that name.
 pub Diary is Json
 
 // Whether the diary has the evening's bands, and its words, turn by turn.
@@ -40,7 +40,7 @@ spec fn Diary.records(self, played: Evening, dealt: [Pair], book: Songbook) -> B
 }
 
 spec fn Entry.describes(self, turn: Turn) -> Bool {
-  @band_led == (turn.leader == :band)
+  @player_led == (turn.leader == :player)
     and @call.describes(turn.exchange.call)
     and @answer.describes(turn.exchange.answer)
 }
@@ -71,7 +71,7 @@ pub fn diary_of(played: Evening, seed: u32) -> Diary {
   entries = played.turns.map(turn => Entry {
     call: spelling_of(turn.exchange.call),
     answer: spelling_of(turn.exchange.answer),
-    band_led: turn.leader == :band,
+    player_led: turn.leader == :player,
   })
 
   Diary {
@@ -161,7 +161,7 @@ spec fn leads_up_to(played: Evening, saved: Evening) -> Bool {
     and played.turns == saved.turns[..played.turns.size]
     and played.calls.size >= saved.calls.size
     and every at in played.turns.size..saved.turns.size {
-      saved.turns[at].leader == :band
+      saved.turns[at].leader == :player
         or round_of(saved.turns[at], saved.dealt) >= played.dealt.size - played.calls.size
     }
 }
@@ -189,7 +189,7 @@ fn replay_entry(edit played: Evening, entry: Entry, book: Songbook) {
   }
 
   (call, answer) = (entry.call.pair(), entry.answer.pair())
-  if entry.band_led {
+  if entry.player_led {
     played.pass(played.calls.size)
     played.add_lead(Call(call, played.band).judge(answer, book))
   } else {

@@ -2,8 +2,8 @@ import random
 import ./saucer
 import ./word { pair }
 
-fn entry(call: Str, answer: Str, band_led: Bool = false) -> Entry {
-  Entry { call: spelling_of(pair(call)), answer: spelling_of(pair(answer)), band_led }
+fn entry(call: Str, answer: Str, player_led: Bool = false) -> Entry {
+  Entry { call: spelling_of(pair(call)), answer: spelling_of(pair(answer)), player_led }
 }
 
 fn expect_to_come_back(played: Evening, seed: u32, book: Songbook) {
@@ -84,7 +84,7 @@ test "a diary that play couldn't have written is refused" {
     [entry("TAP TAPE", "PAL PEAL")],
     [entry("TAP TAPE", "ZORP ZORPE")],
     [entry("CAN CANE", "PIN PINE")],
-    [entry("CAT DOG", "PIN PINE", band_led: true)],
+    [entry("CAT DOG", "PIN PINE", player_led: true)],
     [good, good],
     [Entry { ..good, answer: Spelling { first: "", second: "7" } }],
   )
@@ -96,7 +96,7 @@ test "a diary that play couldn't have written is refused" {
 
 test "a diary is judged by the band that it names, or by the village band if it names none" {
   book = songbook.built_in()
-  entries = [entry("CAT DOG", "CATS DOGS", band_led: true)]
+  entries = [entry("CAT DOG", "CATS DOGS", player_led: true)]
   expect Diary { seed: 1, calls_left: 0, entries, band: :big }.replay(book) is not none
   expect Diary { seed: 1, calls_left: 0, entries, band: :village }.replay(book) is none
   expect json.decode<Diary>(`{"seed":1,"calls_left":6,"entries":[]}`).band == :village
@@ -136,8 +136,8 @@ test "a diary is refused unless the big band was called in where play could have
   book = songbook.built_in()
   entries = [
     entry("TAP TAPE", "PIN PINE"),
-    entry("EARTH HEART", "PEARS SPEAR", band_led: true),
-    entry("SING SANG", "RING RANG", band_led: true),
+    entry("EARTH HEART", "PEARS SPEAR", player_led: true),
+    entry("SING SANG", "RING RANG", player_led: true),
   ]
   good = Diary { seed: 1, calls_left: 0, entries, called_in_after: 2 }
   expect good.replay(book)?.band == :big

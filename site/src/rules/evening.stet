@@ -8,10 +8,11 @@ import ./word { Pair, Word }
 // Each exchange lights one of the saucer's lamps, so this is also the longest that a fanfare gets.
 pub const lamp_count = 12
 
-pub type Side = saucer | band
+// Who a pair belongs to. Which band plays it is a separate matter.
+pub type Side = saucer | player
 
 pub fn Side.other(self) -> Side {
-  if self == :saucer { :band } else { :saucer }
+  if self == :saucer { :player } else { :saucer }
 }
 
 pub data Turn { leader: Side, exchange: Exchange }
@@ -38,13 +39,13 @@ pub type Evening {
     @band == :big
       and @calls.is_empty()
       and lit <= @turns.size
-      and every at in lit..@turns.size { @turns[at].leader == :band }
+      and every at in lit..@turns.size { @turns[at].leader == :player }
   }
   // A call lights only one lamp: it's in just one turn, and then it isn't waiting any more.
   claim are_different(@turns.map(turn => turn.exchange.call) + @calls)
   // A lead changes its word, and comes only once the saucer has no calls left.
   claim every turn in @turns {
-    if turn.leader == :band {
+    if turn.leader == :player {
       turn.exchange.call.first != turn.exchange.call.second and @calls.is_empty()
     }
   }
@@ -88,12 +89,12 @@ pub fn Evening.first_band(self) -> Band {
 
 // The saucer leads until it runs out of calls.
 pub fn Evening.leader(self) -> Side {
-  if @calls.is_empty() { :band } else { :saucer }
+  if @calls.is_empty() { :player } else { :saucer }
 }
 
 pub fn Evening.is_full(self) -> Bool { @turns.size == lamp_count }
 
-// The band answers the call that's waiting. If that fails, the call goes on waiting.
+// The player answers the call that's waiting. If that fails, the call goes on waiting.
 pub fn Evening.answer(edit self, answer: Pair, book: Songbook) -> Exchange {
   spec before = old self
   claim succeeds == (before.calls.size > 0 and counts(answer, before.calls[0], before.band, book))
@@ -122,7 +123,7 @@ pub fn Evening.answer(edit self, answer: Pair, book: Songbook) -> Exchange {
   exchange
 }
 
-// The band lets some calls go by, and they add nothing to the fanfare.
+// The player lets some calls go by, and they add nothing to the fanfare.
 pub fn Evening.pass(edit self, count: Size) {
   require count <= @calls.size
   claim @calls == (old @calls)[count..] and @turns == old @turns
@@ -131,7 +132,7 @@ pub fn Evening.pass(edit self, count: Size) {
   @calls.remove_range(0, count)
 }
 
-// The rule for a lead. It's the band's turn, a lamp is dark, and the pair is a change that's new.
+// The rule for a lead. It's the player's turn, a lamp is dark, and the pair is a change that's new.
 pub spec fn Evening.welcomes(self, lead: Pair) -> Bool {
   @calls.size == 0
     and @turns.size < lamp_count
@@ -139,7 +140,7 @@ pub spec fn Evening.welcomes(self, lead: Pair) -> Bool {
     and every turn in @turns { turn.exchange.call != lead }
 }
 
-// Why the band can't lead with this pair now, if it can't.
+// Why the player can't lead with this pair now, if it can't.
 pub fn Evening.objection_to(self, lead: Pair) -> Refusal? {
   claim (result is none) == @welcomes(lead)
   claim match result {
@@ -157,18 +158,18 @@ pub fn Evening.objection_to(self, lead: Pair) -> Refusal? {
   none
 }
 
-// Adds a lead of the band's that the saucer has imitated.
+// Adds a lead of the player's that the saucer has imitated.
 pub fn Evening.add_lead(edit self, exchange: Exchange) {
   require exchange.band == @band
   claim @band == old @band and @called_in_after == old @called_in_after
   claim succeeds == (old self).welcomes(exchange.call)
   claim if fails { identical(self, old self) }
   claim if succeeds {
-    @calls == old @calls and @turns == old @turns + [Turn { leader: :band, exchange }]
+    @calls == old @calls and @turns == old @turns + [Turn { leader: :player, exchange }]
   }
 
   if @objection_to(exchange.call) is some(refusal) { fail refusal }
-  @turns.push(Turn { leader: :band, exchange })
+  @turns.push(Turn { leader: :player, exchange })
 }
 
 // The big band takes over from the village band, for the leads that are still to come.

@@ -18,15 +18,15 @@ test "a miss leaves the call waiting, and an answer moves on to the next" {
   expect evening.words_heard().map(heard => spell(heard)) == ["TAP", "TAPE", "PIN", "PINE"]
 }
 
-test "the band leads only once the saucer's calls are answered or passed" {
+test "the player leads only once the saucer's calls are answered or passed" {
   var evening = Evening(:village, [pair("TAP TAPE")])
   expect evening.leader() == :saucer
   expect evening.add_lead(reversal("LIVE EVIL")) fails Refusal.out_of_turn
   evening.pass(1)
-  expect evening.leader() == :band and evening.turns.is_empty()
+  expect evening.leader() == :player and evening.turns.is_empty()
   expect evening.answer(pair("PIN PINE"), book()) fails Refusal.out_of_turn
   evening.add_lead(reversal("LIVE EVIL"))
-  expect evening.turns.map(turn => turn.leader) == [:band]
+  expect evening.turns.map(turn => turn.leader) == [:player]
 }
 
 test "a lead has to change its word, and can't light a second lamp" {
@@ -68,7 +68,7 @@ test "calling in the big band keeps the exchanges so far, and leaves room for tw
   before = copy evening.turns
   evening.call_in_big_band()
   expect evening.band == :big and evening.first_band() == :village
-  expect evening.turns == before and evening.leader() == :band
+  expect evening.turns == before and evening.leader() == :player
   expect evening.objection_to(pair("LIVE EVIL")) == :repeated
 
   for letter in "ABCDEFGHIJ".chars {

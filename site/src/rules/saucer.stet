@@ -1,4 +1,4 @@
-// How the saucer replies when the band leads.
+// How the saucer replies when the player leads.
 import random
 import ./band { Band }
 import ./call { Call, Exchange, counts }

@@ -20,8 +20,8 @@
 
 .caption.for-saucer { fill: var(--glow) }
 
-.player { --trim: var(--brass); stroke-linecap: round; stroke-linejoin: round }
-.player.for-saucer { --trim: var(--glow) }
+.musician { --trim: var(--brass); stroke-linecap: round; stroke-linejoin: round }
+.musician.for-saucer { --trim: var(--glow) }
 .body { transform-origin: 0 -40px; transition: rotate 0.12s }
 .playing .body { rotate: -7deg }
 

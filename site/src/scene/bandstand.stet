@@ -31,15 +31,15 @@ view BackRow(playing: [Instrument]) {
   <rect class="riser" x="150" y="540" width="500" height="52"/>
   <g transform="translate(80 61) scale(0.8)">
     for i, x in [130, 250] key x {
-      <Player x={x} complexion={2 - i} speaks_for_saucer is_playing={playing.has(:trombone)}>
+      <Musician x={x} complexion={2 - i} speaks_for_saucer is_playing={playing.has(:trombone)}>
         <Trombone/>
-      </Player>
+      </Musician>
     }
-    <Player x={430} complexion={0} faces_left is_playing={playing.has(:horn)}><Horn/></Player>
+    <Musician x={430} complexion={0} faces_left is_playing={playing.has(:horn)}><Horn/></Musician>
     for i, x in [565, 680] key x {
-      <Player x={x} complexion={2 - i} faces_left is_playing={playing.has(:trumpet)}>
+      <Musician x={x} complexion={2 - i} faces_left is_playing={playing.has(:trumpet)}>
         <Trumpet/>
-      </Player>
+      </Musician>
     }
   </g>
 }
@@ -53,23 +53,25 @@ view FrontRow(playing: [Instrument]) {
     <path class="bunting" class.pale={i % 2 == 1} d="M {316 + 24 * i} 606 h 24 l -12 24 z"/>
   }
 
-  <Player x={136} complexion={1} speaks_for_saucer is_playing={playing.has(:tuba)}><Tuba/></Player>
-  <Player x={228} complexion={0} speaks_for_saucer is_playing={playing.has(:trombone)}>
+  <Musician x={136} complexion={1} speaks_for_saucer is_playing={playing.has(:tuba)}>
+    <Tuba/>
+  </Musician>
+  <Musician x={228} complexion={0} speaks_for_saucer is_playing={playing.has(:trombone)}>
     <Trombone/>
-  </Player>
-  <Player x={350} complexion={2} is_playing={playing.has(:snare) or playing.has(:cymbal)}>
+  </Musician>
+  <Musician x={350} complexion={2} is_playing={playing.has(:snare) or playing.has(:cymbal)}>
     <Drum/>
-  </Player>
-  <Player x={480} complexion={1} faces_left is_playing={playing.has(:horn)}><Horn/></Player>
+  </Musician>
+  <Musician x={480} complexion={1} faces_left is_playing={playing.has(:horn)}><Horn/></Musician>
   for i, x in [578, 672] key x {
-    <Player x={x} complexion={2 * i} faces_left is_playing={playing.has(:trumpet)}>
+    <Musician x={x} complexion={2 * i} faces_left is_playing={playing.has(:trumpet)}>
       <Trumpet/>
-    </Player>
+    </Musician>
   }
 }
 
-// A player is drawn standing at the origin and facing right, with the mouth at (11, -100).
-view Player(
+// A musician is drawn standing at the origin and facing right, with the mouth at (11, -100).
+view Musician(
   x: Int,
   complexion: Int,
   is_playing: Bool,
@@ -78,7 +80,7 @@ view Player(
   children: view(),
 ) {
   <g
-    class="player"
+    class="musician"
     class.playing={is_playing}
     class.for-saucer={speaks_for_saucer}
     transform="translate({x} 599) scale({if faces_left { -1 } else { 1 }} 1)"

@@ -5,7 +5,7 @@
 
 .underside { fill: #343a72 }
 .hatch { fill: var(--glow) }
-.band { fill: #3a4080 }
+.rim { fill: #3a4080 }
 .cockpit { fill: #232858 }
 .dome { fill: rgb(125 242 213 / 0.16); stroke: rgb(190 255 240 / 0.7); stroke-width: 2 }
 .glint { fill: none; stroke: #fff; stroke-width: 4; stroke-linecap: round; opacity: 0.5 }

@@ -16,7 +16,7 @@ pub view Craft(mood: Mood, lamps_lit: Int) {
       <ellipse class="underside" cy="26" rx="92" ry="26"/>
       <ellipse class="hatch" cy="40" rx="56" ry="11"/>
       <ellipse fill="url(#hull)" rx="184" ry="39"/>
-      <path class="band" d="M -184 0 A 184 26 0 0 0 184 0 A 184 43 0 0 1 -184 0"/>
+      <path class="rim" d="M -184 0 A 184 26 0 0 0 184 0 A 184 43 0 0 1 -184 0"/>
       <ellipse class="cockpit" cy="-20" rx="72" ry="14"/>
       <Pilot mood={mood}/>
       <path class="dome" d="M -72 -20 C -76 -142 76 -142 72 -20 A 72 14 0 0 1 -72 -20"/>

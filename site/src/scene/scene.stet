@@ -32,6 +32,6 @@ pub view Scene() {
     <Bandstand band={game.evening.band} playing={playback.instruments}/>
     <Craft mood={@mood} lamps_lit={game.evening.turns.size}/>
     <TileRow side={:saucer} pair={game.pair_of(:saucer)} y={266}/>
-    <TileRow side={:band} pair={game.pair_of(:band)} y={362}/>
+    <TileRow side={:player} pair={game.pair_of(:player)} y={362}/>
   </svg>
 }

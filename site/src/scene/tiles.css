@@ -1,5 +1,5 @@
 .saucer { --edge: var(--glow); --face: #0d3540; --letter: #d8fff5 }
-.band { --edge: var(--brass); --face: #3d2714; --letter: #fff0c4 }
+.player { --edge: var(--brass); --face: #3d2714; --letter: #fff0c4 }
 
 .arrow { fill: none; stroke: var(--edge); stroke-width: 4; stroke-linecap: round; stroke-linejoin: round }
 

@@ -33,10 +33,10 @@ test "a trumpet's overtones are stronger than its fundamental" {
   expect level(heard, 0.1, 3.0 * 415.3) > level(heard, 0.1, 415.3)
 }
 
-test "the saucer is heard from the left, and the band from the right" {
+test "the saucer is heard from the left, and the player from the right" {
   saucer = record(phrases.pair(pair("TAP TAPE"), :saucer))
-  band = record(phrases.pair(pair("TAP TAPE"), :band))
-  expect peak(saucer.left) > peak(saucer.right) and peak(band.right) > peak(band.left)
+  player = record(phrases.pair(pair("TAP TAPE"), :player))
+  expect peak(saucer.left) > peak(saucer.right) and peak(player.right) > peak(player.left)
 }
 
 test "a phrase is loud enough to hear, doesn't clip, and ends in silence" {
@@ -77,7 +77,7 @@ test "every letter of the longest fanfare stands out from its accompaniment" {
   exchange = Call(pair("TRIANGLE ELGNAIRT"), :village)
     .judge(pair("STRESSED DESSERTS"), Songbook("stressed desserts"))
   turns = List.filled_by(lamp_count, at => Turn {
-    leader: if at < 6 { :saucer } else { :band },
+    leader: if at < 6 { :saucer } else { :player },
     exchange,
   })
 

@@ -115,20 +115,20 @@ test "a hint gives the recipe, and lasts for one call" {
   expect tab.texts(css(".hint")) == ["Hint: add E at the end. Try starting from PIN."]
   tab.click("Pass")
   expect heading(tab) == "One answer was PIN → PINE" and lamps_lit(tab) == 0
-  expect (tiles(tab, "saucer"), tiles(tab, "band")) == ("TAP TAPE", "PIN PINE")
+  expect (tiles(tab, "saucer"), tiles(tab, "player")) == ("TAP TAPE", "PIN PINE")
   tab.click("Next call")
   expect tab.is_visible("Call 2 of 6") and tab.count(css(".hint")) == 0
 }
 
 test "the tiles show the call, and follow what's typed" {
   tab = start()
-  expect (tiles(tab, "saucer"), tiles(tab, "band")) == ("TAP TAPE", "? ?")
+  expect (tiles(tab, "saucer"), tiles(tab, "player")) == ("TAP TAPE", "? ?")
   tab.type("First word", "pa l")
-  expect tiles(tab, "band") == "PAL ?"
+  expect tiles(tab, "player") == "PAL ?"
   answer(tab, "pal", "peal")
   expect tab.count(css(".craft.puzzled")) == 1
   answer(tab, "pal", "pale")
-  expect (tiles(tab, "saucer"), tiles(tab, "band")) == ("TAP TAPE", "PAL PALE")
+  expect (tiles(tab, "saucer"), tiles(tab, "player")) == ("TAP TAPE", "PAL PALE")
   expect tab.count(css(".craft.delighted")) == 1
 }
 
@@ -137,7 +137,7 @@ test "the recipe that's revealed is the one that the answer followed" {
   answer(tab, "step", "steep")
   expect tab.texts(css(".recipe ol .step")) == ["Add E as the fourth letter"]
   expect tab.texts(css(".working.saucer")) == ["TAP → TAPE"]
-  expect tab.texts(css(".working.band")) == ["STEP → STEEP"]
+  expect tab.texts(css(".working.player")) == ["STEP → STEEP"]
   expect tab.texts(css(".working mark")) == ["E", "E"]
   tab.click("1 other recipe for this call, just as simple")
   expect tab.texts(css("details li")) == ["Add E at the end"]

@@ -29,7 +29,7 @@ test "SING → SANG can call in the big band, which plays it at once and gets a 
 
   tab.click(button)
   expect band_named(tab) == big_band_is_playing and tab.count(css(".bulb")) == 23
-  expect tune_playing(Speaker.playing) == tune_for("band", "SING SANG")
+  expect tune_playing(Speaker.playing) == tune_for("player", "SING SANG")
   expect remark(tab) == "" and not tab.is_visible(button) and lamps_lit(tab) == 1
 
   wait(3s)

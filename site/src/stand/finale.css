@@ -5,5 +5,5 @@ li { margin: 0; padding: 0.3rem 0.5rem; border-radius: 6px; line-height: 1.3; tr
 li[aria-current="true"] { background: #fbe3a4 }
 b { display: inline-block; margin-right: 0.6rem; font: 700 0.9rem var(--font-letters) }
 .saucer { color: var(--sea) }
-.band { color: var(--amber) }
+.player { color: var(--amber) }
 small { display: block; color: var(--faded-ink) }

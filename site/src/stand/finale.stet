@@ -12,7 +12,7 @@ import ./heading { Heading }
 
 pub view Finale() {
   live turns = game.evening.turns
-  live leads = @turns.count(turn => turn.leader == :band)
+  live leads = @turns.count(turn => turn.leader == :player)
 
   <Heading>
     <p class="eyebrow">"The closing fanfare"</p>

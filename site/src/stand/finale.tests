@@ -9,7 +9,7 @@ import ../sound/speaker { Speaker }
 
 with test_tabs, Speaker = FakeSpeaker {}, OldPages = NoOldPages {}
 
-// The band answers one call, and then has one lead fail and one work.
+// The player answers one call, and then has one lead fail and one work.
 fn finale_of_two() -> BrowserTab {
   tab = start_leading()
   lead(tab, "cat", "dog")
@@ -32,7 +32,7 @@ test "the fanfare has the exchanges that worked, and no others" {
   reply = tiles(tab, "saucer")
   tab.click("Play the fanfare")
   expect tab.texts(css("#score text")).join(" ") == "TAP TAPE PIN PINE ZORP ZORPY {reply}"
-  expect tab.texts(css("#score text.band")) == ["PIN", "PINE", "ZORP", "ZORPY"]
+  expect tab.texts(css("#score text.player")) == ["PIN", "PINE", "ZORP", "ZORPY"]
   expect tab.texts(css("ol b"))
     == ["TAP → TAPE", "PIN → PINE", "ZORP → ZORPY", reply.replace(" ", " → ")]
   expect tab.texts(css("ol small")) == ["Add E at the end", "Add Y at the end"]
@@ -51,7 +51,7 @@ test "the tally tells answers from leads" {
 test "the score writes TAP as three rising notes in its first bar" {
   tab = start()
   answer(tab, "pin", "pine")
-  expect tab.count(css(".note.saucer")) == 7 and tab.count(css(".note.band")) == 7
+  expect tab.count(css(".note.saucer")) == 7 and tab.count(css(".note.player")) == 7
   places = [1, 2, 3, 4].map(n => tab.attribute(css(".note:nth-of-type({n})"), "transform") else "")
   expect places.join(" ") == "translate(7 49) translate(23 40) translate(39 31) translate(77 49)"
 }
@@ -59,11 +59,11 @@ test "the score writes TAP as three rising notes in its first bar" {
 test "the scene and the program follow the fanfare, which can be stopped and played again" {
   tab = finale_of_two()
   wait(3s)
-  expect tiles(tab, "band") == "PIN PINE"
-    and tab.texts(css("[aria-current=true] b.band")) == ["PIN → PINE"]
+  expect tiles(tab, "player") == "PIN PINE"
+    and tab.texts(css("[aria-current=true] b.player")) == ["PIN → PINE"]
   wait(3s)
-  expect tiles(tab, "band") == "QQQ QQQTY"
-    and tab.texts(css(".current text.band")) == ["QQQ", "QQQTY"]
+  expect tiles(tab, "player") == "QQQ QQQTY"
+    and tab.texts(css(".current text.player")) == ["QQQ", "QQQTY"]
   expect tab.count(css(".burst")) > 0
   tab.click("Stop")
   expect Speaker.playing is none and tab.count(css(".playing, .burst, .current")) == 0
@@ -88,9 +88,9 @@ test "the tiles follow the fanfare through each of four exchanges" {
   tab.click("Play the fanfare")
   for pairs in shown {
     wait(3680ms)
-    expect (tiles(tab, "band"), tiles(tab, "saucer")) == pairs
-    expect tab.texts(css(".current text.band")).join(" ") == pairs.0
-    expect tab.texts(css("[aria-current=true] b.band")) == [pairs.0.replace(" ", " → ")]
+    expect (tiles(tab, "player"), tiles(tab, "saucer")) == pairs
+    expect tab.texts(css(".current text.player")).join(" ") == pairs.0
+    expect tab.texts(css("[aria-current=true] b.player")) == [pairs.0.replace(" ", " → ")]
   }
 }
 
@@ -166,10 +166,10 @@ test "starting over while the saucer thinks about a lead forgets that lead" {
 test "the fanfare that's played, and the one that's saved, have every exchange in order" {
   set_time_limit(2m)
   tab = start_leading()
-  var tune = tune_for("saucer", "TAP TAPE") + tune_for("band", "PIN PINE")
+  var tune = tune_for("saucer", "TAP TAPE") + tune_for("player", "PIN PINE")
   for (first, second) in [("ZORP", "ZORPY"), ("QZX", "XZQ"), ("UU", "SUU")] {
     lead(tab, first, second)
-    tune += tune_for("band", "{first} {second}") + tune_for("saucer", tiles(tab, "saucer"))
+    tune += tune_for("player", "{first} {second}") + tune_for("saucer", tiles(tab, "saucer"))
     tab.click("Lead again")
   }
 

@@ -1,4 +1,4 @@
-// The music stand while the band has the lead.
+// The music stand while the player has the lead.
 import ../game
 import ../rules/band { Band }
 import ../rules/recipe { longest_recipe }

@@ -12,7 +12,7 @@ import ../sound/speaker { Speaker }
 
 with test_tabs, Speaker = FakeSpeaker {}, OldPages = NoOldPages {}
 
-test "the band gets the lead after the sixth call" {
+test "the player gets the lead after the sixth call" {
   tab = start()
   for _ in 0..5 {
     tab.click("Pass")
@@ -31,9 +31,9 @@ test "the saucer imitates a made-up pair with listed words, and reveals its reci
   reply = pair(tiles(tab, "saucer"))
   expect reply.second == reply.first + ['Y'] and songbook.built_in().lists(reply)
   expect heading(tab) == "The saucer replies {reply.text()}" and lamps_lit(tab) == 2
-  expect tiles(tab, "band") == "ZORP ZORPY"
+  expect tiles(tab, "player") == "ZORP ZORPY"
   expect tab.texts(css(".recipe ol .step")) == ["Add Y at the end"]
-  expect tab.texts(css(".working.band")) == ["ZORP → ZORPY"]
+  expect tab.texts(css(".working.player")) == ["ZORP → ZORPY"]
   expect tab.texts(css(".working.saucer")) == [reply.text()]
   expect Speaker.playing?.notes.first()?.instrument == :trombone
 }
@@ -42,8 +42,8 @@ test "a recipe of several steps is worked through in order" {
   tab = start_leading()
   lead(tab, "qzx", "sxzq")
   expect tab.texts(css(".recipe ol .step")) == ["Reverse the word", "Add S at the front"]
-  expect tab.texts(css(".working.band")) == ["QZX → X·Q", "··· → SXZQ"]
-  expect tab.texts(css(".working.band mark")) == ["X", "·", "Q", "S"]
+  expect tab.texts(css(".working.player")) == ["QZX → X·Q", "··· → SXZQ"]
+  expect tab.texts(css(".working.player mark")) == ["X", "·", "Q", "S"]
 }
 
 test "the saucer admits it when it has no reply" {
@@ -75,7 +75,7 @@ test "every idea but the last gets a reply, and is then taken off the list" {
     tab.click(idea.text())
     wait(3s)
     expect heading(tab).starts_with("The saucer replies")
-      and tiles(tab, "band") == idea.text().replace(" →", "")
+      and tiles(tab, "player") == idea.text().replace(" →", "")
     tab.click("Lead again")
   }
 
@@ -94,7 +94,7 @@ test "a swap marks both letters, and the recipes that aren't listed are counted"
 
   // There are two swaps, in either order, and each has four readings.
   lead(tab, "vwxyz", "wvxzy")
-  expect tab.texts(css(".working.band mark")).sorted() == ["V", "W", "Y", "Z"]
+  expect tab.texts(css(".working.player mark")).sorted() == ["V", "W", "Y", "Z"]
   tab.click("31 other recipes for this call, just as simple")
   expect tab.count(css("details li")) == 5 and tab.is_visible("…and 27 more")
 }

@@ -32,7 +32,7 @@ pub view Passed(solution: Exchange) {
 fn understood_heading(turn: Turn) -> Text {
   match turn.leader {
     :saucer => "The saucer understands!"
-    :band => "The saucer replies {turn.exchange.answer.text()}"
+    :player => "The saucer replies {turn.exchange.answer.text()}"
   }
 }
 
@@ -67,7 +67,7 @@ pub view Announcer() {
 }
 
 view Onward() {
-  live has_led = game.evening.turns.any(turn => turn.leader == :band)
+  live has_led = game.evening.turns.any(turn => turn.leader == :player)
 
   if game.evening.is_full() {
     <p>"That's every lamp lit!"</p>

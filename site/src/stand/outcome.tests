@@ -21,7 +21,7 @@ test "an answer that counts, a pass and a reply are announced, and the button ge
   expect announced(tab) == ["The saucer understands!"] and tab.is_focused("Next call")
   tab.press("enter")
   tab.click("Pass")
-  expect announced(tab) == ["One answer was {pair_shown(tab, "band")}"]
+  expect announced(tab) == ["One answer was {pair_shown(tab, "player")}"]
   expect tab.is_focused("Next call")
   tab.press("enter")
   tab.click("Skip to leading")

@@ -15,7 +15,7 @@ ol > li::marker, ol .step { font-weight: 700 }
 .working { font: 700 1.1rem / 1.55 ui-monospace, Menlo, Consolas, "DejaVu Sans Mono", monospace; letter-spacing: 0.06em }
 .working span { white-space: nowrap }
 .saucer { color: var(--sea); --highlight: var(--glow) }
-.band { color: var(--amber); --highlight: var(--brass) }
+.player { color: var(--amber); --highlight: var(--brass) }
 mark { padding: 0 0.12em; border-radius: 4px; background: var(--highlight); color: var(--ink) }
 
 .legend { color: var(--faded-ink); font-size: 0.875rem }

@@ -20,7 +20,7 @@ const legend = "Dots stand for letters that don't spell a songbook word yet."
 // Follows the card's English from a side's first tile word, and expects to pass through each line
 // of that side's working on the way to its second.
 fn expect_working(tab: BrowserTab, side: Str, book: Songbook) {
-  own = "{tiles(tab, "band")} {tiles(tab, "saucer")}"
+  own = "{tiles(tab, "player")} {tiles(tab, "saucer")}"
   shown = tiles(tab, side)
   (first, second) = shown.cut(' ')
   var reached: Text = first, lines = List<Text>()
@@ -38,7 +38,7 @@ fn expect_working(tab: BrowserTab, side: Str, book: Songbook) {
 }
 
 fn expect_card(tab: BrowserTab, book: Songbook) {
-  expect_working(tab, "band", book)
+  expect_working(tab, "player", book)
   expect_working(tab, "saucer", book)
   expect tab.is_visible(legend) == tab.texts(css(".working")).any(line => line.contains("·"))
 }
@@ -55,7 +55,7 @@ test "a lead's card works both pairs through the steps that it names, and so doe
   )
   tab = start_leading()
   lead(tab, first, second)
-  expect tiles(tab, "band") == "{first} {second}"
+  expect tiles(tab, "player") == "{first} {second}"
   expect_card(tab, songbook.built_in())
   steps = tab.texts(css(".recipe ol .step"))
   expect steps.size == step_count
@@ -74,7 +74,7 @@ test "a passed call's card works the call and its answer through the hint's reci
     tab.click("Pass")
     expect_card(tab, book)
     steps = tab.texts(css(".recipe ol .step")).join(", then ")
-    start = tiles(tab, "band").cut(' ').0
+    start = tiles(tab, "player").cut(' ').0
     expect hint.lower_ascii() == "Hint: {steps}. Try starting from {start}.".lower_ascii()
     if round < 6 { tab.click("Next call") }
   }
@@ -197,7 +197,7 @@ test "a hint and a pass reveal the recipe that the same answer would" {
   tab.click("Hint")
   hint = tab.texts(css(".hint")).join("")
   tab.click("Pass")
-  judged = Call(pair(call), :village).judge(pair(tiles(tab, "band")), songbook.built_in()).recipe
+  judged = Call(pair(call), :village).judge(pair(tiles(tab, "player")), songbook.built_in()).recipe
   expect hint.starts_with("Hint: {wording.recipe_text(judged)}.")
   expect tab.texts(css(".recipe ol .step")) == judged.map(step => wording.instruction([step]))
 }
@@ -205,7 +205,7 @@ test "a hint and a pass reveal the recipe that the same answer would" {
 test "of two recipes that hide as much, the plainer is revealed" {
   tab = start_at("POT STOP")
   answer(tab, "carp", "scrap")
-  expect tab.texts(css(".working.band")) == ["CARP → ·RA·", "···· → SCRAP"]
+  expect tab.texts(css(".working.player")) == ["CARP → ·RA·", "···· → SCRAP"]
 }
 
 test "a lead's own words are spelled out, and what's between them isn't" {
@@ -218,7 +218,7 @@ test "a lead's own words are spelled out, and what's between them isn't" {
 
   // The order of the steps depends on the reply that the saucer happens to choose.
   opens_so = tab.texts(css(".recipe ol .step"))[0].starts_with(opening)
-  expect tab.texts(css(".working.band")).join(", ") == if opens_so { lines } else { other_lines }
+  expect tab.texts(css(".working.player")).join(", ") == if opens_so { lines } else { other_lines }
   expect tab.is_visible(legend)
 }
 
@@ -247,7 +247,7 @@ test "the working of an innocent lead that drops letters spells nothing rude" {
   lead(tab, "shift", "hit")
   expect heading(tab).starts_with("The saucer replies")
   drops_s_first = tab.texts(css(".recipe ol .step"))[0].starts_with("Drop the S")
-  expect tab.texts(css(".working.band"))
+  expect tab.texts(css(".working.player"))
     == ["SHIFT → ····", if drops_s_first { "··F· → HIT" } else { "S··· → HIT" }]
   shown = strings_in(tab.screen())
   expect shown.has("SHIFT") and not shown.has("SHIT") and not shown.has("HIFT")

@@ -79,11 +79,11 @@ test "a village lead that's under way doesn't reach a new big-band evening" {
   expect heading(tab) == "The saucer plays TAPE → TAP" and lamps_lit(tab) == 0
 }
 
-test "the big band has more players in the picture, and an arch of lights" {
+test "the big band has more musicians in the picture, and an arch of lights" {
   tab = open_tab("/")
-  expect tab.count(css(".player")) == 6 and tab.count(css(".bulb")) == 0
+  expect tab.count(css(".musician")) == 6 and tab.count(css(".bulb")) == 0
   tab.click("The big band")
-  expect tab.count(css(".player")) == 11 and tab.count(css(".bulb")) == 23
+  expect tab.count(css(".musician")) == 11 and tab.count(css(".bulb")) == 23
   expect tab.attribute(css(".stage svg"), "aria-label")
     == "A flying saucer hovers over a big brass band"
 
