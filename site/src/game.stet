@@ -232,10 +232,7 @@ fn lead(pair: Pair) {
   await sleep(ends - Clock.monotonic())
   match reply {
     :imitation(exchange) => imitate(exchange)
-    :no_recipe => puzzle_over(
-      wording.no_recipe_text(pair, @evening.band),
-      for_big_band: saucer.letter_for_big_band(pair, @evening.band).map(_ => copy pair),
-    )
+    :no_recipe => admit_no_recipe(pair)
     :no_words(recipe) => puzzle_over(wording.no_words_text(pair, recipe))
   }
 }
@@ -251,6 +248,13 @@ fn imitate(exchange: Exchange) {
   draft.clear()
   @phase = :understood(Turn { leader: :player, exchange })
   playback.play(phrases.pair(exchange.answer, :saucer).then(phrases.cheer()))
+}
+
+fn admit_no_recipe(pair: Pair) {
+  match saucer.letter_for_big_band(pair, @evening.band) {
+    some(lost) => puzzle_over(wording.lost_letter_text(pair, lost), for_big_band: pair)
+    none => puzzle_over(wording.too_many_steps_text(pair))
+  }
 }
 
 fn puzzle_over(reason: Str, for_big_band: Pair? = none) {

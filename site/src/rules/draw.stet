@@ -3,7 +3,7 @@
 import random { Rng }
 import ./call { Call, counts }
 import ./deal { call_count, can_fill_hand, hand_for, hand_seed, opening }
-import ./recipe { Recipe, copies_in, fits, is_simplest, missing_letters, words_change_alike }
+import ./recipe { Recipe, copies_in, fits, is_simplest, letters_lost, words_change_alike }
 import ./songbook { Songbook }
 import ./step { Move, Step }
 import ./word { Letter, Pair, Word, alphabet }
@@ -75,7 +75,7 @@ fn is_fit(pair: Pair, at: Size, book: Songbook, seed: Int) -> Bool {
     return false
   }
 
-  lost = missing_letters(pair.second, pair.first)
+  lost = letters_lost(pair)
   if lost.is_empty() { return false }
   prove lost.has(lost[0]) and loses_a_letter(pair)
   if pair.first == pair.second + ['S'] { return false }

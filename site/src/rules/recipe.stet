@@ -162,7 +162,7 @@ fn moves_toward(from: [Letter], to: [Letter], length: Size, band: Band) -> List<
 }
 
 // The letters that `to` has more of than `from` does, with no repeats.
-pub fn missing_letters(from: [Letter], to: [Letter]) -> List<Letter> {
+fn missing_letters(from: [Letter], to: [Letter]) -> List<Letter> {
   claim every letter: Letter {
     result.has(letter) == (copies_of(letter, from) < copies_of(letter, to))
   }
@@ -176,6 +176,9 @@ pub fn missing_letters(from: [Letter], to: [Letter]) -> List<Letter> {
 
   missing
 }
+
+// The letters that a pair's second word has fewer of than its first.
+pub fn letters_lost(pair: Pair) -> List<Letter> { missing_letters(pair.second, pair.first) }
 
 spec fn is_worth_trying(move: Move, from: [Letter], to: [Letter], length: Int, band: Band) -> Bool {
   move.suits(from) and match move {

@@ -2,7 +2,7 @@
 import random
 import ./band { Band }
 import ./call { Call, Exchange, counts }
-import ./recipe { Recipe, copies_in, is_simplest, missing_letters }
+import ./recipe { Recipe, copies_in, is_simplest, letters_lost }
 import ./songbook { Songbook }
 import ./word { Letter, Pair, Word }
 
@@ -53,7 +53,7 @@ pub fn letter_for_big_band(lead: Pair, band: Band) -> Letter? {
     every kept: Letter { copies_in(kept, lead.second) >= copies_in(kept, lead.first) }
   }
 
-  if band == :village { missing_letters(lead.second, lead.first).first() } else { none }
+  if band == :village { letters_lost(lead).first() } else { none }
 }
 
 // The position of the answer that's most fun to hear.

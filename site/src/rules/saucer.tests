@@ -33,3 +33,12 @@ test "the saucer has no misspelled plural of VETO to reply with" {
   replies = Call(pair("TUBA TUBAS"), :village).answers(songbook.built_in())
   expect replies.has(pair("SOLO SOLOS")) and not replies.has(pair("VETO VETOS"))
 }
+
+// Only a village lead that loses a letter is told of the big band.
+test letter_for_big_band {
+  pair("CAT COT"), :village           => 'A'
+  pair("TOOT TOT"), :village          => 'O'
+  pair("BLACK WHITE"), :village       => 'B'
+  pair("TRIANGLE INTEGRAL"), :village => none
+  pair("BLACK WHITE"), :big           => none
+}

@@ -1,12 +1,10 @@
 // Puts recipes, and the reasons that a pair did or didn't work, into plain English.
-import ./band { Band }
 import ./call { Call, Miss }
 import ./evening { Refusal }
 import ./recipe { longest_recipe }
-import ./saucer { letter_for_big_band }
 import ./songbook { Songbook }
 import ./step { Place, Step }
-import ./word { Misspelling, Pair, longest_word, spell }
+import ./word { Letter, Misspelling, Pair, longest_word, spell }
 
 fn step_text(step: Step) -> Text {
   match step {
@@ -121,14 +119,19 @@ fn different_change_text(call: Call, answer: Pair, book: Songbook) -> Text {
   "Not quite. The saucer's change doesn't turn {first} into {second}, or any other word in the songbook."
 }
 
-pub fn no_recipe_text(lead: Pair, band: Band) -> Text {
-  opening = "The saucer has no reply. {lead.text()} has no recipe, since"
-  if letter_for_big_band(lead, band) is some(lost) {
-    "{opening} it loses the letter {Char(lost)}, and no insertion, swap or reversal takes a letter "
-      + "away. The big band can drop and replace letters."
-  } else {
-    "{opening} it would take more than {longest_recipe} steps."
-  }
+pub fn lost_letter_text(lead: Pair, lost: Letter) -> Text {
+  no_recipe_text(
+    lead,
+    "it loses the letter {Char(lost)}, and no insertion, swap or reversal takes a letter away",
+  ) + " The big band can drop and replace letters."
+}
+
+pub fn too_many_steps_text(lead: Pair) -> Text {
+  no_recipe_text(lead, "it would take more than {longest_recipe} steps")
+}
+
+fn no_recipe_text(lead: Pair, reason: Str) -> Text {
+  "The saucer has no reply. {lead.text()} has no recipe, since {reason}."
 }
 
 pub fn no_words_text(lead: Pair, steps: [Step]) -> Text {

@@ -1,5 +1,6 @@
 import random
 import ../reader { obey }
+import ./band { Band }
 import ./deal
 import ./step { Change, Places }
 import ./word { Letter, pair, word }
@@ -119,17 +120,12 @@ test "whatever listed word a miss starts from, its remark names only listed word
   }
 }
 
-test "the saucer says why it has no recipe" {
-  expect no_recipe_text(pair("CAT COT"), :village).contains("it loses the letter A")
-  expect no_recipe_text(pair("TOOT TOT"), :village).contains("it loses the letter O")
-  expect no_recipe_text(pair("TRIANGLE INTEGRAL"), :village).contains("more than 3 steps")
-}
-
-test "only a village lead that loses a letter is told of the big band" {
-  expect no_recipe_text(pair("TRIANGLE INTEGRAL"), :village)
+test "the saucer says why it has no recipe, and tells of the big band if a letter is lost" {
+  expect too_many_steps_text(pair("TRIANGLE INTEGRAL"))
     == "The saucer has no reply. TRIANGLE → INTEGRAL has no recipe, since it would take more than 3 steps."
-  expect no_recipe_text(pair("BLACK WHITE"), :big)
+  expect too_many_steps_text(pair("BLACK WHITE"))
     == "The saucer has no reply. BLACK → WHITE has no recipe, since it would take more than 3 steps."
-  expect no_recipe_text(pair("BLACK WHITE"), :village)
+  expect lost_letter_text(pair("CAT COT"), 'A').contains("it loses the letter A")
+  expect lost_letter_text(pair("BLACK WHITE"), 'B')
     .ends_with("takes a letter away. The big band can drop and replace letters.")
 }
