@@ -8,7 +8,9 @@ import ./music/phrases
 import ./playback
 import ./rules/band { Band }
 import ./rules/call { Call, Exchange, Miss }
-import ./rules/deal
+import ./rules/deal/deal
+import ./rules/deal/hand { hand_for }
+import ./rules/deal/rounds { call_count, hand_seed }
 import ./rules/diary { Diary, diary_of }
 import ./rules/evening { Evening, Refusal, Side, Turn }
 import ./rules/saucer { Reply }
@@ -44,7 +46,7 @@ pub var shows_hint = false
 
 // The diary keeps the seed in place of the calls, so the two have to stay in step.
 tested claim @evening.calls
-  == deal.calls(@seed, @evening.first_band(), @book)[deal.call_count - @evening.calls.size..]
+  == deal.calls(@seed, @evening.first_band(), @book)[call_count - @evening.calls.size..]
 
 task save {
   restart on @evening, @seed
@@ -69,7 +71,7 @@ pub live is_listening = @phase is :listening
 pub live call = @evening.calls.first().map(waiting => Call(waiting, @evening.band))
 
 pub live hand =
-  @call.map(waiting => deal.hand_for(waiting, @book, deal.hand_seed(@seed, @evening.calls.size)))
+  @call.map(waiting => hand_for(waiting, @book, hand_seed(@seed, @evening.calls.size)))
 
 // One answer that can be made from the cards, and its recipe.
 pub live solution = solve()
@@ -252,7 +254,7 @@ fn imitate(exchange: Exchange) {
 
 fn admit_no_recipe(pair: Pair) {
   match saucer.letter_for_big_band(pair, @evening.band) {
-    some(lost) => puzzle_over(wording.lost_letter_text(pair, lost), for_big_band: pair)
+    some(lost) => puzzle_over(wording.lost_letter_text(pair, lost), for_big_band: copy pair)
     none => puzzle_over(wording.too_many_steps_text(pair))
   }
 }

@@ -3,7 +3,8 @@ import test_tabs { BrowserTab, css, open_tab, wait }
 import ./music/melody
 import ./music/note { Piece }
 import ./old_pages { OldPages }
-import ./rules/deal
+import ./rules/deal/deal
+import ./rules/deal/rounds { call_count }
 import ./rules/songbook
 import ./rules/word { pair, word }
 import ./sound/speaker { Speaker }
@@ -65,7 +66,7 @@ pub fn start_at(call: Str) -> BrowserTab {
   for seed in 0..100 {
     round = deal.calls(seed, :village, book).find(pair(call)) else continue
     return carry_on_from(
-      `{"seed":` + "{seed}" + `,"calls_left":` + "{deal.call_count - round}" + `,"entries":[]}`
+      `{"seed":` + "{seed}" + `,"calls_left":` + "{call_count - round}" + `,"entries":[]}`
     )
   }
 

@@ -3,7 +3,7 @@
 import json { Json }
 import ./band { Band }
 import ./call { Call }
-import ./deal
+import ./deal/deal
 import ./evening { Evening, Turn, are_different, lamp_count, round_of }
 import ./songbook { Songbook }
 import ./word { Pair, longest_word, read_word, spell }

@@ -1,4 +1,5 @@
 import random
+import ./deal/rounds { call_count }
 import ./saucer
 import ./word { pair }
 
@@ -18,7 +19,7 @@ test "an evening of answers, passes and a lead comes back as it was at each poin
   book = songbook.built_in()
   band = each(Band.all)
   var played = Evening(band, deal.calls(7, band, book))
-  for round in 0..deal.call_count {
+  for round in 0..call_count {
     if (answered >> round) & 1 == 1 {
       _ = played.answer(Call(played.calls[0], band).answers(book)[0], book)
     } else {

@@ -3,7 +3,8 @@
 import codec
 import sha256
 import ./call { Call }
-import ./deal
+import ./deal/deal
+import ./deal/hand { hand_for }
 import ./saucer
 import ./songbook
 import ./word { pair, spell }
@@ -17,7 +18,7 @@ test "the village band is dealt the calls and the cards that it always was" {
   var lines = List<Text>()
   for seed in 0..12 {
     for dealt in deal.calls(seed, :village, book) {
-      hand = deal.hand_for(Call(dealt, :village), book, seed)
+      hand = hand_for(Call(dealt, :village), book, seed)
       lines.extend([dealt.text(), hand.solution.text()])
       lines.append(hand.cards.map(card => spell(card)))
     }

@@ -1,7 +1,7 @@
 import random
 import ../reader { obey }
 import ./band { Band }
-import ./deal
+import ./deal/deal
 import ./step { Change, Places }
 import ./word { Letter, pair, word }
 

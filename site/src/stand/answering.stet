@@ -3,7 +3,8 @@ import icons { Icon }
 import ../draft
 import ../game
 import ../rules/call { Call }
-import ../rules/deal { Hand, call_count }
+import ../rules/deal/hand { Hand }
+import ../rules/deal/rounds { call_count }
 import ../rules/word { spell }
 import ../rules/wording
 import ./composer { Composer }

@@ -1,13 +1,13 @@
 import icons { Icon }
 import ../rules/band { Band }
-import ../rules/deal
+import ../rules/deal/rounds
 import ../rules/word { spell }
 import ../game
 import ./heading { Heading }
 
 pub view Welcome() {
-  live is_fresh = game.evening.calls.size == deal.call_count
-  live opening = deal.opening(game.evening.first_band())
+  live is_fresh = game.evening.calls.size == rounds.call_count
+  live opening = rounds.opening(game.evening.first_band())
 
   <Heading>
     <p class="eyebrow">"Band practice, half past nine"</p>

@@ -1,19 +1,23 @@
 // Draws the big band's calls from the whole songbook. A random walk proposes pairs, and `is_fit`
 // decides which of them will do.
 import random { Rng }
-import ./call { Call, counts }
-import ./deal { call_count, can_fill_hand, hand_for, hand_seed, opening }
-import ./recipe { Recipe, copies_in, fits, is_simplest, letters_lost, words_change_alike }
-import ./songbook { Songbook }
-import ./step { Move, Step }
-import ./word { Letter, Pair, Word, alphabet }
+import ../call { Call, counts }
+import ../recipe { Recipe, copies_in, fits, is_simplest, letters_lost, words_change_alike }
+import ../songbook { Songbook }
+import ../step { Move, Step }
+import ../word { Letter, Pair, Word, alphabet }
+import ./hand { can_fill_hand, hand_for }
+import ./rounds { call_count, hand_seed, opening }
 
-type Round = replacement | drop | two_steps
+// What a call's simplest recipes are like.
+type Shape = replacement | drop | two_steps
 
 // The opening call is a drop too.
-const rounds: List<Round> = [:drop, :replacement, :drop, :two_steps, :two_steps, :two_steps]
+const shapes_by_round: List<Shape> = [
+  :drop, :replacement, :drop, :two_steps, :two_steps, :two_steps,
+]
 
-pub fn calls(seed: Int, book: Songbook) -> List<Pair> {
+pub fn draw(seed: Int, book: Songbook) -> List<Pair> {
   claim result.size == call_count and result[0] == opening(:big).call
   claim every at in 1..result.size { is_good_call(result[at], at, book, seed) }
   claim every later in 0..result.size {
@@ -28,7 +32,7 @@ pub fn calls(seed: Int, book: Songbook) -> List<Pair> {
   rng.shuffle(edit firsts)
   var drawn: List<Pair> = [opening(:big).call]
   for first in firsts {
-    second = wander(first, rounds[drawn.size], book, edit rng) else continue
+    second = wander(first, shapes_by_round[drawn.size], book, edit rng) else continue
     pair = Pair { first, second }
     if drawn.any(earlier => share_a_word(earlier, pair)) { continue }
     if is_fit(pair, drawn.size, book, seed) { drawn.push(pair) }
@@ -43,8 +47,8 @@ fn share_a_word(one: Pair, other: Pair) -> Bool { one.has(other.first) or one.ha
 fn has_good_size(letters: [Letter]) -> Bool { 3 <= letters.size <= 6 }
 
 // Two steps go by way of a listed word, as in a word ladder.
-fn wander(from: Word, round: Round, book: Songbook, edit rng: Rng) -> Word? {
-  match round {
+fn wander(from: Word, shape: Shape, book: Songbook, edit rng: Rng) -> Word? {
+  match shape {
     :replacement => neighbor(from, step.replacements(alphabet, from), book, edit rng)
     :drop => neighbor(from, step.drops(from), book, edit rng)
     :two_steps => {
@@ -82,10 +86,11 @@ fn is_fit(pair: Pair, at: Size, book: Songbook, seed: Int) -> Bool {
   call = Call(pair, :big)
   plainest = call.recipes.first() else return false
   prove call.recipes.has(plainest) and is_simplest(plainest, pair, :big)
-  suits(plainest, rounds[at]) and can_fill_hand(call, book, hand_seed(seed, call_count - at))
+  suits(plainest, shapes_by_round[at])
+    and can_fill_hand(call, book, hand_seed(seed, call_count - at))
 }
 
-table suits(recipe: [Step], round: Round) -> Bool {
+table suits(recipe: [Step], shape: Shape) -> Bool {
   [:replace(_, _)] | :replacement => true
   [:drop(_, _)]    | :drop        => true
   [_, _]           | :two_steps   => true

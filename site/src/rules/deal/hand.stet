@@ -1,54 +1,16 @@
-// Chooses the saucer's calls for an evening, and the word cards that the band gets for each.
+// Deals the word cards that the player gets for a call.
 import random { Rng }
-import ./band { Band }
-import ./call { Call, counts }
-import ./draw
-import ./evening { are_different }
-import ./slips { Slip, misses_by }
-import ./songbook { Songbook }
-import ./word { Letter, Pair, Word }
+import ../call { Call, counts }
+import ../songbook { Songbook }
+import ../word { Pair, Word }
+import ./big_band_misses { Slip, misses_by }
+import ./dull { are_plurals, without_final_ss }
+import ./rounds { opening }
+import ./village_misses { most_tempting, near_misses }
 
 const answers_dealt = 2
 const near_misses_dealt = 4
 const hand_size = 2 * (answers_dealt + near_misses_dealt)
-
-// The pair that opens an evening, and the answer that its hint points to.
-pub data Opening { call: Pair, answer: Pair }
-
-const village_opening = Opening { call: word.pair("TAP TAPE"), answer: word.pair("PIN PINE") }
-const big_opening = Opening { call: word.pair("TAPE TAP"), answer: word.pair("PINE PIN") }
-
-pub fn opening(band: Band) -> Opening {
-  if band == :village { village_opening } else { big_opening }
-}
-
-// A village evening has one call from each row. They add a letter at the front, add one inside,
-// reverse, swap, and then take two steps.
-const rounds: List<List<Text>> = [
-  ["TAP TAPE"],
-  ["TOP STOP", "RAIN TRAIN", "RING BRING", "LAY PLAY", "LOCK CLOCK"],
-  ["BAD BAND", "CAP CLAP", "TIP TRIP", "SAND STAND", "PAN PAIN"],
-  ["STAR RATS", "LIVE EVIL", "WOLF FLOW", "PART TRAP", "DRAW WARD"],
-  ["SALT SLAT", "FORM FROM", "BOLT BLOT", "DEAL LEAD", "DAIRY DIARY"],
-  ["CAR SCARE", "PAN SNAP", "TAG STAGE", "RAIN TRAINS", "POT STOP"],
-]
-
-pub const call_count = rounds.size
-
-const calls_by_round: List<List<Pair>> = rounds.map(choices => choices.map(text => word.pair(text)))
-
-pub fn calls(seed: Int, band: Band, book: Songbook) -> List<Pair> {
-  claim result.size == call_count and are_different(result)
-
-  if band == :village { village_calls(seed) } else { draw.calls(seed, book) }
-}
-
-fn village_calls(seed: Int) -> List<Pair> {
-  claim result.size == call_count and are_different(result)
-
-  var rng = random.new(seed)
-  calls_by_round.map(choices => copy choices[rng.below(choices.size)])
-}
 
 // The cards hide some answers among pairs that look as if they might be. `solution` is the one that
 // a hint points to.
@@ -132,22 +94,6 @@ proof fn no_two_answers_without(left_out: Word, answers: [Pair], call: Call, boo
   claim if all_but_one_use(left_out, answers) { not has_two_answers_without(left_out, call, book) }
 }
 
-// Takes off the Ss that both words end in, so that TIMERS → TIGERS is TIMER → TIGER.
-fn without_final_ss(pair: Pair) -> Pair {
-  claim not are_plurals(result)
-  claim result.first.size <= pair.first.size
-  spec ending = List.filled(pair.first.size - result.first.size, Letter('S'))
-  claim pair.first == result.first + ending and pair.second == result.second + ending
-
-  var stems = pair
-  while are_plurals(stems) {
-    _ = stems.first.pop()
-    _ = stems.second.pop()
-  }
-
-  stems
-}
-
 // Keeps the dull pair's words from both being cards, if the other answers allow it.
 fn Hand.avoid(edit self, dull: Pair, answers: [Pair], misses: [Pair]) {
   claim identical(self, old self) or @is_dealt_from(answers)
@@ -206,9 +152,6 @@ fn top_up(edit cards: List<Word>, pairs: [Pair]) {
   }
 }
 
-// An evening's seed also deals the cards for each of its calls.
-pub fn hand_seed(seed: Int, calls_left: Int) -> Int { seed + calls_left }
-
 // Whether the call has enough answers and misses for all of its cards.
 pub fn can_fill_hand(call: Call, book: Songbook, seed: Int) -> Bool {
   call.answers(book).count(answer => makes_good_cards(answer, call.pair)) >= answers_dealt
@@ -263,8 +206,6 @@ fn makes_good_cards(pair: Pair, call: Pair) -> Bool {
   pair.first != pair.second and not are_plurals(pair) and not repeats_call
 }
 
-fn are_plurals(pair: Pair) -> Bool { pair.first.last() == 'S' and pair.second.last() == 'S' }
-
 // The most tempting go first. The big band's have the right letters in the wrong place, or failing
 // that, a wrong letter in the right place.
 fn tempting_misses(call: Call, book: Songbook, edit rng: Rng) -> List<Pair> {
@@ -272,38 +213,4 @@ fn tempting_misses(call: Call, book: Songbook, edit rng: Rng) -> List<Pair> {
     :village => most_tempting(shortlist(near_misses(call, book), call.pair, edit rng))
     :big => Slip.all.flat_map(slip => shortlist(misses_by(slip, call, book), call.pair, edit rng))
   }
-}
-
-// Listed pairs that gain just the letters that the call does, but that don't count.
-fn near_misses(call: Call, book: Songbook) -> List<Pair> {
-  var by_letters = Map<Word, List<Word>>()
-  for listed in book.words { by_letters.get_or_insert(listed.sorted(), []).push(listed) }
-
-  gained = letters_gained(call.pair)
-  var misses = List<Pair>()
-  for first in book.words {
-    seconds = by_letters.get((first + copy gained).sorted()) else continue
-    outcomes = call.outcomes(first)
-    for second in seconds {
-      if not outcomes.has(second) { misses.push(Pair { first, second }) }
-    }
-  }
-
-  misses
-}
-
-// A miss is more tempting if it takes few steps. Only the first few are weighed, to save time.
-fn most_tempting(misses: [Pair]) -> List<Pair> {
-  misses[..min(misses.size, 30)].sorted_by(
-    miss => Call(miss, :village).recipes.first()?.size else Int.max_value()
-  )
-}
-
-fn letters_gained(pair: Pair) -> List<Letter> {
-  var gained = copy pair.second
-  for letter in pair.first {
-    if gained.find(letter) is some(at) { _ = gained.remove(at) }
-  }
-
-  gained
 }

@@ -1,11 +1,11 @@
 // The misses among the big band's cards. Each is what a call's recipe does with one slip in it: a
 // step in the wrong place, or with the wrong letter.
-import ./call { Call }
-import ./pattern { fill, patterns_of }
-import ./recipe { Recipe }
-import ./songbook { Songbook }
-import ./step { Change, Place, Step }
-import ./word { Pair, alphabet, longest_word }
+import ../call { Call }
+import ../pattern { fill, patterns_of }
+import ../recipe { Recipe }
+import ../songbook { Songbook }
+import ../step { Change, Place, Step }
+import ../word { Pair, alphabet, longest_word }
 
 pub type Slip = wrong_place | wrong_letter
 

@@ -1,4 +1,4 @@
-import ./word { pair }
+import ../word { pair }
 
 fn misses(slip: Slip, call: Str, listed: Str) -> List<Text> {
   misses_by(slip, Call(pair(call), :big), Songbook(listed)).map(miss => miss.text())

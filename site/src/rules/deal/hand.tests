@@ -1,4 +1,6 @@
-import ./word { pair, spell, word }
+import ../word { pair, spell, word }
+import ./deal
+import ./village_calls
 
 fn pairs_among(cards: [Word]) -> List<Pair> {
   cards.flat_map(first => cards.map(second => Pair { first, second }))
@@ -15,30 +17,16 @@ fn expect_full_hand(call: Call, book: Songbook, seed: Int) {
 }
 
 test "every village call's hand has twelve different listed cards, and at least two answers" {
-  text = each(rounds.flat_map(choices => choices))
+  text = each(village_calls.choices_by_round.flat_map(choices => choices))
   seed = each(0..3)
   expect_full_hand(Call(pair(text), :village), songbook.built_in(), seed)
 }
 
 test "an evening opens with TAP and TAPE, and PIN and PINE are on the stand" {
   seed = each(0..5)
-  first = calls(seed, :village, songbook.built_in())[0]
+  first = deal.calls(seed, :village, songbook.built_in())[0]
   expect first == pair("TAP TAPE")
   expect hand_for(Call(first, :village), songbook.built_in(), seed).solution == pair("PIN PINE")
-}
-
-test "only the last round's calls take two steps" {
-  for round, choices in rounds {
-    for text in choices {
-      expect Call(pair(text), :village).recipes[0].size
-        == if round == call_count - 1 { 2 } else { 1 }
-    }
-  }
-}
-
-test "a near miss gains the call's letter in the wrong place" {
-  book = Songbook("pin pine pal peal pale pink")
-  expect near_misses(Call(pair("TAP TAPE"), :village), book) == [pair("PAL PEAL")]
 }
 
 test "the big band's opening call has a full hand, with PINE and PIN" {
@@ -90,11 +78,4 @@ test "a call with only one other answer is still dealt its dull pair" {
   hand = hand_for(call, book, seed)
   expect has_both(hand, "MOVE CORE") and has_both(hand, "MOVED CORED")
   expect_full_hand(call, book, seed)
-}
-
-test "only the Ss that both words end in are taken off" {
-  expect without_final_ss(pair("TIMERS TIGERS")) == pair("TIMER TIGER")
-  expect without_final_ss(pair("MASS PASS")) == pair("MA PA")
-  expect without_final_ss(pair("HISS HITS")) == pair("HIS HIT")
-  expect without_final_ss(pair("BUS BUG")) == pair("BUS BUG")
 }

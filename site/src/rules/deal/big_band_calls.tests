@@ -1,8 +1,8 @@
 import codec
 import sha256
-import ../reader { obey }
-import ./word { spell }
-import ./wording { recipe_text }
+import ../../reader { obey }
+import ../word { spell }
+import ../wording { recipe_text }
 
 fn loses_a_letter(first: Str, second: Str) -> Bool {
   first.bytes.any(
@@ -27,7 +27,7 @@ fn answers_to_deal(call: Call, book: Songbook) -> List<Pair> {
 }
 
 fn expect_good_evening(seed: Int, book: Songbook) -> List<Pair> {
-  drawn = calls(seed, book)
+  drawn = draw(seed, book)
   words = drawn.flat_map(pair => [spell(pair.first), spell(pair.second)])
   expect words[..2] == ["TAPE", "TAP"] and Set.of(words).size == 12
 
@@ -72,7 +72,7 @@ test "two hundred evenings have good calls and cards, and at least 500 different
 test "any seed deals a good evening, and deals it again" (seed: u32) {
   set_time_limit(3m)
   book = songbook.built_in()
-  expect expect_good_evening(seed, book) == calls(seed, book)
+  expect expect_good_evening(seed, book) == draw(seed, book)
 }
 
 // A saved evening has only its seed, so it's lost if that seed's calls change. The digest was taken
@@ -83,7 +83,7 @@ test "the big band is dealt the calls that it always was" {
 
   // In the later ones, a hand has too few misses to go with its other answers.
   seeds = List.filled_by(40, seed => seed) + [76, 166, 909, 914, 1935, 2464, 2665, 3225, 3362]
-  lines = seeds.flat_map(seed => calls(seed, book).map(dealt => dealt.text()))
+  lines = seeds.flat_map(seed => draw(seed, book).map(dealt => dealt.text()))
   expect codec.hex(sha256.sha256(lines.join("\n"))[..8]) == "2ef188ad0c060159"
 }
 
@@ -93,7 +93,7 @@ test "the big band is dealt the cards that it always was" {
   book = songbook.built_in()
   var dealt = List<(Pair, Int)>()
   for seed in 0..8 {
-    for at, pair in calls(seed, book) { dealt.push((pair, hand_seed(seed, 6 - at))) }
+    for at, pair in draw(seed, book) { dealt.push((pair, hand_seed(seed, 6 - at))) }
   }
 
   // These have a dull answer. Some of their hands share cards, some are short and some keep it.
