@@ -67,6 +67,8 @@ pub proof fn a_spelled_word_reads_back(letters: Word) {
 
 pub fn Pair.has(self, letters: [Letter]) -> Bool { @first == letters or @second == letters }
 
+pub fn share_a_word(one: Pair, other: Pair) -> Bool { one.has(other.first) or one.has(other.second) }
+
 pub fn Pair.text(self) -> Text { "{spell(@first)} → {spell(@second)}" }
 
 expect spell(read_word(" Tap ")) == "TAP"

@@ -5,7 +5,7 @@ import ../call { Call, counts }
 import ../recipe { Recipe, copies_in, fits, is_simplest, letters_lost, words_change_alike }
 import ../songbook { Songbook }
 import ../step { Move, Step }
-import ../word { Letter, Pair, Word, alphabet }
+import ../word { Letter, Pair, Word, alphabet, share_a_word }
 import ./hand { can_fill_hand, hand_for }
 import ./rounds { call_count, hand_seed, opening }
 
@@ -41,8 +41,6 @@ pub fn draw(seed: Int, book: Songbook) -> List<Pair> {
 
   panic("the songbook is too small for the big band")
 }
-
-fn share_a_word(one: Pair, other: Pair) -> Bool { one.has(other.first) or one.has(other.second) }
 
 fn has_good_size(letters: [Letter]) -> Bool { 3 <= letters.size <= 6 }
 

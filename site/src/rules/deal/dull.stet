@@ -3,7 +3,7 @@
 import ../word { Letter, Pair }
 
 // Takes off the Ss that both words end in, so that TIMERS → TIGERS is TIMER → TIGER.
-pub fn without_final_ss(pair: Pair) -> Pair {
+pub fn dull_answer(pair: Pair) -> Pair {
   claim not are_plurals(result)
   claim result.first.size <= pair.first.size
   spec ending = List.filled(pair.first.size - result.first.size, Letter('S'))

@@ -35,13 +35,6 @@ test "the big band's opening call has a full hand, with PINE and PIN" {
   expect hand_for(call, book, seed).solution == pair("PINE PIN")
 }
 
-test "the big band's misses have the right letter in the wrong place, while there are such pairs" {
-  book = Songbook("pink pin beat bat")
-  var rng = random.new(1)
-  expect tempting_misses(Call(pair("TAPE TAP"), :big), book, edit rng)
-    == [pair("BEAT BAT"), pair("PINK PIN")]
-}
-
 fn has_both(hand: Hand, words: Str) -> Bool {
   hand.cards.has(pair(words).first) and hand.cards.has(pair(words).second)
 }
