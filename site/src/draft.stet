@@ -1,5 +1,5 @@
 // The pair that the player is putting together, by typing or by picking cards. It lasts until its
-// turn ends, even through a reload.
+// turn ends, even through a reload, or Back and Forward (see old_pages.stet).
 import json { Json }
 import storage
 import ./music/note { Half }
@@ -9,24 +9,10 @@ data Fields { first: Text = "", second: Text = "" }
 Fields is Json
 
 // If storage is full, the evening's own save says so, and needn't be echoed at every letter.
-live saved = storage.slot(
-  "draft",
-  Fields {},
-  area: :session,
-  shows_notice: false,
-  on.outside_change: catch_up(),
-)
+live saved = storage.slot("draft", Fields {}, area: :session, shows_notice: false)
 
-pub var first = @saved.value.first
-pub var second = @saved.value.second
-
-task save {
-  restart on @first, @second
-
-  @saved.set(Fields { first: @first, second: @second })
-}
-
-fn catch_up() { set(@saved.value.first, @saved.value.second) }
+pub live first = @saved.value.first
+pub live second = @saved.value.second
 
 // As much as can be shown of what has been typed so far.
 pub live sketch = Pair { first: letters_in(@first), second: letters_in(@second) }
@@ -36,15 +22,12 @@ pub fn finished() -> Pair {
   Pair { first: read_word(@first), second: read_word(@second) }
 }
 
-pub fn set(new_first: Str, new_second: Str) {
-  @first = new_first
-  @second = new_second
-}
+pub fn set(first: Str, second: Str) { @saved.set(Fields { first, second }) }
 
 pub fn clear() { set("", "") }
 
 pub fn set_word(half: Half, text: Str) {
-  if half == :first { @first = text } else { @second = text }
+  if half == :first { set(text, @second) } else { set(@first, text) }
 }
 
 pub fn letters(half: Half) -> Word {

@@ -1,5 +1,4 @@
 // Where the evening has got to, and everything that the player can do to move it on.
-import storage
 import ./background
 import ./draft
 import ./music/fanfare { fanfare, turn_at }
@@ -11,12 +10,12 @@ import ./rules/call { Call, Exchange, Miss }
 import ./rules/deal/deal
 import ./rules/deal/hand { hand_for }
 import ./rules/deal/rounds { call_count, hand_seed }
-import ./rules/diary { Diary, diary_of }
-import ./rules/evening { Evening, Refusal, Side, Turn }
+import ./rules/evening { Refusal, Side, Turn }
 import ./rules/saucer { Reply }
 import ./rules/songbook
 import ./rules/word { Misspelling, Pair, Word, spell }
 import ./rules/wording
+import ./tonight { new_seed, saved_evening }
 
 pub type Phase =
   | welcome
@@ -35,43 +34,23 @@ pub data Remark {
 
 pub var book = songbook.built_in()
 
-// Each tab has its own evening, which outlasts a reload.
-live saved = storage.slot<Diary?>("evening", none, area: :session, on.outside_change: catch_up())
+live tonight = saved_evening(@book, on.replace: show_welcome())
 
-var seed = @saved.value?.seed else new_seed()
-pub var evening = @saved.value?.replay(@book) else new_evening(:village)
+pub live evening = @tonight.evening
 pub var phase = Phase.welcome
 pub var remark: Remark? = none
 pub var shows_hint = false
 
 // The diary keeps the seed in place of the calls, so the two have to stay in step.
 tested claim @evening.calls
-  == deal.calls(@seed, @evening.first_band(), @book)[call_count - @evening.calls.size..]
-
-task save {
-  restart on @evening, @seed
-
-  @saved.set(diary_of(@evening, @seed))
-}
-
-// Back or Forward can wake this page after another in its tab has played on.
-fn catch_up() {
-  diary = @saved.value else return
-  @evening = diary.replay(@book) else return
-  @seed = diary.seed
-  show_welcome()
-}
-
-fn new_seed() -> u32 { u32(Random.below(1_000_000_000)) }
-
-fn new_evening(band: Band) -> Evening { Evening(band, deal.calls(@seed, band, @book)) }
+  == deal.calls(@tonight.seed, @evening.first_band(), @book)[call_count - @evening.calls.size..]
 
 pub live is_listening = @phase is :listening
 
 pub live call = @evening.calls.first().map(waiting => Call(waiting, @evening.band))
 
 pub live hand =
-  @call.map(waiting => hand_for(waiting, @book, hand_seed(@seed, @evening.calls.size)))
+  @call.map(waiting => hand_for(waiting, @book, hand_seed(@tonight.seed, @evening.calls.size)))
 
 // One answer that can be made from the cards, and its recipe.
 pub live solution = solve()
@@ -136,14 +115,14 @@ pub fn show_hint() { @shows_hint = true }
 
 pub fn pass() {
   shown = copy (@solution else return)
-  @evening.pass(1)
+  @tonight.pass(1)
   draft.clear()
   @phase = :passed(shown)
   playback.play(phrases.pair(shown.answer, :player))
 }
 
 pub fn skip_to_leading() {
-  @evening.pass(@evening.calls.size)
+  @tonight.pass(@evening.calls.size)
   draft.clear()
   next_turn()
 }
@@ -170,8 +149,7 @@ fn show_welcome() {
 
 // Each band has its own calls, so this deals a new evening.
 pub fn pick_band(band: Band) {
-  @seed = new_seed()
-  @evening = new_evening(band)
+  @tonight.begin(band)
   draft.clear()
 }
 
@@ -194,7 +172,7 @@ pub fn lead_with(pair: Pair) {
 // Takes up the remark's offer.
 pub fn call_in_big_band() {
   pair = copy (@remark?.for_big_band else return)
-  @evening.call_in_big_band()
+  @tonight.call_in_big_band()
   lead_with(pair)
 }
 
@@ -210,7 +188,7 @@ fn start_playing(pair: Pair) -> Duration {
 fn answer(pair: Pair) {
   await sleep(start_playing(pair))
   waiting = copy (@call else return)
-  exchange = @evening.answer(pair, @book) catch error {
+  exchange = @tonight.answer(pair) catch error {
     return puzzle_over(match error {
       Miss(miss) => wording.miss_text(miss, waiting, pair, @book)
       Refusal(refusal) => wording.refusal_text(refusal)
@@ -246,7 +224,7 @@ fn think_about(pair: Pair) -> Reply {
 }
 
 fn imitate(exchange: Exchange) {
-  @evening.add_lead(exchange) catch refusal { return puzzle_over(wording.refusal_text(refusal)) }
+  @tonight.add_lead(exchange) catch refusal { return puzzle_over(wording.refusal_text(refusal)) }
   draft.clear()
   @phase = :understood(Turn { leader: :player, exchange })
   playback.play(phrases.pair(exchange.answer, :saucer).then(phrases.cheer()))

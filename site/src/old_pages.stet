@@ -1,6 +1,13 @@
-// The pages that a browser keeps for Back and Forward. After a visit to another site, Chromium can
-// give the next page its own copy of the tab's storage, which a kept page never sees, even if it
-// reloads. Once that page has been dropped, Back loads a new one, which reads the latest saves.
+// The pages that a browser keeps for Back and Forward. A kept page remembers an older game, and
+// there are two guards against its coming back that way.
+//
+// A page that's woken takes up what the tab has saved since. Each slot does that by itself, which
+// is all that draft.stet and playback.stet need, and tonight.stet replays the evening from its
+// slot.
+//
+// But after a visit to another site, Chromium can give the next page its own copy of the tab's
+// storage, which a kept page never sees, even if it reloads. So this file has the browser drop its
+// kept pages. Back then loads a new one, which reads the latest saves.
 import browser
 
 // It's a port, so that a page test doesn't need a real browser.

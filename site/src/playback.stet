@@ -6,21 +6,18 @@ import ./sound/speaker { Speaker }
 pub var sounding: List<Note> = []
 pub var position: Int? = none  // The tick that the piece has reached.
 
-// Muting lasts as long as the tab does. If storage is full, the evening's own save says so.
-live saved =
-  storage.slot("muted", false, area: :session, shows_notice: false, on.outside_change: catch_up())
+// Muting lasts as long as the tab does, even through Back and Forward (see old_pages.stet). If
+// storage is full, the evening's own save says so.
+live saved = storage.slot("muted", false, area: :session, shows_notice: false)
 
-pub var is_muted = @saved.value
+pub live is_muted = @saved.value
 
 // This also runs as the page opens, so a muted tab is silent from its first note.
 task keep_muting {
   restart on @is_muted
 
   Speaker.set_muted(@is_muted)
-  @saved.set(@is_muted)
 }
-
-fn catch_up() { @is_muted = @saved.value }
 
 pub live instruments = @sounding.map(note => note.instrument)
 
@@ -54,4 +51,4 @@ fn rest() {
   @position = none
 }
 
-pub fn toggle_mute() { @is_muted = not @is_muted }
+pub fn toggle_mute() { @saved.set(not @is_muted) }

@@ -67,7 +67,9 @@ pub proof fn a_spelled_word_reads_back(letters: Word) {
 
 pub fn Pair.has(self, letters: [Letter]) -> Bool { @first == letters or @second == letters }
 
-pub fn share_a_word(one: Pair, other: Pair) -> Bool { one.has(other.first) or one.has(other.second) }
+pub fn share_a_word(one: Pair, other: Pair) -> Bool {
+  one.has(other.first) or one.has(other.second)
+}
 
 pub fn Pair.text(self) -> Text { "{spell(@first)} → {spell(@second)}" }
 
