@@ -62,7 +62,7 @@ view Page() {
 view Sheet() {
   match game.phase {
     :welcome => <Welcome/>
-    :composing | :listening => {
+    :composing(_) | :listening => {
       if game.call is some(call) and game.hand is some(hand) {
         <Answering call={call} hand={hand}/>
       } else {
@@ -70,7 +70,7 @@ view Sheet() {
       }
     }
     :understood(turn) => <Understood turn={turn}/>
-    :passed(solution) => <Passed solution={solution}/>
+    :passed(solution, _) => <Passed solution={solution}/>
     :finale => <Finale/>
   }
 }

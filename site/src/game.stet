@@ -19,10 +19,10 @@ import ./tonight { new_seed, saved_evening }
 
 pub type Phase =
   | welcome
-  | composing
+  | composing(Remark?)
   | listening  // The band is playing the player's pair, and the saucer has yet to react.
   | understood(Turn)
-  | passed(Exchange)  // The player gave up on a call, and is shown an answer.
+  | passed(shown: Exchange, is_puzzled: Bool)  // The player gave up, and is shown an answer.
   | finale
 
 // Why the last pair didn't light a lamp.
@@ -38,7 +38,6 @@ live tonight = saved_evening(@book, on.replace: show_welcome())
 
 pub live evening = @tonight.evening
 pub var phase = Phase.welcome
-pub var remark: Remark? = none
 pub var shows_hint = false
 
 // The diary keeps the seed in place of the calls, so the two have to stay in step.
@@ -46,6 +45,11 @@ tested claim @evening.calls
   == deal.calls(@tonight.seed, @evening.first_band(), @book)[call_count - @evening.calls.size..]
 
 pub live is_listening = @phase is :listening
+
+pub live remark: Remark? = if @phase is :composing(latest) { latest } else { none }
+
+// A pass takes the remark away, but the saucer keeps its look until the next call.
+pub live is_puzzled = @remark?.puzzles_saucer == true or @phase is :passed(_, true)
 
 pub live call = @evening.calls.first().map(waiting => Call(waiting, @evening.band))
 
@@ -71,7 +75,7 @@ pub live fanfare_turn = if @phase is :finale {
 pub fn pair_of(side: Side) -> Pair {
   match @phase {
     :understood(turn) => turn.pair_of(side)
-    :passed(shown) => Turn { leader: :saucer, exchange: shown }.pair_of(side)
+    :passed(shown, _) => Turn { leader: :saucer, exchange: shown }.pair_of(side)
     :finale => @evening.turns[@fanfare_turn else @evening.turns.size - 1].pair_of(side)
     else => if side == :player { draft.sketch } else { @evening.calls.first() else word.blank_pair }
   }
@@ -79,8 +83,7 @@ pub fn pair_of(side: Side) -> Pair {
 
 pub fn next_turn() {
   if @evening.is_full() { return play_fanfare() }
-  @phase = :composing
-  @remark = none
+  @phase = :composing(none)
   @shows_hint = false
   play_call()
 }
@@ -94,7 +97,7 @@ pub fn play_call() {
 pub fn type_word(half: Half, text: Str) {
   before = copy draft.letters(half)
   draft.set_word(half, text)
-  @remark = none
+  withdraw_remark()
   after = draft.letters(half)
   if after.size == before.size + 1 and after[..before.size] == before {
     playback.play(phrases.letter(after[before.size], half, before.size))
@@ -103,12 +106,17 @@ pub fn type_word(half: Half, text: Str) {
 
 pub fn fill_draft(first: Str, second: Str) {
   draft.set(first, second)
-  @remark = none
+  withdraw_remark()
 }
 
 pub fn pick(card: Word) {
-  @remark = none
+  withdraw_remark()
   if draft.pick(card) is some(half) { playback.play(phrases.word(card, half)) }
+}
+
+// A remark is about the words as they were, so it goes when they're changed.
+fn withdraw_remark() {
+  if @remark is not none { @phase = :composing(none) }
 }
 
 pub fn show_hint() { @shows_hint = true }
@@ -117,7 +125,7 @@ pub fn pass() {
   shown = copy (@solution else return)
   @tonight.pass(1)
   draft.clear()
-  @phase = :passed(shown)
+  @phase = :passed(shown, @is_puzzled)
   playback.play(phrases.pair(shown.answer, :player))
 }
 
@@ -130,7 +138,6 @@ pub fn skip_to_leading() {
 pub fn play_fanfare() {
   if @evening.turns.is_empty() { return }
   @phase = :finale
-  @remark = none
   playback.play(fanfare(@evening.turns))
 }
 
@@ -144,7 +151,6 @@ fn show_welcome() {
   submit.stop()
   playback.stop()
   @phase = :welcome
-  @remark = none
 }
 
 // Each band has its own calls, so this deals a new evening.
@@ -157,8 +163,7 @@ pub action submit() {
   skip if running
 
   pair = draft.finished() catch misspelling {
-    @remark = Remark { text: wording.misspelling_text(misspelling) }
-    return
+    return refuse(wording.misspelling_text(misspelling))
   }
 
   if @evening.leader() == :player { await lead(pair) } else { await answer(pair) }
@@ -178,7 +183,6 @@ pub fn call_in_big_band() {
 
 // The band plays the player's pair, and this returns how long that will take.
 fn start_playing(pair: Pair) -> Duration {
-  @remark = none
   @phase = :listening
   tune = phrases.pair(pair, :player)
   playback.play(tune)
@@ -201,10 +205,7 @@ fn answer(pair: Pair) {
 }
 
 fn lead(pair: Pair) {
-  if @evening.objection_to(pair) is some(refusal) {
-    @remark = Remark { text: wording.refusal_text(refusal) }
-    return
-  }
+  if @evening.objection_to(pair) is some(refusal) { return refuse(wording.refusal_text(refusal)) }
 
   // The saucer thinks while the band plays.
   ends = Clock.monotonic() + start_playing(pair)
@@ -237,8 +238,10 @@ fn admit_no_recipe(pair: Pair) {
   }
 }
 
+// The band doesn't play the pair, so the saucer knows nothing of it.
+fn refuse(reason: Str) { @phase = :composing(Remark { text: reason }) }
+
 fn puzzle_over(reason: Str, for_big_band: Pair? = none) {
-  @phase = :composing
-  @remark = Remark { text: reason, puzzles_saucer: true, for_big_band }
+  @phase = :composing(Remark { text: reason, puzzles_saucer: true, for_big_band })
   playback.play(phrases.shrug())
 }

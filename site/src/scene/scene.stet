@@ -10,7 +10,7 @@ import ./tiles { TileRow }
 live mood: Mood = match game.phase {
   :listening => :listening
   :understood(_) | :finale => :delighted
-  else => if game.remark?.puzzles_saucer == true { :puzzled } else { :waiting }
+  else => if game.is_puzzled { :puzzled } else { :waiting }
 }
 
 pub view Scene() {

@@ -44,7 +44,7 @@ pub view Announcer() {
   var announcement = ""
 
   task announce {
-    restart on game.phase, game.remark
+    restart on game.phase
 
     @announcement = ""
 
@@ -57,8 +57,8 @@ pub view Announcer() {
 
     @announcement = match game.phase {
       :understood(turn) => understood_heading(turn)
-      :passed(solution) => passed_heading(solution)
-      :composing if was_covered => game.remark?.text else ""
+      :passed(solution, _) => passed_heading(solution)
+      :composing(some(remark)) if was_covered => remark.text
       else => ""
     }
   }
