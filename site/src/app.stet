@@ -9,9 +9,10 @@ import ./playback
 import ./score { Score }
 import ./sound/speaker { Speaker, WebAudio }
 import ./stand/answering { Answering }
-import ./stand/finale { Finale, ask_to_start_over }
+import ./stand/finale { Finale }
 import ./stand/leading { Leading }
 import ./stand/outcome { Announcer, Passed, Understood }
+import ./stand/start_over { ask_to_start_over }
 import ./stand/welcome { Welcome }
 
 with Speaker = WebAudio {}, OldPages = Broadcast {}

@@ -43,7 +43,7 @@ view Tiles(side: Side, half: Half, letters: [Letter], left: Int) {
 }
 
 // Each note has a color, from red for the lowest to violet for the highest.
-pub fn hue_of(letter: Letter) -> Int { 30 * degree_of(letter) }
+fn hue_of(letter: Letter) -> Int { 30 * degree_of(letter) }
 
 view Face(children: view()) {
   <rect x="-27" y="-32" width="54" height="64" rx="11"/>

@@ -1,7 +1,6 @@
 // The music stand during and after the closing fanfare.
 import browser
 import icons { Icon }
-import widgets/dialog
 import ../sound/speaker
 import ../sound/wav { wav_bytes }
 import ../game
@@ -9,6 +8,7 @@ import ../music/fanfare { fanfare }
 import ../playback
 import ../rules/wording
 import ./heading { Heading }
+import ./start_over { ask_to_start_over }
 
 pub view Finale() {
   live turns = game.evening.turns
@@ -57,28 +57,4 @@ pub view Finale() {
 fn save_recording() {
   recording = await speaker.record(fanfare(game.evening.turns))
   Files.download(File([Uint8Array(wav_bytes(recording))], "saucer-fanfare.wav", type: "audio/wav"))
-}
-
-pub fn ask_to_start_over() {
-  is_sure = game.evening.turns.is_empty()
-    or await dialog.confirm(
-      "Start a new evening?",
-      detail: "This evening's fanfare will be lost.",
-      accept: "Start afresh",
-      is_destructive: true,
-    )
-  if is_sure { game.start_over() }
-}
-
-pub view FanfareButton(is_main: Bool = false) {
-  if not game.evening.turns.is_empty() {
-    <button
-      class.primary={is_main}
-      autofocus={is_main}
-      disabled={game.is_listening}
-      on.click={game.play_fanfare()}
-    >
-      <Icon name={icons.party_popper}/>"Play the fanfare"
-    </button>
-  }
 }

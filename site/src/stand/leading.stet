@@ -4,7 +4,7 @@ import ../rules/band { Band }
 import ../rules/recipe { longest_recipe }
 import ../rules/word { Pair, pair }
 import ./composer { Composer }
-import ./finale { FanfareButton }
+import ./fanfare_button { FanfareButton }
 import ./heading { Heading }
 
 // Leads that show what the saucer can do, and one that it can't.

@@ -4,7 +4,7 @@ import ../game
 import ../rules/call { Exchange }
 import ../rules/evening { Turn }
 import ../rules/wording
-import ./finale { FanfareButton }
+import ./fanfare_button { FanfareButton }
 import ./heading { Heading }
 import ./recipe_card { RecipeCard }
 
