@@ -1,6 +1,7 @@
 import icons { Icon }
 import worker
 import widgets/dialog
+import ./announcer { Announcer }
 import ./background
 import ./game
 import ./old_pages { Broadcast, OldPages }
@@ -11,7 +12,7 @@ import ./sound/speaker { Speaker, WebAudio }
 import ./stand/answering { Answering }
 import ./stand/finale { Finale }
 import ./stand/leading { Leading }
-import ./stand/outcome { Announcer, Passed, Understood }
+import ./stand/outcome { Outcome }
 import ./stand/start_over { ask_to_start_over }
 import ./stand/welcome { Welcome }
 
@@ -70,8 +71,7 @@ view Sheet() {
         <Leading/>
       }
     }
-    :understood(turn) => <Understood turn={turn}/>
-    :passed(solution, _) => <Passed solution={solution}/>
+    :ended(ending) => <Outcome ending={ending}/>
     :finale => <Finale/>
   }
 }

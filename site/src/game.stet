@@ -21,9 +21,20 @@ pub type Phase =
   | welcome
   | composing(Remark?)
   | listening  // The band is playing the player's pair, and the saucer has yet to react.
+  | ended(Ending)
+  | finale
+
+// How a turn ended.
+pub type Ending =
   | understood(Turn)
   | passed(shown: Exchange, is_puzzled: Bool)  // The player gave up, and is shown an answer.
-  | finale
+
+pub fn Ending.turn(self) -> Turn {
+  match self {
+    :understood(turn) => turn
+    :passed(shown, _) => Turn { leader: :saucer, exchange: shown }
+  }
+}
 
 // Why the last pair didn't light a lamp.
 pub data Remark {
@@ -49,7 +60,7 @@ pub live is_listening = @phase is :listening
 pub live remark: Remark? = if @phase is :composing(latest) { latest } else { none }
 
 // A pass takes the remark away, but the saucer keeps its look until the next call.
-pub live is_puzzled = @remark?.puzzles_saucer == true or @phase is :passed(_, true)
+pub live is_puzzled = @remark?.puzzles_saucer == true or @phase is :ended(:passed(_, true))
 
 pub live call = @evening.calls.first().map(waiting => Call(waiting, @evening.band))
 
@@ -74,8 +85,7 @@ pub live fanfare_turn = if @phase is :finale {
 // The pair that a side has on show.
 pub fn pair_of(side: Side) -> Pair {
   match @phase {
-    :understood(turn) => turn.pair_of(side)
-    :passed(shown, _) => Turn { leader: :saucer, exchange: shown }.pair_of(side)
+    :ended(ending) => ending.turn().pair_of(side)
     :finale => @evening.turns[@fanfare_turn else @evening.turns.size - 1].pair_of(side)
     else => if side == :player { draft.sketch } else { @evening.calls.first() else word.blank_pair }
   }
@@ -125,7 +135,7 @@ pub fn pass() {
   shown = copy (@solution else return)
   @tonight.pass(1)
   draft.clear()
-  @phase = :passed(shown, @is_puzzled)
+  @phase = :ended(:passed(shown, @is_puzzled))
   playback.play(phrases.pair(shown.answer, :player))
 }
 
@@ -162,9 +172,7 @@ pub fn pick_band(band: Band) {
 pub action submit() {
   skip if running
 
-  pair = draft.finished() catch misspelling {
-    return refuse(wording.misspelling_text(misspelling))
-  }
+  pair = draft.finished() catch misspelling { return refuse(wording.misspelling_text(misspelling)) }
 
   if @evening.leader() == :player { await lead(pair) } else { await answer(pair) }
 }
@@ -200,7 +208,7 @@ fn answer(pair: Pair) {
   }
 
   draft.clear()
-  @phase = :understood(Turn { leader: :saucer, exchange })
+  @phase = :ended(:understood(Turn { leader: :saucer, exchange }))
   playback.play(phrases.cheer())
 }
 
@@ -227,7 +235,7 @@ fn think_about(pair: Pair) -> Reply {
 fn imitate(exchange: Exchange) {
   @tonight.add_lead(exchange) catch refusal { return puzzle_over(wording.refusal_text(refusal)) }
   draft.clear()
-  @phase = :understood(Turn { leader: :player, exchange })
+  @phase = :ended(:understood(Turn { leader: :player, exchange }))
   playback.play(phrases.pair(exchange.answer, :saucer).then(phrases.cheer()))
 }
 

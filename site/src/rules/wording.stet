@@ -1,6 +1,6 @@
 // Puts recipes, and the reasons that a pair did or didn't work, into plain English.
 import ./call { Call, Miss }
-import ./evening { Refusal }
+import ./evening { Refusal, Turn }
 import ./recipe { longest_recipe }
 import ./songbook { Songbook }
 import ./step { Place, Step }
@@ -58,11 +58,16 @@ pub fn instruction(steps: [Step]) -> Text {
   initial.upper_ascii() + text[initial.size..]
 }
 
-pub fn understood_text(call: Pair, answer: Pair) -> Text {
+// The line about an exchange that lit a lamp. A reply needs none, unless it left its word as it
+// was.
+pub fn understood_text(turn: Turn) -> Text? {
+  (call, answer) = (turn.exchange.call, turn.exchange.answer)
   if answer.first == answer.second {
     "The recipe for {call.text()} leaves {spell(answer.first)} as it was, and that counts."
-  } else {
+  } else if turn.leader == :saucer {
     "{answer.text()} changes just as {call.text()} does."
+  } else {
+    none
   }
 }
 

@@ -9,7 +9,7 @@ import ./tiles { TileRow }
 
 live mood: Mood = match game.phase {
   :listening => :listening
-  :understood(_) | :finale => :delighted
+  :ended(:understood(_)) | :finale => :delighted
   else => if game.is_puzzled { :puzzled } else { :waiting }
 }
 

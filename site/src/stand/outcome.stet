@@ -1,69 +1,34 @@
 // The music stand once a turn is over.
-import page
-import ../game
-import ../rules/call { Exchange }
-import ../rules/evening { Turn }
+import ../game { Ending }
 import ../rules/wording
 import ./fanfare_button { FanfareButton }
 import ./heading { Heading }
 import ./recipe_card { RecipeCard }
 
-pub view Understood(turn: Turn) {
+pub view Outcome(ending: Ending) {
+  live turn = ending.turn()
+
   <Heading>
-    <p class="eyebrow">"Lamp {game.evening.turns.size} is lit"</p>
-    <h2>{understood_heading(turn)}</h2>
-    if turn.leader == :saucer or turn.exchange.answer.first == turn.exchange.answer.second {
-      <p>{wording.understood_text(turn.exchange.call, turn.exchange.answer)}</p>
-    }
+    <p class="eyebrow">
+      if ending is :understood(_) {
+        "Lamp {game.evening.turns.size} is lit"
+      } else {
+        "No lamp this time"
+      }
+    </p>
+    <h2>{heading_of(ending)}</h2>
+    if ending is :understood(_) and wording.understood_text(@turn) is some(line) { <p>{line}</p> }
   </Heading>
-  <RecipeCard exchange={turn.exchange} leader={turn.leader}/>
+  <RecipeCard exchange={@turn.exchange} leader={@turn.leader}/>
   <Onward/>
 }
 
-pub view Passed(solution: Exchange) {
-  <Heading>
-    <p class="eyebrow">"No lamp this time"</p>
-    <h2>{passed_heading(solution)}</h2>
-  </Heading>
-  <RecipeCard exchange={solution} leader={:saucer}/>
-  <Onward/>
-}
-
-fn understood_heading(turn: Turn) -> Text {
-  match turn.leader {
-    :saucer => "The saucer understands!"
-    :player => "The saucer replies {turn.exchange.answer.text()}"
+pub fn heading_of(ending: Ending) -> Text {
+  match ending {
+    :understood(turn) if turn.leader == :saucer => "The saucer understands!"
+    :understood(turn) => "The saucer replies {turn.exchange.answer.text()}"
+    :passed(shown, _) => "One answer was {shown.answer.text()}"
   }
-}
-
-fn passed_heading(solution: Exchange) -> Text { "One answer was {solution.answer.text()}" }
-
-// Tells a screen reader how a turn ended, since the focus goes past the heading to a button. It's
-// always on the page, because a status region that appears along with its text may not be read.
-pub view Announcer() {
-  var announcement = ""
-
-  task announce {
-    restart on game.phase
-
-    @announcement = ""
-
-    // Nothing behind a dialog is read, so a remark's own region goes unheard too.
-    was_covered = page.exists("dialog[open]")
-    while page.exists("dialog[open]") {
-      await Window.wait_for_match("dialog[open]")
-      await sleep(250ms)  // The screen reader has to find this region again before it changes.
-    }
-
-    @announcement = match game.phase {
-      :understood(turn) => understood_heading(turn)
-      :passed(solution, _) => passed_heading(solution)
-      :composing(some(remark)) if was_covered => remark.text
-      else => ""
-    }
-  }
-
-  <p class="sr-only" role="status">{@announcement}</p>
 }
 
 view Onward() {

@@ -1,10 +1,10 @@
 import random
 import test_tabs { BrowserTab, css, role, wait }
-import ../helpers {
+import ./helpers {
   FakeSpeaker, NoOldPages, answer, heading, lead, remark, start, start_leading, tiles, type_pair,
 }
-import ../old_pages { OldPages }
-import ../sound/speaker { Speaker }
+import ./old_pages { OldPages }
+import ./sound/speaker { Speaker }
 
 with test_tabs, Speaker = FakeSpeaker {}, OldPages = NoOldPages {}
 
