@@ -1,7 +1,7 @@
 import test_tabs { css, open_tab, wait }
 import ./helpers {
   FakeSpeaker, NoOldPages, answer, band_named, carry_on_from, fields, heading, lamps_lit, lead,
-  start, start_leading, type_pair,
+  reload_and_carry_on, start, start_leading, type_pair,
 }
 import ./old_pages { OldPages }
 
@@ -35,8 +35,7 @@ test "a reload keeps the call, its cards and the lamps" with test_tabs, Speaker 
   tab.click("Pass")
   tab.click("Next call")
   (call, cards) = (heading(tab), tab.texts(css(".cards button")))
-  tab.reload()
-  tab.click("Carry on where you left off")
+  reload_and_carry_on(tab)
   expect tab.is_visible("Call 3 of 6") and lamps_lit(tab) == 1
   expect heading(tab) == call and tab.texts(css(".cards button")) == cards
 }

@@ -1,5 +1,7 @@
 import test_tabs { css, wait }
-import ./helpers { FakeSpeaker, NoOldPages, fields, start, start_leading, type_pair }
+import ./helpers {
+  FakeSpeaker, NoOldPages, fields, reload_and_carry_on, start, start_leading, type_pair,
+}
 import ./old_pages { OldPages }
 import ./sound/speaker { Speaker }
 
@@ -18,8 +20,7 @@ test "a lead that the saucer has yet to reply to is still there after a reload" 
   type_pair(tab, "zorp", "zorpy")
   if each(false, true) { tab.click("Play it to the saucer") }
   wait(1s)
-  tab.reload()
-  tab.click("Carry on where you left off")
+  reload_and_carry_on(tab)
   expect fields(tab) == ("zorp", "zorpy")
 }
 
@@ -28,9 +29,9 @@ test "giving up on a call clears its words, and a reload doesn't bring them back
   tab.click("Pass")
   tab.click("Next call")
   type_pair(tab, "zorp", "zorpy")
-  tab.click(each("Pass", "Skip to leading", "Start over"))
-  tab.reload()
-  tab.click(css("button.primary"))
+  button = each("Pass", "Skip to leading", "Start over")
+  tab.click(button)
+  reload_and_carry_on(tab, is_fresh: button == "Start over")
   expect fields(tab) == ("", "")
 }
 
@@ -39,7 +40,6 @@ test "a pair that has lit a lamp doesn't come back after a reload" {
   type_pair(tab, "pal", "pale")
   tab.press_in("Second word", "enter")
   wait(3s)
-  tab.reload()
-  tab.click("Carry on where you left off")
+  reload_and_carry_on(tab)
   expect fields(tab) == ("", "")
 }

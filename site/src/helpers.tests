@@ -3,6 +3,7 @@ import test_tabs { BrowserTab, css, open_tab, wait }
 import ./music/melody
 import ./music/note { Piece }
 import ./old_pages { OldPages }
+import ./rules/band { Band }
 import ./rules/deal/deal
 import ./rules/deal/rounds { call_count }
 import ./rules/songbook
@@ -47,15 +48,9 @@ pub fn tune_for(side: Str, words: Str) -> List<Text> {
   })
 }
 
-pub fn start() -> BrowserTab {
+pub fn start(band: Band = :village) -> BrowserTab {
   tab = open_tab("/")
-  tab.click("Strike up the band")
-  tab
-}
-
-pub fn start_big_band() -> BrowserTab {
-  tab = open_tab("/")
-  tab.click("The big band")
+  if band == :big { tab.click("The big band") }
   tab.click("Strike up the band")
   tab
 }
@@ -76,9 +71,21 @@ pub fn start_at(call: Str) -> BrowserTab {
 pub fn carry_on_from(saved: Str) -> BrowserTab {
   tab = open_tab("/")
   tab.store(:session, "evening", saved, is_heard: false)
-  tab.reload()
-  tab.click(css("button.primary"))
+  reload_and_carry_on(tab)
   tab
+}
+
+// An evening is fresh until its first call has been answered or passed.
+pub fn reload_and_carry_on(tab: BrowserTab, is_fresh: Bool = false) {
+  tab.reload()
+  tab.click(if is_fresh { "Strike up the band" } else { "Carry on where you left off" })
+}
+
+// Goes back to the welcome sheet. The page asks first just when a lamp is lit.
+pub fn start_over(tab: BrowserTab) {
+  will_ask = lamps_lit(tab) > 0
+  tab.click("Start over")
+  if will_ask { tab.click("Start afresh") }
 }
 
 pub fn type_pair(tab: BrowserTab, first: Str, second: Str) {
@@ -107,17 +114,9 @@ pub fn tiles(tab: BrowserTab, side: Str) -> Text {
 }
 
 // Answers the first call, and skips the rest.
-pub fn start_leading() -> BrowserTab {
-  tab = start()
-  answer(tab, "pin", "pine")
-  tab.click("Next call")
-  tab.click("Skip to leading")
-  tab
-}
-
-pub fn start_leading_big_band() -> BrowserTab {
-  tab = start_big_band()
-  answer(tab, "pine", "pin")
+pub fn start_leading(band: Band = :village) -> BrowserTab {
+  tab = start(band)
+  if band == :big { answer(tab, "pine", "pin") } else { answer(tab, "pin", "pine") }
   tab.click("Next call")
   tab.click("Skip to leading")
   tab

@@ -1,10 +1,8 @@
 // What can be seen in windows of different shapes. These tests run in Chromium.
 import test_tabs { BrowserTab, css, open_blank_tab, wait }
-import ./helpers {
-  FakeSpeaker, NoOldPages, answer, lead, remark, start, start_leading, start_leading_big_band,
-  type_pair,
-}
+import ./helpers { FakeSpeaker, NoOldPages, answer, lead, remark, start, start_leading, type_pair }
 import ./old_pages { OldPages }
+import ./rules/band { Band }
 import ./sound/speaker { Speaker }
 
 with test_tabs, Speaker = FakeSpeaker {}, OldPages = NoOldPages {}
@@ -166,8 +164,7 @@ test "however a lead with no reply was made, the focus is on the sheet or where 
 
 test "a dot in a working is as wide as a letter, in both bands" {
   set_time_limit(2m)
-  is_big = each(false, true)
-  tab = if is_big { start_leading_big_band() } else { start_leading() }
+  tab = start_leading(each(Band.all))
   lead(tab, "hit", "shift")
 
   // The first line is HIT and four characters, and the second is four dots and SHIFT.
@@ -179,7 +176,7 @@ test "a dot in a working is as wide as a letter, in both bands" {
 
 test "a small phone has room for the big band's longest working" {
   set_time_limit(2m)
-  tab = start_leading_big_band()
+  tab = start_leading(:big)
   tab.resize(320, 454)
   lead(tab, "qwmzxjks", "sqwmzxjk")
   expect tab.count(css(".working")) > 0 and not tab.overflows_horizontally(css("html"))

@@ -3,8 +3,8 @@ import test_tabs { BrowserTab, css, open_tab, wait }
 import ./music/phrases
 import ./sound/speaker { Speaker }
 import ./helpers {
-  FakeSpeaker, NoOldPages, heading, lamps_lit, start, start_leading, tiles, tune_for, tune_playing,
-  type_pair,
+  FakeSpeaker, NoOldPages, heading, lamps_lit, reload_and_carry_on, start, start_leading,
+  start_over, tiles, tune_for, tune_playing, type_pair,
 }
 import ./old_pages { OldPages }
 
@@ -141,11 +141,10 @@ test "only the Mute button mutes a tab or brings its sound back" {
       }
       1 => {
         Speaker.set_muted(false)  // The real loudspeaker doesn't outlast its page.
-        tab.reload()
-        tab.click(css("button.primary"))
+        reload_and_carry_on(tab, is_fresh: true)
       }
       2 => {
-        tab.click("Start over")
+        start_over(tab)
         tab.click("Strike up the band")
       }
       else => tab.click("Replay")

@@ -2,8 +2,8 @@
 import random
 import test_tabs { BrowserTab, css, wait }
 import ./helpers {
-  FakeSpeaker, NoOldPages, answer, band_named, fields, heading, lamps_lit, lead, remark, start,
-  start_big_band, tiles, tune_for, tune_playing,
+  FakeSpeaker, NoOldPages, answer, band_named, fields, heading, lamps_lit, lead,
+  reload_and_carry_on, remark, start, start_over, tiles, tune_for, tune_playing,
 }
 import ./old_pages { OldPages }
 import ./reader { obey }
@@ -56,10 +56,9 @@ fn lead_with(tab: BrowserTab, edit model: Model, call: Str) {
 }
 
 // A reload changes nothing that the player was looking at.
-fn reload(tab: BrowserTab) {
+fn reload(tab: BrowserTab, model: Model) {
   before = (heading(tab), tab.texts(css(".cards button")), tab.texts(css(".ideas button")))
-  tab.reload()
-  tab.click(css("button.primary"))
+  reload_and_carry_on(tab, is_fresh: model.calls_left == 6)
   expect (heading(tab), tab.texts(css(".cards button")), tab.texts(css(".ideas button"))) == before
 }
 
@@ -98,13 +97,7 @@ test "the lamps, the score and the fanfare keep just what worked, through any re
 test "a big-band evening keeps just what worked too, and its band" {
   set_time_limit(3m)
   var model = Model {}
-  play_beside_the_model(
-    start_big_band(),
-    edit model,
-    each(0..2),
-    big_band_leads,
-    ("black", "white"),
-  )
+  play_beside_the_model(start(:big), edit model, each(0..2), big_band_leads, ("black", "white"))
 }
 
 test "an evening that calls in the big band keeps what worked for both bands" {
@@ -154,7 +147,7 @@ fn play_beside_the_model(
 
         model.typed = (blunder.0, blunder.1)
       }
-      :reload => reload(tab)
+      :reload => reload(tab, model)
       :hear_fanfare => if not is_answering { hear_fanfare(tab, model) }
     }
 
@@ -167,17 +160,16 @@ test "a reload after starting over brings back the new evening, and not the old 
   tab = start()
   var model = Model {}
   answer_from_hint(tab, edit model)
-  tab.click("Start over")
-  tab.click("Start afresh")
+  start_over(tab)
   tab.click("Strike up the band")
   model = Model {}
-  if each(false, true) { reload(tab) }
+  if each(false, true) { reload(tab, model) }
   expect_to_match(tab, model)
 
   // The calls after the first depend on the new evening's seed.
   for _ in 0..5 {
     answer_from_hint(tab, edit model)
-    reload(tab)
+    reload(tab, model)
     expect_to_match(tab, model)
   }
 }

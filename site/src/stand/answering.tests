@@ -5,8 +5,8 @@ import ../rules/songbook
 import ../rules/word { pair }
 import ../sound/speaker { Speaker }
 import ../helpers {
-  FakeSpeaker, NoOldPages, answer, carry_on_from, fields, heading, lamps_lit, lead, remark, start,
-  start_at, start_big_band, tiles, type_pair,
+  FakeSpeaker, NoOldPages, answer, carry_on_from, fields, heading, lamps_lit, lead,
+  reload_and_carry_on, remark, start, start_at, start_over, tiles, type_pair,
 }
 import ../old_pages { OldPages }
 
@@ -145,7 +145,7 @@ test "the recipe that's revealed is the one that the answer followed" {
 
 test "all six calls can be answered from the cards, starting from each hint's word" {
   set_time_limit(2m)
-  tab = if each(Band.all) == :village { start() } else { start_big_band() }
+  tab = start(each(Band.all))
   for round in 1..=6 {
     tab.click("Hint")
     hint = tab.texts(css(".hint")).join("")
@@ -162,7 +162,7 @@ test "all six calls can be answered from the cards, starting from each hint's wo
 }
 
 test "each kind of miss at the big band's first call is explained" {
-  tab = start_big_band()
+  tab = start(:big)
   expect heading(tab) == "The saucer plays TAPE → TAP"
   for (first, second, expected) in [
     ("pink", "pin", "Not quite. The saucer's change doesn't work on PINK."),
@@ -185,7 +185,7 @@ test "each kind of miss at the big band's first call is explained" {
 test "the big band's first call can be answered by either of its recipes" {
   (first, second, step) =
     each(("pine", "pin", "Drop the E at the end"), ("steep", "step", "Drop the E in fourth place"))
-  tab = start_big_band()
+  tab = start(:big)
   tab.click("Hint")
   expect tab.texts(css(".hint")) == ["Hint: drop the E at the end. Try starting from PINE."]
   answer(tab, first, second)
@@ -261,12 +261,11 @@ test "a hint outlasts a miss, but not a reload or starting over" {
   tab.click("Hint")
   answer(tab, "pal", "peal")
   expect tab.count(css(".hint")) == 1
-  tab.reload()
-  tab.click("Strike up the band")
+  reload_and_carry_on(tab, is_fresh: true)
   expect tab.count(css(".hint")) == 0
 
   tab.click("Hint")
-  tab.click("Start over")
+  start_over(tab)
   tab.click("Strike up the band")
   expect tab.count(css(".hint")) == 0 and remark(tab) == "" and fields(tab) == ("", "")
 }

@@ -2,7 +2,7 @@
 import test_tabs { BrowserTab, css, wait }
 import ../helpers {
   FakeSpeaker, NoOldPages, answer, band_named, carry_on_from, fields, heading, lamps_lit, lead,
-  remark, start, start_leading, start_leading_big_band, tiles, tune_for, tune_playing,
+  reload_and_carry_on, remark, start, start_leading, start_over, tiles, tune_for, tune_playing,
 }
 import ../old_pages { OldPages }
 import ../rules/word { pair }
@@ -63,10 +63,7 @@ test "the big band stays even if its first lead gets no reply" {
   expect band_named(tab) == big_band_is_playing
   expect remark(tab).ends_with("since it would take more than 3 steps.")
   expect not tab.is_visible(button) and lamps_lit(tab) == 1
-  if each(false, true) {
-    tab.reload()
-    tab.click("Carry on where you left off")
-  }
+  if each(false, true) { reload_and_carry_on(tab) }
 
   lead(tab, "cat", "bat")
   expect heading(tab).starts_with("The saucer replies") and lamps_lit(tab) == 2
@@ -92,7 +89,7 @@ test "an answer that loses a letter doesn't get the button, and nor does a big-b
   answer(tab, "sing", "sang")
   expect remark(tab).starts_with("Not quite.") and not tab.is_visible(button)
 
-  big = start_leading_big_band()
+  big = start_leading(:big)
   lead(big, "black", "white")
   expect remark(big).starts_with("The saucer has no reply.") and not big.is_visible(button)
 }
@@ -119,10 +116,7 @@ test "the button goes whenever else the remark does" {
       tab.click("Play the fanfare")
       tab.click("Keep talking")
     }
-    else => {
-      tab.reload()
-      tab.click("Carry on where you left off")
-    }
+    else => reload_and_carry_on(tab)
   }
 
   expect remark(tab) == "" and not tab.is_visible(button) and band_named(tab) == village_is_playing
@@ -133,8 +127,7 @@ test "starting over brings back the village band, even while the big band plays 
   lead(tab, "sing", "sang")
   tab.click(button)
   wait(each(0s, 3s))
-  tab.click("Start over")
-  tab.click("Start afresh")
+  start_over(tab)
   wait(3s)
   if each(false, true) { tab.reload() }
   expect tab.is_checked("The village band") and band_named(tab) == village_is_playing
@@ -167,8 +160,7 @@ test "a reload just after the button keeps the big band and the words, even with
   tab = carry_on_from(`{"seed":1,"calls_left":0,"entries":[]}`)
   lead(tab, "sing", "sang")
   tab.click(button)
-  tab.reload()
-  tab.click("Carry on where you left off")
+  reload_and_carry_on(tab)
   expect band_named(tab) == big_band_is_playing and heading(tab) == "Play the saucer any pair"
   expect fields(tab) == ("SING", "SANG") and lamps_lit(tab) == 0
 }

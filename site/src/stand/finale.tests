@@ -1,7 +1,7 @@
 import test_tabs { BrowserTab, css, wait }
 import ../helpers {
-  FakeSpeaker, NoOldPages, answer, heading, lamps_lit, lead, start, start_leading, tiles, tune_for,
-  tune_playing, type_pair,
+  FakeSpeaker, NoOldPages, answer, heading, lamps_lit, lead, reload_and_carry_on, start,
+  start_leading, start_over, tiles, tune_for, tune_playing, type_pair,
 }
 import ../old_pages { OldPages }
 import ../sound/mix
@@ -123,8 +123,7 @@ test "once every lamp is lit, only the fanfare is left" {
   expect lamps_lit(tab) == 12 and not tab.is_visible("Lead again")
   tab.click("Play the fanfare")
   expect tab.count(css("ol li")) == 12 and not tab.is_visible("Keep talking")
-  tab.reload()
-  tab.click("Carry on where you left off")
+  reload_and_carry_on(tab)
   expect heading(tab) == "Fanfare for Band and Saucer, in 12 Exchanges"
 }
 
@@ -144,7 +143,7 @@ test "starting over while an answer is being played forgets that answer" {
   type_pair(tab, "pin", "pine")
   tab.click("Play my answer")
   wait(1s)
-  tab.click("Start over")
+  start_over(tab)
   tab.click("Strike up the band")
   wait(5s)
   expect tab.is_visible("Call 1 of 6") and lamps_lit(tab) == 0 and tab.is_enabled("PIN")
@@ -155,8 +154,7 @@ test "starting over while the saucer thinks about a lead forgets that lead" {
   type_pair(tab, "zorp", "zorpy")
   tab.click("Play it to the saucer")
   wait(each(0ms, 1s))
-  tab.click("Start over")
-  tab.click("Start afresh")
+  start_over(tab)
   tab.click("Strike up the band")
   wait(5s)
   expect heading(tab) == "The saucer plays TAP → TAPE" and lamps_lit(tab) == 0

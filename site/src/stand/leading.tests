@@ -1,8 +1,7 @@
 import random
 import test_tabs { css, wait }
 import ../helpers {
-  FakeSpeaker, NoOldPages, heading, lamps_lit, lead, remark, start, start_leading,
-  start_leading_big_band, tiles,
+  FakeSpeaker, NoOldPages, heading, lamps_lit, lead, remark, start, start_leading, tiles,
 }
 import ../old_pages { OldPages }
 import ../rules/saucer { reply_to }
@@ -70,7 +69,7 @@ test "a lead has to change something, and can't be used twice" {
 
 test "every idea but the last gets a reply, and is then taken off the list" {
   (band, last) = each((Band.village, "CAT → DOG"), (Band.big, "BLACK → WHITE"))
-  tab = if band == :village { start_leading() } else { start_leading_big_band() }
+  tab = start_leading(band)
   for idea in ideas(band)[..5] {
     tab.click(idea.text())
     wait(3s)
@@ -117,7 +116,7 @@ test "each band's sheet names its own kinds of step" {
   expect start_leading().texts(css("h2 + p")) == [
     "Made-up words are welcome. The saucer can insert a letter, swap two letters' places or reverse the word, in up to 3 steps.",
   ]
-  tab = start_leading_big_band()
+  tab = start_leading(:big)
   expect tab.texts(css("h2 + p")) == [
     "Made-up words are welcome. The saucer can insert, drop or replace a letter, swap two letters' places or reverse the word, in up to 3 steps.",
   ]
@@ -125,7 +124,7 @@ test "each band's sheet names its own kinds of step" {
 }
 
 test "SING → SANG gets a reply that changes an I to an A" {
-  tab = start_leading_big_band()
+  tab = start_leading(:big)
   lead(tab, "sing", "sang")
   reply = pair(tiles(tab, "saucer"))
   [step] = tab.texts(css(".recipe ol .step")) else panic("there should be one step")
@@ -146,7 +145,7 @@ test "in a village evening, SING → SANG is told of the big band" {
 }
 
 test "EARTH → HEART takes the big band two steps, and the village band three" {
-  tab = start_leading_big_band()
+  tab = start_leading(:big)
   lead(tab, "earth", "heart")
   expect tiles(tab, "saucer") is "AH HA" | "ASH HAS" | "EH HE" | "EARTHY HEARTY"
   [add, drop] = tab.texts(css(".recipe ol .step")).sorted() else panic("there should be two steps")
@@ -158,7 +157,7 @@ test "EARTH → HEART takes the big band two steps, and the village band three" 
 }
 
 test "the big band's saucer admits it when it has no reply" {
-  tab = start_leading_big_band()
+  tab = start_leading(:big)
   lead(tab, "black", "white")
   expect remark(tab)
     == "The saucer has no reply. BLACK → WHITE has no recipe, since it would take more than 3 steps."
@@ -171,7 +170,7 @@ test "the big band's saucer admits it when it has no reply" {
 }
 
 test "a reply that leaves its word as it was says so, and another reply doesn't" {
-  tab = start_leading_big_band()
+  tab = start_leading(:big)
   lead(tab, "shout", "south")
   reply = tiles(tab, "saucer")
   kept = reply.cut(' ').0
@@ -185,7 +184,7 @@ test "a reply that leaves its word as it was says so, and another reply doesn't"
 }
 
 // Draws leads that move one letter, until one gets the kind of reply that's asked for.
-fn draw_lead(seed: Int, reply_changes: Bool) -> Pair {
+fn lead_that_moves_a_letter(seed: Int, reply_changes: Bool) -> Pair {
   var rng = random.new(seed)
   book = songbook.built_in()
   loop {
@@ -205,8 +204,8 @@ fn draw_lead(seed: Int, reply_changes: Bool) -> Pair {
 test "whatever the saucer replies, the sheet has a line about it just when its word is unchanged" {
   set_time_limit(2m)
   changes = each(true, false)
-  drawn = draw_lead(each(0..3), changes)
-  tab = start_leading_big_band()
+  drawn = lead_that_moves_a_letter(each(0..3), changes)
+  tab = start_leading(:big)
   lead(tab, spell(drawn.first), spell(drawn.second))
   reply = tiles(tab, "saucer")
   line = "The recipe for {drawn.text()} leaves {reply.cut(' ').0} as it was, and that counts."

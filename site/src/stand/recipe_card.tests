@@ -2,8 +2,8 @@ import random { Rng }
 import test_tabs { BrowserTab, css }
 import unicode
 import ../helpers {
-  FakeSpeaker, NoOldPages, answer, heading, lamps_lit, lead, start, start_at, start_big_band,
-  start_leading, start_leading_big_band, tiles,
+  FakeSpeaker, NoOldPages, answer, heading, lamps_lit, lead, reload_and_carry_on, start, start_at,
+  start_leading, tiles,
 }
 import ../old_pages { OldPages }
 import ../reader { obey, working_line }
@@ -67,7 +67,7 @@ test "a lead's card works both pairs through the steps that it names, and so doe
 test "a passed call's card works the call and its answer through the hint's recipe" {
   set_time_limit(2m)
   book = songbook.built_in()
-  tab = if each(Band.all) == :village { start() } else { start_big_band() }
+  tab = start(each(Band.all))
   for round in 1..=6 {
     tab.click("Hint")
     hint = tab.texts(css(".hint")).join("")
@@ -120,7 +120,7 @@ const long_big_band_calls = [
 ]
 
 // A lead that follows one of those calls' recipes, from a listed word or a made-up one.
-fn draw_lead(edit rng: Rng, band: Band, book: Songbook) -> Pair {
+fn lead_like_a_long_call(edit rng: Rng, band: Band, book: Songbook) -> Pair {
   texts = if band == :village { long_calls } else { long_big_band_calls }
   call = Call(pair(texts[rng.below(texts.size)]), band)
   if rng.chance(0.5) { return rng.choice(call.answers(book)) else call.pair }
@@ -139,9 +139,9 @@ test "the page shows two letters at most of anything that's neither listed nor t
   book = songbook.built_in()
   var rng = random.new(each(0..3)), typed = List<Text>()
   band = each(Band.all)
-  tab = if band == :village { start_leading() } else { start_leading_big_band() }
+  tab = start_leading(band)
   for _ in 0..10 {
-    drawn = draw_lead(edit rng, band, book)
+    drawn = lead_like_a_long_call(edit rng, band, book)
     typed.extend([spell(drawn.first), spell(drawn.second)])
     lead(tab, spell(drawn.first), spell(drawn.second))
     ideas = strings_in(tab.texts(css(".ideas button")).join(" "))
@@ -185,8 +185,7 @@ test "the recipe that's revealed hides one string rather than two, and outlasts 
   answer(tab, "had", "shade")
   expect tab.texts(css(".working")) == ["TAG → STAG", "HAD → S···", "STAG → STAGE", "···· → SHADE"]
   expect tab.texts(css(".working mark")) == ["S", "S", "E", "E"] and tab.is_visible(legend)
-  tab.reload()
-  tab.click("Carry on where you left off")
+  reload_and_carry_on(tab)
   tab.click("Play the fanfare")
   expect tab.texts(css("ol small")) == ["Add S at the front, then add E at the end"]
 }
@@ -223,7 +222,7 @@ test "a lead's own words are spelled out, and what's between them isn't" {
 }
 
 test "CAT → DOG goes by way of COT and COTS, and has no dots" {
-  tab = start_leading_big_band()
+  tab = start_leading(:big)
   lead(tab, "cat", "dog")
   expect heading(tab) == "The saucer replies CATS → DOGS"
   expect tab.texts(css(".recipe ol .step"))[0] == "Change the A in second place to O"
@@ -233,7 +232,7 @@ test "CAT → DOG goes by way of COT and COTS, and has no dots" {
 }
 
 test "a dropped letter is marked on the left, and a replacement's new one on the right" {
-  tab = start_leading_big_band()
+  tab = start_leading(:big)
   lead(tab, "mouse", "mice")
   expect heading(tab) == "The saucer replies ROUSE → RICE" and tab.is_visible(legend)
   expect tab.texts(css(".working"))
@@ -243,7 +242,7 @@ test "a dropped letter is marked on the left, and a replacement's new one on the
 }
 
 test "the working of an innocent lead that drops letters spells nothing rude" {
-  tab = start_leading_big_band()
+  tab = start_leading(:big)
   lead(tab, "shift", "hit")
   expect heading(tab).starts_with("The saucer replies")
   drops_s_first = tab.texts(css(".recipe ol .step"))[0].starts_with("Drop the S")

@@ -1,7 +1,7 @@
 import test_tabs { css, open_tab, wait }
 import ../helpers {
   FakeSpeaker, NoOldPages, answer, band_named, carry_on_from, fields, heading, lamps_lit, start,
-  start_big_band, tiles, tune_for, tune_playing, type_pair,
+  start_over, tiles, tune_for, tune_playing, type_pair,
 }
 import ../old_pages { OldPages }
 import ../sound/speaker { Speaker }
@@ -25,7 +25,7 @@ test "a fresh tab offers the village band first, and its sheet follows the band 
 }
 
 test "a big-band evening outlasts a reload, and starting over can bring back the village band" {
-  tab = start_big_band()
+  tab = start(:big)
   answer(tab, "pine", "pin")
   tab.click("Next call")
   tab.click("Pass")
@@ -37,8 +37,7 @@ test "a big-band evening outlasts a reload, and starting over can bring back the
   expect tab.is_visible("Call 3 of 6") and lamps_lit(tab) == 1
   expect heading(tab) == call and tab.texts(css(".cards button")) == cards
 
-  tab.click("Start over")
-  tab.click("Start afresh")
+  start_over(tab)
   expect tab.is_checked("The village band")
   tab.click("Strike up the band")
   expect heading(tab) == "The saucer plays TAP → TAPE" and lamps_lit(tab) == 0
@@ -46,7 +45,7 @@ test "a big-band evening outlasts a reload, and starting over can bring back the
 }
 
 test "a reload during the big band's first call keeps the band, the cards and the typed words" {
-  tab = start_big_band()
+  tab = start(:big)
   type_pair(tab, "pine", "pi")
   cards = tab.texts(css(".cards button"))
   tab.reload()
@@ -60,7 +59,7 @@ test "starting over with no lamp lit offers the bands too, and stops the tune an
   tab = start()
   answer(tab, "pal", "peal")
   expect tab.count(css(".craft.puzzled")) == 1
-  tab.click("Start over")
+  start_over(tab)
   expect Speaker.playing is none and tab.count(css(".craft.puzzled")) == 0
   tab.click("The big band")
   tab.click("Strike up the band")
@@ -72,7 +71,7 @@ test "a village lead that's under way doesn't reach a new big-band evening" {
   type_pair(tab, "zorp", "zorpy")
   tab.click("Play it to the saucer")
   wait(each(0ms, 1s))
-  tab.click("Start over")
+  start_over(tab)
   tab.click("The big band")
   tab.click("Strike up the band")
   wait(5s)
