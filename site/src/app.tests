@@ -1,7 +1,7 @@
 import test_tabs { css, open_tab, wait }
 import ./helpers {
   FakeSpeaker, NoOldPages, answer, band_named, carry_on_from, fields, heading, lamps_lit, lead,
-  reload_and_carry_on, start, start_leading, type_pair,
+  reload_and_carry_on, score, start, start_leading, type_pair,
 }
 import ./old_pages { OldPages }
 
@@ -44,9 +44,9 @@ test "a reload keeps the player's leads, and another tab has its own evening"
     with test_tabs, Speaker = FakeSpeaker {} {
   tab = start_leading()
   lead(tab, "zorp", "zorpy")
-  score = tab.texts(css("#score text"))
+  before = score(tab)
   tab.reload()
-  expect tab.texts(css("#score text")) == score and lamps_lit(tab) == 2
+  expect score(tab) == before and lamps_lit(tab) == 2
   expect lamps_lit(open_tab("/")) == 0
 }
 

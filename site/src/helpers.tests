@@ -1,4 +1,5 @@
-// Steps that the page tests share.
+// Steps that the page tests share. Here a pair is always written as the page writes it, "TAP →
+// TAPE".
 import test_tabs { BrowserTab, css, open_tab, wait }
 import ./music/melody
 import ./music/note { Piece }
@@ -7,7 +8,7 @@ import ./rules/band { Band }
 import ./rules/deal/deal
 import ./rules/deal/rounds { call_count }
 import ./rules/songbook
-import ./rules/word { pair, word }
+import ./rules/word { Pair, word }
 import ./sound/speaker { Speaker }
 
 // Keeps the piece that's playing, in place of making a sound.
@@ -30,6 +31,16 @@ pub NoOldPages is OldPages {
   fn drop_all(self) {}
 }
 
+pub fn words_of(shown: Str) -> (Text, Text) {
+  (first, some(second)) = shown.cut_text(" → ") else panic("a pair has two words")
+  (first, second)
+}
+
+pub fn read_pair(shown: Str) -> Pair {
+  (first, second) = words_of(shown)
+  Pair { first: word(first), second: word(second) }
+}
+
 // The letters' notes that the loudspeaker was last given, in the order that they sound.
 pub fn tune_playing(playing: Piece?) -> List<Text> {
   piece = playing else return []
@@ -39,10 +50,11 @@ pub fn tune_playing(playing: Piece?) -> List<Text> {
     .map(note => "{note.instrument.name} {note.pitch}")
 }
 
-// The notes that a side should play for words such as "TAP TAPE".
-pub fn tune_for(side: Str, words: Str) -> List<Text> {
+// The notes that a side should play for a pair.
+pub fn tune_for(side: Str, shown: Str) -> List<Text> {
   trumpet_pitches = [56, 58, 60, 63, 65, 68, 70, 72, 75, 77, 80]
-  words.words().list().flat_map(text => word(text)).map(letter => {
+  pair = read_pair(shown)
+  (pair.first + pair.second).map(letter => {
     pitch = trumpet_pitches[melody.degree_of(letter)]
     if side == "player" { "trumpet {pitch}" } else { "trombone {pitch - 12}" }
   })
@@ -55,11 +67,11 @@ pub fn start(band: Band = :village) -> BrowserTab {
   tab
 }
 
-// Carries on from an evening whose next call is this one, such as "TAG STAGE".
+// Carries on from an evening whose next call is this one.
 pub fn start_at(call: Str) -> BrowserTab {
   book = songbook.built_in()
   for seed in 0..100 {
-    round = deal.calls(seed, :village, book).find(pair(call)) else continue
+    round = deal.calls(seed, :village, book).find(read_pair(call)) else continue
     return carry_on_from(
       `{"seed":` + "{seed}" + `,"calls_left":` + "{call_count - round}" + `,"entries":[]}`
     )
@@ -108,9 +120,25 @@ pub fn remark(tab: BrowserTab) -> Text { tab.texts(css("p.remark")).join("") }
 pub fn band_named(tab: BrowserTab) -> Text { tab.texts(css("header p")).join("") }
 pub fn lamps_lit(tab: BrowserTab) -> Int { tab.count(css(".lamp.lit")) }
 
-// The words on a side's tiles, as "TAP TAPE".
+// The pair on a side's tiles.
 pub fn tiles(tab: BrowserTab, side: Str) -> Text {
-  tab.texts(css(".tiles.{side} .word")).map(shown => shown.replace(" ", "")).join(" ")
+  tab.texts(css(".tiles.{side} .word")).map(shown => shown.replace(" ", "")).join(" → ")
+}
+
+// The pairs that are written under the score's bars, or those of them that a selector matches.
+pub fn score(tab: BrowserTab, selector: Str = "text") -> List<Text> {
+  tab.texts(css("#score {selector}")).chunks(2).map(words => words.join(" → "))
+}
+
+// A hint's recipe, in English, and the word that it says to start from.
+pub data Hint { recipe: Text, first: Text }
+
+pub fn hint(tab: BrowserTab) -> Hint {
+  shown = tab.texts(css(".hint")).join("")
+  middle = shown.strip_prefix("Hint: ")?.strip_suffix(".") else panic("there's no hint")
+  (recipe, some(first)) =
+    middle.cut_text(". Try starting from ") else panic("the hint names no word")
+  Hint { recipe, first }
 }
 
 // Answers the first call, and skips the rest.

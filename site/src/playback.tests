@@ -78,7 +78,7 @@ test "the band plays the player's answer, and then cheers or shrugs" {
   tab = start()
   type_pair(tab, first, second)
   tab.click("Play my answer")
-  expect tune_playing(Speaker.playing) == tune_for("player", "{first} {second}")
+  expect tune_playing(Speaker.playing) == tune_for("player", "{first} → {second}")
   wait(3s)
   expect Speaker.playing == reaction
 }
@@ -86,9 +86,9 @@ test "the band plays the player's answer, and then cheers or shrugs" {
 test "the band plays the answer to a call that's passed, and then the next call" {
   tab = start()
   tab.click("Pass")
-  expect tune_playing(Speaker.playing) == tune_for("player", "PIN PINE")
+  expect tune_playing(Speaker.playing) == tune_for("player", "PIN → PINE")
   tab.click("Next call")
-  expect tiles(tab, "saucer") != "TAP TAPE"
+  expect tiles(tab, "saucer") != "TAP → TAPE"
   expect tune_playing(Speaker.playing) == tune_for("saucer", tiles(tab, "saucer"))
 }
 
@@ -98,10 +98,10 @@ test "the band plays the player's lead, and then the saucer's own reply" {
   // The reply can't have the lead's tune, since no listed word is five of the same note.
   type_pair(tab, "qqqqq", "qqqqqy")
   tab.click("Play it to the saucer")
-  expect tune_playing(Speaker.playing) == tune_for("player", "QQQQQ QQQQQY")
+  expect tune_playing(Speaker.playing) == tune_for("player", "QQQQQ → QQQQQY")
   wait(3s)
   reply = tiles(tab, "saucer")
-  expect heading(tab) == "The saucer replies {reply.replace(" ", " → ")}"
+  expect heading(tab) == "The saucer replies {reply}"
   expect tune_playing(Speaker.playing) == tune_for("saucer", reply)
 }
 

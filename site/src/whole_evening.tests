@@ -2,8 +2,8 @@
 import random
 import test_tabs { BrowserTab, css, wait }
 import ./helpers {
-  FakeSpeaker, NoOldPages, answer, band_named, fields, heading, lamps_lit, lead,
-  reload_and_carry_on, remark, start, start_over, tiles, tune_for, tune_playing,
+  FakeSpeaker, Hint, NoOldPages, answer, band_named, fields, heading, hint, lamps_lit, lead,
+  reload_and_carry_on, remark, score, start, start_over, tiles, tune_for, tune_playing, words_of,
 }
 import ./old_pages { OldPages }
 import ./reader { obey }
@@ -17,30 +17,34 @@ data Lamp { leader: Text, call: Text, follower: Text, answer: Text }
 data Model { calls_left: Int = 6, lamps: List<Lamp> = [], typed: (Text, Text) = ("", "") }
 
 // There are few of these, so that they come up twice. The first is also the saucer's first call.
-const leads = ["TAP TAPE", "ZORP ZORPY", "QZX SXZQ", "STRESSED DESSERTS", "UU SUU"]
-const big_band_leads = ["TAPE TAP", "ZORP ZARP", "CAT DOG", "EARTH HEART", "SQZX XZQ"]
+const leads = ["TAP → TAPE", "ZORP → ZORPY", "QZX → SXZQ", "STRESSED → DESSERTS", "UU → SUU"]
+const big_band_leads = ["TAPE → TAP", "ZORP → ZARP", "CAT → DOG", "EARTH → HEART", "SQZX → XZQ"]
 
 fn answer_from_hint(tab: BrowserTab, edit model: Model) {
   call = tiles(tab, "saucer")
   if tab.is_visible("Hint") { tab.click("Hint") }
-  hint = tab.texts(css(".hint")).join("")
-  (english, some(first)) = hint["Hint: ".size..hint.size - 1].cut_text(". Try starting from ")
-    else panic("the hint names no word")
+  Hint { recipe: english, first } = hint(tab)
   second = obey(english, first) else panic("the hint's recipe doesn't suit its word")
   cards = tab.texts(css(".cards button"))
-  expect obey(english, call.cut(' ').0) == call.cut(' ').1
+  expect obey(english, words_of(call).0) == words_of(call).1
     and cards.has(first)
     and cards.has(second)
 
   answer(tab, first, second)
   model.calls_left -= 1
   model.typed = ("", "")
-  model.lamps.push(Lamp { leader: "saucer", call, follower: "player", answer: "{first} {second}" })
+  model.lamps.push(Lamp {
+    leader: "saucer",
+    call,
+    follower: "player",
+    answer: "{first} → {second}",
+  })
+
   tab.click(css("button.primary"))
 }
 
 fn lead_with(tab: BrowserTab, edit model: Model, call: Str) {
-  (first, some(second)) = call.cut(' ') else panic("a lead has two words")
+  (first, second) = words_of(call)
   lead(tab, first, second)
   if model.lamps.any(lamp => lamp.call == call) {
     expect remark(tab) == "That call is already in the fanfare. Try a new one."
@@ -69,20 +73,20 @@ fn hear_fanfare(tab: BrowserTab, model: Model) {
   expect tune_playing(Speaker.playing) == model.lamps.flat_map(
     lamp => tune_for(lamp.leader, lamp.call) + tune_for(lamp.follower, lamp.answer)
   )
-  expect tab.texts(css("ol b")).map(shown => shown.replace(" →", ""))
-    == model.lamps.flat_map(lamp => [copy lamp.call, copy lamp.answer])
+  expect tab.texts(css("ol b")) == model.lamps.flat_map(lamp => [copy lamp.call, copy lamp.answer])
   tab.click("Keep talking")
 }
 
 fn expect_to_match(tab: BrowserTab, model: Model) {
   expect lamps_lit(tab) == model.lamps.size
   expect fields(tab) == model.typed
-  expect tab.texts(css("#score text")).join(" ")
-    == model.lamps.map(lamp => "{lamp.call} {lamp.answer}").join(" ")
-  expect tab.texts(css("#score text.player")).join(" ")
-    == model.lamps
-      .map(lamp => if lamp.leader == "player" { copy lamp.call } else { copy lamp.answer })
-      .join(" ")
+  expect score(tab) == model.lamps.flat_map(lamp => [copy lamp.call, copy lamp.answer])
+  expect score(tab, "text.player") == model.lamps.map(lamp => if lamp.leader == "player" {
+    copy lamp.call
+  } else {
+    copy lamp.answer
+  })
+
   expect tab.is_visible(
     if model.calls_left > 0 { "Call {7 - model.calls_left} of 6" } else { "Your lead" }
   )
@@ -114,7 +118,7 @@ test "an evening that calls in the big band keeps what worked for both bands" {
   expect_to_match(tab, model)
   expect band_named(tab) == "The big band is playing"
   play_beside_the_model(tab, edit model, seed, big_band_leads[..3], ("black", "white"))
-  expect model.lamps.any(lamp => lamp.call == "CAT DOG")
+  expect model.lamps.any(lamp => lamp.call == "CAT → DOG")
 }
 
 fn play_beside_the_model(

@@ -2,10 +2,9 @@ import random
 import test_tabs { css, wait }
 import ../rules/band { Band }
 import ../rules/songbook
-import ../rules/word { pair }
 import ../sound/speaker { Speaker }
 import ../helpers {
-  FakeSpeaker, NoOldPages, answer, carry_on_from, fields, heading, lamps_lit, lead,
+  FakeSpeaker, NoOldPages, answer, carry_on_from, fields, heading, hint, lamps_lit, lead, read_pair,
   reload_and_carry_on, remark, start, start_at, start_over, tiles, type_pair,
 }
 import ../old_pages { OldPages }
@@ -31,7 +30,7 @@ test "a typed answer may use another reading of the call, in either case" {
 }
 
 test "an answer that leaves its word as it was lights a lamp, and isn't said to change" {
-  tab = start_at("BOLT BLOT")
+  tab = start_at("BOLT → BLOT")
   answer(tab, "book", "book")
   expect lamps_lit(tab) == 1
   expect tab.is_visible("The recipe for BOLT → BLOT leaves BOOK as it was, and that counts.")
@@ -39,8 +38,8 @@ test "an answer that leaves its word as it was lights a lamp, and isn't said to 
 
 test "whatever counts as an answer to a swap, the sheet says truly what became of its word" {
   set_time_limit(2m)
-  text = each("SALT SLAT", "FORM FROM", "DEAL LEAD", "DAIRY DIARY")
-  answers = Call(pair(text), :village).answers(songbook.built_in())
+  text = each("SALT → SLAT", "FORM → FROM", "DEAL → LEAD", "DAIRY → DIARY")
+  answers = Call(read_pair(text), :village).answers(songbook.built_in())
   var rng = random.new(1)
   for changes in [true, false] {
     drawn = rng.choice(answers.filter(it => (it.first != it.second) == changes))
@@ -49,9 +48,9 @@ test "whatever counts as an answer to a swap, the sheet says truly what became o
     answer(tab, spell(drawn.first), spell(drawn.second))
     expect tab.texts(css("hgroup h2 + p")) == [
       if changes {
-        "{drawn.text()} changes just as {pair(text).text()} does."
+        "{drawn.text()} changes just as {text} does."
       } else {
-        "The recipe for {pair(text).text()} leaves {spell(drawn.first)} as it was, and that counts."
+        "The recipe for {text} leaves {spell(drawn.first)} as it was, and that counts."
       },
     ]
   }
@@ -115,20 +114,20 @@ test "a hint gives the recipe, and lasts for one call" {
   expect tab.texts(css(".hint")) == ["Hint: add E at the end. Try starting from PIN."]
   tab.click("Pass")
   expect heading(tab) == "One answer was PIN → PINE" and lamps_lit(tab) == 0
-  expect (tiles(tab, "saucer"), tiles(tab, "player")) == ("TAP TAPE", "PIN PINE")
+  expect (tiles(tab, "saucer"), tiles(tab, "player")) == ("TAP → TAPE", "PIN → PINE")
   tab.click("Next call")
   expect tab.is_visible("Call 2 of 6") and tab.count(css(".hint")) == 0
 }
 
 test "the tiles show the call, and follow what's typed" {
   tab = start()
-  expect (tiles(tab, "saucer"), tiles(tab, "player")) == ("TAP TAPE", "? ?")
+  expect (tiles(tab, "saucer"), tiles(tab, "player")) == ("TAP → TAPE", "? → ?")
   tab.type("First word", "pa l")
-  expect tiles(tab, "player") == "PAL ?"
+  expect tiles(tab, "player") == "PAL → ?"
   answer(tab, "pal", "peal")
   expect tab.count(css(".craft.puzzled")) == 1
   answer(tab, "pal", "pale")
-  expect (tiles(tab, "saucer"), tiles(tab, "player")) == ("TAP TAPE", "PAL PALE")
+  expect (tiles(tab, "saucer"), tiles(tab, "player")) == ("TAP → TAPE", "PAL → PALE")
   expect tab.count(css(".craft.delighted")) == 1
 }
 
@@ -148,8 +147,7 @@ test "all six calls can be answered from the cards, starting from each hint's wo
   tab = start(each(Band.all))
   for round in 1..=6 {
     tab.click("Hint")
-    hint = tab.texts(css(".hint")).join("")
-    first = hint.cut_last(' ').1?.strip_suffix(".") else panic("the hint names no word")
+    first = hint(tab).first
     cards = tab.texts(css(".cards button"))
     expect cards.size == 12 and cards.has(first)
     for second in cards {
@@ -219,7 +217,7 @@ test "a saved evening is dealt the call, the cards and the hint that it always w
   expect heading(tab) == "The saucer plays {call}" and tab.is_visible("Call {7 - calls_left} of 6")
   expect tab.texts(css(".cards button")).join(" ") == cards
   tab.click("Hint")
-  expect tab.has_text(css(".hint"), "Try starting from {first}.")
+  expect hint(tab).first == first
 }
 
 test "GOAT → POT has a hint of two steps, and its cards hide a miss beside an answer" {

@@ -2,10 +2,10 @@
 import test_tabs { BrowserTab, css, wait }
 import ../helpers {
   FakeSpeaker, NoOldPages, answer, band_named, carry_on_from, fields, heading, lamps_lit, lead,
-  reload_and_carry_on, remark, start, start_leading, start_over, tiles, tune_for, tune_playing,
+  read_pair, reload_and_carry_on, remark, start, start_leading, start_over, tiles, tune_for,
+  tune_playing,
 }
 import ../old_pages { OldPages }
-import ../rules/word { pair }
 import ../sound/speaker { Speaker }
 
 with test_tabs, Speaker = FakeSpeaker {}, OldPages = NoOldPages {}
@@ -29,11 +29,11 @@ test "SING → SANG can call in the big band, which plays it at once and gets a 
 
   tab.click(button)
   expect band_named(tab) == big_band_is_playing and tab.count(css(".bulb")) == 23
-  expect tune_playing(Speaker.playing) == tune_for("player", "SING SANG")
+  expect tune_playing(Speaker.playing) == tune_for("player", "SING → SANG")
   expect remark(tab) == "" and not tab.is_visible(button) and lamps_lit(tab) == 1
 
   wait(3s)
-  reply = pair(tiles(tab, "saucer"))
+  reply = read_pair(tiles(tab, "saucer"))
   expect heading(tab) == "The saucer replies {reply.text()}" and lamps_lit(tab) == 2
   expect [1, reply.first.size - 3].any(
     at => reply.first.get(at) == 'I'

@@ -1,6 +1,6 @@
 import test_tabs { BrowserTab, css, wait }
 import ../helpers {
-  FakeSpeaker, NoOldPages, answer, heading, lamps_lit, lead, reload_and_carry_on, start,
+  FakeSpeaker, NoOldPages, answer, heading, lamps_lit, lead, reload_and_carry_on, score, start,
   start_leading, start_over, tiles, tune_for, tune_playing, type_pair,
 }
 import ../old_pages { OldPages }
@@ -31,10 +31,9 @@ test "the fanfare has the exchanges that worked, and no others" {
   lead(tab, "zorp", "zorpy")
   reply = tiles(tab, "saucer")
   tab.click("Play the fanfare")
-  expect tab.texts(css("#score text")).join(" ") == "TAP TAPE PIN PINE ZORP ZORPY {reply}"
-  expect tab.texts(css("#score text.player")) == ["PIN", "PINE", "ZORP", "ZORPY"]
-  expect tab.texts(css("ol b"))
-    == ["TAP → TAPE", "PIN → PINE", "ZORP → ZORPY", reply.replace(" ", " → ")]
+  expect score(tab) == ["TAP → TAPE", "PIN → PINE", "ZORP → ZORPY", copy reply]
+  expect score(tab, "text.player") == ["PIN → PINE", "ZORP → ZORPY"]
+  expect tab.texts(css("ol b")) == ["TAP → TAPE", "PIN → PINE", "ZORP → ZORPY", reply]
   expect tab.texts(css("ol small")) == ["Add E at the end", "Add Y at the end"]
   expect heading(tab) == "Fanfare for Band and Saucer, in 2 Exchanges"
   expect Speaker.playing?.notes.count(note => note.spot is not none) == 7 + 7 + 9 + 9
@@ -59,11 +58,11 @@ test "the score writes TAP as three rising notes in its first bar" {
 test "the scene and the program follow the fanfare, which can be stopped and played again" {
   tab = finale_of_two()
   wait(3s)
-  expect tiles(tab, "player") == "PIN PINE"
+  expect tiles(tab, "player") == "PIN → PINE"
     and tab.texts(css("[aria-current=true] b.player")) == ["PIN → PINE"]
   wait(3s)
-  expect tiles(tab, "player") == "QQQ QQQTY"
-    and tab.texts(css(".current text.player")) == ["QQQ", "QQQTY"]
+  expect tiles(tab, "player") == "QQQ → QQQTY"
+    and score(tab, ".current text.player") == ["QQQ → QQQTY"]
   expect tab.count(css(".burst")) > 0
   tab.click("Stop")
   expect Speaker.playing is none and tab.count(css(".playing, .burst, .current")) == 0
@@ -77,10 +76,10 @@ test "the scene and the program follow the fanfare, which can be stopped and pla
 test "the tiles follow the fanfare through each of four exchanges" {
   set_time_limit(2m)
   tab = start_leading()
-  var shown: List<(Text, Text)> = [("PIN PINE", "TAP TAPE")]
+  var shown: List<(Text, Text)> = [("PIN → PINE", "TAP → TAPE")]
   for first in ["ZORP", "QZ", "UUU"] {
     lead(tab, first, "{first}Y")
-    shown.push(("{first} {first}Y", tiles(tab, "saucer")))
+    shown.push(("{first} → {first}Y", tiles(tab, "saucer")))
     tab.click("Lead again")
   }
 
@@ -89,8 +88,8 @@ test "the tiles follow the fanfare through each of four exchanges" {
   for pairs in shown {
     wait(3680ms)
     expect (tiles(tab, "player"), tiles(tab, "saucer")) == pairs
-    expect tab.texts(css(".current text.player")).join(" ") == pairs.0
-    expect tab.texts(css("[aria-current=true] b.player")) == [pairs.0.replace(" ", " → ")]
+    expect score(tab, ".current text.player") == [pairs.0]
+    expect tab.texts(css("[aria-current=true] b.player")) == [pairs.0]
   }
 }
 
@@ -158,16 +157,16 @@ test "starting over while the saucer thinks about a lead forgets that lead" {
   tab.click("Strike up the band")
   wait(5s)
   expect heading(tab) == "The saucer plays TAP → TAPE" and lamps_lit(tab) == 0
-  expect tune_playing(Speaker.playing) == tune_for("saucer", "TAP TAPE")
+  expect tune_playing(Speaker.playing) == tune_for("saucer", "TAP → TAPE")
 }
 
 test "the fanfare that's played, and the one that's saved, have every exchange in order" {
   set_time_limit(2m)
   tab = start_leading()
-  var tune = tune_for("saucer", "TAP TAPE") + tune_for("player", "PIN PINE")
+  var tune = tune_for("saucer", "TAP → TAPE") + tune_for("player", "PIN → PINE")
   for (first, second) in [("ZORP", "ZORPY"), ("QZX", "XZQ"), ("UU", "SUU")] {
     lead(tab, first, second)
-    tune += tune_for("player", "{first} {second}") + tune_for("saucer", tiles(tab, "saucer"))
+    tune += tune_for("player", "{first} → {second}") + tune_for("saucer", tiles(tab, "saucer"))
     tab.click("Lead again")
   }
 

@@ -1,7 +1,8 @@
 import random
 import test_tabs { css, wait }
 import ../helpers {
-  FakeSpeaker, NoOldPages, heading, lamps_lit, lead, remark, start, start_leading, tiles,
+  FakeSpeaker, NoOldPages, heading, lamps_lit, lead, read_pair, remark, start, start_leading, tiles,
+  words_of,
 }
 import ../old_pages { OldPages }
 import ../rules/saucer { reply_to }
@@ -21,16 +22,16 @@ test "the player gets the lead after the sixth call" {
   expect tab.is_visible("Call 6 of 6")
   tab.click("Pass")
   tab.click("Take the lead")
-  expect heading(tab) == "Play the saucer any pair" and tiles(tab, "saucer") == "? ?"
+  expect heading(tab) == "Play the saucer any pair" and tiles(tab, "saucer") == "? → ?"
 }
 
 test "the saucer imitates a made-up pair with listed words, and reveals its recipe" {
   tab = start_leading()
   lead(tab, "zorp", "zorpy")
-  reply = pair(tiles(tab, "saucer"))
+  reply = read_pair(tiles(tab, "saucer"))
   expect reply.second == reply.first + ['Y'] and songbook.built_in().lists(reply)
   expect heading(tab) == "The saucer replies {reply.text()}" and lamps_lit(tab) == 2
-  expect tiles(tab, "player") == "ZORP ZORPY"
+  expect tiles(tab, "player") == "ZORP → ZORPY"
   expect tab.texts(css(".recipe ol .step")) == ["Add Y at the end"]
   expect tab.texts(css(".working.player")) == ["ZORP → ZORPY"]
   expect tab.texts(css(".working.saucer")) == [reply.text()]
@@ -54,7 +55,7 @@ test "the saucer admits it when it has no reply" {
   tab = start_leading()
   lead(tab, first, second)
   expect remark(tab).starts_with("The saucer has no reply.") and remark(tab).contains(reason)
-  expect lamps_lit(tab) == 1 and tiles(tab, "saucer") == "? ?"
+  expect lamps_lit(tab) == 1 and tiles(tab, "saucer") == "? → ?"
   expect tab.count(css(".craft.puzzled")) == 1
 }
 
@@ -73,8 +74,7 @@ test "every idea but the last gets a reply, and is then taken off the list" {
   for idea in ideas(band)[..5] {
     tab.click(idea.text())
     wait(3s)
-    expect heading(tab).starts_with("The saucer replies")
-      and tiles(tab, "player") == idea.text().replace(" →", "")
+    expect heading(tab).starts_with("The saucer replies") and tiles(tab, "player") == idea.text()
     tab.click("Lead again")
   }
 
@@ -126,7 +126,7 @@ test "each band's sheet names its own kinds of step" {
 test "SING → SANG gets a reply that changes an I to an A" {
   tab = start_leading(:big)
   lead(tab, "sing", "sang")
-  reply = pair(tiles(tab, "saucer"))
+  reply = read_pair(tiles(tab, "saucer"))
   [step] = tab.texts(css(".recipe ol .step")) else panic("there should be one step")
   expect step is "Change the I in second place to A" | "Change the I in third-last place to A"
   at = if step.contains("second") { 1 } else { reply.first.size - 3 }
@@ -147,7 +147,7 @@ test "in a village evening, SING → SANG is told of the big band" {
 test "EARTH → HEART takes the big band two steps, and the village band three" {
   tab = start_leading(:big)
   lead(tab, "earth", "heart")
-  expect tiles(tab, "saucer") is "AH HA" | "ASH HAS" | "EH HE" | "EARTHY HEARTY"
+  expect tiles(tab, "saucer") is "AH → HA" | "ASH → HAS" | "EH → HE" | "EARTHY → HEARTY"
   [add, drop] = tab.texts(css(".recipe ol .step")).sorted() else panic("there should be two steps")
   expect add.starts_with("Add H") and drop.starts_with("Drop the H")
 
@@ -172,8 +172,7 @@ test "the big band's saucer admits it when it has no reply" {
 test "a reply that leaves its word as it was says so, and another reply doesn't" {
   tab = start_leading(:big)
   lead(tab, "shout", "south")
-  reply = tiles(tab, "saucer")
-  kept = reply.cut(' ').0
+  (kept, _) = words_of(tiles(tab, "saucer"))
   expect kept is "AH" | "EH" | "OH" and lamps_lit(tab) == 2
   expect heading(tab) == "The saucer replies {kept} → {kept}"
   expect tab.texts(css("h2 + p"))
@@ -207,8 +206,8 @@ test "whatever the saucer replies, the sheet has a line about it just when its w
   drawn = lead_that_moves_a_letter(each(0..3), changes)
   tab = start_leading(:big)
   lead(tab, spell(drawn.first), spell(drawn.second))
-  reply = tiles(tab, "saucer")
-  line = "The recipe for {drawn.text()} leaves {reply.cut(' ').0} as it was, and that counts."
+  (kept, _) = words_of(tiles(tab, "saucer"))
+  line = "The recipe for {drawn.text()} leaves {kept} as it was, and that counts."
   expect lamps_lit(tab) == 2
   expect tab.texts(css("h2 + p")) == if changes { [] } else { [line] }
 }

@@ -2,8 +2,8 @@ import random { Rng }
 import test_tabs { BrowserTab, css }
 import unicode
 import ../helpers {
-  FakeSpeaker, NoOldPages, answer, heading, lamps_lit, lead, reload_and_carry_on, start, start_at,
-  start_leading, tiles,
+  FakeSpeaker, NoOldPages, answer, heading, hint, lamps_lit, lead, read_pair, reload_and_carry_on,
+  start, start_at, start_leading, tiles, words_of,
 }
 import ../old_pages { OldPages }
 import ../reader { obey, working_line }
@@ -21,8 +21,7 @@ const legend = "Dots stand for letters that don't spell a songbook word yet."
 // of that side's working on the way to its second.
 fn expect_working(tab: BrowserTab, side: Str, book: Songbook) {
   own = "{tiles(tab, "player")} {tiles(tab, "saucer")}"
-  shown = tiles(tab, side)
-  (first, second) = shown.cut(' ')
+  (first, second) = words_of(tiles(tab, side))
   var reached: Text = first, lines = List<Text>()
   for step in tab.texts(css(".recipe ol .step")) {
     line = working_line(
@@ -55,7 +54,7 @@ test "a lead's card works both pairs through the steps that it names, and so doe
   )
   tab = start_leading()
   lead(tab, first, second)
-  expect tiles(tab, "player") == "{first} {second}"
+  expect tiles(tab, "player") == "{first} → {second}"
   expect_card(tab, songbook.built_in())
   steps = tab.texts(css(".recipe ol .step"))
   expect steps.size == step_count
@@ -70,12 +69,12 @@ test "a passed call's card works the call and its answer through the hint's reci
   tab = start(each(Band.all))
   for round in 1..=6 {
     tab.click("Hint")
-    hint = tab.texts(css(".hint")).join("")
+    hinted = hint(tab)
     tab.click("Pass")
     expect_card(tab, book)
     steps = tab.texts(css(".recipe ol .step")).join(", then ")
-    start = tiles(tab, "player").cut(' ').0
-    expect hint.lower_ascii() == "Hint: {steps}. Try starting from {start}.".lower_ascii()
+    expect hinted.recipe.lower_ascii() == steps.lower_ascii()
+    expect hinted.first == words_of(tiles(tab, "player")).0
     if round < 6 { tab.click("Next call") }
   }
 }
@@ -174,14 +173,14 @@ test "the recipe that's revealed goes by way of listed words, if one does" {
       ["CAR → SCAR", "LID → SLID", "SCAR → SCARE", "SLID → SLIDE"],
     ),
   )
-  tab = start_at("CAR SCARE")
+  tab = start_at("CAR → SCARE")
   answer(tab, first, second)
   expect tab.texts(css(".recipe ol .step")).join(", ") == steps.join(", ")
   expect tab.texts(css(".working")).join(", ") == lines.join(", ") and not tab.is_visible(legend)
 }
 
 test "the recipe that's revealed hides one string rather than two, and outlasts a reload" {
-  tab = start_at("TAG STAGE")
+  tab = start_at("TAG → STAGE")
   answer(tab, "had", "shade")
   expect tab.texts(css(".working")) == ["TAG → STAG", "HAD → S···", "STAG → STAGE", "···· → SHADE"]
   expect tab.texts(css(".working mark")) == ["S", "S", "E", "E"] and tab.is_visible(legend)
@@ -191,18 +190,19 @@ test "the recipe that's revealed hides one string rather than two, and outlasts 
 }
 
 test "a hint and a pass reveal the recipe that the same answer would" {
-  call = each("CAR SCARE", "PAN SNAP", "TAG STAGE", "RAIN TRAINS", "POT STOP")
+  call = each("CAR → SCARE", "PAN → SNAP", "TAG → STAGE", "RAIN → TRAINS", "POT → STOP")
   tab = start_at(call)
   tab.click("Hint")
-  hint = tab.texts(css(".hint")).join("")
+  hinted = hint(tab)
   tab.click("Pass")
-  judged = Call(pair(call), :village).judge(pair(tiles(tab, "player")), songbook.built_in()).recipe
-  expect hint.starts_with("Hint: {wording.recipe_text(judged)}.")
+  judged = Call(read_pair(call), :village)
+    .judge(read_pair(tiles(tab, "player")), songbook.built_in()).recipe
+  expect hinted.recipe == wording.recipe_text(judged)
   expect tab.texts(css(".recipe ol .step")) == judged.map(step => wording.instruction([step]))
 }
 
 test "of two recipes that hide as much, the plainer is revealed" {
-  tab = start_at("POT STOP")
+  tab = start_at("POT → STOP")
   answer(tab, "carp", "scrap")
   expect tab.texts(css(".working.player")) == ["CARP → ·RA·", "···· → SCRAP"]
 }

@@ -17,11 +17,11 @@ test "a fresh tab offers the village band first, and its sheet follows the band 
   tab.click("The big band")
   expect not tab.is_checked("The village band") and band_named(tab) == "The big band is playing"
   expect tab.texts(css("p > b")) == ["TAPE", "TAP"] and tab.has_text(css("ol"), "PINE → PIN.")
-  expect tiles(tab, "saucer") == "TAPE TAP" and Speaker.playing is none
+  expect tiles(tab, "saucer") == "TAPE → TAP" and Speaker.playing is none
 
   tab.click("Strike up the band")
   expect heading(tab) == "The saucer plays TAPE → TAP" and tab.is_visible("Call 1 of 6")
-  expect tune_playing(Speaker.playing) == tune_for("saucer", "TAPE TAP")
+  expect tune_playing(Speaker.playing) == tune_for("saucer", "TAPE → TAP")
 }
 
 test "a big-band evening outlasts a reload, and starting over can bring back the village band" {
