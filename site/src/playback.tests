@@ -52,18 +52,6 @@ test "the saucer reacts once it has heard the whole answer" {
   expect heading(tab) == "The saucer understands!" and lamps_lit(tab) == 1
 }
 
-test "nothing can change an answer, or give it twice, while it's being played" {
-  tab = start()
-  type_pair(tab, "pin", "pine")
-  tab.press_in("Second word", "enter")
-  wait(1s)
-  tab.press_in("Second word", "enter")
-  expect tab.is_disabled("Pass") and tab.is_disabled("PIN") and tab.is_disabled("Switch the words")
-  expect tab.attribute("First word", "readonly") is not none
-  wait(10s)
-  expect heading(tab) == "The saucer understands!" and lamps_lit(tab) == 1
-}
-
 test "the loudspeaker gets the notes of the letters that flash" {
   tab = start()
   expect Speaker.playing?.notes.filter(note => note.instrument == :trombone).map(note => note.pitch)

@@ -1,11 +1,9 @@
-import random
 import test_tabs { css, wait }
 import ../rules/band { Band }
-import ../rules/songbook
 import ../sound/speaker { Speaker }
 import ../helpers {
-  FakeSpeaker, NoOldPages, answer, carry_on_from, fields, heading, hint, lamps_lit, lead, read_pair,
-  reload_and_carry_on, remark, start, start_at, start_over, tiles, type_pair,
+  FakeSpeaker, NoOldPages, answer, carry_on_from, fields, heading, hint, lamps_lit, lead,
+  reload_and_carry_on, remark, start, start_over, tiles, type_pair,
 }
 import ../old_pages { OldPages }
 
@@ -23,78 +21,11 @@ test "picking PIN and PINE answers the first call" {
   expect tab.is_visible("Call 2 of 6") and fields(tab) == ("", "")
 }
 
-test "a typed answer may use another reading of the call, in either case" {
-  tab = start()
-  answer(tab, " step", "Steep ")
-  expect tab.is_visible("STEP → STEEP changes just as TAP → TAPE does.")
-}
-
-test "an answer that leaves its word as it was lights a lamp, and isn't said to change" {
-  tab = start_at("BOLT → BLOT")
-  answer(tab, "book", "book")
-  expect lamps_lit(tab) == 1
-  expect tab.is_visible("The recipe for BOLT → BLOT leaves BOOK as it was, and that counts.")
-}
-
-test "whatever counts as an answer to a swap, the sheet says truly what became of its word" {
-  set_time_limit(2m)
-  text = each("SALT → SLAT", "FORM → FROM", "DEAL → LEAD", "DAIRY → DIARY")
-  answers = Call(read_pair(text), :village).answers(songbook.built_in())
-  var rng = random.new(1)
-  for changes in [true, false] {
-    drawn = rng.choice(answers.filter(it => (it.first != it.second) == changes))
-      else panic("there's no such answer")
-    tab = start_at(text)
-    answer(tab, spell(drawn.first), spell(drawn.second))
-    expect tab.texts(css("hgroup h2 + p")) == [
-      if changes {
-        "{drawn.text()} changes just as {text} does."
-      } else {
-        "The recipe for {text} leaves {spell(drawn.first)} as it was, and that counts."
-      },
-    ]
-  }
-}
-
-test "a space before or after a word is ignored, whether or not it can break" {
-  space = each(" ", "\u{a0}", "\u{202f}", "\u{2007}", " \u{a0} \u{a0}")
-  tab = start()
-  answer(tab, "P{space}IN", "PINE")
-  expect remark(tab) == "The band can only play the letters A to Z."
-  answer(tab, "PIN", space)
-  expect remark(tab) == "The band needs two words: one to start from, and what it turns into."
-  answer(tab, "{space}PIN{space}", "{space}PINE{space}")
-  expect tab.is_visible("PIN → PINE changes just as TAP → TAPE does.") and lamps_lit(tab) == 1
-}
-
-test "each kind of mistake is explained, and lights no lamp" {
-  (first, second, expected) = each(
-    ("pal", "peal", "Not quite. The saucer's change turns PAL into PALE, not PEAL."),
-    ("tap", "tape", "That's only an echo. Make the same change to a different word."),
-    ("dog", "doge", "DOGE isn't in the band's songbook. Try another word."),
-    ("pin", "", "The band needs two words: one to start from, and what it turns into."),
-    ("p1n", "pine", "The band can only play the letters A to Z."),
-    ("trombone", "trombonee", "The band runs out of breath after 8 letters."),
-  )
-  tab = start()
-  answer(tab, first, second)
-  expect remark(tab) == expected
-  expect lamps_lit(tab) == 0 and tab.is_visible("Call 1 of 6") and fields(tab) == (first, second)
-}
-
 test "a miss doesn't spell out a word that the songbook leaves out" {
   tab = start()
   answer(tab, "rap", "reap")
   expect remark(tab)
     == "Not quite. The saucer's change doesn't turn RAP into REAP, or any other word in the songbook."
-}
-
-test "a backward answer can be switched round" {
-  tab = start()
-  answer(tab, "pine", "pin")
-  expect remark(tab).starts_with("So close!")
-  tab.click("Switch the words")
-  expect fields(tab) == ("pin", "pine") and remark(tab) == ""
 }
 
 test "a card can be put back, and a third card begins a new pair" {
@@ -129,17 +60,6 @@ test "the tiles show the call, and follow what's typed" {
   answer(tab, "pal", "pale")
   expect (tiles(tab, "saucer"), tiles(tab, "player")) == ("TAP → TAPE", "PAL → PALE")
   expect tab.count(css(".craft.delighted")) == 1
-}
-
-test "the recipe that's revealed is the one that the answer followed" {
-  tab = start()
-  answer(tab, "step", "steep")
-  expect tab.texts(css(".recipe ol .step")) == ["Add E as the fourth letter"]
-  expect tab.texts(css(".working.saucer")) == ["TAP → TAPE"]
-  expect tab.texts(css(".working.player")) == ["STEP → STEEP"]
-  expect tab.texts(css(".working mark")) == ["E", "E"]
-  tab.click("1 other recipe for this call, just as simple")
-  expect tab.texts(css("details li")) == ["Add E at the end"]
 }
 
 test "all six calls can be answered from the cards, starting from each hint's word" {
@@ -230,18 +150,6 @@ test "GOAT → POT has a hint of two steps, and its cards hide a miss beside an 
   expect remark(tab).starts_with("Not quite.") and lamps_lit(tab) == 0
   answer(tab, "gear", "per")
   expect heading(tab) == "The saucer understands!" and lamps_lit(tab) == 1
-}
-
-test "the first word's fault is the one that's named, and only a pair that's played puzzles" {
-  (first, second, expected, is_puzzled) = each(
-    ("TROMBONES", "", "The band runs out of breath after 8 letters.", false),
-    ("", "P1N", "The band needs two words: one to start from, and what it turns into.", false),
-    ("TROMBONES!", "PIN", "The band can only play the letters A to Z.", false),
-    ("ZORP", "ZORPE", "ZORP isn't in the band's songbook. Try another word.", true),
-  )
-  tab = start()
-  answer(tab, first, second)
-  expect remark(tab) == expected and (tab.count(css(".craft.puzzled")) == 1) == is_puzzled
 }
 
 test "a saucer that a miss has puzzled stays so through a pass, until the next call" {

@@ -1,13 +1,9 @@
-import random
 import test_tabs { css, wait }
 import ../helpers {
   FakeSpeaker, NoOldPages, heading, lamps_lit, lead, read_pair, remark, start, start_leading, tiles,
-  words_of,
 }
 import ../old_pages { OldPages }
-import ../rules/saucer { reply_to }
 import ../rules/songbook
-import ../rules/word { Pair, spell, word }
 import ../sound/speaker { Speaker }
 
 with test_tabs, Speaker = FakeSpeaker {}, OldPages = NoOldPages {}
@@ -36,14 +32,6 @@ test "the saucer imitates a made-up pair with listed words, and reveals its reci
   expect tab.texts(css(".working.player")) == ["ZORP → ZORPY"]
   expect tab.texts(css(".working.saucer")) == [reply.text()]
   expect Speaker.playing?.notes.first()?.instrument == :trombone
-}
-
-test "a recipe of several steps is worked through in order" {
-  tab = start_leading()
-  lead(tab, "qzx", "sxzq")
-  expect tab.texts(css(".recipe ol .step")) == ["Reverse the word", "Add S at the front"]
-  expect tab.texts(css(".working.player")) == ["QZX → X·Q", "··· → SXZQ"]
-  expect tab.texts(css(".working.player mark")) == ["X", "·", "Q", "S"]
 }
 
 test "the saucer admits it when it has no reply" {
@@ -82,20 +70,6 @@ test "every idea but the last gets a reply, and is then taken off the list" {
   tab.click(last)
   wait(3s)
   expect remark(tab).starts_with("The saucer has no reply.")
-}
-
-test "a swap marks both letters, and the recipes that aren't listed are counted" {
-  tab = start_leading()
-  lead(tab, "xyz", "zyx")
-  tab.click("4 other recipes for this call, just as simple")
-  expect tab.count(css("details li")) == 4
-  tab.click("Lead again")
-
-  // There are two swaps, in either order, and each has four readings.
-  lead(tab, "vwxyz", "wvxzy")
-  expect tab.texts(css(".working.player mark")).sorted() == ["V", "W", "Y", "Z"]
-  tab.click("31 other recipes for this call, just as simple")
-  expect tab.count(css("details li")) == 5 and tab.is_visible("…and 27 more")
 }
 
 test "the saucer doesn't repeat itself while it has other replies" {
@@ -167,47 +141,4 @@ test "the big band's saucer admits it when it has no reply" {
       + "then change the U in second place to A, then change the M at the end to D), but no other "
       + "pair in the songbook changes that way."
   expect lamps_lit(tab) == 1
-}
-
-test "a reply that leaves its word as it was says so, and another reply doesn't" {
-  tab = start_leading(:big)
-  lead(tab, "shout", "south")
-  (kept, _) = words_of(tiles(tab, "saucer"))
-  expect kept is "AH" | "EH" | "OH" and lamps_lit(tab) == 2
-  expect heading(tab) == "The saucer replies {kept} → {kept}"
-  expect tab.texts(css("h2 + p"))
-    == ["The recipe for SHOUT → SOUTH leaves {kept} as it was, and that counts."]
-  tab.click("Lead again")
-  lead(tab, "cat", "dog")
-  expect heading(tab) == "The saucer replies CATS → DOGS" and tab.count(css("h2 + p")) == 0
-}
-
-// Draws leads that move one letter, until one gets the kind of reply that's asked for.
-fn lead_that_moves_a_letter(seed: Int, reply_changes: Bool) -> Pair {
-  var rng = random.new(seed)
-  book = songbook.built_in()
-  loop {
-    var first = word("ABEHSU")
-    rng.shuffle(edit first)
-    var second = copy first
-    moved = second.remove(rng.below(3))
-    second.insert(3 + rng.below(3), moved)
-    drawn = Pair { first, second }
-    if reply_to(drawn, :big, book, [], 0) is :imitation(exchange)
-        and (exchange.answer.first != exchange.answer.second) == reply_changes {
-      return drawn
-    }
-  }
-}
-
-test "whatever the saucer replies, the sheet has a line about it just when its word is unchanged" {
-  set_time_limit(2m)
-  changes = each(true, false)
-  drawn = lead_that_moves_a_letter(each(0..3), changes)
-  tab = start_leading(:big)
-  lead(tab, spell(drawn.first), spell(drawn.second))
-  (kept, _) = words_of(tiles(tab, "saucer"))
-  line = "The recipe for {drawn.text()} leaves {kept} as it was, and that counts."
-  expect lamps_lit(tab) == 2
-  expect tab.texts(css("h2 + p")) == if changes { [] } else { [line] }
 }

@@ -251,3 +251,36 @@ test "the working of an innocent lead that drops letters spells nothing rude" {
   shown = strings_in(tab.screen())
   expect shown.has("SHIFT") and not shown.has("SHIT") and not shown.has("HIFT")
 }
+
+test "the recipe that's revealed is the one that the answer followed" {
+  tab = start()
+  answer(tab, "step", "steep")
+  expect tab.texts(css(".recipe ol .step")) == ["Add E as the fourth letter"]
+  expect tab.texts(css(".working.saucer")) == ["TAP → TAPE"]
+  expect tab.texts(css(".working.player")) == ["STEP → STEEP"]
+  expect tab.texts(css(".working mark")) == ["E", "E"]
+  tab.click("1 other recipe for this call, just as simple")
+  expect tab.texts(css("details li")) == ["Add E at the end"]
+}
+
+test "a recipe of several steps is worked through in order" {
+  tab = start_leading()
+  lead(tab, "qzx", "sxzq")
+  expect tab.texts(css(".recipe ol .step")) == ["Reverse the word", "Add S at the front"]
+  expect tab.texts(css(".working.player")) == ["QZX → X·Q", "··· → SXZQ"]
+  expect tab.texts(css(".working.player mark")) == ["X", "·", "Q", "S"]
+}
+
+test "a swap marks both letters, and the recipes that aren't listed are counted" {
+  tab = start_leading()
+  lead(tab, "xyz", "zyx")
+  tab.click("4 other recipes for this call, just as simple")
+  expect tab.count(css("details li")) == 4
+  tab.click("Lead again")
+
+  // There are two swaps, in either order, and each has four readings.
+  lead(tab, "vwxyz", "wvxzy")
+  expect tab.texts(css(".working.player mark")).sorted() == ["V", "W", "Y", "Z"]
+  tab.click("31 other recipes for this call, just as simple")
+  expect tab.count(css("details li")) == 5 and tab.is_visible("…and 27 more")
+}
