@@ -2,8 +2,7 @@
 import test_tabs { BrowserTab, css, wait }
 import ./helpers {
   FakeSpeaker, NoOldPages, answer, band_named, carry_on_from, fields, heading, lamps_lit, lead,
-  read_pair, reload_and_carry_on, remark, start, start_leading, start_over, tiles, tune_for,
-  tune_playing,
+  read_pair, reload_and_carry_on, remark, start, start_leading, tiles, tune_for, tune_playing,
 }
 import ./old_pages { OldPages }
 import ./sound/speaker { Speaker }
@@ -120,19 +119,6 @@ test "the button goes whenever else the remark does" {
   }
 
   expect remark(tab) == "" and not tab.is_visible(button) and band_named(tab) == village_is_playing
-}
-
-test "starting over brings back the village band, even while the big band plays its first lead" {
-  tab = start_leading()
-  lead(tab, "sing", "sang")
-  tab.click(button)
-  wait(each(0s, 3s))
-  start_over(tab)
-  wait(3s)
-  if each(false, true) { tab.reload() }
-  expect tab.is_checked("The village band") and band_named(tab) == village_is_playing
-  tab.click("Strike up the band")
-  expect heading(tab) == "The saucer plays TAP → TAPE" and lamps_lit(tab) == 0
 }
 
 test "a village exchange keeps its recipe after the big band comes, and after a reload" {

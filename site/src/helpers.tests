@@ -155,3 +155,22 @@ pub fn lead(tab: BrowserTab, first: Str, second: Str) {
   tab.click("Play it to the saucer")
   wait(3s)
 }
+
+// The player answers one call, and then has one lead fail and one work.
+pub fn finale_of_two() -> BrowserTab {
+  tab = start_leading()
+  lead(tab, "cat", "dog")
+  lead(tab, "qqq", "qqqty")
+  tab.click("Play the fanfare")
+  tab
+}
+
+// Whether all of an element is in the window, and clear of the scene.
+pub fn is_in_sight(tab: BrowserTab, selector: Str, window_height: Int) -> Bool {
+  box = tab.bounding_box(css(selector))
+  stage = tab.bounding_box(css(".stage"))
+  top = if box.x < stage.x + stage.width { stage.y + stage.height } else { 0.0 }
+
+  // Scrolling stops at whole pixels.
+  box.y > top - 1.0 and box.y + box.height < F64(window_height) + 1.0
+}

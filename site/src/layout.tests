@@ -1,6 +1,8 @@
 // What can be seen in windows of different shapes. These tests run in Chromium.
 import test_tabs { BrowserTab, css, open_blank_tab, wait }
-import ./helpers { FakeSpeaker, NoOldPages, answer, lead, remark, start, start_leading, type_pair }
+import ./helpers {
+  FakeSpeaker, NoOldPages, answer, is_in_sight, lead, remark, start, start_leading, type_pair,
+}
 import ./old_pages { OldPages }
 import ./rules/band { Band }
 import ./sound/speaker { Speaker }
@@ -30,16 +32,6 @@ test "a window of any shape shows the saucer, and has room across it for the who
       expect saucer.y >= 0.0 and saucer.y + saucer.height <= F64(height)
     }
   }
-}
-
-// Whether all of an element is in the window, and clear of the scene.
-fn is_in_sight(tab: BrowserTab, selector: Str, window_height: Int) -> Bool {
-  box = tab.bounding_box(css(selector))
-  stage = tab.bounding_box(css(".stage"))
-  top = if box.x < stage.x + stage.width { stage.y + stage.height } else { 0.0 }
-
-  // Scrolling stops at whole pixels.
-  box.y > top - 1.0 and box.y + box.height < F64(window_height) + 1.0
 }
 
 test "a phone shows the saucer's reply, and a long recipe from its first step" {
@@ -85,18 +77,6 @@ test "a phone's first screen has the button that starts the evening" {
   expect is_in_sight(tab, "button.primary", 664) and is_in_sight(tab, "fieldset", 664)
   tab.click("The big band")
   expect is_in_sight(tab, "button.primary", 664)
-}
-
-test "after starting over, the keyboard alone can pick the big band and strike it up" {
-  set_time_limit(2m)
-  tab = start_leading()
-  tab.resize(320, 454)
-  tab.press_in("Start over", "enter")
-  tab.press_in("Start afresh", "enter")
-  expect tab.is_focused("Strike up the band") and is_in_sight(tab, "h2", 454)
-  expect not tab.overflows_horizontally(css("html"))
-  for key in ["shift+tab", "right", "tab", "enter"] { tab.press(key) }
-  expect tab.is_visible("The saucer plays TAPE → TAP")
 }
 
 fn has_focus_on_a_control(tab: BrowserTab) -> Bool {

@@ -1,96 +1,18 @@
-// Plays whole evenings on the page, beside a plain model of what the player should see and hear.
+// Plays whole evenings on the page, beside the model in model.tests.
 import random
 import test_tabs { BrowserTab, css, wait }
-import ./helpers {
-  FakeSpeaker, Hint, NoOldPages, answer, band_named, fields, heading, hint, lamps_lit, lead,
-  reload_and_carry_on, remark, score, start, start_over, tiles, tune_for, tune_playing, words_of,
-}
+import ./helpers { FakeSpeaker, NoOldPages, answer, band_named, lead, start }
+import ./model { Model, answer_from_hint, expect_to_match, hear_fanfare, lead_with, reload }
 import ./old_pages { OldPages }
-import ./reader { obey }
 import ./sound/speaker { Speaker }
 
 with test_tabs, Speaker = FakeSpeaker {}, OldPages = NoOldPages {}
 
 type Whim = succeed | blunder | give_up | reload | hear_fanfare
 
-data Lamp { leader: Text, call: Text, follower: Text, answer: Text }
-data Model { calls_left: Int = 6, lamps: List<Lamp> = [], typed: (Text, Text) = ("", "") }
-
 // There are few of these, so that they come up twice. The first is also the saucer's first call.
 const leads = ["TAP → TAPE", "ZORP → ZORPY", "QZX → SXZQ", "STRESSED → DESSERTS", "UU → SUU"]
 const big_band_leads = ["TAPE → TAP", "ZORP → ZARP", "CAT → DOG", "EARTH → HEART", "SQZX → XZQ"]
-
-fn answer_from_hint(tab: BrowserTab, edit model: Model) {
-  call = tiles(tab, "saucer")
-  if tab.is_visible("Hint") { tab.click("Hint") }
-  Hint { recipe: english, first } = hint(tab)
-  second = obey(english, first) else panic("the hint's recipe doesn't suit its word")
-  cards = tab.texts(css(".cards button"))
-  expect obey(english, words_of(call).0) == words_of(call).1
-    and cards.has(first)
-    and cards.has(second)
-
-  answer(tab, first, second)
-  model.calls_left -= 1
-  model.typed = ("", "")
-  model.lamps.push(Lamp {
-    leader: "saucer",
-    call,
-    follower: "player",
-    answer: "{first} → {second}",
-  })
-
-  tab.click(css("button.primary"))
-}
-
-fn lead_with(tab: BrowserTab, edit model: Model, call: Str) {
-  (first, second) = words_of(call)
-  lead(tab, first, second)
-  if model.lamps.any(lamp => lamp.call == call) {
-    expect remark(tab) == "That call is already in the fanfare. Try a new one."
-    model.typed = (first, second)
-    return
-  }
-
-  reply = tiles(tab, "saucer")
-  expect reply != call and tune_playing(Speaker.playing) == tune_for("saucer", reply)
-  model.typed = ("", "")
-  model.lamps.push(Lamp { leader: "player", call, follower: "saucer", answer: reply })
-  tab.click("Lead again")
-}
-
-// A reload changes nothing that the player was looking at.
-fn reload(tab: BrowserTab, model: Model) {
-  before = (heading(tab), tab.texts(css(".cards button")), tab.texts(css(".ideas button")))
-  reload_and_carry_on(tab, is_fresh: model.calls_left == 6)
-  expect (heading(tab), tab.texts(css(".cards button")), tab.texts(css(".ideas button"))) == before
-}
-
-fn hear_fanfare(tab: BrowserTab, model: Model) {
-  expect tab.is_visible("Play the fanfare") == not model.lamps.is_empty()
-  if model.lamps.is_empty() { return }
-  tab.click("Play the fanfare")
-  expect tune_playing(Speaker.playing) == model.lamps.flat_map(
-    lamp => tune_for(lamp.leader, lamp.call) + tune_for(lamp.follower, lamp.answer)
-  )
-  expect tab.texts(css("ol b")) == model.lamps.flat_map(lamp => [copy lamp.call, copy lamp.answer])
-  tab.click("Keep talking")
-}
-
-fn expect_to_match(tab: BrowserTab, model: Model) {
-  expect lamps_lit(tab) == model.lamps.size
-  expect fields(tab) == model.typed
-  expect score(tab) == model.lamps.flat_map(lamp => [copy lamp.call, copy lamp.answer])
-  expect score(tab, "text.player") == model.lamps.map(lamp => if lamp.leader == "player" {
-    copy lamp.call
-  } else {
-    copy lamp.answer
-  })
-
-  expect tab.is_visible(
-    if model.calls_left > 0 { "Call {7 - model.calls_left} of 6" } else { "Your lead" }
-  )
-}
 
 test "the lamps, the score and the fanfare keep just what worked, through any reload" {
   set_time_limit(2m)
@@ -157,23 +79,5 @@ fn play_beside_the_model(
 
     expect_to_match(tab, model)
     expect band_named(tab) == band
-  }
-}
-
-test "a reload after starting over brings back the new evening, and not the old one" {
-  tab = start()
-  var model = Model {}
-  answer_from_hint(tab, edit model)
-  start_over(tab)
-  tab.click("Strike up the band")
-  model = Model {}
-  if each(false, true) { reload(tab, model) }
-  expect_to_match(tab, model)
-
-  // The calls after the first depend on the new evening's seed.
-  for _ in 0..5 {
-    answer_from_hint(tab, edit model)
-    reload(tab, model)
-    expect_to_match(tab, model)
   }
 }

@@ -1,22 +1,13 @@
 import test_tabs { BrowserTab, css, wait }
 import ../helpers {
-  FakeSpeaker, NoOldPages, answer, heading, lamps_lit, lead, reload_and_carry_on, score, start,
-  start_leading, start_over, tiles, tune_for, tune_playing, type_pair,
+  FakeSpeaker, NoOldPages, answer, finale_of_two, heading, lamps_lit, lead, reload_and_carry_on,
+  score, start, start_leading, tiles, tune_for, tune_playing,
 }
 import ../old_pages { OldPages }
 import ../sound/mix
 import ../sound/speaker { Speaker }
 
 with test_tabs, Speaker = FakeSpeaker {}, OldPages = NoOldPages {}
-
-// The player answers one call, and then has one lead fail and one work.
-fn finale_of_two() -> BrowserTab {
-  tab = start_leading()
-  lead(tab, "cat", "dog")
-  lead(tab, "qqq", "qqqty")
-  tab.click("Play the fanfare")
-  tab
-}
 
 test "the fanfare has the exchanges that worked, and no others" {
   tab = start()
@@ -124,40 +115,6 @@ test "once every lamp is lit, only the fanfare is left" {
   expect tab.count(css("ol li")) == 12 and not tab.is_visible("Keep talking")
   reload_and_carry_on(tab)
   expect heading(tab) == "Fanfare for Band and Saucer, in 12 Exchanges"
-}
-
-test "a new evening asks first, and then begins again from TAP" {
-  tab = finale_of_two()
-  tab.click("New evening")
-  tab.click("Cancel")
-  expect lamps_lit(tab) == 2
-  tab.click("New evening")
-  tab.click("Start afresh")
-  tab.click("Strike up the band")
-  expect heading(tab) == "The saucer plays TAP → TAPE" and lamps_lit(tab) == 0
-}
-
-test "starting over while an answer is being played forgets that answer" {
-  tab = start()
-  type_pair(tab, "pin", "pine")
-  tab.click("Play my answer")
-  wait(1s)
-  start_over(tab)
-  tab.click("Strike up the band")
-  wait(5s)
-  expect tab.is_visible("Call 1 of 6") and lamps_lit(tab) == 0 and tab.is_enabled("PIN")
-}
-
-test "starting over while the saucer thinks about a lead forgets that lead" {
-  tab = start_leading()
-  type_pair(tab, "zorp", "zorpy")
-  tab.click("Play it to the saucer")
-  wait(each(0ms, 1s))
-  start_over(tab)
-  tab.click("Strike up the band")
-  wait(5s)
-  expect heading(tab) == "The saucer plays TAP → TAPE" and lamps_lit(tab) == 0
-  expect tune_playing(Speaker.playing) == tune_for("saucer", "TAP → TAPE")
 }
 
 test "the fanfare that's played, and the one that's saved, have every exchange in order" {

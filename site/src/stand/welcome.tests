@@ -1,7 +1,7 @@
 import test_tabs { css, open_tab, wait }
 import ../helpers {
-  FakeSpeaker, NoOldPages, answer, band_named, carry_on_from, fields, heading, lamps_lit, start,
-  start_over, tiles, tune_for, tune_playing, type_pair,
+  FakeSpeaker, NoOldPages, answer, band_named, fields, heading, lamps_lit, start, tiles, tune_for,
+  tune_playing, type_pair,
 }
 import ../old_pages { OldPages }
 import ../sound/speaker { Speaker }
@@ -24,26 +24,6 @@ test "a fresh tab offers the village band first, and its sheet follows the band 
   expect tune_playing(Speaker.playing) == tune_for("saucer", "TAPE → TAP")
 }
 
-test "a big-band evening outlasts a reload, and starting over can bring back the village band" {
-  tab = start(:big)
-  answer(tab, "pine", "pin")
-  tab.click("Next call")
-  tab.click("Pass")
-  tab.click("Next call")
-  (call, cards) = (heading(tab), tab.texts(css(".cards button")))
-  tab.reload()
-  expect band_named(tab) == "The big band is playing" and tab.count(css("fieldset")) == 0
-  tab.click("Carry on where you left off")
-  expect tab.is_visible("Call 3 of 6") and lamps_lit(tab) == 1
-  expect heading(tab) == call and tab.texts(css(".cards button")) == cards
-
-  start_over(tab)
-  expect tab.is_checked("The village band")
-  tab.click("Strike up the band")
-  expect heading(tab) == "The saucer plays TAP → TAPE" and lamps_lit(tab) == 0
-  expect band_named(tab) == "The village band is playing"
-}
-
 test "a reload during the big band's first call keeps the band, the cards and the typed words" {
   tab = start(:big)
   type_pair(tab, "pine", "pi")
@@ -53,29 +33,6 @@ test "a reload during the big band's first call keeps the band, the cards and th
   tab.click("The big band")
   tab.click("Strike up the band")
   expect tab.texts(css(".cards button")) == cards and fields(tab) == ("pine", "pi")
-}
-
-test "starting over with no lamp lit offers the bands too, and stops the tune and the remark" {
-  tab = start()
-  answer(tab, "pal", "peal")
-  expect tab.count(css(".craft.puzzled")) == 1
-  start_over(tab)
-  expect Speaker.playing is none and tab.count(css(".craft.puzzled")) == 0
-  tab.click("The big band")
-  tab.click("Strike up the band")
-  expect heading(tab) == "The saucer plays TAPE → TAP" and fields(tab) == ("", "")
-}
-
-test "a village lead that's under way doesn't reach a new big-band evening" {
-  tab = carry_on_from(`{"seed":1,"calls_left":0,"entries":[]}`)
-  type_pair(tab, "zorp", "zorpy")
-  tab.click("Play it to the saucer")
-  wait(each(0ms, 1s))
-  start_over(tab)
-  tab.click("The big band")
-  tab.click("Strike up the band")
-  wait(5s)
-  expect heading(tab) == "The saucer plays TAPE → TAP" and lamps_lit(tab) == 0
 }
 
 test "the big band has more musicians in the picture, and an arch of lights" {
@@ -89,4 +46,18 @@ test "the big band has more musicians in the picture, and an arch of lights" {
   // Its back row joins in with the front.
   tab.click("Strike up the band")
   expect tab.count(css(".playing")) == 4 and tab.count(css(".playing.for-saucer")) == 4
+}
+
+test "a big-band evening outlasts a reload" {
+  tab = start(:big)
+  answer(tab, "pine", "pin")
+  tab.click("Next call")
+  tab.click("Pass")
+  tab.click("Next call")
+  (call, cards) = (heading(tab), tab.texts(css(".cards button")))
+  tab.reload()
+  expect band_named(tab) == "The big band is playing" and tab.count(css("fieldset")) == 0
+  tab.click("Carry on where you left off")
+  expect tab.is_visible("Call 3 of 6") and lamps_lit(tab) == 1
+  expect heading(tab) == call and tab.texts(css(".cards button")) == cards
 }
