@@ -1,4 +1,4 @@
-import test_tabs { css, wait }
+import test_tabs { wait }
 import ./helpers {
   FakeSpeaker, NoOldPages, fields, reload_and_carry_on, start, start_leading, type_pair,
 }

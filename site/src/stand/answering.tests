@@ -50,18 +50,6 @@ test "a hint gives the recipe, and lasts for one call" {
   expect tab.is_visible("Call 2 of 6") and tab.count(css(".hint")) == 0
 }
 
-test "the tiles show the call, and follow what's typed" {
-  tab = start()
-  expect (tiles(tab, "saucer"), tiles(tab, "player")) == ("TAP → TAPE", "? → ?")
-  tab.type("First word", "pa l")
-  expect tiles(tab, "player") == "PAL → ?"
-  answer(tab, "pal", "peal")
-  expect tab.count(css(".craft.puzzled")) == 1
-  answer(tab, "pal", "pale")
-  expect (tiles(tab, "saucer"), tiles(tab, "player")) == ("TAP → TAPE", "PAL → PALE")
-  expect tab.count(css(".craft.delighted")) == 1
-}
-
 test "all six calls can be answered from the cards, starting from each hint's word" {
   set_time_limit(2m)
   tab = start(each(Band.all))

@@ -1,4 +1,4 @@
-import test_tabs { BrowserTab, css, wait }
+import test_tabs { css, wait }
 import ../helpers {
   FakeSpeaker, NoOldPages, answer, finale_of_two, heading, lamps_lit, lead, reload_and_carry_on,
   score, start, start_leading, tiles, tune_for, tune_playing,
