@@ -1,13 +1,11 @@
 #!/usr/bin/env python3
 """Presses Back and Forward on the built page, since a page test's browser keeps no old pages."""
-import os
 import sys
 
 sys.dont_write_bytecode = True
-from support.chromium import open_tab, wait_for
-from support.player import is_muted, lamps_lit, play, start_leading
+from support.chromium import run_cases, wait_for
+from support.player import carry_on, is_muted, lamps_lit, open_at_the_first_lead, play, start_over
 
-CARRY_ON = "Carry on where you left off"
 THREE_LAMPS = ("The big band is playing", 3, True)
 
 
@@ -17,7 +15,7 @@ def expect_to_show(tab, expected):
 
 
 def reach_three_lamps_and_mute(tab):
-    tab.click(CARRY_ON)
+    carry_on(tab)
     play(tab, "SING SANG")
     tab.click("Call in the big band")
     tab.click("Lead again")
@@ -31,10 +29,10 @@ def back_from_the_same_site_keeps_the_newer_evening(tab):
     reach_three_lamps_and_mute(tab)
     tab.go(-1)
     expect_to_show(tab, THREE_LAMPS)
-    tab.click(CARRY_ON)
+    carry_on(tab)
     play(tab, "RAT RATS")
     tab.reload()
-    tab.click(CARRY_ON)
+    carry_on(tab)
     tab.click("Play the fanfare")
     calls = wait_for("the program", lambda: tab.texts("[aria-label=Program] b:first-child"))
     assert calls == ["TAP → TAPE", "SING → SANG", "CAT → DOG", "RAT → RATS"], calls
@@ -55,20 +53,16 @@ def back_through_another_site_keeps_the_newer_evening(tab):
 
 def back_does_not_undo_starting_over(tab):
     tab.visit("/index.html")
-    for label in [CARRY_ON, "Start over", "Start afresh"]:
-        tab.click(label)
+    carry_on(tab)
+    start_over(tab)
     wait_for("the new evening", lambda: lamps_lit(tab) == 0)
     tab.go(-1)
     expect_to_show(tab, ("The village band is playing", 0, False))
     assert tab.texts("button.primary") == ["Strike up the band"]
 
 
-for case in [
+run_cases([
     back_from_the_same_site_keeps_the_newer_evening,
     back_through_another_site_keeps_the_newer_evening,
     back_does_not_undo_starting_over,
-]:
-    with open_tab(os.environ["SITE"]) as tab:
-        tab.visit("/")
-        start_leading(tab)
-        case(tab)
+], prepare=open_at_the_first_lead)

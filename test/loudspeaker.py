@@ -3,7 +3,6 @@
 import array
 import cmath
 import json
-import os
 import sys
 import wave
 
@@ -105,7 +104,7 @@ def a_new_piece_ends_the_one_that_was_playing(tab):
     raise AssertionError("the fanfare should end when the first call begins")
 
 
-with open_tab_with_ear(os.environ["SITE"]) as tab:
+with open_tab_with_ear() as tab:
     the_saucer_and_the_band_are_heard(tab)
     muting_works_before_and_after_the_first_sound(tab)
     muting_lasts_through_a_reload_and_a_new_evening(tab)

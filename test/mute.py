@@ -1,6 +1,5 @@
 #!/usr/bin/env python3
 """Presses Mute in a silence, and listens to what the built page plays next."""
-import os
 import sys
 from concurrent.futures import ProcessPoolExecutor
 
@@ -9,7 +8,7 @@ from support.chromium import wait_for
 from support.hearing import hear_after, let_pass, listen, open_tab_with_ear, peak, visit
 from support.player import start_leading
 
-SITE, RATE = os.environ["SITE"], 44_100
+RATE = 44_100
 
 
 def press_mute_in_a_silence(tab):
@@ -19,7 +18,7 @@ def press_mute_in_a_silence(tab):
 
 
 def peak_while_muted(move):
-    with open_tab_with_ear(SITE) as tab:
+    with open_tab_with_ear() as tab:
         visit(tab, RATE)
         if move == "Play the fanfare":
             start_leading(tab)
@@ -36,7 +35,7 @@ def peak_while_muted(move):
 
 
 def opening_of_pin(was_muted):
-    with open_tab_with_ear(SITE) as tab:
+    with open_tab_with_ear() as tab:
         visit(tab, RATE)
         if was_muted:
             tab.click("Mute")

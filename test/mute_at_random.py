@@ -3,7 +3,6 @@
 
 Whatever came before, a piece is silent if it begins with Mute on, and otherwise as loud as ever.
 """
-import os
 import random
 import sys
 
@@ -40,7 +39,7 @@ def press_mute(tab, moment, times):
         let_pass(tab, LETTER_SECONDS)
 
 
-with open_tab_with_ear(os.environ["SITE"]) as tab:
+with open_tab_with_ear() as tab:
     visit(tab, 44_100)
     tab.click("Strike up the band")
     let_pass(tab, 4)

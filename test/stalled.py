@@ -6,7 +6,7 @@ import sys
 import time
 
 sys.dont_write_bytecode = True
-from support.chromium import open_tab, wait_for
+from support.chromium import run_cases, wait_for
 from support.player import download_wav, lamps_lit, play, start_leading, wait_for_wav
 
 LONGEST_WAIT_SECONDS = 6
@@ -86,11 +86,8 @@ def no_move_waits_whenever_the_stall_begins(tab):
                 expect_soon(move, tab)
 
 
-for case in [
+run_cases([
     no_move_waits_whenever_the_stall_begins,
     a_lead_gets_one_reply,
     the_fanfare_begins_and_is_saved,
-]:
-    with open_tab(os.environ["SITE"]) as tab:
-        tab.visit("/")
-        case(tab)
+], prepare=lambda tab: tab.visit("/"))

@@ -1,6 +1,5 @@
 #!/usr/bin/env python3
 """Times the saucer's replies on the built page, since a page test's clock is simulated."""
-import os
 import sys
 import time
 
@@ -48,7 +47,7 @@ def seconds_to_reload(tab):
 
 
 def time_an_evening(band, leads, big_band_leads=()):
-    with open_tab(os.environ["SITE"]) as tab:
+    with open_tab() as tab:
         tab.visit("/")
         tab.run(f"document.querySelector('[aria-label=\"{band}\"]').click()")
         for label in ["Strike up the band", "Pass", "Next call", "Skip to leading"]:

@@ -177,8 +177,8 @@ def start_chromium(profile):
 
 
 @contextlib.contextmanager
-def open_tab(site):
-    server = Server(site)
+def open_tab():
+    server = Server(os.environ["SITE"])
     threading.Thread(target=server.serve_forever, daemon=True).start()
     with tempfile.TemporaryDirectory(ignore_cleanup_errors=True) as folder:
         process, commands, replies = start_chromium(f"{folder}/profile")
@@ -190,3 +190,11 @@ def open_tab(site):
                 process.wait(10)
             process.kill()
             server.shutdown()
+
+
+def run_cases(cases, prepare):
+    """Gives each case a new browser, so that none depends on those before it."""
+    for case in cases:
+        with open_tab() as tab:
+            prepare(tab)
+            case(tab)

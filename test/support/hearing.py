@@ -12,8 +12,8 @@ AUDIBLE = 3000
 
 
 @contextlib.contextmanager
-def open_tab_with_ear(site):
-    with open_tab(site) as tab:
+def open_tab_with_ear():
+    with open_tab() as tab:
         tab.send("Page.setBypassCSP", enabled=True)  # The ear's worklet isn't one of the site's files.
         ear = Path(__file__).with_name("ear.js").read_text()
         tab.send("Page.addScriptToEvaluateOnNewDocument", source=f"{{ {ear} }}")

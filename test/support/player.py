@@ -4,6 +4,8 @@ from pathlib import Path
 
 from .chromium import wait_for
 
+CARRY_ON = "Carry on where you left off"
+
 
 def lamps_lit(tab):
     return len(tab.texts(".lamp.lit"))
@@ -27,6 +29,23 @@ def start_leading(tab):
     play(tab, "PIN PINE")
     tab.click("Next call")
     tab.click("Skip to leading")
+
+
+def open_at_the_first_lead(tab):
+    tab.visit("/")
+    start_leading(tab)
+
+
+def carry_on(tab):
+    tab.click(CARRY_ON)
+
+
+def start_over(tab, button="Start over"):
+    """Goes back to the welcome sheet. The page asks first just when a lamp is lit."""
+    will_ask = lamps_lit(tab) > 0
+    tab.click(button)
+    if will_ask:
+        tab.click("Start afresh")
 
 
 def longest_evening():

@@ -1,12 +1,17 @@
 #!/usr/bin/env python3
 """Presses Back in a browser that keeps an old page, even though it was asked to drop it."""
-import os
 import sys
 import time
 
 sys.dont_write_bytecode = True
-from support.chromium import open_tab, wait_for
-from support.player import is_muted, lamps_lit, play, start_leading
+from support.chromium import run_cases, wait_for
+from support.player import carry_on, is_muted, lamps_lit, open_at_the_first_lead, play, start_over
+
+
+def open_a_page_that_drops_no_others(tab):
+    send_nothing = "BroadcastChannel.prototype.postMessage = () => {}"
+    tab.send("Page.addScriptToEvaluateOnNewDocument", source=send_nothing)
+    open_at_the_first_lead(tab)
 
 
 def visit_and_come_back(tab, steps):
@@ -19,8 +24,8 @@ def visit_and_come_back(tab, steps):
 
 def a_woken_page_takes_up_what_a_later_one_saved_even_during_a_lead(tab):
     def start_afresh():
-        for label in ["Carry on where you left off", "Start over", "Start afresh"]:
-            tab.click(label)
+        carry_on(tab)
+        start_over(tab)
         tab.click("Strike up the band")
         tab.click("Mute")
         tab.type("first", "zorp")
@@ -43,13 +48,7 @@ def an_evening_that_could_not_be_saved_is_not_replaced_by_its_last_save(tab):
     assert lamps_lit(tab) == 2 and is_muted(tab)
 
 
-for case in [
+run_cases([
     a_woken_page_takes_up_what_a_later_one_saved_even_during_a_lead,
     an_evening_that_could_not_be_saved_is_not_replaced_by_its_last_save,
-]:
-    with open_tab(os.environ["SITE"]) as tab:
-        send_nothing = "BroadcastChannel.prototype.postMessage = () => {}"
-        tab.send("Page.addScriptToEvaluateOnNewDocument", source=send_nothing)
-        tab.visit("/")
-        start_leading(tab)
-        case(tab)
+], prepare=open_a_page_that_drops_no_others)

@@ -3,16 +3,16 @@
 
 By whatever route the player comes back, the game has to be as they last left it.
 """
-import os
 import random
 import sys
+from functools import partial
 
 sys.dont_write_bytecode = True
-from support.chromium import open_tab, wait_for
-from support.player import is_muted, lamps_lit, play, start_leading
+from support.chromium import run_cases, wait_for
+from support.player import is_muted, lamps_lit, open_at_the_first_lead, play
 
 
-def carry_on(tab):
+def game_shown(tab):
     """Gets to the fields, and returns all that the tab should keep."""
     if not tab.texts("#first"):
         tab.click(*tab.texts("button.primary"))
@@ -48,18 +48,15 @@ def travel(tab, rng):
 
 
 def wander(tab, rng):
-    tab.visit("/")
-    start_leading(tab)
-    left, route = carry_on(tab), []
+    left, route = game_shown(tab), []
     for _ in range(14):
         route.append(travel(tab, rng))
         if tab.texts("main"):
-            found = carry_on(tab)
+            found = game_shown(tab)
             assert found == left, f"after {route}, the game should be {left}, not {found}"
             play_a_little(tab, rng)
-            left = carry_on(tab)
+            left = game_shown(tab)
 
 
-for seed in range(2):
-    with open_tab(os.environ["SITE"]) as tab:
-        wander(tab, random.Random(seed))
+walks = [partial(wander, rng=random.Random(seed)) for seed in range(2)]
+run_cases(walks, prepare=open_at_the_first_lead)
