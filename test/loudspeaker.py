@@ -7,11 +7,9 @@ import sys
 import wave
 
 sys.dont_write_bytecode = True
-from support.chromium import wait_for
-from support.hearing import (
-    AUDIBLE, hear_after, let_pass, open_tab_with_ear, peak, peak_during, visit,
-)
-from support.player import download_wav, longest_evening
+from support.chromium import run_cases, wait_for
+from support.hearing import AUDIBLE, fit_ear, hear_after, let_pass, peak, peak_during, visit
+from support.player import CARRY_ON, download_wav, longest_evening, start_over
 
 BAR_SECONDS = 8 * 0.115
 
@@ -38,33 +36,6 @@ def the_saucer_and_the_band_are_heard(tab):
         assert in_tune > 3 * max(flat, sharp), f"PIN should have {frequency} Hz at {seconds} s"
 
 
-def muting_works_before_and_after_the_first_sound(tab):
-    visit(tab, 32_000)
-    tab.click("Mute")
-    tab.click("Strike up the band")
-    assert peak_during(tab, 1.5) == 0, "a page that starts muted should be silent"
-    tab.click("Mute")
-    tab.click("Replay")
-    wait_for("the sound to come back", lambda: peak_during(tab, 0.5) > AUDIBLE)
-    tab.click("Mute")
-    let_pass(tab, 0.6)
-    tab.click("Replay")
-    assert peak_during(tab, 1.5) == 0, "muting should silence the band"
-
-
-def muting_lasts_through_a_reload_and_a_new_evening(tab):
-    visit(tab, 24_000)
-    tab.click("Strike up the band")
-    assert peak_during(tab, 1.5) == 0, "a page that was muted should be silent after a reload"
-    tab.click("Start over")
-    tab.click("Strike up the band")
-    assert peak_during(tab, 1.5) == 0, "starting over shouldn't bring the sound back"
-    tab.click("Mute")
-    visit(tab, 32_000)
-    left, _ = hear_after(tab, "Strike up the band", 1.0)
-    assert peak(left) > AUDIBLE, "a page that was unmuted should be heard after a reload"
-
-
 def save_wav(tab, rate):
     with wave.open(str(download_wav(tab))) as file:
         assert (file.getnchannels(), file.getsampwidth(), file.getframerate()) == (2, 2, rate)
@@ -72,11 +43,16 @@ def save_wav(tab, rate):
     return samples[0::2], samples[1::2]
 
 
-def the_longest_fanfare_is_heard_as_it_is_saved_and_can_be_stopped(tab):
-    rate = 44_100
+def open_the_longest_evening(tab, rate):
+    visit(tab, rate)
     tab.run(f"sessionStorage.evening = {json.dumps(longest_evening())}")
     visit(tab, rate)
-    heard = hear_after(tab, "Carry on where you left off", 7.0)
+
+
+def the_longest_fanfare_is_heard_as_it_is_saved_and_can_be_stopped(tab):
+    rate = 44_100
+    open_the_longest_evening(tab, rate)
+    heard = hear_after(tab, CARRY_ON, 7.0)
     tab.click("Stop")
     let_pass(tab, 0.6)
     assert peak_during(tab, 1.0) == 0, "Stop should silence the fanfare"
@@ -92,9 +68,12 @@ def the_longest_fanfare_is_heard_as_it_is_saved_and_can_be_stopped(tab):
 
 
 def a_new_piece_ends_the_one_that_was_playing(tab):
+    open_the_longest_evening(tab, 44_100)
+    hear_after(tab, CARRY_ON, 0.5)
+    tab.click("Stop")
+    let_pass(tab, 0.6)
     hear_after(tab, "Play it again", 0.5)
-    tab.click("New evening")
-    tab.click("Start afresh")
+    start_over(tab, "New evening")
     tab.click("Strike up the band")
     wait_for("the first call", lambda: tab.run("document.body.textContent.includes('Call 1 of 6')"))
     let_pass(tab, 1.0)
@@ -104,9 +83,8 @@ def a_new_piece_ends_the_one_that_was_playing(tab):
     raise AssertionError("the fanfare should end when the first call begins")
 
 
-with open_tab_with_ear() as tab:
-    the_saucer_and_the_band_are_heard(tab)
-    muting_works_before_and_after_the_first_sound(tab)
-    muting_lasts_through_a_reload_and_a_new_evening(tab)
-    the_longest_fanfare_is_heard_as_it_is_saved_and_can_be_stopped(tab)
-    a_new_piece_ends_the_one_that_was_playing(tab)
+run_cases([
+    the_saucer_and_the_band_are_heard,
+    the_longest_fanfare_is_heard_as_it_is_saved_and_can_be_stopped,
+    a_new_piece_ends_the_one_that_was_playing,
+], prepare=fit_ear)

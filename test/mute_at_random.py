@@ -7,8 +7,8 @@ import random
 import sys
 
 sys.dont_write_bytecode = True
-from support.chromium import wait_for
-from support.hearing import AUDIBLE, let_pass, listen, open_tab_with_ear, peak, visit
+from support.chromium import open_tab, wait_for
+from support.hearing import AUDIBLE, fit_ear, let_pass, listen, peak, visit
 
 MOMENTS = ["in a note", "in its echo", "in a silence", "in a note that's suspended"]
 LETTER_SECONDS = 1.5  # With its echo, and a little to spare.
@@ -39,7 +39,8 @@ def press_mute(tab, moment, times):
         let_pass(tab, LETTER_SECONDS)
 
 
-with open_tab_with_ear() as tab:
+with open_tab() as tab:
+    fit_ear(tab)
     visit(tab, 44_100)
     tab.click("Strike up the band")
     let_pass(tab, 4)

@@ -2,22 +2,18 @@
 
 Time is counted in samples that were heard, so a slow machine only makes this take longer.
 """
-import contextlib
 from pathlib import Path
 
-from .chromium import open_tab, wait_for
+from .chromium import wait_for
 
 # Samples are 16-bit, as they are in a WAV file.
 AUDIBLE = 3000
 
 
-@contextlib.contextmanager
-def open_tab_with_ear():
-    with open_tab() as tab:
-        tab.send("Page.setBypassCSP", enabled=True)  # The ear's worklet isn't one of the site's files.
-        ear = Path(__file__).with_name("ear.js").read_text()
-        tab.send("Page.addScriptToEvaluateOnNewDocument", source=f"{{ {ear} }}")
-        yield tab
+def fit_ear(tab):
+    tab.send("Page.setBypassCSP", enabled=True)  # The ear's worklet isn't one of the site's files.
+    ear = Path(__file__).with_name("ear.js").read_text()
+    tab.send("Page.addScriptToEvaluateOnNewDocument", source=f"{{ {ear} }}")
 
 
 def visit(tab, rate):

@@ -4,8 +4,8 @@ import sys
 from concurrent.futures import ProcessPoolExecutor
 
 sys.dont_write_bytecode = True
-from support.chromium import wait_for
-from support.hearing import hear_after, let_pass, listen, open_tab_with_ear, peak, visit
+from support.chromium import open_tab, wait_for
+from support.hearing import fit_ear, hear_after, let_pass, listen, peak, visit
 from support.player import start_leading
 
 RATE = 44_100
@@ -18,7 +18,8 @@ def press_mute_in_a_silence(tab):
 
 
 def peak_while_muted(move):
-    with open_tab_with_ear() as tab:
+    with open_tab() as tab:
+        fit_ear(tab)
         visit(tab, RATE)
         if move == "Play the fanfare":
             start_leading(tab)
@@ -35,7 +36,8 @@ def peak_while_muted(move):
 
 
 def opening_of_pin(was_muted):
-    with open_tab_with_ear() as tab:
+    with open_tab() as tab:
+        fit_ear(tab)
         visit(tab, RATE)
         if was_muted:
             tab.click("Mute")
