@@ -8,15 +8,7 @@ import time
 sys.dont_write_bytecode = True
 from support.chromium import run_cases, wait_for
 from support.player import download_wav, lamps_lit, play, start_leading, wait_for_wav
-
-LONGEST_WAIT_SECONDS = 6
-
-
-def expect_soon(move, *arguments):
-    began = time.monotonic()
-    move(*arguments)
-    seconds = round(time.monotonic() - began, 1)
-    assert seconds <= LONGEST_WAIT_SECONDS, f"{move.__name__} took {seconds} s"
+from support.timing import expect_soon
 
 
 def wait_for_fanfare(tab):
@@ -31,7 +23,7 @@ def begin_fanfare(tab):
 def a_lead_gets_one_reply(tab):
     with tab.server.stalled():
         start_leading(tab)
-        expect_soon(play, tab, "RAT RATS")
+        expect_soon("a lead", play, tab, "RAT RATS")
         reply = tab.texts("h2")
         assert lamps_lit(tab) == 2
     time.sleep(2)  # The server's late answer arrives.
@@ -41,8 +33,8 @@ def a_lead_gets_one_reply(tab):
 def the_fanfare_begins_and_is_saved(tab):
     with tab.server.stalled():
         start_leading(tab)
-        expect_soon(begin_fanfare, tab)
-        expect_soon(lambda: download_wav(tab).unlink())
+        expect_soon("the fanfare", begin_fanfare, tab)
+        expect_soon("the file", lambda: download_wav(tab).unlink())
     time.sleep(2)
     assert os.listdir(tab.downloads) == ["profile"], "the file shouldn't be saved twice"
 
@@ -83,7 +75,7 @@ def no_move_waits_whenever_the_stall_begins(tab):
         earlier(tab)
         with tab.server.stalled():
             for move in rng.sample(moves, 3):
-                expect_soon(move, tab)
+                expect_soon(move.__name__, move, tab)
 
 
 run_cases([
