@@ -141,7 +141,7 @@ One game is an **evening**, in which you and the saucer trade **pairs** of words
 ## What's proved
 
 These hold for every pair, band, songbook and evening. They're about the rules behind the page, and say that
-a result is right if one comes, not that it comes or how soon. They take the songbook, the notes of the scale,
+a result is right if one comes, not that it comes or how soon. They take the songbook, each letter's note,
 the test of which answers may be dealt, and the limits of three steps, eight letters and twelve lamps as given.
 
 - **Recipes.** Each step does just what it says, and none of the village band's takes a letter away. The
@@ -150,13 +150,14 @@ the test of which answers may be dealt, and the limits of three steps, eight let
   unlisted word or as a different change, that reason is true. One that counts adds just its own exchange and
   moves on to the next call that was dealt. A miss changes nothing, and a pass adds nothing.
 - **Leads.** A lead is allowed exactly when the calls are over, a lamp is dark, it changes its word and it
-  hasn't lit a lamp already. The reason for refusing one is true. No call is ever in two exchanges.
+  hasn't lit a lamp already. The reason for refusing one is true. No call is in two exchanges, and
+  there are never more than twelve.
 - **Replies.** A reply counts, and leaves a word as it was only when no real change counts. The saucer has no
   reply only when no pair counts, and finds no recipe exactly when there's none.
 - **Workings.** An exchange's recipe is a simplest one that fits both pairs, and none of the others hides
   fewer strings. Its working takes the steps in order, and shows just the letters that the rules above allow.
-- **The big band's calls.** Its draw gives six calls of the kinds and sizes above, with no word in two of
-  them, and those after the first get twelve cards. An unchanged word never answers a call that loses a letter.
+- **The big band's calls.** Its draw gives six calls as the rules above describe, though the word ladder isn't
+  proved. Those after the first get twelve cards. An unchanged word never answers a call that loses a letter.
 - **Cards.** After the first call, a hint leads to two different cards that count, and a full hand hides a
   second answer. A full hand has the dull answer only if leaving out either of its words would leave fewer
   than two answers to deal.
